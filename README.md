@@ -1,0 +1,3 @@
+# untilempty
+
+A Stet package that forecasts when a rising or falling level will reach its limit.
