@@ -1,0 +1,57 @@
+// What goes in: timed readings of a level, and the limit that use brings it toward.
+
+// Time zones are only defined for the years 0 to 9999, so readings and forecasts stay within them.
+pub const calendar_start = Moment.from_seconds(-62_167_219_200)
+pub const calendar_end = Moment.from_seconds(253_402_300_800)
+
+pub data Reading { at: Moment, level: Int }
+
+// A tank's level falls to its limit, and a disk's rises to it.
+pub type Limit = falls_to(Int) | rises_to(Int)
+
+// Returns how much can be used before the limit is reached. It's negative past the limit.
+pub fn Limit.headroom(self, level: Int) -> i128 {
+  match self {
+    :falls_to(floor) => i128(level) - i128(floor)
+    :rises_to(ceiling) => i128(ceiling) - i128(level)
+  }
+}
+
+pub table Flaw     | complaint: Str {
+  outside_calendar | "is outside the years 0 to 9999"
+  out_of_order     | "is earlier than the one before it"
+  conflicting      | "has the same time as the one before it, but another level"
+}
+
+// The first reading that was refused. Its index counts from 0.
+pub data BadReading { index: Int, flaw: Flaw }
+
+pub BadReading is Shown {
+  fn text(self) -> Text { "the reading at index {@index} {@flaw.complaint}" }
+}
+
+// Refuses readings that aren't oldest first. They aren't sorted instead, because if a clock was set
+// back, sorting would shuffle two runs of readings together and make up refills.
+pub fn check_readings(readings: [Reading]) fails BadReading {
+  claim succeeds == are_acceptable(readings)
+
+  for index, reading in readings {
+    if not (calendar_start <= reading.at < calendar_end) {
+      fail BadReading { index, flaw: :outside_calendar }
+    }
+
+    if index == 0 { continue }
+    previous = readings[index - 1]
+    if reading.at < previous.at { fail BadReading { index, flaw: :out_of_order } }
+    if reading.at == previous.at and reading.level != previous.level {
+      fail BadReading { index, flaw: :conflicting }
+    }
+  }
+}
+
+pub spec fn are_acceptable(readings: [Reading]) -> Bool {
+  every i, reading in readings {
+    calendar_start <= reading.at < calendar_end
+      and (i == 0 or readings[i - 1].at < reading.at or readings[i - 1] == reading)
+  }
+}
