@@ -1,0 +1,47 @@
+// Works out how large a setback has to be to count as a refill, when the caller hasn't said.
+import ./readings { Limit, Reading }
+
+// A gauge jitters if at least one in this many of its moves is a small setback.
+const jitter_odds = 8
+
+// How far jitter reaches, in medians of those small setbacks. For normally distributed jitter, this
+// is about five standard deviations.
+const jitter_reach = 12
+
+pub fn smallest_refill(readings: [Reading], limit: Limit) -> i128 {
+  claim result >= 1
+
+  headrooms = readings.map(reading => limit.headroom(reading.level))
+
+  // Refills that come every other reading look just like jitter. But no usable gauge jitters over a
+  // quarter of its range, and a tank whose refills were missed would seem to last forever.
+  range = max(headrooms.max() else 0, 0) - min(headrooms.min() else 0, 0)
+  min(largest_ordinary_setback(headrooms), range / 4) + 1
+}
+
+fn largest_ordinary_setback(headrooms: [i128]) -> i128 {
+  claim result >= 0
+
+  // A coarse gauge mostly stands still, which says nothing about the size of its moves.
+  var gains = List<i128>()
+  for i in 1..headrooms.size {
+    if headrooms[i] != headrooms[i - 1] { gains.push(headrooms[i] - headrooms[i - 1]) }
+  }
+
+  // Moves in both directions count, so that a steady drift away from the limit isn't sudden.
+  usual_move = median_size(gains) else return 0
+  small = usual_move + usual_move / 2
+  small_setbacks = gains.filter(gain => 0 < gain <= small)
+  jitter = median_size(small_setbacks) else return small
+
+  // A lone one is more likely a small top-up, and mustn't hide the larger refills.
+  is_jittery = small_setbacks.size >= 2 and small_setbacks.size * jitter_odds >= gains.size
+  if is_jittery { max(small, jitter * jitter_reach) } else { small }
+}
+
+// Of two middle sizes this takes the smaller, so that one refill stands out beside one step of use.
+fn median_size(moves: [i128]) -> i128? {
+  claim if result is some(size) { size >= 0 }
+
+  moves.map(move => max(move, -move)).sorted().get((moves.size - 1) / 2)
+}
