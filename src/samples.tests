@@ -1,6 +1,7 @@
 // Readings for the tests to share.
 import time
 import zone
+import ./ledger { Step }
 import ./readings { Reading }
 
 // Returns a time counted from the midnight that began Monday 4 January 2027 in UTC.
@@ -16,3 +17,20 @@ pub fn berlin() -> zone.Zone {
 }
 
 pub fn moment(text: Str) -> Moment { time.parse(text) else panic("not a time") }
+
+// Returns a step for each hour, with these amounts of use.
+pub fn hourly_steps(uses: [Int]) -> List<Step> {
+  List.filled_by(uses.size, i => Step {
+    from: hour(i),
+    to: hour(i + 1),
+    used: uses[i],
+    refilled: 0,
+  })
+}
+
+// An office uses 10 an hour from 09:00 to 17:00, and nothing otherwise.
+pub fn office_use(hours: Size) -> List<Int> {
+  List.filled_by(hours, i => if 9 <= i % 24 < 17 { 10 } else { 0 })
+}
+
+pub fn is_close(a: F64, b: F64) -> Bool { (a - b).abs() < 1e-6 }

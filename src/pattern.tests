@@ -1,0 +1,56 @@
+import ./samples { hour, hourly_steps, is_close, office_use }
+
+fn office_step(from: Size, to: Size) -> Step {
+  Step { from: hour(from), to: hour(to), used: office_use(to)[from..].sum(), refilled: 0 }
+}
+
+test "hourly readings give each hour its own rate" {
+  pattern = learn(hourly_steps(office_use(60)), Cycle.daily())
+  expect pattern.rates == office_use(24).map(used => F64(used))
+  expect pattern.busy_parts() == [9, 10, 11, 12, 13, 14, 15, 16]
+  expect is_close(pattern.average_rate(), 80.0 / 24.0)
+  expect is_close(pattern.expected_use(hour(16) + 30m, hour(58)), 95.0)
+}
+
+test "a weekly cycle learns that weekends are quiet" {
+  uses = List.filled_by(336, i => if i % 168 < 120 { 3 } else { 1 })
+  expect learn(hourly_steps(uses), Cycle(7, 24h)).rates == [3.0, 3.0, 3.0, 3.0, 3.0, 1.0, 1.0]
+}
+
+test "readings five hours apart still find the busy hours" {
+  pattern = learn(List.filled_by(48, i => office_step(5 * i, 5 * i + 5)), Cycle.daily())
+  expect pattern.busy_parts() == [9, 10, 11, 12, 13, 14, 15, 16]
+  expect pattern.expected_use(hour(9), hour(17)) > 75.0
+}
+
+test "a long gap in the readings doesn't smear use into the night" {
+  pattern = learn(hourly_steps(office_use(48)) + [office_step(48, 168)], Cycle.daily())
+  expect pattern.rates[3] < 0.05 and pattern.rates[12] > 9.9
+}
+
+test "readings at the same time each day show no busy hours" {
+  pattern = learn(List.filled_by(5, i => office_step(24 * i, 24 * i + 24)), Cycle.daily())
+  expect pattern.rates.all(rate => is_close(rate, 80.0 / 24.0))
+  expect pattern.busy_parts() == []
+}
+
+test "hours that weren't watched get the average rate" {
+  pattern = learn(hourly_steps([2, 4]), Cycle.daily())
+  expect pattern.rates == [2.0, 4.0] + List.filled(22, 3.0)
+}
+
+test "one second of an hour doesn't set its rate" {
+  glimpse = Step { from: hour(2), to: hour(2) + 1s, used: 1, refilled: 0 }
+  expect 4.4 < learn(hourly_steps([3, 3]) + [glimpse], Cycle.daily()).rates[2] < 4.5
+}
+
+test "the pattern neither loses nor invents use" (gaps: List<(u16, i8)>) {
+  var steps = hourly_steps(office_use(24)), from = hour(24)
+  for (minutes, used) in gaps {
+    to = from + 1m * (Int(minutes) + 1)
+    steps.push(Step { from, to, used, refilled: 0 })
+    from = to
+  }
+
+  expect is_close(learn(steps, Cycle.daily()).expected_use(hour(0), from), used_in(steps))
+}
