@@ -1,0 +1,90 @@
+// Walks a pattern forward to find when given amounts will have been used.
+import ./pattern { Pattern, hours }
+import ./readings { calendar_end }
+
+// An amount counts as used once less than this fraction of it is left. Otherwise a rounding error
+// could move a tank that runs dry at closing time on to the next morning.
+const tolerance = 1e-9
+
+// When the limit will be reached. There's no late time if it may well never be.
+pub type Times {
+  pub readonly early: Moment,
+  pub readonly likely: Moment,
+  pub readonly late: Moment?,
+}
+  claim @early <= @likely
+  claim if @late is some(late) { @likely <= late }
+
+// How much the pattern will have used by each of those times.
+internal data Milestones { early: F64, likely: F64, late: F64? }
+
+// Returns none if the likely time is past the end of the calendar. One walk passes all three
+// milestones and never turns back, which keeps the times in order however the floats round.
+internal fn walk_to(milestones: Milestones, pattern: Pattern, from: Moment) -> Times? {
+  require pattern.average_rate() > 0.0
+  claim if result is some(times) { from <= times.early }
+
+  var walk = Walk { at: from, left: 0.0, slack: milestones.likely * tolerance }
+  early = try walk.use_up(milestones.early, pattern)
+  likely = try walk.use_up(milestones.likely - milestones.early, pattern)
+  last = milestones.late else return Times { early, likely, late: none }
+  Times { early, likely, late: walk.use_up(last - milestones.likely, pattern) }
+}
+
+// `left` is the use that remains before the next milestone.
+type Walk { at: Moment, left: F64, slack: F64 }
+
+fn Walk.has_arrived(self) -> Bool { @left <= @slack }
+
+// Goes on until `amount` more has been used, and returns that time if the calendar has it.
+fn Walk.use_up(edit self, amount: F64, pattern: Pattern) -> Moment? {
+  claim if result is some(at) { old @at <= at and at == @at }
+
+  @left += amount
+  while not @has_arrived() {
+    if @at >= calendar_end { return none }
+    until = pattern.cycle.steady_until(@at, calendar_end)
+    closest = @go_by_parts(min(@at + pattern.cycle.length(), until), pattern)
+    if not @has_arrived() { @skip_cycles(closest - @slack, until, pattern) }
+  }
+
+  @at
+}
+
+// Goes to `until`, or to the milestone if that's sooner. Returns the least that was left on the
+// way, which isn't at the end if some rates are negative.
+fn Walk.go_by_parts(edit self, until: Moment, pattern: Pattern) -> F64 {
+  claim old @at <= @at
+
+  var closest = @left
+  while @at < until and not @has_arrived() {
+    span = pattern.cycle.first_span(@at, until)
+    if pattern.use_in(span) > @left {
+      // This is clamped because a long span's microseconds may round up as a float.
+      needed = F64(span.length.micros()) * @left / pattern.use_in(span)
+      @at += 1us * needed.round().to_int_clamped(0, span.length.micros())
+      @left = 0.0
+    } else {
+      @at += span.length
+      @left -= pattern.use_in(span)
+    }
+
+    closest = min(closest, @left)
+  }
+
+  closest
+}
+
+// Skips the whole cycles before `until` that can't reach the milestone, given how far short of it
+// the last one fell.
+fn Walk.skip_cycles(edit self, shortfall: F64, until: Moment, pattern: Pattern) {
+  claim old @at <= @at
+
+  length = pattern.cycle.length()
+  room = (until - @at) / length
+  if room < 1 { return }
+  use_per_cycle = pattern.average_rate() * hours(length)
+  cycles = (shortfall / use_per_cycle - 1.0).floor().to_int_clamped(0, room)
+  @at += length * cycles
+  @left -= use_per_cycle * F64(cycles)
+}
