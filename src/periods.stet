@@ -1,0 +1,53 @@
+// Adds steps up into longer periods, to compare one stretch of history with another.
+import ./ledger { Step }
+import ./pattern { hours_in, used_in }
+
+// `hours` leaves out the time between steps, such as refills, when use couldn't be seen.
+internal data Period { from: Moment, used: F64, hours: F64 }
+
+internal fn Period.new(steps: [Step]) -> Period {
+  require not steps.is_empty()
+
+  Period { from: steps[0].from, used: used_in(steps), hours: hours_in(steps) }
+}
+
+internal fn Period.rate(self) -> F64 { @used / @hours }
+
+// Returns periods of at least this length, oldest first. They're counted back from the latest step,
+// so any steps that are left over are the oldest.
+internal fn periods_of(steps: [Step], length: Duration) -> List<Period> {
+  var periods = List<Period>(), end = steps.size
+  for first in reverse 0..steps.size {
+    if steps[end - 1].to - steps[first].from >= length {
+      periods.push(Period(steps[first..end]))
+      end = first
+    }
+  }
+
+  periods.reversed()
+}
+
+// The running mean and variance of periods' rates, weighted by their hours (Welford's method).
+internal data Pace { count: Int = 0, hours: F64 = 0.0, rate: F64 = 0.0, squares: F64 = 0.0 }
+
+internal fn Pace.new(periods: [Period]) -> Pace {
+  var pace = Pace {}
+  for period in periods { pace.add(period) }
+  pace
+}
+
+internal fn Pace.add(edit self, period: Period) {
+  surprise = period.rate() - @rate
+  share = period.hours / (@hours + period.hours)
+  @squares += surprise * surprise * share * @hours
+  @rate += surprise * share
+  @hours += period.hours
+  @count += 1
+}
+
+// Returns how much the variance of total use grows with each hour.
+internal fn Pace.variance(self) -> F64 {
+  require @count >= 2
+
+  @squares / F64(@count - 1)
+}

@@ -1,0 +1,89 @@
+// Measures how unevenly use has gone, which decides how far apart the early and late times are.
+import ./ledger { Step }
+import ./pattern { Pattern, hours_in }
+import ./periods { Pace, Period, periods_of }
+import ./walk { Milestones }
+
+// With fewer cycles than this, the history is cut into `fallback_periods` pieces instead. Busy
+// hours then count as scatter, which is fair, since they haven't yet been seen to repeat.
+const fewest_cycles = 3
+const fallback_periods = 8
+
+// While the pattern uses x, real use may stray from it by sqrt(spread * (x + x * x / seen)). The
+// first term is chance, and the second is the error in a rate that was learned from `seen` of use.
+internal type Scatter {
+  spread: F64,
+  seen: F64,
+
+  // How far off the latest reading may be.
+  jitter: F64,
+}
+
+// Returns none if the steps don't show that the level is approaching its limit.
+internal fn measure_approach(steps: [Step], pattern: Pattern) -> Scatter? {
+  require steps.size >= 2
+  claim if result is not none { steps.sum(step => step.used) > 0 }
+
+  used = steps.sum(step => step.used)
+  rate = pattern.average_rate()
+  if used <= 0 or rate <= 0.0 { return none }
+
+  var periods = periods_of(steps, pattern.cycle.length())
+  if periods.size < fewest_cycles {
+    periods = steps.chunks(steps.size.ceil_div(fallback_periods)).map(chunk => Period(chunk))
+  }
+
+  scatter = Scatter {
+    spread: student_t(periods.size - 1).powi(2) * Pace(periods).variance() / rate,
+    seen: rate * hours_in(steps),
+    jitter: F64(largest_setback(steps)),
+  }
+
+  // Use that comes in rare bursts passes only the first of these tests, and a slow trend under
+  // large daily swings passes only the second.
+  outruns_retreats = used > 2 * longest_retreat(steps)
+  outruns_chance = scatter.seen > (scatter.spread * scatter.seen).sqrt() + scatter.jitter
+  if outruns_retreats or outruns_chance { scatter } else { none }
+}
+
+internal fn Scatter.milestones(self, headroom: F64) -> Milestones {
+  Milestones {
+    early: if headroom > @jitter { @bounds(headroom - @jitter).0 } else { 0.0 },
+    likely: headroom,
+    late: @bounds(headroom + @jitter).1,
+  }
+}
+
+// Returns the least and the most that the pattern may have used when real use reaches `amount`.
+// They're the roots of (amount - x)^2 = spread * (x + x * x / seen). There's no most if the real
+// rate may be zero.
+fn Scatter.bounds(self, amount: F64) -> (F64, F64?) {
+  firmness = 1.0 - @spread / @seen
+  reach =
+    amount + @spread / 2.0 + (@spread * (@spread / 4.0 + amount + amount * amount / @seen)).sqrt()
+  (amount * (amount / reach), if firmness > 0.0 { reach / firmness } else { none })
+}
+
+fn largest_setback(steps: [Step]) -> i128 {
+  var largest: i128 = 0
+  for step in steps { largest = max(largest, -step.used) }
+  largest
+}
+
+// Returns the furthest that the level ever eased back, over any run of steps.
+fn longest_retreat(steps: [Step]) -> i128 {
+  var longest: i128 = 0, retreat: i128 = 0
+  for step in steps {
+    retreat = max(retreat - step.used, 0)
+    longest = max(longest, retreat)
+  }
+
+  longest
+}
+
+// The 95th percentile of Student's t distribution. The last row is within 0.01 of it.
+table student_t(freedom: Int) -> F64 {
+  1    => 6.314
+  2    => 2.920
+  else => 1.645 + 1.5 / (F64(freedom) - 0.89)
+}
