@@ -1,13 +1,104 @@
-// Forecasts when a rising or falling level will reach its limit.
+// Forecasts when a rising or falling level will reach its limit. Start with `forecast`.
 
 pub module
 
-import ./src/readings as input
+import ./src/cycle as cycles
+import ./src/ledger as ledgers { moved_toward, separate }
+import ./src/pattern as patterns { learn }
+import ./src/readings as input { are_acceptable, check_readings }
+import ./src/refills
+import ./src/scatter { measure_approach }
+import ./src/walk { walk_to }
 
 pub type Reading = input.Reading
 pub type Limit = input.Limit
 pub type BadReading = input.BadReading
 pub type Flaw = input.Flaw
+pub type Cycle = cycles.Cycle
+pub type Ledger = ledgers.Ledger
+pub type Step = ledgers.Step
+pub type Pattern = patterns.Pattern
+pub type Times = walk.Times
+
+pub data Forecast {
+  outlook: Outlook,
+  ledger: Ledger,
+
+  // This is none if there were too few readings to learn from.
+  pattern: Pattern?,
+}
+
+pub type Outlook =
+  | approaching(Times)
+  | reached           // The last reading is at or past the limit.
+  | not_approaching   // Apart from refills and jitter, the level is steady or moving away.
+  | too_distant       // It would likely take until after the year 9999.
+  | too_few_readings  // There weren't two steps of ordinary use to compare.
+
+// Forecasts when the level will reach its limit, if it isn't refilled first. The readings come
+// oldest first, and needn't be evenly spaced. A move away from the limit of at least
+// `smallest_refill` between two readings is a refill. If that's none, the readings decide it.
+pub fn forecast(
+  readings: [Reading],
+  limit: Limit,
+  cycle: Cycle = Cycle.daily(),
+  smallest_refill: Int? = none,
+) -> Forecast fails BadReading {
+  require (smallest_refill else 1) >= 1
+  claim succeeds == are_acceptable(readings)
+  claim if succeeds { result.ledger.explains(readings, limit) }
+  claim if succeeds { result.ledger.balances(readings, limit) }
+  claim if succeeds {
+    every step in result.ledger.steps { step.refilled == 0 or step.used == 0 }
+  }
+
+  claim if succeeds and smallest_refill is some(size) { result.ledger.smallest_refill == size }
+  claim if succeeds {
+    (result.outlook is :reached) == ends_at_limit(readings, limit)
+  }
+
+  claim if succeeds and result.outlook is :approaching(times) {
+    readings.last() is some(last) and last.at <= times.early
+  }
+
+  claim if succeeds and never_nears(readings, limit) { result.outlook is not :approaching(_) }
+
+  check_readings(readings)
+  threshold = smallest_refill.map(size => i128(size)) else refills.smallest_refill(readings, limit)
+  ledger = separate(readings, limit, threshold)
+  steps = ordinary_steps(ledger.steps, readings, limit)
+  pattern = if steps.size >= 2 { some(learn(steps, cycle)) } else { none }
+  last = readings.last() else return Forecast { outlook: :too_few_readings, ledger, pattern }
+  outlook = outlook_from(last.at, limit.headroom(last.level), steps, pattern)
+  Forecast { outlook, ledger, pattern }
+}
+
+// Returns the steps that show how fast the level is used. A refill hides whatever was used around
+// it, and a tank that's already empty can't show how much was wanted, so counting either as a time
+// of no use would make the forecast late.
+fn ordinary_steps(steps: [Step], readings: [Reading], limit: Limit) -> List<Step> {
+  require steps.size <= readings.size
+  claim every step in result { steps.has(step) and not step.is_refill() }
+
+  var ordinary = List<Step>()
+  for i, step in steps {
+    had_room = limit.headroom(readings[i].level) > 0
+    if had_room and not step.is_refill() and step.from < step.to { ordinary.push(step) }
+  }
+
+  ordinary
+}
+
+fn outlook_from(at: Moment, headroom: i128, steps: [Step], pattern: Pattern?) -> Outlook {
+  claim (result is :reached) == (headroom <= 0)
+  claim if result is :approaching(times) { at <= times.early and steps.sum(step => step.used) > 0 }
+
+  if headroom <= 0 { return :reached }
+  learned = pattern else return :too_few_readings
+  approach = measure_approach(steps, learned) else return :not_approaching
+  times = walk_to(approach.milestones(F64(headroom)), learned, at) else return :too_distant
+  :approaching(times)
+}
 
 // Turns a fractional measurement into the nearest whole number of smaller units, so 41.73 liters
 // at 1000 to the liter is 41730. Returns none if that isn't a number or doesn't fit in an Int.
@@ -15,4 +106,16 @@ pub fn whole_units(measured: F64, per_unit: Int) -> Int? {
   require per_unit >= 1
 
   (measured * F64(per_unit)).round().to_int()
+}
+
+pub spec fn ends_at_limit(readings: [Reading], limit: Limit) -> Bool {
+  last = readings.last() else return false
+  match limit {
+    :falls_to(floor) => last.level <= floor
+    :rises_to(ceiling) => last.level >= ceiling
+  }
+}
+
+pub spec fn never_nears(readings: [Reading], limit: Limit) -> Bool {
+  every i in 0..readings.size - 1 { moved_toward(limit, readings[i], readings[i + 1]) <= 0 }
 }

@@ -1,3 +1,98 @@
+import ./src/samples { draining, hour, hourly, office_use }
+
+fn times_of(result: Forecast) -> (Moment, Moment, Moment?) {
+  :approaching(times) = result.outlook else panic("no times were given")
+  (times.early, times.likely, times.late)
+}
+
+fn exactly(at: Moment) -> (Moment, Moment, Moment?) { (at, at, at) }
+
+fn tank(levels: [Int]) -> Forecast { forecast(hourly(levels), :falls_to(0)) }
+
+test "steady use gives one exact time" {
+  expect times_of(tank([100, 90, 80])) == exactly(hour(10))
+  expect times_of(forecast(hourly([100, 110, 120]), :rises_to(205))) == exactly(hour(10) + 30m)
+}
+
+test "a refill moves the date, but doesn't slow the rate" {
+  expect times_of(tank([100, 90, 80, 500, 490])) == exactly(hour(53))
+}
+
+test "time spent empty doesn't slow the rate" {
+  expect times_of(tank([20, 10, 0, 0, 0, 0, 0, 100, 90])) == exactly(hour(17))
+}
+
+test "a reading that's sent twice changes nothing" {
+  twice = hourly([100, 90, 80]).flat_map(reading => [reading, reading])
+  expect times_of(forecast(twice, :falls_to(0))) == exactly(hour(10))
+}
+
+test "the caller may say how small a refill can be" {
+  readings = hourly([100, 90, 80, 85, 75])
+  expect forecast(readings, :falls_to(0)).ledger.refills() == []
+  expect times_of(forecast(readings, :falls_to(0), smallest_refill: 1)) == exactly(hour(11) + 30m)
+}
+
+test "what's left on Friday night lasts until Monday" {
+  week = office_use(120) + List.filled(48, 0)
+  readings = draining(week + week + week + office_use(120), 25)
+  expect times_of(forecast(readings, :falls_to(0), Cycle.weekly())) == exactly(hour(683) + 30m)
+}
+
+test "no date is given unless the level is approaching its limit" {
+  expect tank([50, 50, 50]).outlook == :not_approaching
+  expect tank([50, 52, 55, 57]).outlook == :not_approaching
+  expect tank([50, 50, 90, 90]).outlook == :not_approaching
+  expect tank([51, 49, 51, 50, 51, 49]).outlook == :not_approaching
+  expect forecast(hourly([1, 2, 3]), :rises_to(1 << 50)).outlook == :too_distant
+}
+
+test "a level at or past its limit needs only one reading" {
+  expect tank([0]).outlook == :reached
+  expect tank([15, 5, -5]).outlook == :reached
+  expect forecast(hourly([100]), :rises_to(100)).outlook == :reached
+}
+
+test "a forecast needs two steps of ordinary use" {
+  result = tank([100, 90, 500][..each(0..=3)])
+  expect result.outlook == :too_few_readings and result.pattern is none
+}
+
+expect forecast(hourly([9, 8]).reversed(), :falls_to(0)) fails BadReading {
+  index: 1,
+  flaw: :out_of_order,
+}
+
+// Gaps run from a microsecond to about two years.
+fn spaced(history: [(u16, u8, Int)]) -> List<Reading> {
+  var at = hour(0), readings = List<Reading>()
+  for (gap, scale, level) in history {
+    at += 1us * (Int(gap) + 1) * 10.pow(scale % 10)
+    readings.push(Reading { at, level })
+  }
+
+  readings
+}
+
+test "a disk is a tank upside down" (history: List<(u16, u8, Int)>, floor: Int) {
+  readings = spaced(history)
+  mirrored = readings.map(reading => Reading { ..reading, level: -1 - reading.level })
+  (falling, rising) =
+    (forecast(readings, :falls_to(floor)), forecast(mirrored, :rises_to(-1 - floor)))
+  expect falling.outlook == rising.outlook and falling.ledger == rising.ledger
+}
+
+test "a level that keeps falling is never called safe" (history: List<(u16, u8, Int)>) {
+  var readings = spaced(history)
+  for i in reverse 0..readings.size {
+    readings[i].level = (readings.get(i + 1)?.level else 0) + 1 + readings[i].level.floor_mod(100)
+  }
+
+  if readings.size >= 3 {
+    expect forecast(readings, :falls_to(0)).outlook is :approaching(_)
+  }
+}
+
 expect whole_units(41.73, 1000) == 41_730
 expect whole_units(-0.26, 10) == -3
 expect whole_units(0.0 / 0.0, 10) is none

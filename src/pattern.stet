@@ -47,7 +47,7 @@ data Straddle { used: F64, spans: List<Span> }
 // Learns from steps of ordinary use. A step that covers several parts is first shared among them by
 // time, and then again and again by the rates so far. So sparse readings at varied times of day
 // still find the busy hours, and one long gap doesn't smear use into the nights.
-internal fn learn(steps: [Step], cycle: Cycle) -> Pattern {
+pub fn learn(steps: [Step], cycle: Cycle) -> Pattern {
   require not steps.is_empty(), steps.all(step => step.from < step.to)
   proved require every step in steps { not step.is_refill() }
 

@@ -34,3 +34,8 @@ pub fn office_use(hours: Size) -> List<Int> {
 }
 
 pub fn is_close(a: F64, b: F64) -> Bool { (a - b).abs() < 1e-6 }
+
+// Returns the hourly readings of a tank that uses these amounts, and ends with `left` in it.
+pub fn draining(uses: [Int], left: Int) -> List<Reading> {
+  hourly(List.filled_by(uses.size + 1, i => left + uses[i..].sum()))
+}

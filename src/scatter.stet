@@ -11,7 +11,7 @@ const fallback_periods = 8
 
 // While the pattern uses x, real use may stray from it by sqrt(spread * (x + x * x / seen)). The
 // first term is chance, and the second is the error in a rate that was learned from `seen` of use.
-internal type Scatter {
+pub type Scatter {
   spread: F64,
   seen: F64,
 
@@ -20,7 +20,7 @@ internal type Scatter {
 }
 
 // Returns none if the steps don't show that the level is approaching its limit.
-internal fn measure_approach(steps: [Step], pattern: Pattern) -> Scatter? {
+pub fn measure_approach(steps: [Step], pattern: Pattern) -> Scatter? {
   require steps.size >= 2
   claim if result is not none { steps.sum(step => step.used) > 0 }
 
@@ -46,7 +46,7 @@ internal fn measure_approach(steps: [Step], pattern: Pattern) -> Scatter? {
   if outruns_retreats or outruns_chance { scatter } else { none }
 }
 
-internal fn Scatter.milestones(self, headroom: F64) -> Milestones {
+pub fn Scatter.milestones(self, headroom: F64) -> Milestones {
   Milestones {
     early: if headroom > @jitter { @bounds(headroom - @jitter).0 } else { 0.0 },
     likely: headroom,

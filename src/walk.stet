@@ -16,11 +16,11 @@ pub type Times {
   claim if @late is some(late) { @likely <= late }
 
 // How much the pattern will have used by each of those times.
-internal data Milestones { early: F64, likely: F64, late: F64? }
+pub data Milestones { early: F64, likely: F64, late: F64? }
 
 // Returns none if the likely time is past the end of the calendar. One walk passes all three
 // milestones and never turns back, which keeps the times in order however the floats round.
-internal fn walk_to(milestones: Milestones, pattern: Pattern, from: Moment) -> Times? {
+pub fn walk_to(milestones: Milestones, pattern: Pattern, from: Moment) -> Times? {
   require pattern.average_rate() > 0.0
   claim if result is some(times) { from <= times.early }
 
