@@ -100,6 +100,40 @@ fn outlook_from(at: Moment, headroom: i128, steps: [Step], pattern: Pattern?) ->
   :approaching(times)
 }
 
+pub type Reorder =
+  | due_by(Moment)  // This is the last safe moment.
+  | overdue         // Even an order placed now may come too late.
+  | not_needed
+  | unknown  // There were too few readings.
+
+// Says when to order, so that a delivery that takes `delay` arrives by the early time. It's judged
+// against `now` and not the last reading, which may be old.
+pub fn Forecast.reorder(self, delay: Duration, now: Moment) -> Reorder {
+  require delay >= 0s
+  claim match @outlook {
+    :approaching(times) => if now.micros() + delay.micros() <= times.early.micros() {
+      result is :due_by(deadline) and deadline.micros() + delay.micros() == times.early.micros()
+    } else {
+      result is :overdue
+    }
+    :reached => result is :overdue
+    :not_approaching | :too_distant => result is :not_needed
+    :too_few_readings => result is :unknown
+  }
+
+  // Nobody is given a deadline that has passed, or one that would likely leave them dry.
+  claim if result is :due_by(deadline) {
+    now <= deadline and @outlook is :approaching(times) and deadline + delay <= times.likely
+  }
+
+  match @outlook {
+    :approaching(times) if delay <= times.early - now => :due_by(times.early - delay)
+    :approaching(_) | :reached => :overdue
+    :not_approaching | :too_distant => :not_needed
+    :too_few_readings => :unknown
+  }
+}
+
 // Turns a fractional measurement into the nearest whole number of smaller units, so 41.73 liters
 // at 1000 to the liter is 41730. Returns none if that isn't a number or doesn't fit in an Int.
 pub fn whole_units(measured: F64, per_unit: Int) -> Int? {

@@ -63,6 +63,19 @@ expect forecast(hourly([9, 8]).reversed(), :falls_to(0)) fails BadReading {
   flaw: :out_of_order,
 }
 
+test "an order is due one delivery before the early time" {
+  result = tank([900, 890, 875, 866, 854])
+  (early, likely, _) = times_of(result)
+  expect early < likely
+  expect result.reorder(24h, hour(4)) == :due_by(early - 24h)
+  expect result.reorder(24h, early - 24h) == :due_by(early - 24h)
+  expect result.reorder(24h, early - 24h + 1us) == :overdue
+}
+
+expect tank([5, 0]).reorder(0s, hour(1)) == :overdue
+expect tank([5, 5, 5]).reorder(24h, hour(2)) == :not_needed
+expect tank([5]).reorder(24h, hour(0)) == :unknown
+
 // Gaps run from a microsecond to about two years.
 fn spaced(history: [(u16, u8, Int)]) -> List<Reading> {
   var at = hour(0), readings = List<Reading>()
