@@ -2,6 +2,7 @@
 
 pub module
 
+import ./src/changes { forget_old_habits }
 import ./src/cycle as cycles
 import ./src/ledger as ledgers { moved_toward, separate }
 import ./src/pattern as patterns { learn }
@@ -66,7 +67,8 @@ pub fn forecast(
   check_readings(readings)
   threshold = smallest_refill.map(size => i128(size)) else refills.smallest_refill(readings, limit)
   ledger = separate(readings, limit, threshold)
-  steps = ordinary_steps(ledger.steps, readings, limit)
+  var steps = ordinary_steps(ledger.steps, readings, limit)
+  forget_old_habits(edit steps, cycle)
   pattern = if steps.size >= 2 { some(learn(steps, cycle)) } else { none }
   last = readings.last() else return Forecast { outlook: :too_few_readings, ledger, pattern }
   outlook = outlook_from(last.at, limit.headroom(last.level), steps, pattern)

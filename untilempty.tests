@@ -47,6 +47,19 @@ test "no date is given unless the level is approaching its limit" {
   expect forecast(hourly([1, 2, 3]), :rises_to(1 << 50)).outlook == :too_distant
 }
 
+test "a new habit replaces an old one" {
+  result =
+    forecast(draining(List.filled(720, each(-5, 1)) + List.filled(96, 10), 500), :falls_to(0))
+  expect times_of(result) == exactly(hour(866))
+  expect result.pattern?.since == hour(720)
+  expect result.ledger.steps.size == 816
+}
+
+test "a tank that's no longer used gets no date" {
+  readings = draining(office_use(720) + List.filled(120, 0), 500)
+  expect forecast(readings, :falls_to(0)).outlook == :not_approaching
+}
+
 test "a level at or past its limit needs only one reading" {
   expect tank([0]).outlook == :reached
   expect tank([15, 5, -5]).outlook == :reached

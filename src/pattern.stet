@@ -17,6 +17,9 @@ pub type Pattern {
 
   // The use per hour in each part of the cycle. It's negative where the level tends to ease back.
   pub readonly rates: List<F64>,
+
+  // The time of the oldest reading that this was learned from.
+  pub readonly since: Moment,
 } where rates.size == cycle.parts
 
 // Returns the use per hour over a whole cycle.
@@ -77,7 +80,7 @@ pub fn learn(steps: [Step], cycle: Cycle) -> Pattern {
     rates = List.filled_by(cycle.parts, part => (settled_use[part] + shares[part]) / watched[part])
   }
 
-  Pattern { cycle, rates }
+  Pattern { cycle, rates, since: steps[0].from }
 }
 
 // Returns each part's share of the steps' use, which is larger where its rate is higher.

@@ -8,6 +8,11 @@ const jitter_odds = 8
 // is about five standard deviations.
 const jitter_reach = 12
 
+// A few readings may not show that a gauge jitters. So a setback is never a refill if it's within
+// both this many usual moves and this percentage of the level's range.
+const trifle_moves = 8
+const trifle_percent = 2
+
 pub fn smallest_refill(readings: [Reading], limit: Limit) -> i128 {
   claim result >= 1
 
@@ -16,10 +21,10 @@ pub fn smallest_refill(readings: [Reading], limit: Limit) -> i128 {
   // Refills that come every other reading look just like jitter. But no usable gauge jitters over a
   // quarter of its range, and a tank whose refills were missed would seem to last forever.
   range = max(headrooms.max() else 0, 0) - min(headrooms.min() else 0, 0)
-  min(largest_ordinary_setback(headrooms), range / 4) + 1
+  min(largest_ordinary_setback(headrooms, range), range / 4) + 1
 }
 
-fn largest_ordinary_setback(headrooms: [i128]) -> i128 {
+fn largest_ordinary_setback(headrooms: [i128], range: i128) -> i128 {
   claim result >= 0
 
   // A coarse gauge mostly stands still, which says nothing about the size of its moves.
@@ -31,12 +36,13 @@ fn largest_ordinary_setback(headrooms: [i128]) -> i128 {
   // Moves in both directions count, so that a steady drift away from the limit isn't sudden.
   usual_move = median_size(gains) else return 0
   small = usual_move + usual_move / 2
+  ordinary = max(small, min(usual_move * trifle_moves, range * trifle_percent / 100))
   small_setbacks = gains.filter(gain => 0 < gain <= small)
-  jitter = median_size(small_setbacks) else return small
+  jitter = median_size(small_setbacks) else return ordinary
 
   // A lone one is more likely a small top-up, and mustn't hide the larger refills.
   is_jittery = small_setbacks.size >= 2 and small_setbacks.size * jitter_odds >= gains.size
-  if is_jittery { max(small, jitter * jitter_reach) } else { small }
+  if is_jittery { max(ordinary, jitter * jitter_reach) } else { ordinary }
 }
 
 // Of two middle sizes this takes the smaller, so that one refill stands out beside one step of use.

@@ -35,6 +35,11 @@ test "one small top-up doesn't hide a refill" {
   expect refills_in([900, 890, 880, 888, 878, 868, 920]) == [52]
 }
 
+test "a trifling setback isn't a refill, unless it dwarfs the usual move" {
+  expect refills_in([5003, 4998, 4991, 5012, 5004]) == []
+  expect refills_in([5003, 5002, 5001, 5022, 5021]) == [21]
+}
+
 test "refills stand out from jitter that dwarfs the use" {
   var rng = random.new(each(0..20))
   levels = List.filled_by(1000, i => 5000 - 2 * (i % 300) + rng.between(-20, 20))

@@ -48,20 +48,27 @@ pub fn measure_approach(steps: [Step], pattern: Pattern) -> Scatter? {
 
 pub fn Scatter.milestones(self, headroom: F64) -> Milestones {
   Milestones {
-    early: if headroom > @jitter { @bounds(headroom - @jitter).0 } else { 0.0 },
+    early: if headroom > @jitter { @least_use(headroom - @jitter) } else { 0.0 },
     likely: headroom,
-    late: @bounds(headroom + @jitter).1,
+    late: @most_use(headroom + @jitter),
   }
 }
 
-// Returns the least and the most that the pattern may have used when real use reaches `amount`.
-// They're the roots of (amount - x)^2 = spread * (x + x * x / seen). There's no most if the real
-// rate may be zero.
-fn Scatter.bounds(self, amount: F64) -> (F64, F64?) {
-  firmness = 1.0 - @spread / @seen
-  reach =
-    amount + @spread / 2.0 + (@spread * (@spread / 4.0 + amount + amount * amount / @seen)).sqrt()
-  (amount * (amount / reach), if firmness > 0.0 { reach / firmness } else { none })
+// Returns the least that the pattern may have used when real use reaches `amount`. A history that
+// was short of bursts understates their scatter as well as their rate, so here the variance grows
+// by (seen + amount) / (seen + x). That leaves (amount - x)^2 = widened * x.
+fn Scatter.least_use(self, amount: F64) -> F64 {
+  widened = @spread * (1.0 + amount / @seen)
+  root = (widened * (widened / 4.0 + amount)).sqrt()
+  amount * (amount / (amount + widened / 2.0 + root))
+}
+
+// Returns the most that it may have used, by solving (x - amount)^2 = spread * (x + x * x / seen).
+// There's no most if the real rate may be zero.
+fn Scatter.most_use(self, amount: F64) -> F64? {
+  if @spread >= @seen { return none }
+  root = (@spread * (@spread / 4.0 + amount + amount * amount / @seen)).sqrt()
+  (amount + @spread / 2.0 + root) / (1.0 - @spread / @seen)
 }
 
 fn largest_setback(steps: [Step]) -> i128 {

@@ -39,10 +39,10 @@ test "daily swings are an approach only if they leave something behind" {
 test "the bounds are where real use may just reach the amount" (spread: u8, amount: u8) {
   scatter = Scatter { spread: F64(spread), seen: 300.0, jitter: 0.0 }
   goal = F64(amount) + 1.0
-  (least, most) = scatter.bounds(goal)
-  latest = most else panic("the rate can't be zero")
-  expect is_close(least + stray(scatter, least), goal)
-  expect is_close(latest - stray(scatter, latest), goal)
+  least = scatter.least_use(goal)
+  most = scatter.most_use(goal) else panic("the rate can't be zero")
+  expect is_close(least + stray(scatter, least) * ((300.0 + goal) / (300.0 + least)).sqrt(), goal)
+  expect is_close(most - stray(scatter, most), goal)
 }
 
 fn stray(scatter: Scatter, x: F64) -> F64 { (scatter.spread * (x + x * x / scatter.seen)).sqrt() }

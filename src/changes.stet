@@ -1,0 +1,54 @@
+// Notices when use has changed, so that an old habit doesn't hide a new one.
+import ./cycle { Cycle }
+import ./ledger { Step }
+import ./periods { Pace, Period, periods_of }
+
+// A pace has to hold for this many cycles to be a habit, so a weekend isn't one.
+const habit_cycles = 3
+
+// Two paces differ if they're this many standard errors apart. It's high because every split of the
+// history is tried.
+const change_errors = 5.0
+
+// The variance that rounding two readings adds to the use between them.
+const rounding_variance = 1.0 / 6.0
+
+// Drops the steps from before the latest lasting change of pace.
+pub fn forget_old_habits(edit steps: List<Step>, cycle: Cycle) {
+  claim every step in steps { (old steps).has(step) }
+
+  var periods = periods_of(steps, cycle.length())
+  while clearest_change(periods) is some(first) {
+    periods.remove_range(0, first)
+    steps.retain(step => step.from >= periods[0].from)
+  }
+}
+
+// Returns the position of the first period after the clearest change of pace, if any is clear.
+fn clearest_change(periods: [Period]) -> Int? {
+  var earlier: List<Pace> = [], pace = Pace {}
+  for period in periods {
+    earlier.push(pace)
+    pace.add(period)
+  }
+
+  var later = Pace {}, clearest: Int? = none, widest = change_errors
+  for first in reverse habit_cycles..periods.size {
+    later.add(periods[first])
+    if later.count < habit_cycles { continue }
+    gap = errors_apart(earlier[first], later)
+    if gap > widest {
+      clearest = first
+      widest = gap
+    }
+  }
+
+  clearest
+}
+
+// The larger variance stands for both, so that a lull between rare bursts isn't taken for a change.
+fn errors_apart(a: Pace, b: Pace) -> F64 {
+  rounding = rounding_variance * F64(a.count + b.count) / (a.hours + b.hours)
+  variance = max(a.variance(), b.variance()) + rounding
+  (a.rate - b.rate).abs() / (variance / a.hours + variance / b.hours).sqrt()
+}

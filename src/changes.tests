@@ -1,0 +1,27 @@
+import ./samples { hourly_steps }
+
+// Each habit is a number of days, and the use in each of their hours.
+fn days_kept(habits: [(Size, Int)]) -> Int {
+  var steps = hourly_steps(habits.flat_map(((days, used)) => List.filled(days * 24, used)))
+  forget_old_habits(edit steps, Cycle.daily())
+  steps.size / 24
+}
+
+test "only the latest habit is kept" {
+  expect days_kept([(30, 10), (3, 20)]) == 3
+  expect days_kept([(30, 10), (5, 0)]) == 5
+  expect days_kept([(60, 100), (20, -5), (7, 5)]) == 7
+}
+
+test "two days aren't a habit" { expect days_kept([(30, 10), (2, 0)]) == 32 }
+
+test "a long weekend isn't a change" {
+  expect days_kept([(5, 10), (2, 0), (5, 10), (2, 0), (4, 10), (4, 0)]) == 22
+}
+
+test "a lull between rare bursts isn't a change" {
+  expect days_kept([(1, 100), (20, 0), (1, 100), (30, 0)]) == 52
+}
+
+expect days_kept([(30, 10)]) == 30
+expect days_kept([]) == 0

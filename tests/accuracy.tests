@@ -1,0 +1,87 @@
+// Forecasts made-up tanks, and then lets them run dry to see how the forecasts did.
+import random
+import untilempty { Reading, forecast }
+
+// `interval` is the most hours between readings, and `unevenness` how much days differ.
+table Habit | days: Int | interval: Int | unevenness: F64 | jitter: F64 | burst_odds: Int {
+  regular   | 28        | 1             | 0.25            | 0.0         | 1
+  brief     | 4         | 1             | 0.25            | 0.0         | 1
+  jittery   | 28        | 1             | 0.25            | 60.0        | 1
+  by_hand   | 60        | 72            | 0.25            | 0.0         | 1
+  bursty    | 28        | 1             | 0.0             | 0.0         | 10
+}
+
+// Returns the use in each hour of 200 days, which is about 2,000 a day.
+fn uses_of(habit: Habit, edit rng: random.Rng) -> List<Int> {
+  var uses = List<Int>()
+  for _ in 0..200 {
+    pace = max(1.0 + habit.unevenness * rng.normal(), 0.0)
+    for hour in 0..24 {
+      usual = if 8 <= hour < 18 { 170.0 } else { 20.0 }
+      uses.push(
+        if rng.below(habit.burst_odds) == 0 { whole(usual * pace) * habit.burst_odds } else { 0 }
+      )
+    }
+  }
+
+  uses
+}
+
+fn whole(amount: F64) -> Int { amount.round().to_int() else panic("the amount is small") }
+
+fn time_at(hour: Int) -> Moment { Moment.epoch() + 1h * hour }
+
+// Returns a tank's readings, and the end of the hour in which it runs dry once its refills stop.
+fn run_tank(habit: Habit, seed: Int) -> (List<Reading>, Moment) {
+  var rng = random.new(seed), readings = List<Reading>(), next_reading = 0
+  var level = rng.between(10_000, 40_000)
+  for hour, used in uses_of(habit, edit rng) {
+    if next_reading <= habit.days * 24 {
+      if level < 5000 { level = 40_000 }
+      if hour == next_reading {
+        readings.push(Reading {
+          at: time_at(hour),
+          level: level + whole(habit.jitter * rng.normal()),
+        })
+
+        next_reading += rng.between(1, habit.interval)
+      }
+    }
+
+    level -= used
+    if level <= 0 { return (readings, time_at(hour + 1)) }
+  }
+
+  panic("the tank never ran dry")
+}
+
+test "about nine tanks in ten run dry between the early and late times" {
+  habit = each(Habit.all)
+  var before_early = 0, before_likely = 0, after_late = 0
+  for seed in 0..400 {
+    (readings, dry) = run_tank(habit, seed)
+    :approaching(times) = forecast(readings, :falls_to(0)).outlook else panic("no date for {seed}")
+    if dry < times.early { before_early += 1 }
+    if dry < times.likely { before_likely += 1 }
+    if times.late is some(late) and dry - 1h > late { after_late += 1 }
+  }
+
+  expect 4 <= before_early <= 32
+  expect 160 <= before_likely <= 240
+  expect 4 <= after_late <= 32
+}
+
+test "jitter alone gets no date, unless a few readings happen to line up" {
+  (count, most_dated) = each((10, 4), (24, 1), (100, 0), (1000, 0))
+  var rng = random.new(count), dated = 0
+  for _ in 0..200 {
+    readings = List.filled_by(count, hour => Reading {
+      at: time_at(hour),
+      level: 5000 + whole(10.0 * rng.normal()),
+    })
+
+    if forecast(readings, :falls_to(0)).outlook is not :not_approaching { dated += 1 }
+  }
+
+  expect dated <= most_dated
+}
