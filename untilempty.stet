@@ -9,7 +9,8 @@ import ./src/pattern as patterns { learn }
 import ./src/readings as input { are_acceptable, check_readings }
 import ./src/refills
 import ./src/scatter { measure_approach }
-import ./src/walk { walk_to }
+import ./src/surge { surge_rate }
+import ./src/walk { allow_for_surge, walk_to }
 
 pub type Reading = input.Reading
 pub type Limit = input.Limit
@@ -93,13 +94,22 @@ fn ordinary_steps(steps: [Step], readings: [Reading], limit: Limit) -> List<Step
 
 fn outlook_from(at: Moment, headroom: i128, steps: [Step], pattern: Pattern?) -> Outlook {
   claim (result is :reached) == (headroom <= 0)
-  claim if result is :approaching(times) { at <= times.early and steps.sum(step => step.used) > 0 }
+  claim if result is :approaching(times) { at <= times.early and steps.any(step => step.used > 0) }
 
   if headroom <= 0 { return :reached }
   learned = pattern else return :too_few_readings
-  approach = measure_approach(steps, learned) else return :not_approaching
-  times = walk_to(approach.milestones(F64(headroom)), learned, at) else return :too_distant
-  :approaching(times)
+  approach = measure_approach(steps, learned)
+  var times: Times? = none
+  if approach is some(found) {
+    times = walk_to(found.milestones(F64(headroom)), learned, at)
+  }
+
+  if surge_rate(steps, learned.cycle) is some(rate) {
+    times = allow_for_surge(times, F64(headroom), rate, at)
+  }
+
+  if times is some(found) { return :approaching(found) }
+  if approach is none { :not_approaching } else { :too_distant }
 }
 
 pub type Reorder =

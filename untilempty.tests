@@ -60,6 +60,18 @@ test "a tank that's no longer used gets no date" {
   expect forecast(readings, :falls_to(0)).outlook == :not_approaching
 }
 
+test "a leak brings the early time forward, even in quiet hours" {
+  result = forecast(draining(office_use(720) + [100, 100], 500), :falls_to(0))
+  (early, likely, _) = times_of(result)
+  expect early == hour(727) and likely > hour(820)
+  expect result.reorder(24h, hour(722)) == :overdue
+}
+
+test "a surge gets a date even if the level had been drifting away" {
+  result = forecast(draining(List.filled(720, -1) + [100, 100], 500), :falls_to(0))
+  expect times_of(result) == (hour(727), hour(727), none)
+}
+
 test "a level at or past its limit needs only one reading" {
   expect tank([0]).outlook == :reached
   expect tank([15, 5, -5]).outlook == :reached

@@ -71,7 +71,7 @@ fn Scatter.most_use(self, amount: F64) -> F64? {
   (amount + @spread / 2.0 + root) / (1.0 - @spread / @seen)
 }
 
-fn largest_setback(steps: [Step]) -> i128 {
+internal fn largest_setback(steps: [Step]) -> i128 {
   var largest: i128 = 0
   for step in steps { largest = max(largest, -step.used) }
   largest

@@ -31,6 +31,20 @@ pub fn walk_to(milestones: Milestones, pattern: Pattern, from: Moment) -> Times?
   Times { early, likely, late: walk.use_up(last - milestones.likely, pattern) }
 }
 
+// Brings the early time forward to when a surge would use up the headroom. If the pattern gave no
+// times, the surge is all there is to go on, so that's the likely time too.
+pub fn allow_for_surge(usual: Times?, headroom: F64, rate: F64, from: Moment) -> Times? {
+  require rate > 0.0
+  proved require if usual is some(times) { from <= times.early }
+  claim if result is some(times) { from <= times.early }
+
+  // Any wait that's clamped here is past the end of the calendar.
+  soonest = from + 1us * (headroom / rate * F64(1h.micros())).round().to_int_clamped(0, 1 << 60)
+  if soonest >= calendar_end { return usual }
+  times = usual else return Times { early: soonest, likely: soonest, late: none }
+  Times { ..times, early: min(times.early, soonest) }
+}
+
 // `left` is the use that remains before the next milestone.
 type Walk { at: Moment, left: F64, slack: F64 }
 
