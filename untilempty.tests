@@ -1,4 +1,4 @@
-import ./src/samples { draining, hour, hourly, office_use }
+import ./src/samples { berlin, draining, hour, hourly, office_use }
 
 fn times_of(result: Forecast) -> (Moment, Moment, Moment?) {
   :approaching(times) = result.outlook else panic("no times were given")
@@ -128,6 +128,42 @@ test "a level that keeps falling is never called safe" (history: List<(u16, u8, 
 
   if readings.size >= 3 {
     expect forecast(readings, :falls_to(0)).outlook is :approaching(_)
+  }
+}
+
+test "readings may span the whole calendar" {
+  readings = [
+    Reading { at: input.calendar_start, level: Int.max_value() },
+    Reading { at: hour(0), level: 0 },
+    Reading { at: input.calendar_end - 1us, level: -1 },
+  ]
+
+  expect forecast(readings, :falls_to(Int.min_value()), Cycle.daily(berlin())).outlook
+    == :too_distant
+}
+
+test "the same readings a cycle later give the same forecast a cycle later" (
+  moves: List<(u8, i8)>,
+  parts: u8,
+  part_length: u8,
+) {
+  unit = each(1us, 1m)
+  cycle = Cycle(Int(parts) + 1, unit * (Int(part_length) + 1))
+  var readings = hourly([2000])
+  for (gap, used) in moves {
+    last = readings[readings.size - 1]
+    readings.push(Reading { at: last.at + unit * (Int(gap) + 1), level: last.level - used })
+  }
+
+  shift = cycle.length()
+  shifted = readings.map(reading => Reading { ..reading, at: reading.at + shift })
+  (first, second) =
+    (forecast(readings, :falls_to(0), cycle), forecast(shifted, :falls_to(0), cycle))
+  if first.outlook is :approaching(times) {
+    expect times_of(second)
+      == (times.early + shift, times.likely + shift, times.late.map(late => late + shift))
+  } else {
+    expect second.outlook == first.outlook
   }
 }
 
