@@ -15,3 +15,21 @@
 4. I'm given no date when my level isn't approaching its limit.
 5. If I reorder by the moment that I'm given, my delivery arrives by the early time.
 6. If my level is already at its limit, I'm told so.
+
+## Other rules that a user would notice
+- A setback that's too small to be a refill cancels use, so jitter doesn't add up, and a part's rate
+  can be negative.
+- Unless the caller gives a size, a setback of over a quarter of the level's range (with the limit
+  counted in) is always a refill. A smaller one has to exceed one and a half usual moves, any jitter
+  that the gauge shows, and either eight usual moves or 2% of the range.
+- A sudden move toward the limit is use.
+- No rate is learned from a step that began at or past the limit, though the ledger has it.
+- A forecast needs two steps to learn from, so it needs at least three readings.
+- A reading that repeats the one before it exactly is accepted, and doesn't change the times.
+- A part of the cycle that was never watched gets the overall rate.
+- A part is busy if its rate is positive, and more than a tenth above the average.
+- Until three cycles have been seen, busy hours count as uncertainty, and widen the early and late
+  times.
+- A surge is use that's over one and a half times as fast as in each earlier period of its length.
+  If the level would have no date without it, it gives the likely time too, and there's no late one.
+- Times are counted from the last reading, so old readings may give times that have passed.

@@ -1,3 +1,90 @@
 # untilempty
 
-A Stet package that forecasts when a rising or falling level will reach its limit.
+A Stet package that forecasts when a rising or falling level will reach its limit, such as a disk
+that's filling or a tank that's draining. It separates ordinary use from sudden refills, learns which
+hours are busy, and walks that pattern forward to an early, a likely and a late time. It uses no
+ports, not even the clock.
+
+Add it to your program with `stet add PATH/TO/THIS/FOLDER local/untilempty`, and then:
+
+```stet
+import local/untilempty { Reading, forecast }
+
+fn main() {
+  monday = Moment.from_seconds(1_799_020_800)
+  liters = [400, 352, 299, 251, 900, 848, 801]
+  readings = List.filled_by(7, day => Reading { at: monday + 24h * day, level: liters[day] })
+
+  tank = forecast(readings, :falls_to(0))
+  Console.print("used {tank.ledger.total_used()}, refilled {tank.ledger.total_refilled()}")
+  if tank.outlook is :approaching(times) { Console.print("likely empty at {times.likely}") }
+
+  match tank.reorder(72h, now: readings[6].at) {
+    :due_by(deadline) => Console.print("order by {deadline}")
+    :overdue => Console.print("order now")
+    :not_needed => Console.print("no need to order")
+    :unknown => Console.print("take more readings")
+  }
+}
+```
+
+```text
+used 248, refilled 649
+likely empty at 2027-01-26T03:34:50.322581Z
+order by 2027-01-22T05:15:58.723140Z
+```
+
+[demo/main.stet](demo/main.stet) is a longer example, which charts a bakery's busy hours.
+
+## What goes in
+
+`forecast(readings, limit, cycle, smallest_refill)` needs only its first two arguments.
+
+| Argument | What it is |
+|-|-|
+| `readings` | Times and whole-number levels, oldest first, at any spacing. For a fractional gauge, pick a smaller unit: `whole_units(41.73, 1000)` is 41730. The call fails with `BadReading` if a time is out of order, has two different levels, or is outside the years 0 to 9999. |
+| `limit` | `:falls_to(level)` or `:rises_to(level)`. |
+| `cycle` | `Cycle.daily()`, which is the default, `Cycle.weekly()`, or your own, such as `Cycle(3, 8h, offset: 6h)` for three shifts. Each is in UTC unless you pass it a `time_zone`, whose clock changes it then follows. |
+| `smallest_refill` | The smallest move away from the limit, from one reading to the next, that's a refill. A disk's cleanup is a refill too. By default it's worked out from the readings, so set it if you know it, and above all if your top-ups are small. |
+
+## What comes out
+
+| Part of a `Forecast` | What it has |
+|-|-|
+| `outlook` | `:approaching(times)`, with `early`, `likely` and `late`. `late` is none if the limit may well never be reached. Otherwise there's no date, and it's `:reached`, `:not_approaching`, `:too_distant` (after the year 9999) or `:too_few_readings`. |
+| `reorder(delay, now)` | `:due_by(moment)`, the last moment at which an order arrives by the early time, or `:overdue`, `:not_needed` or `:unknown`. |
+| `ledger` | The `steps` between readings, `refills()`, `total_used()`, `total_refilled()`, and the `smallest_refill` that was applied. |
+| `pattern` | The use per hour in each part of the cycle as `rates`, with `busy_parts()`, `average_rate()`, `expected_use(from, to)`, and `since`, the oldest reading that it was learned from. |
+
+## How far to trust it
+
+- The times suppose that there are no more refills or cleanups.
+- The limit should come before the early time about once in 20 forecasts, and after the late time as
+  often. Of simulated tanks, 3% to 5% ran dry before the early time, or 7% if use came in rare bursts.
+- A clear change of pace replaces the old pattern once it has lasted three cycles or more. A sudden
+  surge, such as a leak, brings the early time forward at once. Seasons aren't foreseen.
+- Only changes in level can be seen. So whatever is used between the two readings around a refill is
+  missing from both totals, and a refill that's used up between two readings is missed altogether.
+- Every reading is believed. Drop any that you know are faulty, since a gauge that reads 0 for a
+  moment looks like a great deal of use and then a refill.
+
+## What's proved
+
+For every call that returns:
+
+- A setback of at least the smallest refill is recorded as a refill and as no use, never as negative
+  use, and no rate is learned from it. Every other move is recorded as use.
+- Use and refills account exactly for the change in level, in each step and in total.
+- The last reading and the early, likely and late times are in that order.
+- A level that never moved toward its limit gets no date.
+- The outlook is `:reached` exactly when the last reading is at or past the limit.
+- The moment to reorder is exactly one delivery before the early time. Once that has passed, or the
+  limit is reached, the answer is `:overdue`.
+- Readings are refused for the three reasons above, and no others.
+
+The rest is only tested: choosing the smallest refill, the rates, the times themselves, changes of
+pace, surges, and giving no date to a level that has stopped or only jitters. A handful of jittery
+readings can line up by chance and get a date. That a call ends without a panic is only tested too.
+
+A negative delay, a `smallest_refill` or `per_unit` below 1, and a cycle that's empty or longer than
+a Duration are the caller's mistakes. They're checked at run time, and panic.
