@@ -52,7 +52,7 @@ data Straddle { used: F64, spans: List<Span> }
 // still find the busy hours, and one long gap doesn't smear use into the nights.
 pub fn learn(steps: [Step], cycle: Cycle) -> Pattern {
   require not steps.is_empty(), steps.all(step => step.from < step.to)
-  proved require every step in steps { not step.is_refill() }
+  proved require every step in steps { step.refilled <= 0 }
 
   var watched = List.filled(cycle.parts, 0.0), settled_use = List.filled(cycle.parts, 0.0)
   var straddles = List<Straddle>()

@@ -1,4 +1,7 @@
-import ./samples { hour, hourly }
+import ./samples { hour, hourly, moment }
+
+expect calendar_start == moment("0000-01-01T00:00:00Z")
+expect calendar_end == moment("9999-12-31T23:59:59Z") + 1s
 
 expect Limit.falls_to(10).headroom(35) == 25
 expect Limit.rises_to(100).headroom(35) == 65
