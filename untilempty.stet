@@ -48,10 +48,19 @@ pub fn forecast(
 ) -> Forecast fails BadReading {
   require (smallest_refill else 1) >= 1
   claim succeeds == are_acceptable(readings)
+  claim if fails refusal { refusal.is_first_fault_in(readings) }
   claim if succeeds { result.ledger.explains(readings, limit) }
   claim if succeeds { result.ledger.balances(readings, limit) }
   claim if succeeds {
     every step in result.ledger.steps { step.refilled == 0 or step.used == 0 }
+  }
+
+  // The list of refills adds up to their total, and has nothing that's too small or that was use.
+  claim if succeeds {
+    result.ledger.refills().sum(step => step.refilled) == result.ledger.total_refilled()
+      and every step in result.ledger.refills() {
+        step.used == 0 and step.refilled >= result.ledger.smallest_refill >= 1
+      }
   }
 
   claim if succeeds and smallest_refill is some(size) { result.ledger.smallest_refill == size }

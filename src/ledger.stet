@@ -50,7 +50,11 @@ pub fn Ledger.total_refilled(self) -> i128 {
   @steps.sum(step => step.refilled)
 }
 
-pub fn Ledger.refills(self) -> List<Step> { @steps.filter(step => step.is_refill()) }
+pub fn Ledger.refills(self) -> List<Step> {
+  claim result == @steps.filter(step => step.refilled > 0)
+
+  @steps.filter(step => step.is_refill())
+}
 
 // The claims measure the level for themselves, so that they'd catch a slip in `headroom`.
 pub spec fn moved_toward(limit: Limit, before: Reading, after: Reading) -> Int {

@@ -34,6 +34,7 @@ pub BadReading is Shown {
 // back, sorting would shuffle two runs of readings together and make up refills.
 pub fn check_readings(readings: [Reading]) fails BadReading {
   claim succeeds == are_acceptable(readings)
+  claim if fails refusal { refusal.is_first_fault_in(readings) }
 
   for index, reading in readings {
     if not (calendar_start <= reading.at < calendar_end) {
@@ -53,5 +54,18 @@ pub spec fn are_acceptable(readings: [Reading]) -> Bool {
   every i, reading in readings {
     calendar_start <= reading.at < calendar_end
       and (i == 0 or readings[i - 1].at < reading.at or readings[i - 1] == reading)
+  }
+}
+
+// Nothing is wrong before the reading that's named, and that one has the flaw that's named.
+pub spec fn BadReading.is_first_fault_in(self, readings: [Reading]) -> Bool {
+  if not (0 <= @index < readings.size and are_acceptable(readings[..@index])) { return false }
+  reading = readings[@index]
+  if reading.at < calendar_start or reading.at >= calendar_end { return @flaw is :outside_calendar }
+  previous = readings[..@index].last() else return false
+  match @flaw {
+    :outside_calendar => false
+    :out_of_order => reading.at < previous.at
+    :conflicting => reading.at == previous.at and reading.level != previous.level
   }
 }

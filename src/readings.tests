@@ -29,5 +29,11 @@ test "a bad reading is named" {
   panic("the reading was accepted")
 }
 
+test "the first of several bad readings is named" {
+  readings = hourly([9, 8]) + hourly([7]) + [Reading { at: calendar_end, level: 6 }]
+  expect check_readings(readings) fails BadReading { index: 2, flaw: :out_of_order }
+  expect check_readings(readings[3..]) fails BadReading { index: 0, flaw: :outside_calendar }
+}
+
 expect "{BadReading { index: 2, flaw: :out_of_order }}"
   == "the reading at index 2 is earlier than the one before it"
