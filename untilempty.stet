@@ -14,6 +14,7 @@ import ./src/walk { allow_for_surge, walk_to }
 
 pub type Reading = input.Reading
 pub type Limit = input.Limit
+pub type Amount = input.Amount
 pub type BadReading = input.BadReading
 pub type Flaw = input.Flaw
 pub type Cycle = cycles.Cycle
@@ -101,7 +102,7 @@ fn ordinary_steps(steps: [Step], readings: [Reading], limit: Limit) -> List<Step
   ordinary
 }
 
-fn outlook_from(at: Moment, headroom: i128, steps: [Step], pattern: Pattern?) -> Outlook {
+fn outlook_from(at: Moment, headroom: Amount, steps: [Step], pattern: Pattern?) -> Outlook {
   claim (result is :reached) == (headroom <= 0)
   claim if result is :approaching(times) { at <= times.early and steps.any(step => step.used > 0) }
 

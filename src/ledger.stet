@@ -1,5 +1,5 @@
 // Separates ordinary use from refills. A disk's cleanup is a refill too, since it gives room back.
-import ./readings { Limit, Reading }
+import ./readings { Amount, Limit, Reading }
 
 // What happened between one reading and the next.
 pub data Step {
@@ -8,8 +8,8 @@ pub data Step {
 
   // How far the level moved toward its limit. A setback that's too small to be a refill makes this
   // negative, so that a gauge's jitter cancels out and doesn't pile up as use.
-  used: i128,
-  refilled: i128,
+  used: Amount,
+  refilled: Amount,
 }
 
 pub fn Step.is_refill(self) -> Bool { @refilled > 0 }

@@ -6,11 +6,16 @@ pub const calendar_end = Moment.from_seconds(253_402_300_800)
 
 pub data Reading { at: Moment, level: Int }
 
+// How far one level is from another, which may not fit in an Int. No list is long enough for a sum
+// of these to overflow.
+pub type Amount = i128 where -widest_move <= it <= widest_move
+pub const widest_move: i128 = (1 << 64) - 1
+
 // A tank's level falls to its limit, and a disk's rises to it.
 pub type Limit = falls_to(Int) | rises_to(Int)
 
 // Returns how much can be used before the limit is reached. It's negative past the limit.
-pub fn Limit.headroom(self, level: Int) -> i128 {
+pub fn Limit.headroom(self, level: Int) -> Amount {
   match self {
     :falls_to(floor) => i128(level) - i128(floor)
     :rises_to(ceiling) => i128(ceiling) - i128(level)

@@ -1,5 +1,5 @@
 // Works out how large a setback has to be to count as a refill, when the caller hasn't said.
-import ./readings { Limit, Reading }
+import ./readings { Amount, Limit, Reading, widest_move }
 
 // A gauge jitters if at least one in this many of its moves is a small setback.
 const jitter_odds = 8
@@ -13,10 +13,13 @@ const jitter_reach = 12
 const trifle_moves = 8
 const trifle_percent = 2
 
+// The difference between two headrooms.
+type Gain = i128 where -2 * widest_move <= it <= 2 * widest_move
+
 pub fn smallest_refill(readings: [Reading], limit: Limit) -> i128 {
   claim result >= 1
 
-  headrooms = readings.map(reading => limit.headroom(reading.level))
+  headrooms: List<Amount> = readings.map(reading => limit.headroom(reading.level))
 
   // Refills that come every other reading look just like jitter. But no usable gauge jitters over a
   // quarter of its range, and a tank whose refills were missed would seem to last forever.
@@ -24,11 +27,12 @@ pub fn smallest_refill(readings: [Reading], limit: Limit) -> i128 {
   min(largest_ordinary_setback(headrooms, range), range / 4) + 1
 }
 
-fn largest_ordinary_setback(headrooms: [i128], range: i128) -> i128 {
+fn largest_ordinary_setback(headrooms: [Amount], range: i128) -> i128 {
+  require 0 <= range <= 2 * widest_move
   claim result >= 0
 
   // A coarse gauge mostly stands still, which says nothing about the size of its moves.
-  var gains = List<i128>()
+  var gains = List<Gain>()
   for i in 1..headrooms.size {
     if headrooms[i] != headrooms[i - 1] { gains.push(headrooms[i] - headrooms[i - 1]) }
   }
@@ -46,8 +50,9 @@ fn largest_ordinary_setback(headrooms: [i128], range: i128) -> i128 {
 }
 
 // Of two middle sizes this takes the smaller, so that one refill stands out beside one step of use.
-fn median_size(moves: [i128]) -> i128? {
+fn median_size(moves: [Gain]) -> Gain? {
   claim if result is some(size) { size >= 0 }
 
-  moves.map(move => max(move, -move)).sorted().get((moves.size - 1) / 2)
+  sizes: List<Gain> = moves.map(move => max(move, -move))
+  sizes.sorted().get((moves.size - 1) / 2)
 }
