@@ -2,6 +2,8 @@
 
 pub module
 
+must not panic
+
 import ./src/changes { forget_old_habits }
 import ./src/cycle as cycles
 import ./src/ledger as ledgers { moved_toward, separate }
@@ -76,7 +78,11 @@ pub fn forecast(
   claim if succeeds and never_nears(readings, limit) { result.outlook is not :approaching(_) }
 
   check_readings(readings)
-  threshold = smallest_refill.map(size => i128(size)) else refills.smallest_refill(readings, limit)
+  threshold = match smallest_refill {
+    some(size) => i128(size)
+    none => refills.smallest_refill(readings, limit)
+  }
+
   ledger = separate(readings, limit, threshold)
   var steps = ordinary_steps(ledger.steps, readings, limit)
   forget_old_habits(edit steps, cycle)
@@ -91,7 +97,9 @@ pub fn forecast(
 // of no use would make the forecast late.
 fn ordinary_steps(steps: [Step], readings: [Reading], limit: Limit) -> List<Step> {
   require steps.size <= readings.size
-  claim every step in result { steps.has(step) and not step.is_refill() }
+  claim every step in result {
+    steps.has(step) and not step.is_refill() and step.from < step.to
+  }
 
   var ordinary = List<Step>()
   for i, step in steps {
@@ -103,6 +111,7 @@ fn ordinary_steps(steps: [Step], readings: [Reading], limit: Limit) -> List<Step
 }
 
 fn outlook_from(at: Moment, headroom: Amount, steps: [Step], pattern: Pattern?) -> Outlook {
+  require pattern is none or steps.size >= 2
   claim (result is :reached) == (headroom <= 0)
   claim if result is :approaching(times) { at <= times.early and steps.any(step => step.used > 0) }
 

@@ -19,21 +19,29 @@ pub fn forget_old_habits(edit steps: List<Step>, cycle: Cycle) {
 
   var periods = periods_of(steps, cycle.length())
   while clearest_change(periods) is some(first) {
+    since = periods[first].from
     periods.remove_range(0, first)
-    steps.retain(step => step.from >= periods[0].from)
+    steps.retain(step => step.from >= since)
   }
 }
 
 // Returns the position of the first period after the clearest change of pace, if any is clear.
 fn clearest_change(periods: [Period]) -> Int? {
+  claim if result is some(first) { habit_cycles <= first <= periods.size - habit_cycles }
+
   var earlier: List<Pace> = [], pace = Pace {}
-  for period in periods {
+  for i, period in periods {
+    invariant pace.count == i and earlier.size == i
+    invariant every k in 0..earlier.size { earlier[k].count == k }
+
     earlier.push(pace)
     pace.add(period)
   }
 
   var later = Pace {}, clearest: Int? = none, widest = change_errors
   for first in reverse habit_cycles..periods.size {
+    invariant later.count == periods.size - first
+
     later.add(periods[first])
     if later.count < habit_cycles { continue }
     gap = errors_apart(earlier[first], later)
@@ -48,6 +56,8 @@ fn clearest_change(periods: [Period]) -> Int? {
 
 // The larger variance stands for both, so that a lull between rare bursts isn't taken for a change.
 fn errors_apart(a: Pace, b: Pace) -> F64 {
+  require a.count >= 2, b.count >= 2
+
   rounding = rounding_variance * F64(a.count + b.count) / (a.hours + b.hours)
   variance = max(a.variance(), b.variance()) + rounding
   (a.rate - b.rate).abs() / (variance / a.hours + variance / b.hours).sqrt()

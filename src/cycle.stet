@@ -36,9 +36,15 @@ pub fn Cycle.weekly(take time_zone: Zone = Zone.new_utc()) -> Cycle { Cycle(168,
 pub fn Cycle.length(self) -> Duration { @part_length * @parts }
 
 // Returns the part that a time falls in, counting from 0.
-pub fn Cycle.part_at(self, at: Moment) -> Int { @position(at) / @part_length }
+pub fn Cycle.part_at(self, at: Moment) -> Int {
+  claim 0 <= result < @parts
+
+  @position(at) / @part_length
+}
 
 fn Cycle.position(self, at: Moment) -> Duration {
+  claim 0s <= result < @length()
+
   local = at - first_monday + 1s * @time_zone.offset_at(at).seconds
   1us * (local.micros() - @offset.micros()).floor_mod(@length().micros())
 }
@@ -48,6 +54,8 @@ internal data Span { part: Int, length: Duration }
 
 // Returns the first clock change after `from`, or `to` if that comes sooner.
 internal fn Cycle.steady_until(self, from: Moment, to: Moment) -> Moment {
+  claim if from < to { from < result <= to }
+
   min(@time_zone.next_change(from) else to, to)
 }
 
@@ -56,6 +64,7 @@ internal fn Cycle.steady_until(self, from: Moment, to: Moment) -> Moment {
 internal fn Cycle.first_span(self, from: Moment, to: Moment) -> Span {
   require from < to
   claim 0s < result.length <= to - from
+  claim 0 <= result.part < @parts
 
   position = @position(from)
   elapsed = 1us * position.micros().floor_mod(@part_length.micros())
@@ -65,6 +74,8 @@ internal fn Cycle.first_span(self, from: Moment, to: Moment) -> Span {
 // Divides a stretch of time among the parts. Whole cycles are counted together, so a long gap
 // between readings costs no more than a short one. A part may be listed more than once.
 internal fn Cycle.spans(self, from: Moment, to: Moment) -> List<Span> {
+  claim result.all(span => 0 <= span.part < @parts)
+
   var spans = List<Span>(), at = from
   while at < to {
     until = @steady_until(at, to)

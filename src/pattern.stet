@@ -36,7 +36,11 @@ pub fn Pattern.expected_use(self, from: Moment, to: Moment) -> F64 {
   @cycle.spans(from, to).sum(span => @use_in(span))
 }
 
-internal fn Pattern.use_in(self, span: Span) -> F64 { @rates[span.part] * hours(span.length) }
+internal fn Pattern.use_in(self, span: Span) -> F64 {
+  require 0 <= span.part < @cycle.parts
+
+  @rates[span.part] * hours(span.length)
+}
 
 internal fn hours(length: Duration) -> F64 { length.float_seconds() / 3600.0 }
 
@@ -51,8 +55,8 @@ data Straddle { used: F64, spans: List<Span> }
 // time, and then again and again by the rates so far. So sparse readings at varied times of day
 // still find the busy hours, and one long gap doesn't smear use into the nights.
 pub fn learn(steps: [Step], cycle: Cycle) -> Pattern {
-  require not steps.is_empty(), steps.all(step => step.from < step.to)
-  proved require every step in steps { step.refilled <= 0 }
+  require not steps.is_empty()
+  proved require every step in steps { step.from < step.to and step.refilled <= 0 }
 
   var watched = List.filled(cycle.parts, 0.0), settled_use = List.filled(cycle.parts, 0.0)
   var straddles = List<Straddle>()
@@ -85,6 +89,9 @@ pub fn learn(steps: [Step], cycle: Cycle) -> Pattern {
 
 // Returns each part's share of the steps' use, which is larger where its rate is higher.
 fn share_out(straddles: [Straddle], rates: [F64]) -> List<F64> {
+  require straddles.all(straddle => straddle.spans.all(span => 0 <= span.part < rates.size))
+  claim result.size == rates.size
+
   average = rates.sum(rate => max(rate, 0.0)) / F64(rates.size)
   weights = rates.map(rate => if average > 0.0 { max(rate / average, idle_weight) } else { 1.0 })
   var shares = List.filled(rates.size, 0.0)

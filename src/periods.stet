@@ -28,15 +28,25 @@ internal fn periods_of(steps: [Step], length: Duration) -> List<Period> {
 }
 
 // The running mean and variance of periods' rates, weighted by their hours (Welford's method).
-internal data Pace { count: Int = 0, hours: F64 = 0.0, rate: F64 = 0.0, squares: F64 = 0.0 }
+internal data Pace { count: Size = 0, hours: F64 = 0.0, rate: F64 = 0.0, squares: F64 = 0.0 }
 
 internal fn Pace.new(periods: [Period]) -> Pace {
+  claim result.count == periods.size
+
   var pace = Pace {}
-  for period in periods { pace.add(period) }
+  for i, period in periods {
+    invariant pace.count == i
+
+    pace.add(period)
+  }
+
   pace
 }
 
 internal fn Pace.add(edit self, period: Period) {
+  require @count < 1 << 56
+  claim @count == old @count + 1
+
   surprise = period.rate() - @rate
   share = period.hours / (@hours + period.hours)
   @squares += surprise * surprise * share * @hours

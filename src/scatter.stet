@@ -23,11 +23,13 @@ pub type Scatter {
 // Returns none if the steps don't show that the level is approaching its limit.
 pub fn measure_approach(steps: [Step], pattern: Pattern) -> Scatter? {
   require steps.size >= 2
-  claim if result is not none { steps.sum(step => step.used) > 0 }
+  claim if result is not none {
+    steps.sum(step => step.used) > 0 and pattern.average_rate() > 0.0
+  }
 
   used = steps.sum(step => step.used)
   rate = pattern.average_rate()
-  if used <= 0 or rate <= 0.0 { return none }
+  if not (used > 0 and rate > 0.0) { return none }
 
   var periods = periods_of(steps, pattern.cycle.length())
   if periods.size < fewest_cycles {

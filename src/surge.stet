@@ -13,20 +13,25 @@ const fewest_earlier = 4
 // Returns the use per hour of a surge that the steps end in. It looks at the last part's worth of
 // time, then at twice that, and so on.
 pub fn surge_rate(steps: [Step], cycle: Cycle) -> F64? {
-  claim if result is not none { steps.any(step => step.used > 0) }
+  claim if result is some(rate) { rate > 0.0 and steps.any(step => step.used > 0) }
 
   if steps.all(step => step.used <= 0) { return none }
 
   // Jitter at both ends of a period, and rounding, could add this much to its use.
   margin = F64(2 * largest_setback(steps) + 1)
-  var rates = List<F64>(), length = cycle.part_length
+  var fastest = 0.0, length = cycle.part_length
   loop {
     periods = periods_of(steps, length)
-    if periods.size < fewest_earlier + 2 { return rates.max_by(rate => rate) }
+    if periods.size < fewest_earlier + 2 {
+      return if fastest > 0.0 { fastest } else { none }
+    }
 
     // The period before the latest is left out, since the surge may have begun in it.
     latest = periods[periods.size - 1]
-    if outpaces(latest, periods[..periods.size - 2], margin) { rates.push(latest.rate()) }
+    if outpaces(latest, periods[..periods.size - 2], margin) {
+      fastest = max(fastest, latest.rate())
+    }
+
     length *= 2
   }
 }

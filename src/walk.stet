@@ -21,7 +21,7 @@ pub data Milestones { early: F64, likely: F64, late: F64? }
 // Returns none if the likely time is past the end of the calendar. One walk passes all three
 // milestones and never turns back, which keeps the times in order however the floats round.
 pub fn walk_to(milestones: Milestones, pattern: Pattern, from: Moment) -> Times? {
-  require pattern.average_rate() > 0.0
+  proved require pattern.average_rate() > 0.0
   claim if result is some(times) { from <= times.early }
 
   var walk = Walk { at: from, left: 0.0, slack: milestones.likely * tolerance }
@@ -34,7 +34,7 @@ pub fn walk_to(milestones: Milestones, pattern: Pattern, from: Moment) -> Times?
 // Brings the early time forward to when a surge would use up the headroom. If the pattern gave no
 // times, the surge is all there is to go on, so that's the likely time too.
 pub fn allow_for_surge(usual: Times?, headroom: F64, rate: F64, from: Moment) -> Times? {
-  require rate > 0.0
+  proved require rate > 0.0
   proved require if usual is some(times) { from <= times.early }
   claim if result is some(times) { from <= times.early }
 
