@@ -3,6 +3,7 @@
 pub module
 
 must not panic
+must terminate
 
 import ./src/changes { forget_old_habits }
 import ./src/cycle as cycles

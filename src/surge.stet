@@ -20,11 +20,13 @@ pub fn surge_rate(steps: [Step], cycle: Cycle) -> F64? {
   // Jitter at both ends of a period, and rounding, could add this much to its use.
   margin = F64(2 * largest_setback(steps) + 1)
   var fastest = 0.0, length = cycle.part_length
-  loop {
+  history = steps[steps.size - 1].to - steps[0].from
+  while length < history {
+    invariant length > 0s
+    decreases (history - length).micros()
+
     periods = periods_of(steps, length)
-    if periods.size < fewest_earlier + 2 {
-      return if fastest > 0.0 { fastest } else { none }
-    }
+    if periods.size < fewest_earlier + 2 { break }
 
     // The period before the latest is left out, since the surge may have begun in it.
     latest = periods[periods.size - 1]
@@ -34,6 +36,8 @@ pub fn surge_rate(steps: [Step], cycle: Cycle) -> F64? {
 
     length *= 2
   }
+
+  if fastest > 0.0 { fastest } else { none }
 }
 
 fn outpaces(latest: Period, earlier: [Period], margin: F64) -> Bool {

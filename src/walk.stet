@@ -56,33 +56,37 @@ fn Walk.use_up(edit self, amount: F64, pattern: Pattern) -> Moment? {
 
   @left += amount
   while not @has_arrived() {
+    decreases max((calendar_end - @at).micros(), 0)
+
     if @at >= calendar_end { return none }
     until = pattern.cycle.steady_until(@at, calendar_end)
-    closest = @go_by_parts(min(@at + pattern.cycle.length(), until), pattern)
-    if not @has_arrived() { @skip_cycles(closest - @slack, until, pattern) }
+    closest = @go_by_parts(min(@at + pattern.cycle.length(), until), pattern) else break
+    @skip_cycles(closest - @slack, until, pattern)
   }
 
   @at
 }
 
-// Goes to `until`, or to the milestone if that's sooner. Returns the least that was left on the
-// way, which isn't at the end if some rates are negative.
-fn Walk.go_by_parts(edit self, until: Moment, pattern: Pattern) -> F64 {
+// Stops and returns none at the milestone. Otherwise it goes to `until`, and returns the least that
+// was left on the way, which isn't at the end if some rates are negative.
+fn Walk.go_by_parts(edit self, until: Moment, pattern: Pattern) -> F64? {
   claim old @at <= @at
+  claim if result is not none { until <= @at }
 
   var closest = @left
-  while @at < until and not @has_arrived() {
+  while @at < until {
     span = pattern.cycle.first_span(@at, until)
     if pattern.use_in(span) > @left {
       // This is clamped because a long span's microseconds may round up as a float.
       needed = F64(span.length.micros()) * @left / pattern.use_in(span)
       @at += 1us * needed.round().to_int_clamped(0, span.length.micros())
       @left = 0.0
-    } else {
-      @at += span.length
-      @left -= pattern.use_in(span)
+      return none
     }
 
+    @at += span.length
+    @left -= pattern.use_in(span)
+    if @has_arrived() { return none }
     closest = min(closest, @left)
   }
 
