@@ -68,6 +68,14 @@ pub fn forecast(
   }
 
   claim if succeeds and smallest_refill is some(size) { result.ledger.smallest_refill == size }
+  claim if succeeds and smallest_refill is none {
+    every low: Int, high: Int {
+      if refills.stays_between(readings, limit, low, high) {
+        result.ledger.smallest_refill <= (high - low) / 4 + 1
+      }
+    }
+  }
+
   claim if succeeds {
     (result.outlook is :reached) == ends_at_limit(readings, limit)
   }

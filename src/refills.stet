@@ -19,6 +19,11 @@ type Gain = i128 where -2 * widest_move <= it <= 2 * widest_move
 pub fn smallest_refill(readings: [Reading], limit: Limit) -> i128 {
   claim result >= 1
 
+  // However the gauge behaves, a setback of over a quarter of the level's range is a refill.
+  claim every low: Int, high: Int {
+    if stays_between(readings, limit, low, high) { result <= (high - low) / 4 + 1 }
+  }
+
   headrooms: List<Amount> = readings.map(reading => limit.headroom(reading.level))
 
   // Refills that come every other reading look just like jitter. But no usable gauge jitters over a
@@ -55,4 +60,14 @@ fn median_size(moves: [Gain]) -> Gain? {
 
   sizes: List<Gain> = moves.map(move => max(move, -move))
   sizes.sorted().get((moves.size - 1) / 2)
+}
+
+// The limit and all of the levels are from `low` to `high`.
+pub spec fn stays_between(readings: [Reading], limit: Limit, low: Int, high: Int) -> Bool {
+  bound = match limit {
+    :falls_to(floor) => floor
+    :rises_to(ceiling) => ceiling
+  }
+
+  low <= bound <= high and every reading in readings { low <= reading.level <= high }
 }
