@@ -8,6 +8,7 @@ must terminate
 import ./src/changes { forget_old_habits }
 import ./src/cycle as cycles
 import ./src/ledger as ledgers { moved_toward, separate }
+import ./src/ordinary { ordinary_among, ordinary_steps }
 import ./src/pattern as patterns { learn }
 import ./src/readings as input { are_acceptable, check_readings }
 import ./src/refills
@@ -80,6 +81,13 @@ pub fn forecast(
     (result.outlook is :reached) == ends_at_limit(readings, limit)
   }
 
+  // Two steps of ordinary use are always enough, however much history is forgotten.
+  claim if succeeds {
+    too_few = ordinary_among(result.ledger.steps, readings, limit).size < 2
+    (result.pattern is none) == too_few
+      and (result.outlook is :too_few_readings) == (too_few and not ends_at_limit(readings, limit))
+  }
+
   claim if succeeds and result.outlook is :approaching(times) {
     readings.last() is some(last) and last.at <= times.early
   }
@@ -101,27 +109,10 @@ pub fn forecast(
   Forecast { outlook, ledger, pattern }
 }
 
-// Returns the steps that show how fast the level is used. A refill hides whatever was used around
-// it, and a tank that's already empty can't show how much was wanted, so counting either as a time
-// of no use would make the forecast late.
-fn ordinary_steps(steps: [Step], readings: [Reading], limit: Limit) -> List<Step> {
-  require steps.size <= readings.size
-  claim every step in result {
-    steps.has(step) and not step.is_refill() and step.from < step.to
-  }
-
-  var ordinary = List<Step>()
-  for i, step in steps {
-    had_room = limit.headroom(readings[i].level) > 0
-    if had_room and not step.is_refill() and step.from < step.to { ordinary.push(step) }
-  }
-
-  ordinary
-}
-
 fn outlook_from(at: Moment, headroom: Amount, steps: [Step], pattern: Pattern?) -> Outlook {
   require pattern is none or steps.size >= 2
   claim (result is :reached) == (headroom <= 0)
+  claim (result is :too_few_readings) == (headroom > 0 and pattern is none)
   claim if result is :approaching(times) { at <= times.early and steps.any(step => step.used > 0) }
 
   if headroom <= 0 { return :reached }
@@ -184,10 +175,7 @@ pub fn whole_units(measured: F64, per_unit: Int) -> Int? {
 
 pub spec fn ends_at_limit(readings: [Reading], limit: Limit) -> Bool {
   last = readings.last() else return false
-  match limit {
-    :falls_to(floor) => last.level <= floor
-    :rises_to(ceiling) => last.level >= ceiling
-  }
+  limit.is_reached_by(last)
 }
 
 pub spec fn never_nears(readings: [Reading], limit: Limit) -> Bool {

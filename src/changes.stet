@@ -1,7 +1,8 @@
 // Notices when use has changed, so that an old habit doesn't hide a new one.
 import ./cycle { Cycle }
 import ./ledger { Step }
-import ./periods { Pace, Period, periods_of }
+import ./ordinary { are_in_order }
+import ./periods { Pace, Period, leaves_room, periods_of }
 
 // A pace has to hold for this many cycles to be a habit, so a weekend isn't one.
 const habit_cycles = 3
@@ -15,14 +16,47 @@ const rounding_variance = 1.0 / 6.0
 
 // Drops the steps from before the latest lasting change of pace.
 pub fn forget_old_habits(edit steps: List<Step>, cycle: Cycle) {
-  claim every step in steps { (old steps).has(step) }
+  proved require are_in_order(steps)
+  claim keeps_recent(old steps, steps, cycle)
 
-  var periods = periods_of(steps, cycle.length())
+  if latest_change(steps, cycle) is some(since) { forget_until(edit steps, since) }
+}
+
+// Only the oldest steps are forgotten. The last two are kept, and so are the last three cycles.
+pub spec fn keeps_recent(steps: [Step], kept: [Step], cycle: Cycle) -> Bool {
+  forgotten = steps.size - kept.size
+  min(steps.size, 2) <= kept.size <= steps.size
+    and kept == steps[forgotten..]
+    and every i in 0..forgotten { not is_recent(steps[i], steps, cycle) }
+}
+
+// At least part of the step is in the last three cycles of `steps`.
+pub spec fn is_recent(step: Step, steps: [Step], cycle: Cycle) -> Bool {
+  steps.last() is some(last) and (last.to - step.to).micros() < 3 * cycle.length().micros()
+}
+
+fn forget_until(edit steps: List<Step>, since: Moment) {
+  steps.remove_range(0, steps.find_where(step => step.to > since) else steps.size)
+}
+
+// Returns when the latest lasting change of pace came, if one is clear.
+fn latest_change(steps: [Step], cycle: Cycle) -> Moment? {
+  proved require are_in_order(steps)
+  claim if result is some(since) { leaves_room(since, habit_cycles, steps, cycle.length()) }
+
+  var periods = periods_of(steps, cycle.length()), since: Moment? = none
   while clearest_change(periods) is some(first) {
+    invariant every i, period in periods {
+      leaves_room(period.from, periods.size - i, steps, cycle.length())
+    }
+
+    invariant if since is some(at) { leaves_room(at, habit_cycles, steps, cycle.length()) }
+
     since = periods[first].from
     periods.remove_range(0, first)
-    steps.retain(step => step.from >= since)
   }
+
+  since
 }
 
 // Returns the position of the first period after the clearest change of pace, if any is clear.

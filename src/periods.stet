@@ -1,5 +1,6 @@
 // Adds steps up into longer periods, to compare one stretch of history with another.
 import ./ledger { Step }
+import ./ordinary { are_in_order }
 import ./pattern { hours_in, used_in }
 
 // `hours` leaves out the time between steps, such as refills, when use couldn't be seen.
@@ -16,8 +17,22 @@ internal fn Period.rate(self) -> F64 { @used / @hours }
 // Returns periods of at least this length, oldest first. They're counted back from the latest step,
 // so any steps that are left over are the oldest.
 internal fn periods_of(steps: [Step], length: Duration) -> List<Period> {
+  // Each period takes up at least one step, and at least its length.
+  claim result.size <= steps.size
+  claim if are_in_order(steps) {
+    every i, period in result { leaves_room(period.from, result.size - i, steps, length) }
+  }
+
   var periods = List<Period>(), end = steps.size
   for first in reverse 0..steps.size {
+    invariant first <= end <= steps.size - periods.size
+    invariant if are_in_order(steps) {
+      (end == 0
+          or length.micros() * periods.size
+            <= (steps[steps.size - 1].to - steps[end - 1].to).micros())
+        and every i, period in periods { leaves_room(period.from, i + 1, steps, length) }
+    }
+
     if steps[end - 1].to - steps[first].from >= length {
       periods.push(Period(steps[first..end]))
       end = first
@@ -25,6 +40,13 @@ internal fn periods_of(steps: [Step], length: Duration) -> List<Period> {
   }
 
   periods.reversed()
+}
+
+// `from` is early enough for `count` periods to fit in the rest of the steps.
+internal spec fn leaves_room(from: Moment, count: Int, steps: [Step], length: Duration) -> Bool {
+  1 <= count <= steps.size
+    and from <= steps[steps.size - count].from
+    and length.micros() * count <= (steps[steps.size - 1].to - from).micros()
 }
 
 // The running mean and variance of periods' rates, weighted by their hours (Welford's method).

@@ -74,3 +74,10 @@ pub spec fn BadReading.is_first_fault_in(self, readings: [Reading]) -> Bool {
     :conflicting => reading.at == previous.at and reading.level != previous.level
   }
 }
+
+pub spec fn Limit.is_reached_by(self, reading: Reading) -> Bool {
+  match self {
+    :falls_to(floor) => reading.level <= floor
+    :rises_to(ceiling) => reading.level >= ceiling
+  }
+}
