@@ -14,6 +14,7 @@ import ./src/readings as input { are_acceptable, check_readings }
 import ./src/refills
 import ./src/scatter { measure_approach }
 import ./src/surge { surge_rate }
+import ./src/trend { is_at_farthest, later_steps_are_at_farthest }
 import ./src/walk { allow_for_surge, walk_to }
 
 pub type Reading = input.Reading
@@ -93,6 +94,9 @@ pub fn forecast(
   }
 
   claim if succeeds and never_nears(readings, limit) { result.outlook is not :approaching(_) }
+  claim if succeeds and is_at_farthest(ordinary_among(result.ledger.steps, readings, limit)) {
+    result.outlook is not :approaching(_)
+  }
 
   check_readings(readings)
   threshold = match smallest_refill {
@@ -102,7 +106,9 @@ pub fn forecast(
 
   ledger = separate(readings, limit, threshold)
   var steps = ordinary_steps(ledger.steps, readings, limit)
+  spec ordinary = steps
   forget_old_habits(edit steps, cycle)
+  proof later_steps_are_at_farthest(ordinary, ordinary.size - steps.size)
   pattern = if steps.size >= 2 { some(learn(steps, cycle)) } else { none }
   last = readings.last() else return Forecast { outlook: :too_few_readings, ledger, pattern }
   outlook = outlook_from(last.at, limit.headroom(last.level), steps, pattern)
@@ -113,7 +119,7 @@ fn outlook_from(at: Moment, headroom: Amount, steps: [Step], pattern: Pattern?) 
   require pattern is none or steps.size >= 2
   claim (result is :reached) == (headroom <= 0)
   claim (result is :too_few_readings) == (headroom > 0 and pattern is none)
-  claim if result is :approaching(times) { at <= times.early and steps.any(step => step.used > 0) }
+  claim if result is :approaching(times) { at <= times.early and not is_at_farthest(steps) }
 
   if headroom <= 0 { return :reached }
   learned = pattern else return :too_few_readings

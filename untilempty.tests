@@ -44,6 +44,7 @@ test "no date is given unless the level is approaching its limit" {
   expect tank([50, 52, 55, 57]).outlook == :not_approaching
   expect tank([50, 50, 90, 90]).outlook == :not_approaching
   expect tank([51, 49, 51, 50, 51, 49]).outlook == :not_approaching
+  expect tank([500, 490, 480, 488, 496, 504]).outlook == :not_approaching
   expect forecast(hourly([1, 2, 3]), :rises_to(1 << 50)).outlook == :too_distant
 }
 

@@ -2,7 +2,7 @@
 import ./ledger { Step }
 import ./pattern { Pattern, hours_in }
 import ./periods { Pace, Period, periods_of }
-import ./readings { Amount, widest_move }
+import ./trend { largest_setback, longest_retreat }
 import ./walk { Milestones }
 
 // With fewer cycles than this, the history is cut into `fallback_periods` pieces instead. Busy
@@ -72,27 +72,6 @@ fn Scatter.most_use(self, amount: F64) -> F64? {
   if @spread >= @seen { return none }
   root = (@spread * (@spread / 4.0 + amount + amount * amount / @seen)).sqrt()
   (amount + @spread / 2.0 + root) / (1.0 - @spread / @seen)
-}
-
-internal fn largest_setback(steps: [Step]) -> Amount {
-  var largest: Amount = 0
-  for step in steps { largest = max(largest, -step.used) }
-  largest
-}
-
-// Returns the furthest that the level ever eased back, over any run of steps.
-fn longest_retreat(steps: [Step]) -> i128 {
-  claim 0 <= result <= widest_move * steps.size
-
-  var longest: i128 = 0, retreat: i128 = 0
-  for i, step in steps {
-    invariant 0 <= retreat <= longest <= widest_move * i
-
-    retreat = max(retreat - step.used, 0)
-    longest = max(longest, retreat)
-  }
-
-  longest
 }
 
 // The 95th percentile of Student's t distribution. The last row is within 0.01 of it.

@@ -3,7 +3,7 @@
 import ./cycle { Cycle }
 import ./ledger { Step }
 import ./periods { Period, periods_of }
-import ./scatter { largest_setback }
+import ./trend { has_come_nearer, is_at_farthest, largest_setback }
 
 // A surge is more than this many times as fast as each earlier period of its length, and there have
 // to be at least `fewest_earlier` of those.
@@ -13,9 +13,9 @@ const fewest_earlier = 4
 // Returns the use per hour of a surge that the steps end in. It looks at the last part's worth of
 // time, then at twice that, and so on.
 pub fn surge_rate(steps: [Step], cycle: Cycle) -> F64? {
-  claim if result is some(rate) { rate > 0.0 and steps.any(step => step.used > 0) }
+  claim if result is some(rate) { rate > 0.0 and not is_at_farthest(steps) }
 
-  if steps.all(step => step.used <= 0) { return none }
+  if not has_come_nearer(steps) { return none }
 
   // Jitter at both ends of a period, and rounding, could add this much to its use.
   margin = F64(2 * largest_setback(steps) + 1)

@@ -1,0 +1,8 @@
+import ./samples { hourly_steps }
+
+expect has_come_nearer(hourly_steps([-50, 3, -2]))
+expect not has_come_nearer(hourly_steps([5, -2, 1, -4]))
+expect not has_come_nearer([])
+
+expect largest_setback(hourly_steps([9, -3, -4, 1, -2])) == 4
+expect longest_retreat(hourly_steps([9, -3, -4, 1, -2, 20, -5])) == 8
