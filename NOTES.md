@@ -6,6 +6,10 @@
   unit that the caller picks. Should a reading hold a float instead?
 - SPEC.md doesn't say how early "early" is. Here the limit should come before the early time about
   once in 20 forecasts, and after the late time as often. Should the caller choose those odds?
+- SPEC.md doesn't say when a level that was used once has stopped approaching. Here it has once it
+  has drifted away for the later half of its history, so daily levels of 1000, 900, 901 and so on to
+  929 get no date. If it only stands still, it keeps its date, since use may come in rare bursts.
+  Is that the right line?
 
 ## Rules that must always hold
 1. A recognized refill never counts as negative use.
@@ -30,6 +34,9 @@
 - A part is busy if its rate is positive, and more than a tenth above the average.
 - Until three cycles have been seen, busy hours count as uncertainty, and widen the early and late
   times.
+- The earlier half of the history is forgotten if the level drifted away in the later half, which is
+  never less than three cycles. That takes three setbacks or more, and a net move away of over twice
+  any run toward the limit.
 - A surge is use that's over one and a half times as fast as in each earlier period of its length.
   If the level would have no date without it, it gives the likely time too, and there's no late one.
 - Times are counted from the last reading, so old readings may give times that have passed.

@@ -5,7 +5,7 @@ pub module
 must not panic
 must terminate
 
-import ./src/changes { forget_old_habits }
+import ./src/changes { forget_old_habits, has_turned_away }
 import ./src/cycle as cycles
 import ./src/ledger as ledgers { moved_toward, separate }
 import ./src/ordinary { ordinary_among, ordinary_steps }
@@ -14,7 +14,7 @@ import ./src/readings as input { are_acceptable, check_readings }
 import ./src/refills
 import ./src/scatter { measure_approach }
 import ./src/surge { surge_rate }
-import ./src/trend { is_at_farthest, later_steps_are_at_farthest }
+import ./src/trend { is_at_farthest, later_steps_are_at_farthest, no_use_is_at_farthest }
 import ./src/walk { allow_for_surge, walk_to }
 
 pub type Reading = input.Reading
@@ -98,6 +98,11 @@ pub fn forecast(
     result.outlook is not :approaching(_)
   }
 
+  claim if succeeds
+      and has_turned_away(ordinary_among(result.ledger.steps, readings, limit), cycle) {
+    result.outlook is not :approaching(_)
+  }
+
   check_readings(readings)
   threshold = match smallest_refill {
     some(size) => i128(size)
@@ -109,6 +114,8 @@ pub fn forecast(
   spec ordinary = steps
   forget_old_habits(edit steps, cycle)
   proof later_steps_are_at_farthest(ordinary, ordinary.size - steps.size)
+  proof no_use_is_at_farthest(steps)
+  prove if never_nears(readings, limit) { steps.all(step => step.used <= 0) }
   pattern = if steps.size >= 2 { some(learn(steps, cycle)) } else { none }
   last = readings.last() else return Forecast { outlook: :too_few_readings, ledger, pattern }
   outlook = outlook_from(last.at, limit.headroom(last.level), steps, pattern)

@@ -48,6 +48,30 @@ test "no date is given unless the level is approaching its limit" {
   expect forecast(hourly([1, 2, 3]), :rises_to(1 << 50)).outlook == :too_distant
 }
 
+fn daily_tank(levels: [Int]) -> Forecast {
+  forecast(
+    List.filled_by(levels.size, i => Reading { at: hour(24 * i), level: levels[i] }),
+    :falls_to(0),
+  )
+}
+
+test "one day's use gives no date after a month of drifting away" {
+  wobble = each(0, 2)
+  result = daily_tank([1000] + List.filled_by(30, day => 900 + day + wobble * (day % 2)))
+  expect result.outlook == :not_approaching
+  expect result.pattern?.since == hour(24 * 15)
+}
+
+test "a level that stands still or flickers after one day's use keeps its date" {
+  ending = each([900, 900, 900], [900, 900, 901], [900, 901, 902], [901, 900, 901])
+  expect daily_tank([1000] + List.filled(27, 900) + ending).outlook is :approaching(_)
+}
+
+test "use that comes once a month keeps its date, though the level drifts away in between" {
+  levels = List.filled_by(each(32..120), day => 1000 + day - 100 * day.ceil_div(30))
+  expect daily_tank(levels).outlook is :approaching(_)
+}
+
 test "a new habit replaces an old one" {
   result =
     forecast(draining(List.filled(720, each(-5, 1)) + List.filled(96, 10), 500), :falls_to(0))

@@ -3,6 +3,7 @@ import ./cycle { Cycle }
 import ./ledger { Step }
 import ./ordinary { are_in_order }
 import ./periods { Pace, Period, leaves_room, periods_of }
+import ./trend { is_drifting_away, only_eases_away }
 
 // A pace has to hold for this many cycles to be a habit, so a weekend isn't one.
 const habit_cycles = 3
@@ -18,8 +19,38 @@ const rounding_variance = 1.0 / 6.0
 pub fn forget_old_habits(edit steps: List<Step>, cycle: Cycle) {
   proved require are_in_order(steps)
   claim keeps_recent(old steps, steps, cycle)
+  claim if has_turned_away(old steps, cycle) { steps.all(step => step.used <= 0) }
 
-  if latest_change(steps, cycle) is some(since) { forget_until(edit steps, since) }
+  forget_before_turn(edit steps, cycle)
+  if latest_change(steps, cycle) is some(since) { steps.remove_range(0, first_after(since, steps)) }
+}
+
+// One large use makes a history so uneven that no change of pace in it is clear. So if the level
+// has been drifting away for the later half of the time, that's taken as a new habit too.
+fn forget_before_turn(edit steps: List<Step>, cycle: Cycle) {
+  proved require are_in_order(steps)
+  claim keeps_recent(old steps, steps, cycle) and are_in_order(steps)
+  claim if has_turned_away(old steps, cycle) { steps.all(step => step.used <= 0) }
+
+  end = steps.last()?.to else return
+  first = first_after(end - max((end - steps[0].from) / 2, cycle.length() * habit_cycles), steps)
+  prove every i, step in steps { is_in_later_half(step, steps, cycle) == (i >= first) }
+  prove steps[..first].filter(step => is_in_later_half(step, steps, cycle)) == []
+  prove steps[first..].filter(step => is_in_later_half(step, steps, cycle)) == steps[first..]
+  prove steps.filter(step => is_in_later_half(step, steps, cycle)) == steps[first..]
+  if is_drifting_away(steps[first..]) { steps.remove_range(0, first) }
+}
+
+// In the later half of the time, the level has eased away three times or more, and has never moved
+// toward its limit.
+pub spec fn has_turned_away(steps: [Step], cycle: Cycle) -> Bool {
+  only_eases_away(steps.filter(step => is_in_later_half(step, steps, cycle)))
+}
+
+// The later half is never less than three cycles.
+spec fn is_in_later_half(step: Step, steps: [Step], cycle: Cycle) -> Bool {
+  last = steps.last() else return false
+  is_recent(step, steps, cycle) or last.to - step.to < (last.to - steps[0].from) / 2
 }
 
 // Only the oldest steps are forgotten. The last two are kept, and so are the last three cycles.
@@ -35,8 +66,11 @@ pub spec fn is_recent(step: Step, steps: [Step], cycle: Cycle) -> Bool {
   steps.last() is some(last) and (last.to - step.to).micros() < 3 * cycle.length().micros()
 }
 
-fn forget_until(edit steps: List<Step>, since: Moment) {
-  steps.remove_range(0, steps.find_where(step => step.to > since) else steps.size)
+// Returns the position of the first step that ends after this time.
+fn first_after(since: Moment, steps: [Step]) -> Size {
+  claim result <= steps.size
+
+  steps.find_where(step => step.to > since) else steps.size
 }
 
 // Returns when the latest lasting change of pace came, if one is clear.

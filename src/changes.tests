@@ -23,5 +23,16 @@ test "a lull between rare bursts isn't a change" {
   expect days_kept([(1, 100), (20, 0), (1, 100), (30, 0)]) == 52
 }
 
+test "drifting away is a habit once it has lasted for half the time, and for three days" {
+  expect days_kept([(1, 100), (9, 0), (10, -1)]) == 10
+  expect days_kept([(9, 0), (1, 1000), (9, -1)]) == 19
+  expect days_kept([(1, 100), (3, -1)]) == 3
+  expect days_kept([(1, 100), (2, -1)]) == 3
+}
+
+test "use that begins after a long drift away is still found" {
+  expect days_kept([(400, -5), (4, 10)]) == 4
+}
+
 expect days_kept([(30, 10)]) == 30
 expect days_kept([]) == 0

@@ -2,6 +2,9 @@
 import ./ledger { Step }
 import ./readings { Amount, widest_move }
 
+// A coarse gauge may flicker once or twice without the level having moved.
+const fewest_setbacks = 3
+
 // Says whether the steps leave the level nearer its limit than it was before one of them.
 pub fn has_come_nearer(steps: [Step]) -> Bool {
   claim result == not is_at_farthest(steps)
@@ -41,6 +44,34 @@ internal fn longest_retreat(steps: [Step]) -> i128 {
   longest
 }
 
+// Returns the furthest that the level ever moved toward its limit, over any run of steps.
+fn longest_advance(steps: [Step]) -> i128 {
+  claim 0 <= result <= widest_move * steps.size
+  claim if steps.all(step => step.used <= 0) { result == 0 }
+
+  var longest: i128 = 0, advance: i128 = 0
+  for i, step in steps {
+    invariant 0 <= advance <= longest <= widest_move * i
+
+    advance = max(advance + step.used, 0)
+    longest = max(longest, advance)
+  }
+
+  longest
+}
+
+// Says whether the level has drifted away from its limit, by more than jitter would explain.
+pub fn is_drifting_away(steps: [Step]) -> Bool {
+  claim if only_eases_away(steps) { result }
+
+  steps.count(step => step.used < 0) >= fewest_setbacks
+    and -steps.sum(step => step.used) > 2 * longest_advance(steps)
+}
+
+pub spec fn only_eases_away(steps: [Step]) -> Bool {
+  steps.all(step => step.used <= 0) and steps.count(step => step.used < 0) >= 3
+}
+
 pub spec fn net_use(steps: [Step]) -> Int { steps.sum(step => step.used) }
 
 // Whatever was used has since been given back, so the level has never been farther from its limit.
@@ -53,4 +84,8 @@ pub proof fn later_steps_are_at_farthest(steps: [Step], first: Int) {
   claim if is_at_farthest(steps) { is_at_farthest(steps[first..]) }
 
   prove every from in 0..steps.size - first { steps[first..][from..] == steps[first + from..] }
+}
+
+pub proof fn no_use_is_at_farthest(steps: [Step]) {
+  claim if steps.all(step => step.used <= 0) { is_at_farthest(steps) }
 }

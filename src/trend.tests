@@ -6,3 +6,8 @@ expect not has_come_nearer([])
 
 expect largest_setback(hourly_steps([9, -3, -4, 1, -2])) == 4
 expect longest_retreat(hourly_steps([9, -3, -4, 1, -2, 20, -5])) == 8
+
+test "a drift has to be more than twice any move the other way" {
+  expect is_drifting_away(hourly_steps([-3, 1, 1, -2, -2]))
+  expect not is_drifting_away(hourly_steps([-3, 1, 1, -2, -1]))
+}
