@@ -19,6 +19,8 @@
 4. I'm given no date when my level isn't approaching its limit.
 5. If I reorder by the moment that I'm given, my delivery arrives by the early time.
 6. If my level is already at its limit, I'm told so.
+7. If my level is approaching its limit, I'm given a date, and never told that I needn't order,
+   unless it would last past the year 9999.
 
 ## Other rules that a user would notice
 - A setback that's too small to be a refill cancels use, so jitter doesn't add up, and a part's rate
@@ -37,6 +39,8 @@
 - The earlier half of the history is forgotten if the level drifted away in the later half, which is
   never less than three cycles. That takes three setbacks or more, and a net move away of over twice
   any run toward the limit.
+- If the rates give no date, but net use is over twice as much as the level ever eased back, the
+  average pace gives both the early and the likely time, and there's no late one.
 - A surge is use that's over one and a half times as fast as in each earlier period of its length.
   If the level would have no date without it, it gives the likely time too, and there's no late one.
 - Times are counted from the last reading, so old readings may give times that have passed.

@@ -5,17 +5,23 @@ pub module
 must not panic
 must terminate
 
+import ./src/approach {
+  forgetting_keeps_an_approach, forgetting_keeps_it_in_reach, is_plainly_approaching, recent_use,
+}
 import ./src/changes { forget_old_habits, has_turned_away }
 import ./src/cycle as cycles
 import ./src/ledger as ledgers { moved_toward, separate }
-import ./src/ordinary { ordinary_among, ordinary_steps }
+import ./src/ordinary { are_in_order, ordinary_among, ordinary_steps }
 import ./src/pattern as patterns { learn }
 import ./src/readings as input { are_acceptable, check_readings }
 import ./src/refills
 import ./src/scatter { measure_approach }
 import ./src/surge { surge_rate }
-import ./src/trend { is_at_farthest, later_steps_are_at_farthest, no_use_is_at_farthest }
-import ./src/walk { allow_for_surge, walk_to }
+import ./src/trend {
+  outruns_every_retreat, is_at_farthest, later_steps_are_at_farthest, net_use,
+  no_use_is_at_farthest, outruns_retreats,
+}
+import ./src/walk { allow_for_surge, at_average_pace, is_within_calendar, walk_to }
 
 pub type Reading = input.Reading
 pub type Limit = input.Limit
@@ -103,6 +109,18 @@ pub fn forecast(
     result.outlook is not :approaching(_)
   }
 
+  // A tank that's draining is never called safe. It gets a date, unless it would last past the
+  // year 9999 at a pace of half its recent use in each stretch as long as its history.
+  claim if succeeds and readings.last() is some(last) and not limit.is_reached_by(last) {
+    steps = ordinary_among(result.ledger.steps, readings, limit)
+    left = limit.distance_from(last)
+    if is_plainly_approaching(steps, cycle) {
+      result.outlook is :approaching(_)
+        or (result.outlook is :too_distant
+          and not is_within_calendar(2 * left, recent_use(steps, cycle), steps, last.at))
+    }
+  }
+
   check_readings(readings)
   threshold = match smallest_refill {
     some(size) => i128(size)
@@ -118,15 +136,23 @@ pub fn forecast(
   prove if never_nears(readings, limit) { steps.all(step => step.used <= 0) }
   pattern = if steps.size >= 2 { some(learn(steps, cycle)) } else { none }
   last = readings.last() else return Forecast { outlook: :too_few_readings, ledger, pattern }
+  proof forgetting_keeps_an_approach(ordinary, steps, cycle)
+  proof forgetting_keeps_it_in_reach(ordinary, steps, cycle, limit.distance_from(last), last.at)
   outlook = outlook_from(last.at, limit.headroom(last.level), steps, pattern)
   Forecast { outlook, ledger, pattern }
 }
 
 fn outlook_from(at: Moment, headroom: Amount, steps: [Step], pattern: Pattern?) -> Outlook {
   require pattern is none or steps.size >= 2
+  proved require are_in_order(steps)
   claim (result is :reached) == (headroom <= 0)
   claim (result is :too_few_readings) == (headroom > 0 and pattern is none)
   claim if result is :approaching(times) { at <= times.early and not is_at_farthest(steps) }
+
+  claim if headroom > 0 and pattern is not none and outruns_every_retreat(steps) {
+    result is :approaching(_)
+      or (result is :too_distant and not is_within_calendar(headroom, net_use(steps), steps, at))
+  }
 
   if headroom <= 0 { return :reached }
   learned = pattern else return :too_few_readings
@@ -136,12 +162,15 @@ fn outlook_from(at: Moment, headroom: Amount, steps: [Step], pattern: Pattern?) 
     times = walk_to(found.milestones(F64(headroom)), learned, at)
   }
 
+  // The rates can miss an approach that the totals show, if refills hide much of the cycle.
+  is_missed = times is none and outruns_retreats(steps)
+  if is_missed { times = at_average_pace(steps, headroom, at) }
   if surge_rate(steps, learned.cycle) is some(rate) {
     times = allow_for_surge(times, F64(headroom), rate, at)
   }
 
   if times is some(found) { return :approaching(found) }
-  if approach is none { :not_approaching } else { :too_distant }
+  if approach is not none or is_missed { :too_distant } else { :not_approaching }
 }
 
 pub type Reorder =

@@ -72,6 +72,16 @@ test "use that comes once a month keeps its date, though the level drifts away i
   expect daily_tank(levels).outlook is :approaching(_)
 }
 
+test "a draining tank gets a date even if refills hide half of its cycle" {
+  // The odd hours are only seen once, when the gauge wobbles, so the rates add up to less than 0.
+  readings = draining([1, -2] + List.filled_by(39, i => [1, -10][i % 2]), 500)
+  result = forecast(readings, :falls_to(0), Cycle(2, 1h), smallest_refill: 10)
+
+  // A net 19 was used in the 22 hours that were watched.
+  at = hour(41) + 22h * 500 / 19
+  expect times_of(result) == (at, at, none)
+}
+
 test "a new habit replaces an old one" {
   result =
     forecast(draining(List.filled(720, each(-5, 1)) + List.filled(96, 10), 500), :falls_to(0))

@@ -18,7 +18,7 @@ const rounding_variance = 1.0 / 6.0
 // Drops the steps from before the latest lasting change of pace.
 pub fn forget_old_habits(edit steps: List<Step>, cycle: Cycle) {
   proved require are_in_order(steps)
-  claim keeps_recent(old steps, steps, cycle)
+  claim keeps_recent(old steps, steps, cycle) and are_in_order(steps)
   claim if has_turned_away(old steps, cycle) { steps.all(step => step.used <= 0) }
 
   forget_before_turn(edit steps, cycle)

@@ -81,3 +81,10 @@ pub spec fn Limit.is_reached_by(self, reading: Reading) -> Bool {
     :rises_to(ceiling) => reading.level >= ceiling
   }
 }
+
+pub spec fn Limit.distance_from(self, reading: Reading) -> Int {
+  match self {
+    :falls_to(floor) => reading.level - floor
+    :rises_to(ceiling) => ceiling - reading.level
+  }
+}

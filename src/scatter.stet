@@ -2,7 +2,7 @@
 import ./ledger { Step }
 import ./pattern { Pattern, hours_in }
 import ./periods { Pace, Period, periods_of }
-import ./trend { largest_setback, longest_retreat }
+import ./trend { largest_setback, outruns_retreats }
 import ./walk { Milestones }
 
 // With fewer cycles than this, the history is cut into `fallback_periods` pieces instead. Busy
@@ -42,11 +42,10 @@ pub fn measure_approach(steps: [Step], pattern: Pattern) -> Scatter? {
     jitter: F64(largest_setback(steps)),
   }
 
-  // Use that comes in rare bursts passes only the first of these tests, and a slow trend under
-  // large daily swings passes only the second.
-  outruns_retreats = used > 2 * longest_retreat(steps)
+  // Use that comes in rare bursts only outruns retreats, and a slow trend under large daily swings
+  // only outruns chance.
   outruns_chance = scatter.seen > (scatter.spread * scatter.seen).sqrt() + scatter.jitter
-  if outruns_retreats or outruns_chance { scatter } else { none }
+  if outruns_retreats(steps) or outruns_chance { scatter } else { none }
 }
 
 pub fn Scatter.milestones(self, headroom: F64) -> Milestones {

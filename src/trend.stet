@@ -30,14 +30,21 @@ internal fn largest_setback(steps: [Step]) -> Amount {
 }
 
 // Returns the furthest that the level ever eased back, over any run of steps.
-internal fn longest_retreat(steps: [Step]) -> i128 {
+fn longest_retreat(steps: [Step]) -> i128 {
   claim 0 <= result <= widest_move * steps.size
+  claim if outruns_every_retreat(steps) { net_use(steps) > 2 * result }
 
   var longest: i128 = 0, retreat: i128 = 0
+  spec var start = 0, from = 0, to = 0
   for i, step in steps {
     invariant 0 <= retreat <= longest <= widest_move * i
+    invariant 0 <= start <= i and retreat == -net_use(steps[start..i])
+    invariant 0 <= from <= to <= i and longest == -net_use(steps[from..to])
 
     retreat = max(retreat - step.used, 0)
+    spec start = if retreat == 0 { i + 1 } else { start }
+    spec from = if retreat > longest { start } else { from }
+    spec to = if retreat > longest { i + 1 } else { to }
     longest = max(longest, retreat)
   }
 
@@ -60,6 +67,14 @@ fn longest_advance(steps: [Step]) -> i128 {
   longest
 }
 
+// Says whether the level has moved toward its limit, by more than jitter would explain.
+pub fn outruns_retreats(steps: [Step]) -> Bool {
+  claim if result { net_use(steps) > 0 }
+  claim if outruns_every_retreat(steps) { result }
+
+  steps.sum(step => step.used) > 2 * longest_retreat(steps)
+}
+
 // Says whether the level has drifted away from its limit, by more than jitter would explain.
 pub fn is_drifting_away(steps: [Step]) -> Bool {
   claim if only_eases_away(steps) { result }
@@ -73,6 +88,13 @@ pub spec fn only_eases_away(steps: [Step]) -> Bool {
 }
 
 pub spec fn net_use(steps: [Step]) -> Int { steps.sum(step => step.used) }
+
+// The net use is over twice as much as the level ever eased back, over any run of steps.
+pub spec fn outruns_every_retreat(steps: [Step]) -> Bool {
+  every to in 0..=steps.size {
+    every from in 0..=to { net_use(steps) > -2 * net_use(steps[from..to]) }
+  }
+}
 
 // Whatever was used has since been given back, so the level has never been farther from its limit.
 pub spec fn is_at_farthest(steps: [Step]) -> Bool {

@@ -1,6 +1,9 @@
 // Walks a pattern forward to find when given amounts will have been used.
+import ./ledger { Step }
+import ./ordinary { are_in_order }
 import ./pattern { Pattern, hours }
-import ./readings { calendar_end }
+import ./readings { Amount, calendar_end }
+import ./trend { net_use }
 
 // An amount counts as used once less than this fraction of it is left. Otherwise a rounding error
 // could move a tank that runs dry at closing time on to the next morning.
@@ -29,6 +32,48 @@ pub fn walk_to(milestones: Milestones, pattern: Pattern, from: Moment) -> Times?
   likely = try walk.use_up(milestones.likely - milestones.early, pattern)
   last = milestones.late else return Times { early, likely, late: none }
   Times { early, likely, late: walk.use_up(last - milestones.likely, pattern) }
+}
+
+// Supposes that use goes on at its average pace, with no pattern. Returns none if that would take
+// until past the end of the calendar.
+pub fn at_average_pace(steps: [Step], headroom: Amount, from: Moment) -> Times? {
+  require headroom > 0
+  proved require are_in_order(steps)
+  claim if result is some(times) { from <= times.early }
+  claim if net_use(steps) > 0 and is_within_calendar(headroom, net_use(steps), steps, from) {
+    result is not none
+  }
+
+  used = steps.sum(step => step.used)
+  if used <= 0 { return none }
+  wait = headroom * time_watched(steps).micros() / used
+  if wait >= (calendar_end - from).micros() { return none }
+  at = from + 1us * Int(wait)
+  Times { early: at, likely: at, late: none }
+}
+
+fn time_watched(steps: [Step]) -> Duration {
+  proved require are_in_order(steps)
+  claim 0 <= result.micros() <= micros_spanned(steps)
+
+  var watched = 0s
+  for i, step in steps {
+    invariant 0 <= watched.micros() <= micros_spanned(steps[..i])
+
+    watched += step.to - step.from
+  }
+
+  watched
+}
+
+spec fn micros_spanned(steps: [Step]) -> Int {
+  last = steps.last() else return 0
+  (last.to - steps[0].from).micros()
+}
+
+// If `used` goes in each stretch as long as the steps, the headroom is gone by the year 9999.
+pub spec fn is_within_calendar(headroom: Int, used: Int, steps: [Step], from: Moment) -> Bool {
+  headroom * micros_spanned(steps) < used * (calendar_end - from).micros()
 }
 
 // Brings the early time forward to when a surge would use up the headroom. If the pattern gave no
