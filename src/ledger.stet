@@ -22,7 +22,7 @@ pub data Ledger {
 }
 
 pub fn separate(readings: [Reading], limit: Limit, smallest_refill: i128) -> Ledger {
-  require smallest_refill >= 1
+  proved require smallest_refill >= 1
   claim result.smallest_refill == smallest_refill
   claim result.explains(readings, limit)
   claim result.balances(readings, limit)

@@ -31,11 +31,7 @@ pub fn measure_approach(steps: [Step], pattern: Pattern) -> Scatter? {
   rate = pattern.average_rate()
   if not (used > 0 and rate > 0.0) { return none }
 
-  var periods = periods_of(steps, pattern.cycle.length())
-  if periods.size < fewest_cycles {
-    periods = steps.chunks(steps.size.ceil_div(fallback_periods)).map(chunk => Period(chunk))
-  }
-
+  periods = periods_to_compare(steps, pattern.cycle.length())
   scatter = Scatter {
     spread: student_t(periods.size - 1).powi(2) * Pace(periods).variance() / rate,
     seen: rate * hours_in(steps),
@@ -46,6 +42,15 @@ pub fn measure_approach(steps: [Step], pattern: Pattern) -> Scatter? {
   // only outruns chance.
   outruns_chance = scatter.seen > (scatter.spread * scatter.seen).sqrt() + scatter.jitter
   if outruns_retreats(steps) or outruns_chance { scatter } else { none }
+}
+
+fn periods_to_compare(steps: [Step], cycle_length: Duration) -> List<Period> {
+  require steps.size >= 2
+  claim result.size >= 2
+
+  cycles = periods_of(steps, cycle_length)
+  if cycles.size >= fewest_cycles { return cycles }
+  steps.chunks(steps.size.ceil_div(fallback_periods)).map(chunk => Period(chunk))
 }
 
 pub fn Scatter.milestones(self, headroom: F64) -> Milestones {

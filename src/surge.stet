@@ -15,12 +15,13 @@ const fewest_earlier = 4
 pub fn surge_rate(steps: [Step], cycle: Cycle) -> F64? {
   claim if result is some(rate) { rate > 0.0 and not is_at_farthest(steps) }
 
+  end = try steps.last()?.to
   if not has_come_nearer(steps) { return none }
 
   // Jitter at both ends of a period, and rounding, could add this much to its use.
   margin = F64(2 * largest_setback(steps) + 1)
   var fastest = 0.0, length = cycle.part_length
-  history = steps[steps.size - 1].to - steps[0].from
+  history = end - steps[0].from
   while length < history {
     invariant length > 0s
     decreases (history - length).micros()

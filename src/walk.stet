@@ -46,9 +46,9 @@ pub fn at_average_pace(steps: [Step], headroom: Amount, from: Moment) -> Times? 
 
   used = steps.sum(step => step.used)
   if used <= 0 { return none }
-  wait = headroom * time_watched(steps).micros() / used
+  wait = try Int.of(headroom * time_watched(steps).micros() / used)
   if wait >= (calendar_end - from).micros() { return none }
-  at = from + 1us * Int(wait)
+  at = from + 1us * wait
   Times { early: at, likely: at, late: none }
 }
 
