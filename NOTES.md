@@ -6,6 +6,8 @@
   unit that the caller picks. Should a reading hold a float instead?
 - SPEC.md doesn't say how early "early" is. Here the limit should come before the early time about
   once in 20 forecasts, and after the late time as often. Should the caller choose those odds?
+  They're far worse if use is growing, or if busy cycles come in spells (README.md has figures).
+  Should the early time allow for those too, though everyone would then be told to order sooner?
 - SPEC.md doesn't say when a level that was used once has stopped approaching. Here it has once it
   has drifted away for the later half of its history, so daily levels of 1000, 900, 901 and so on to
   929 get no date. If it only stands still, it keeps its date, since use may come in rare bursts.

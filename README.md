@@ -60,7 +60,18 @@ order by 2027-01-22T05:15:58.723140Z
 
 - The times suppose that there are no more refills or cleanups.
 - The limit should come before the early time about once in 20 forecasts, and after the late time as
-  often. Of simulated tanks, 3% to 5% ran dry before the early time, or 7% if use came in rare bursts.
+  often, **but only if use isn't growing or shrinking, and one cycle's use says nothing about the
+  next one's.** This is how many of 400 simulated tanks ran dry before the early time:
+
+  | How use varied | `Cycle.daily()` | `Cycle.weekly()` |
+  |-|-|-|
+  | Each day was independent of the last | 4% to 6%, or 8% in rare bursts | 6% |
+  | Each day followed the last, as weather does (correlation 0.8) | 29% | 7% |
+  | It grew by 1% a day | 60% | 30% |
+
+  The last two rows, and the last column, are from four weeks of hourly readings. So if busy days
+  come in spells, as with heating, use `Cycle.weekly()` and give it four weeks or more. If use is
+  growing, neither cycle gives a safe early time, so add a margin of your own to the delivery delay.
 - A clear change of pace replaces the old pattern once it has lasted three cycles or more. A sudden
   surge, such as a leak, brings the early time forward at once. Seasons aren't foreseen.
 - Only changes in level can be seen. So whatever is used between the two readings around a refill is

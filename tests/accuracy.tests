@@ -1,6 +1,6 @@
 // Forecasts made-up tanks, and then lets them run dry to see how the forecasts did.
 import random
-import untilempty { Reading, forecast }
+import untilempty { Cycle, Reading, forecast }
 
 // `interval` is the most hours between readings, and `unevenness` how much days differ.
 table Habit | days: Int | interval: Int | unevenness: F64 | jitter: F64 | burst_odds: Int {
@@ -11,11 +11,19 @@ table Habit | days: Int | interval: Int | unevenness: F64 | jitter: F64 | burst_
   bursty    | 28        | 1             | 0.0             | 0.0         | 10
 }
 
-// Returns the use in each hour of 200 days, which is about 2,000 a day.
-fn uses_of(habit: Habit, edit rng: random.Rng) -> List<Int> {
-  var uses = List<Int>()
-  for _ in 0..200 {
-    pace = max(1.0 + habit.unevenness * rng.normal(), 0.0)
+// `carryover` is the correlation of one day's pace with the last one's, and `growth` is by the day.
+table Days     | carryover: F64 | growth: F64 {
+  independent  | 0.0            | 0.0
+  like_weather | 0.8            | 0.0
+  growing      | 0.0            | 0.01
+}
+
+// Returns the use in each hour of 200 days, which starts at about 2,000 a day.
+fn uses_of(habit: Habit, days: Days, edit rng: random.Rng) -> List<Int> {
+  var uses = List<Int>(), swing = 0.0
+  for day in 0..200 {
+    swing = days.carryover * swing + (1.0 - days.carryover.powi(2)).sqrt() * rng.normal()
+    pace = max(1.0 + habit.unevenness * swing, 0.0) * (1.0 + days.growth).powi(day)
     for hour in 0..24 {
       usual = if 8 <= hour < 18 { 170.0 } else { 20.0 }
       uses.push(
@@ -32,10 +40,10 @@ fn whole(amount: F64) -> Int { amount.round().to_int() else panic("the amount is
 fn time_at(hour: Int) -> Moment { Moment.epoch() + 1h * hour }
 
 // Returns a tank's readings, and the end of the hour in which it runs dry once its refills stop.
-fn run_tank(habit: Habit, seed: Int) -> (List<Reading>, Moment) {
+fn run_tank(habit: Habit, days: Days, seed: Int) -> (List<Reading>, Moment) {
   var rng = random.new(seed), readings = List<Reading>(), next_reading = 0
   var level = rng.between(10_000, 40_000)
-  for hour, used in uses_of(habit, edit rng) {
+  for hour, used in uses_of(habit, days, edit rng) {
     if next_reading <= habit.days * 24 {
       if level < 5000 { level = 40_000 }
       if hour == next_reading {
@@ -55,20 +63,43 @@ fn run_tank(habit: Habit, seed: Int) -> (List<Reading>, Moment) {
   panic("the tank never ran dry")
 }
 
-test "about nine tanks in ten run dry between the early and late times" {
-  habit = each(Habit.all)
+// Counts how many of 400 tanks ran dry before the early time, before the likely one, and after the
+// late one.
+fn score(habit: Habit, days: Days, cycle: Cycle) -> (Int, Int, Int) {
   var before_early = 0, before_likely = 0, after_late = 0
   for seed in 0..400 {
-    (readings, dry) = run_tank(habit, seed)
-    :approaching(times) = forecast(readings, :falls_to(0)).outlook else panic("no date for {seed}")
+    (readings, dry) = run_tank(habit, days, seed)
+    :approaching(times) =
+      forecast(readings, :falls_to(0), cycle).outlook else panic("no date for {seed}")
     if dry < times.early { before_early += 1 }
     if dry < times.likely { before_likely += 1 }
     if times.late is some(late) and dry - 1h > late { after_late += 1 }
   }
 
+  (before_early, before_likely, after_late)
+}
+
+test "about nine tanks in ten run dry between the early and late times" {
+  (habit, cycle) =
+    each(Habit.all.map(habit => (habit, Cycle.daily())) + [(Habit.regular, Cycle.weekly())])
+
+  (before_early, before_likely, after_late) = score(habit, :independent, cycle)
   expect 4 <= before_early <= 32
   expect 160 <= before_likely <= 240
   expect 4 <= after_late <= 32
+}
+
+// These two keep README.md true, so if either figure moves, better or worse, change it there too.
+test "days that follow each other spoil the odds of a daily cycle, and a weekly one mends them" {
+  (cycle, percent) = each((Cycle.daily(), 29), (Cycle.weekly(), 7))
+  (before_early, _, _) = score(:regular, :like_weather, cycle)
+  expect (before_early - 4 * percent).abs() <= 12
+}
+
+test "growth in use spoils the odds of either cycle" {
+  (cycle, percent) = each((Cycle.daily(), 60), (Cycle.weekly(), 30))
+  (before_early, _, _) = score(:regular, :growing, cycle)
+  expect (before_early - 4 * percent).abs() <= 12
 }
 
 test "jitter alone gets no date, unless a few readings happen to line up" {
