@@ -82,6 +82,12 @@ test "a draining tank gets a date even if refills hide half of its cycle" {
   expect times_of(result) == (at, at, none)
 }
 
+test "a slow trend under large swings may be too distant, but is still an approach" {
+  swings = List.filled_by(252, i => if i % 24 < 12 { 101 } else { -99 })
+  expect forecast(draining(swings, 5000), :falls_to(0)).outlook is :approaching(_)
+  expect forecast(draining(swings, 1 << 50), :falls_to(0)).outlook == :too_distant
+}
+
 test "a new habit replaces an old one" {
   result =
     forecast(draining(List.filled(720, each(-5, 1)) + List.filled(96, 10), 500), :falls_to(0))
@@ -153,6 +159,14 @@ test "a disk is a tank upside down" (history: List<(u16, u8, Int)>, floor: Int) 
   (falling, rising) =
     (forecast(readings, :falls_to(floor)), forecast(mirrored, :rises_to(-1 - floor)))
   expect falling.outlook == rising.outlook and falling.ledger == rising.ledger
+}
+
+test "sending any reading twice changes no outlook" (history: List<(u16, u8, Int)>, copied: u8) {
+  readings = spaced(history)
+  if readings.is_empty() { return }
+  at = Int(copied) % readings.size
+  twice = readings[..at + 1] + readings[at..]
+  expect forecast(twice, :falls_to(0)).outlook == forecast(readings, :falls_to(0)).outlook
 }
 
 test "a level that keeps falling is never called safe" (history: List<(u16, u8, Int)>) {

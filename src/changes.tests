@@ -13,6 +13,17 @@ test "only the latest habit is kept" {
   expect days_kept([(60, 100), (20, -5), (7, 5)]) == 7
 }
 
+test "a change shows through uneven days" {
+  paces = List.filled_by(34, day => 4 * (day % 2) + if day < 30 { 10 } else { 18 })
+  expect days_kept(paces.map(pace => (1, pace))) == 4
+}
+
+test "one more tick a day on a coarse gauge isn't a change" {
+  var steps = hourly_steps(List.filled(30, 10) + List.filled(3, 11))
+  forget_old_habits(edit steps, Cycle(1, 1h))
+  expect steps.size == 33
+}
+
 test "two days aren't a habit" { expect days_kept([(30, 10), (2, 0)]) == 32 }
 
 test "a long weekend isn't a change" {

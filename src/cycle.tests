@@ -14,6 +14,7 @@ test "nine in the morning is the same part in winter and summer" {
   days = Cycle.daily(berlin())
   expect days.part_at(moment("2027-01-08T09:00:00+01:00")) == 9
   expect days.part_at(moment("2027-07-08T09:00:00+02:00")) == 9
+  expect Cycle.weekly(berlin()).part_at(moment("2027-07-05T09:00:00+02:00")) == 9
 }
 
 fn minutes_by_part(cycle: Cycle, from: Moment, to: Moment) -> List<Int> {

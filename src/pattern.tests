@@ -12,6 +12,11 @@ test "hourly readings give each hour its own rate" {
   expect is_close(pattern.expected_use(hour(16) + 30m, hour(58)), 95.0)
 }
 
+test "a busy part is over a tenth above the average, and uses something" {
+  expect learn(hourly_steps([111, 109, 80]), Cycle(3, 1h)).busy_parts() == [0]
+  expect learn(hourly_steps([-1, -5]), Cycle(2, 1h)).busy_parts() == []
+}
+
 test "a weekly cycle learns that weekends are quiet" {
   uses = List.filled_by(336, i => if i % 168 < 120 { 3 } else { 1 })
   expect learn(hourly_steps(uses), Cycle(7, 24h)).rates == [3.0, 3.0, 3.0, 3.0, 3.0, 1.0, 1.0]

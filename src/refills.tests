@@ -1,6 +1,6 @@
 import random
 import ./ledger { separate }
-import ./samples { hourly }
+import ./samples { draining, hourly }
 
 fn refills_in(levels: [Int], limit: Limit = :falls_to(0)) -> List<i128> {
   readings = hourly(levels)
@@ -55,6 +55,23 @@ test "jitter in quiet hours isn't a refill" {
   }
 
   expect refills_in(levels) == []
+}
+
+fn threshold_for(levels: [Int]) -> i128 { smallest_refill(hourly(levels), :falls_to(0)) }
+
+test threshold_for {
+  [1000, 900, 800, 700]                        => 151  // One and a half usual moves.
+  [10_000, 9990, 9980]                         => 81   // Eight usual moves.
+  [10_000, 10_000, 10_000, 10_000, 9990, 9980] => 81   // Standing still isn't a move.
+  [10_000, 9950, 9900]                         => 201  // 2% of the range.
+  [1000, 500, 100]                             => 251  // A quarter of the range.
+  [600, 100, -400]                             => 251  // The range goes on past the limit.
+}
+
+test "a gauge jitters if one move in eight is a small setback" {
+  (uses, expected) = each((14, 121), (15, 81))
+  readings = draining(List.filled(uses, 10) + [-10, -10], 10_000)
+  expect smallest_refill(readings, :falls_to(0)) == expected
 }
 
 expect refills_in([]) == []

@@ -15,6 +15,7 @@ test "busy hours aren't scatter once they've been seen to repeat" {
   expect milestones_for(office_use(72), 500.0)
     == Milestones { early: 500.0, likely: 500.0, late: 500.0 }
   expect milestones_for(office_use(24), 500.0).early < 300.0
+  expect milestones_for(office_use(71), 500.0).early < 400.0
 }
 
 test "a longer history narrows the range" {
@@ -26,6 +27,11 @@ test "a level that's within jitter of its limit may reach it at once" {
   expect milestones_for(List.filled_by(96, i => [9, -5][i % 2]), 4.0).early == 0.0
 }
 
+test "jitter widens the range on both sides" {
+  expect Scatter { spread: 0.0, seen: 300.0, jitter: 5.0 }.milestones(100.0)
+    == Milestones { early: 95.0, likely: 100.0, late: 105.0 }
+}
+
 test "one burst of use is an approach, but may never be repeated" {
   expect milestones_for(List.filled_by(240, i => if i == 100 { 50 } else { 0 }), 500.0).late is none
 }
@@ -34,6 +40,11 @@ test "daily swings are an approach only if they leave something behind" {
   swings = List.filled_by(252, i => if i % 24 < 12 { 100 } else { -100 })
   expect measured(swings) is none
   expect measured(swings.map(used => used + 1)) is not none
+}
+
+test "a trend that has come to less than one jitter isn't an approach" {
+  expect measured(List.filled_by(240, i => if i % 24 == 0 { 101 } else { [100, -100][i % 2] }))
+    is none
 }
 
 test "the bounds are where real use may just reach the amount" (spread: u8, amount: u8) {
@@ -48,7 +59,8 @@ test "the bounds are where real use may just reach the amount" (spread: u8, amou
 fn stray(scatter: Scatter, x: F64) -> F64 { (scatter.spread * (x + x * x / scatter.seen)).sqrt() }
 
 test "Student's t matches its printed tables" {
-  (freedom, printed) = each((3, 2.353), (4, 2.132), (7, 1.895), (30, 1.697), (1000, 1.646))
+  (freedom, printed) =
+    each((1, 6.314), (2, 2.920), (3, 2.353), (4, 2.132), (7, 1.895), (30, 1.697), (1000, 1.646))
   expect (student_t(freedom) - printed).abs() < 0.01
 }
 

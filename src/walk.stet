@@ -83,6 +83,14 @@ pub fn allow_for_surge(usual: Times?, headroom: F64, rate: F64, from: Moment) ->
   proved require if usual is some(times) { from <= times.early }
   claim if result is some(times) { from <= times.early }
 
+  // A surge never takes a date away, or lets anyone order later.
+  claim if usual is some(before) {
+    result is some(after)
+      and after.early <= before.early
+      and after.likely == before.likely
+      and after.late == before.late
+  }
+
   // Any wait that's clamped here is past the end of the calendar.
   soonest = from + 1us * (headroom / rate * F64(1h.micros())).round().to_int_clamped(0, 1 << 60)
   if soonest >= calendar_end { return usual }
