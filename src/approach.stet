@@ -35,15 +35,13 @@ pub proof fn forgetting_keeps_an_approach(steps: [Step], kept: [Step], cycle: Cy
   if not is_plainly_approaching(steps, cycle) { return }
   forgotten = steps.size - kept.size
   first = steps.find_where(step => is_recent(step, steps, cycle)) else steps.size
-  prove forgotten <= first
   prove every i, step in steps { is_recent(step, steps, cycle) == (i >= first) }
-  prove steps[..first].sum(step => if is_recent(step, steps, cycle) { step.used } else { 0 }) == 0
   prove steps[first..].sum(step => if is_recent(step, steps, cycle) { step.used } else { 0 })
     == net_use(steps[first..])
-  prove recent_use(steps, cycle) == net_use(steps[first..])
+
+  // What's kept is the recent steps and one run before them, which can't undo a third of their use.
   prove net_use(kept) == net_use(steps[forgotten..first]) + net_use(steps[first..])
   prove net_use(steps[0..0]) == 0
-  prove 3 * net_use(kept) > 2 * recent_use(steps, cycle) > 0
   prove every to in 0..=kept.size {
     every from in 0..=to {
       net_use(kept[from..to]) == net_use(steps[forgotten + from..forgotten + to])

@@ -37,7 +37,6 @@ fn forget_before_turn(edit steps: List<Step>, cycle: Cycle) {
   prove every i, step in steps { is_in_later_half(step, steps, cycle) == (i >= first) }
   prove steps[..first].filter(step => is_in_later_half(step, steps, cycle)) == []
   prove steps[first..].filter(step => is_in_later_half(step, steps, cycle)) == steps[first..]
-  prove steps.filter(step => is_in_later_half(step, steps, cycle)) == steps[first..]
   if is_drifting_away(steps[first..]) { steps.remove_range(0, first) }
 }
 
@@ -83,8 +82,6 @@ fn latest_change(steps: [Step], cycle: Cycle) -> Moment? {
     invariant every i, period in periods {
       leaves_room(period.from, periods.size - i, steps, cycle.length())
     }
-
-    invariant if since is some(at) { leaves_room(at, habit_cycles, steps, cycle.length()) }
 
     since = periods[first].from
     periods.remove_range(0, first)

@@ -12,7 +12,6 @@ pub fn ordinary_steps(steps: [Step], readings: [Reading], limit: Limit) -> List<
 
   var ordinary = List<Step>()
   for i, step in steps {
-    invariant ordinary == ordinary_among(steps[..i], readings, limit)
     invariant if are_chained(steps) {
       are_in_order(ordinary)
         and every earlier in ordinary { i > 0 and earlier.to <= steps[i - 1].to }

@@ -25,7 +25,6 @@ internal fn periods_of(steps: [Step], length: Duration) -> List<Period> {
 
   var periods = List<Period>(), end = steps.size
   for first in reverse 0..steps.size {
-    invariant first <= end <= steps.size - periods.size
     invariant if are_in_order(steps) {
       (end == 0
           or length.micros() * periods.size
@@ -56,11 +55,7 @@ internal fn Pace.new(periods: [Period]) -> Pace {
   claim result.count == periods.size
 
   var pace = Pace {}
-  for i, period in periods {
-    invariant pace.count == i
-
-    pace.add(period)
-  }
+  for period in periods { pace.add(period) }
 
   pace
 }

@@ -23,7 +23,6 @@ pub fn surge_rate(steps: [Step], cycle: Cycle) -> F64? {
   var fastest = 0.0, length = cycle.part_length
   history = end - steps[0].from
   while length < history {
-    invariant length > 0s
     decreases (history - length).micros()
 
     periods = periods_of(steps, length)

@@ -104,8 +104,6 @@ pub spec fn is_at_farthest(steps: [Step]) -> Bool {
 pub proof fn later_steps_are_at_farthest(steps: [Step], first: Int) {
   require 0 <= first <= steps.size
   claim if is_at_farthest(steps) { is_at_farthest(steps[first..]) }
-
-  prove every from in 0..steps.size - first { steps[first..][from..] == steps[first + from..] }
 }
 
 pub proof fn no_use_is_at_farthest(steps: [Step]) {

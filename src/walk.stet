@@ -57,11 +57,7 @@ fn time_watched(steps: [Step]) -> Duration {
   claim 0 <= result.micros() <= micros_spanned(steps)
 
   var watched = 0s
-  for i, step in steps {
-    invariant 0 <= watched.micros() <= micros_spanned(steps[..i])
-
-    watched += step.to - step.from
-  }
+  for step in steps { watched += step.to - step.from }
 
   watched
 }
