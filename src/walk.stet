@@ -1,4 +1,5 @@
 // Walks a pattern forward to find when given amounts will have been used.
+import ./cycle { Span }
 import ./ledger { Step }
 import ./ordinary { are_in_order }
 import ./pattern { Pattern, hours }
@@ -128,8 +129,11 @@ fn Walk.go_by_parts(edit self, until: Moment, pattern: Pattern) -> F64? {
     if pattern.use_in(span) > @left {
       // This is clamped because a long span's microseconds may round up as a float.
       needed = F64(span.length.micros()) * @left / pattern.use_in(span)
-      @at += 1us * needed.round().to_int_clamped(0, span.length.micros())
-      @left = 0.0
+      taken = 1us * needed.round().to_int_clamped(0, span.length.micros())
+      @at += taken
+
+      // What the rounding leaves over goes toward the next milestone, or that could miss its peak.
+      @left -= pattern.use_in(Span { part: span.part, length: taken })
       return none
     }
 

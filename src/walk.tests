@@ -20,6 +20,11 @@ test "a tank that runs dry at closing time doesn't last until morning" {
   expect time_to_use(F64(cycles), thirds, hour(0)) == hour(6 * cycles - 3)
 }
 
+test "rounding the early time doesn't push the likely one past a peak" {
+  swing = learn(hourly_steps([-80, 1, 35, 17, -42, 70]), Cycle(6, 1h))
+  expect time_to_use(1.0, swing, hour(0)) == hour(6)
+}
+
 test "busy hours move with the clocks" {
   // This was learned in winter, when 09:00 in UTC is 10:00 in Berlin.
   expect time_to_use(80.0 * 180.0 + 5.0, office(Cycle.daily(berlin())), hour(0))
