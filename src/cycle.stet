@@ -33,7 +33,12 @@ pub fn Cycle.daily(take time_zone: Zone = Zone.new_utc()) -> Cycle { Cycle(24, 1
 // The 168 hours of a week, from the midnight that begins Monday.
 pub fn Cycle.weekly(take time_zone: Zone = Zone.new_utc()) -> Cycle { Cycle(168, 1h, time_zone) }
 
-pub fn Cycle.length(self) -> Duration { @part_length * @parts }
+pub fn Cycle.length(self) -> Duration {
+  // `Cycle.new` refuses a cycle that's longer than a Duration can be.
+  claim result.micros() == min(@part_length.micros() * @parts, 1 << 60)
+
+  @part_length * @parts
+}
 
 // Returns the part that a time falls in, counting from 0.
 pub fn Cycle.part_at(self, at: Moment) -> Int {
