@@ -74,6 +74,8 @@ order by 2027-01-22T05:15:58.723140Z
   growing, neither cycle gives a safe early time, so add a margin of your own to the delivery delay.
 - A clear change of pace replaces the old pattern once it has lasted three cycles or more. A sudden
   surge, such as a leak, brings the early time forward at once. Seasons aren't foreseen.
+- So a tank that was in steady use, and has then stood idle for three cycles, may get `:not_needed`
+  however little is left. Forecast again once it's back in use.
 - Only changes in level can be seen. So whatever is used between the two readings around a refill is
   missing from both totals, and a refill that's used up between two readings is missed altogether.
 - Every reading is believed. Drop any that you know are faulty, since a gauge that reads 0 for a
@@ -81,21 +83,49 @@ order by 2027-01-22T05:15:58.723140Z
 
 ## What's proved
 
-For every call that returns:
-
+**The ledger**
 - A setback of at least the smallest refill is recorded as a refill and as no use, never as negative
   use, and no rate is learned from it. Every other move is recorded as use.
 - Use and refills account exactly for the change in level, in each step and in total.
+- `refills()` lists every refill and nothing else, in order, and they add up to `total_refilled()`.
+- If you give a smallest refill, it's the one applied. If you don't, a setback of over a quarter of
+  the range of the levels and the limit is always a refill.
+
+**Whether there's a date.** These rules look only at *ordinary steps*, which take some time, aren't
+refills and begin short of the limit. "The last three cycles" end with the last of those.
+- The outlook is `:reached` exactly when the last reading is at or past the limit. Otherwise it's
+  `:too_few_readings` exactly when there aren't two ordinary steps.
+- Apart from those two cases, a level gets a date if its net use in the last three cycles is over
+  three times as much as it ever eased back. So if it never eases back, any use in that time will do.
+  The one exception is `:too_distant`, and only if the level would last past the year 9999 when half
+  of that use goes in each stretch as long as its history.
+- A level gets no date if it never moved toward its limit, or if all that it used has since been
+  given back by setbacks, so that it's as far from its limit as it has ever been.
+- Nor does it get one if, in the later half of its history (or the last three cycles, if that's
+  longer), it eased away three times or more and never moved toward its limit.
+
+**The times**
 - The last reading and the early, likely and late times are in that order.
-- A level that never moved toward its limit gets no date.
-- The outlook is `:reached` exactly when the last reading is at or past the limit.
+- A surge never takes a date away, and never makes the early time later.
 - The moment to reorder is exactly one delivery before the early time. Once that has passed, or the
   limit is reached, the answer is `:overdue`.
-- Readings are refused for the three reasons above, and no others.
 
-The rest is only tested: choosing the smallest refill, the rates, the times themselves, changes of
-pace, surges, and giving no date to a level that has stopped or only jitters. A handful of jittery
-readings can line up by chance and get a date. That a call ends without a panic is only tested too.
+**Every call**
+- Readings are refused for the three reasons above, and no others. A `BadReading` has the index of
+  the first reading at fault, and a flaw that this reading has.
+- A call ends, and doesn't panic, apart from the mistakes below or running out of memory. How long it
+  takes is only tested, on a million readings.
+
+## What's only tested
+
+- Whether there's a date in the cases between those rules: a level that has stopped, one that only
+  jitters, and one whose drift in either direction is mixed with jitter. A handful of jittery
+  readings can line up by chance, and gain a date or lose one.
+- Choosing the smallest refill, below that quarter. A top-up that's missed counts as easing back.
+- The rates, the busy parts, the times themselves and their odds, finding changes of pace and surges,
+  following a local clock, and `whole_units`.
+
+## What's checked at run time
 
 A negative delay, a `smallest_refill` or `per_unit` below 1, and a cycle that's empty or longer than
-a Duration are the caller's mistakes. They're checked at run time, and panic.
+a Duration are the caller's mistakes, and panic.
