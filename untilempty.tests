@@ -88,6 +88,12 @@ test "a slow trend under large swings may be too distant, but is still an approa
   expect forecast(draining(swings, 1 << 50), :falls_to(0)).outlook == :too_distant
 }
 
+test "a level that will reach its limit on its next swing gets a date" {
+  // Each day it eases back by 1,188, and then comes 1,212 nearer. The history ends in between.
+  swings = List.filled_by(252, i => if i % 24 < 12 { -99 } else { 101 })
+  expect times_of(forecast(draining(swings, 1212), :falls_to(0))).1 == hour(264)
+}
+
 test "a new habit replaces an old one" {
   result =
     forecast(draining(List.filled(720, each(-5, 1)) + List.filled(96, 10), 500), :falls_to(0))
