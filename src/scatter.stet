@@ -2,7 +2,7 @@
 import ./ledger { Step }
 import ./pattern { Pattern, hours_in }
 import ./periods { Pace, Period, periods_of }
-import ./trend { largest_setback, outruns_retreats }
+import ./trend { has_come_nearer, is_at_farthest, largest_setback, outruns_retreats }
 import ./walk { Milestones }
 
 // With fewer cycles than this, the history is cut into `fallback_periods` pieces instead. Busy
@@ -23,13 +23,11 @@ pub type Scatter {
 // Returns none if the steps don't show that the level is approaching its limit.
 pub fn measure_approach(steps: [Step], pattern: Pattern) -> Scatter? {
   require steps.size >= 2
-  claim if result is not none {
-    steps.sum(step => step.used) > 0 and pattern.average_rate() > 0.0
-  }
+  claim if result is not none { not is_at_farthest(steps) and pattern.average_rate() > 0.0 }
 
-  used = steps.sum(step => step.used)
+  // The net use may be negative, if the history begins at the peak of a swing and ends in a trough.
   rate = pattern.average_rate()
-  if not (used > 0 and rate > 0.0) { return none }
+  if not (has_come_nearer(steps) and rate > 0.0) { return none }
 
   periods = periods_to_compare(steps, pattern.cycle.length())
   scatter = Scatter {
