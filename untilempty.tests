@@ -22,6 +22,15 @@ test "time spent empty doesn't slow the rate" {
   expect times_of(tank([20, 10, 0, 0, 0, 0, 0, 100, 90])) == exactly(hour(17))
 }
 
+test "time spent empty doesn't slow the rate, even if no reading was taken in it" {
+  // It's read daily, but runs dry on the first day of a two-week holiday.
+  levels = List.filled_by(10, day => (day, 1000 - 100 * day)) + [(23, 0), (24, 1000), (25, 900)]
+  readings = levels.map(((day, level)) => Reading { at: hour(24 * day), level })
+  result = forecast(readings, :falls_to(0))
+  expect times_of(result).1 == hour(24 * 34)
+  expect result.ledger.total_used() == 1100
+}
+
 test "a reading that's sent twice changes nothing" {
   twice = hourly([100, 90, 80]).flat_map(reading => [reading, reading])
   expect times_of(forecast(twice, :falls_to(0))) == exactly(hour(10))
