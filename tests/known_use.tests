@@ -34,3 +34,24 @@ test "a slow trend is dated wherever in its swing the history begins and ends" (
   result = forecast(readings[Int(start)..], :falls_to(floor), cycle, smallest_refill: 1000)
   expect time_at(dry - 1) < likely_time(result) <= time_at(dry)
 }
+
+test "a steady tank keeps its pace, however long it has stood empty between readings" (
+  visits: List<(u8, Bool)>,
+  pace: u8,
+  reserve: u8,
+) {
+  // It's empty at 0, and its limit may be above that. A full one lasts for 100 hours.
+  per_hour = Int(pace) + 1
+  floor = per_hour * (Int(reserve) % 50)
+  full = 100 * per_hour
+  var now = 0, level = full, readings: List<Reading> = [Reading { at: time_at(0), level: full }]
+  for (gap, is_refilled) in visits + [(0, true), (0, false), (0, false)] {
+    now += Int(gap) + 1
+    is_rising = is_refilled and level < full
+    level = if is_rising { full } else { max(level - per_hour * (Int(gap) + 1), 0) }
+    readings.push(Reading { at: time_at(now), level })
+  }
+
+  result = forecast(readings, :falls_to(floor), smallest_refill: 1)
+  expect (likely_time(result) - time_at(now + (level - floor) / per_hour)).abs() < 1s
+}
