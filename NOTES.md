@@ -31,7 +31,8 @@
   counted in) is always a refill. A smaller one has to exceed one and a half usual moves, any jitter
   that the gauge shows, and either eight usual moves or 2% of the range.
 - A sudden move toward the limit is use.
-- No rate is learned from a step that began at or past the limit, though the ledger has it.
+- No rate is learned from a step that began at or past the limit, though the ledger has it. Nor is
+  one learned from a step that ended there, if it was slower than the average of the others.
 - A forecast needs two steps to learn from, so it needs at least three readings.
 - A reading that repeats the one before it exactly is accepted, and doesn't change the times.
 - A part of the cycle that was never watched gets the overall rate.

@@ -92,7 +92,9 @@ order by 2027-01-22T05:15:58.723140Z
   the range of the levels and the limit is always a refill.
 
 **Whether there's a date.** These rules look only at *ordinary steps*, which take some time, aren't
-refills and begin short of the limit. "The last three cycles" end with the last of those.
+refills and begin short of the limit. One that ends at or past the limit may have been spent mostly
+empty, so it also has to be as fast as the average of those that don't. "The last three cycles" end
+with the last ordinary step.
 - The outlook is `:reached` exactly when the last reading is at or past the limit. Otherwise it's
   `:too_few_readings` exactly when there aren't two ordinary steps.
 - Apart from those two cases, a level gets a date if its net use in the last three cycles is over

@@ -31,6 +31,11 @@ test "time spent empty doesn't slow the rate, even if no reading was taken in it
   expect result.ledger.total_used() == 1100
 }
 
+test "a burst that empties the tank is still learned from" {
+  expect tank([100, 100, 100, 0, 100, 100]).outlook is :approaching(_)
+  expect times_of(tank([100, 90, 80, 0, 100])).1 < hour(14)
+}
+
 test "a reading that's sent twice changes nothing" {
   twice = hourly([100, 90, 80]).flat_map(reading => [reading, reading])
   expect times_of(forecast(twice, :falls_to(0))) == exactly(hour(10))

@@ -1,36 +1,103 @@
 // Picks out the steps that show how fast the level is used.
 import ./ledger { Step }
-import ./readings { Limit, Reading }
+import ./readings { Limit, Reading, widest_move }
 
 // A refill hides whatever was used around it, and a tank that's already empty can't show how much
-// was wanted, so counting either as a time of no use would make the forecast late.
+// was wanted, so counting either as a time of no use would make the forecast late. A step that ends
+// at the limit may have been spent mostly empty too, so it only counts if it kept up the pace.
 pub fn ordinary_steps(steps: [Step], readings: [Reading], limit: Limit) -> List<Step> {
-  require steps.size <= readings.size
+  require steps.size == max(readings.size - 1, 0)
+  proved require are_chained(steps)
   claim result == ordinary_among(steps, readings, limit)
   claim every step in result { steps.has(step) and step.refilled <= 0 }
-  claim if are_chained(steps) { are_in_order(result) }
+  claim are_in_order(result)
 
+  usual = use_with_room(steps, readings, limit)
   var ordinary = List<Step>()
   for i, step in steps {
-    invariant if are_chained(steps) {
-      are_in_order(ordinary)
-        and every earlier in ordinary { i > 0 and earlier.to <= steps[i - 1].to }
-    }
+    invariant ordinary == keeping_up(steps[..i], readings, limit, usual.used, usual.micros)
+    invariant are_in_order(ordinary)
+      and every earlier in ordinary { i > 0 and earlier.to <= steps[i - 1].to }
 
     had_room = limit.headroom(readings[i].level) > 0
-    if had_room and not step.is_refill() and step.from < step.to { ordinary.push(step) }
+    stood_empty = limit.headroom(readings[i + 1].level) <= 0 and is_slower(step, usual)
+    if had_room and not stood_empty and not step.is_refill() and step.from < step.to {
+      ordinary.push(step)
+    }
   }
 
   ordinary
 }
 
-// The steps that take some time, aren't refills, and begin short of the limit.
-pub spec fn ordinary_among(steps: [Step], readings: [Reading], limit: Limit) -> [Step] {
-  last = steps.last() else return []
-  earlier = ordinary_among(steps[..steps.size - 1], readings, limit)
-  had_room = readings.get(steps.size - 1) is some(start) and not limit.is_reached_by(start)
-  if had_room and last.refilled <= 0 and last.from < last.to { earlier + [last] } else { earlier }
+data Total { used: i128, micros: Int }
+
+// Adds up the steps of use that begin and end short of the limit.
+fn use_with_room(steps: [Step], readings: [Reading], limit: Limit) -> Total {
+  require steps.size == max(readings.size - 1, 0)
+  proved require are_chained(steps)
+  claim result.used == with_room(steps, readings, limit).sum(step => step.used)
+  claim result.micros == with_room(steps, readings, limit).sum(step => micros_in(step))
+  claim 0 <= result.micros <= 1 << 60
+
+  var used: i128 = 0, micros = 0
+  for i, step in steps {
+    invariant -widest_move * i <= used <= widest_move * i
+    invariant 0 <= micros <= if i == 0 { 0 } else { (steps[i - 1].to - steps[0].from).micros() }
+
+    has_room = limit.headroom(readings[i].level) > 0 and limit.headroom(readings[i + 1].level) > 0
+    if has_room and not step.is_refill() {
+      used += step.used
+      micros += (step.to - step.from).micros()
+    }
+  }
+
+  Total { used, micros }
 }
+
+fn is_slower(step: Step, usual: Total) -> Bool {
+  require 0 <= usual.micros <= 1 << 60
+  claim result == (usual.used > 0 and step.used * usual.micros < usual.used * micros_in(step))
+
+  // It divides, since the product of the total use and a time may not fit.
+  usual.used > 0
+    and (step.used * usual.micros).floor_div(usual.used) < (step.to - step.from).micros()
+}
+
+// The steps that take some time, aren't refills, and begin short of the limit. One that ends at or
+// past it also has to be as fast as the average of those that don't.
+pub spec fn ordinary_among(steps: [Step], readings: [Reading], limit: Limit) -> [Step] {
+  usual = with_room(steps, readings, limit)
+  (used, micros) = (usual.sum(step => step.used), usual.sum(step => micros_in(step)))
+  keeping_up(steps, readings, limit, used, micros)
+}
+
+spec fn keeping_up(
+  steps: [Step],
+  readings: [Reading],
+  limit: Limit,
+  used: Int,
+  micros: Int,
+) -> [Step] {
+  last = steps.last() else return []
+  earlier = keeping_up(steps[..steps.size - 1], readings, limit, used, micros)
+  fell_behind = used > 0 and last.used * micros < used * micros_in(last)
+  counts = is_short(readings, steps.size - 1, limit)
+    and (is_short(readings, steps.size, limit) or not fell_behind)
+  if counts and last.refilled <= 0 and last.from < last.to { earlier + [last] } else { earlier }
+}
+
+spec fn with_room(steps: [Step], readings: [Reading], limit: Limit) -> [Step] {
+  last = steps.last() else return []
+  earlier = with_room(steps[..steps.size - 1], readings, limit)
+  has_room = is_short(readings, steps.size - 1, limit) and is_short(readings, steps.size, limit)
+  if has_room and last.refilled <= 0 { earlier + [last] } else { earlier }
+}
+
+spec fn is_short(readings: [Reading], index: Int, limit: Limit) -> Bool {
+  readings.get(index) is some(reading) and not limit.is_reached_by(reading)
+}
+
+spec fn micros_in(step: Step) -> Int { (step.to - step.from).micros() }
 
 // Each step begins where the one before it ended, as in a ledger.
 pub spec fn are_chained(steps: [Step]) -> Bool {
