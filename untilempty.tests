@@ -18,6 +18,12 @@ test "a refill moves the date, but doesn't slow the rate" {
   expect times_of(tank([100, 90, 80, 500, 490])) == exactly(hour(53))
 }
 
+test "a reading that catches the start of a refill doesn't make that negative use" {
+  result = tank([500, 490, 480, 470, 490, 1000, 990])
+  expect result.ledger.total_used() == 40
+  expect times_of(result) == exactly(hour(105))
+}
+
 test "time spent empty doesn't slow the rate" {
   expect times_of(tank([20, 10, 0, 0, 0, 0, 0, 100, 90])) == exactly(hour(17))
 }
