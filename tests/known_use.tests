@@ -55,3 +55,19 @@ test "a steady tank keeps its pace, however long it has stood empty between read
   result = forecast(readings, :falls_to(floor), smallest_refill: 1)
   expect (likely_time(result) - time_at(now + (level - floor) / per_hour)).abs() < 1s
 }
+
+test "a refill isn't taken off the use, wherever in it the readings fall" (
+  deliveries: List<(u8, u8, u8)>,
+  pace: u8,
+) {
+  per_hour = Int(pace) + 10
+  var levels: List<Int> = [1_000_000]
+  for (hours, head, tail) in deliveries.first_items(10) {
+    for _ in 0..Int(hours) + 4 { levels.push(levels[levels.size - 1] - per_hour) }
+    for part in [Int(head), 100_000, Int(tail)] { levels.push(levels[levels.size - 1] + part) }
+  }
+
+  // A sliver of 1 or 2 can't be told from a gauge's flicker.
+  readings = List.filled_by(levels.size, hour => Reading { at: time_at(hour), level: levels[hour] })
+  expect forecast(readings, :falls_to(0)).ledger.steps.all(step => step.used >= -2)
+}
