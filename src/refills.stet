@@ -1,4 +1,5 @@
 // Works out how large a setback has to be to count as a refill, when the caller hasn't said.
+import ./ledger { Step, separate }
 import ./readings { Amount, Limit, Reading, widest_move }
 
 // A gauge jitters if at least one in this many of its moves is a small setback.
@@ -12,6 +13,9 @@ const jitter_reach = 12
 // both this many usual moves and this percentage of the level's range.
 const trifle_moves = 8
 const trifle_percent = 2
+
+// A setback stands out if it's over this many times any other that isn't a refill.
+const standout_ratio = 2
 
 // The difference between two headrooms.
 type Gain = i128 where -2 * widest_move <= it <= 2 * widest_move
@@ -29,7 +33,32 @@ pub fn smallest_refill(readings: [Reading], limit: Limit) -> i128 {
   // Refills that come every other reading look just like jitter. But no usable gauge jitters over a
   // quarter of its range, and a tank whose refills were missed would seem to last forever.
   range = max(headrooms.max() else 0, 0) - min(headrooms.min() else 0, 0)
-  min(largest_ordinary_setback(headrooms, range), range / 4) + 1
+  by_size = min(largest_ordinary_setback(headrooms, range), range / 4) + 1
+  smallest_by_timing(separate(readings, limit, by_size).steps) else by_size
+}
+
+// A setback that's too small to be a refill by its size may be one by its timing, as when a reading
+// is taken just after a refill has begun. It has to stand out, so that jitter isn't taken for one.
+fn smallest_by_timing(steps: [Step]) -> Amount? {
+  claim if result is some(size) { size >= 1 and steps.any(step => step.used == -size) }
+
+  var edges = Set<Moment>()
+  for step in steps {
+    if step.is_refill() { edges.extend([step.from, step.to]) }
+  }
+
+  // Any gauge may flicker by 1.
+  var jitter: Amount = 1, suspects = List<Amount>()
+  for step in steps {
+    if step.used >= 0 { continue }
+    if edges.has(step.from) or edges.has(step.to) {
+      suspects.push(-step.used)
+    } else {
+      jitter = max(jitter, -step.used)
+    }
+  }
+
+  suspects.filter(size => size > standout_ratio * jitter).min()
 }
 
 fn largest_ordinary_setback(headrooms: [Amount], range: i128) -> i128 {

@@ -31,6 +31,16 @@ test "a refill may take several readings" {
   expect refills_in([250, 240, 230, 220, 300, 400, 500, 490, 480]) == [80, 100, 100]
 }
 
+test "a setback beside a refill is part of it, if it's over twice any other" {
+  (sliver, expected): (Int, List<i128>) = each((6, [500]), (7, [7, 500]))
+  uses = [10, -3] + List.filled(20, 10) + [-sliver, -500, 10]
+  expect refills_in(draining(uses, 1000).map(reading => reading.level)) == expected
+}
+
+test "a flicker beside a refill isn't part of it" {
+  expect refills_in([50, 48, 50, 90, 90]) == [40]
+}
+
 test "one small top-up doesn't hide a refill" {
   expect refills_in([900, 890, 880, 888, 878, 868, 920]) == [52]
 }
