@@ -24,6 +24,18 @@ test "a reading that catches the start of a refill doesn't make that negative us
   expect times_of(result) == exactly(hour(105))
 }
 
+test "a top-up that's logged just before and just after is a refill" {
+  // Each week 200 is used, and put back in ten minutes.
+  readings = List.filled_by(16, i => Reading {
+    at: hour(168 * (i / 2)) + 10m * (i % 2),
+    level: 800 + 200 * (i % 2),
+  })
+
+  result = forecast(readings, :falls_to(0))
+  expect result.ledger.total_refilled() == 1600
+  expect result.outlook is :approaching(_)
+}
+
 test "time spent empty doesn't slow the rate" {
   expect times_of(tank([20, 10, 0, 0, 0, 0, 0, 100, 90])) == exactly(hour(17))
 }
