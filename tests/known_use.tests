@@ -71,3 +71,21 @@ test "a refill isn't taken off the use, wherever in it the readings fall" (
   readings = List.filled_by(levels.size, hour => Reading { at: time_at(hour), level: levels[hour] })
   expect forecast(readings, :falls_to(0)).ledger.steps.all(step => step.used >= -2)
 }
+
+test "top-ups that are logged before and after are all found" (visits: List<(u8, u8)>, pace: u8) {
+  // Each top-up takes under half an hour, and puts back 4% to 100% of the tank.
+  per_hour = Int(pace) + 1
+  full = 600 * per_hour
+  var at = time_at(0), readings: List<Reading> = [Reading { at: time_at(0), level: full }]
+  for (gap, filling) in visits + [(0, 0), (0, 0)] {
+    hours = 24 + 2 * Int(gap)
+    at += 1h * hours
+    readings.push(Reading { at, level: full - per_hour * hours })
+    at += 7s * (Int(filling) + 1)
+    readings.push(Reading { at, level: full })
+  }
+
+  result = forecast(readings, :falls_to(0))
+  expect result.ledger.refills().size == visits.size + 2
+  expect (likely_time(result) - (at + 600h)).abs() < 1s
+}
