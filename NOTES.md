@@ -30,8 +30,9 @@
 - Unless the caller gives a size, a setback of over a quarter of the level's range (with the limit
   counted in) is always a refill. A smaller one has to exceed one and a half usual moves, any jitter
   that the gauge shows, and either eight usual moves or 2% of the range.
-- So is a smaller one just before or after a refill, if it's over 2, and over twice any other setback
-  that isn't a refill.
+- A setback that's smaller still is a refill by its timing, if it's just before or after a refill, or
+  if it's over 2% of the range and takes under a tenth as long as the usual step of use. But it has
+  to be over 2, and over twice every other small setback and every spurt of use that's as brief.
 - A sudden move toward the limit is use.
 - No rate is learned from a step that began at or past the limit, though the ledger has it. Nor is
   one learned from a step that ended there, if it was slower than the average of the others.

@@ -14,6 +14,8 @@ pub data Step {
 
 pub fn Step.is_refill(self) -> Bool { @refilled > 0 }
 
+internal fn Step.micros(self) -> Int { (@to - @from).micros() }
+
 pub data Ledger {
   steps: List<Step>,
 

@@ -47,7 +47,7 @@ fn use_with_room(steps: [Step], readings: [Reading], limit: Limit) -> Total {
     has_room = limit.headroom(readings[i].level) > 0 and limit.headroom(readings[i + 1].level) > 0
     if has_room and not step.is_refill() {
       used += step.used
-      micros += (step.to - step.from).micros()
+      micros += step.micros()
     }
   }
 
@@ -59,8 +59,7 @@ fn is_slower(step: Step, usual: Total) -> Bool {
   claim result == (usual.used > 0 and step.used * usual.micros < usual.used * micros_in(step))
 
   // It divides, since the product of the total use and a time may not fit.
-  usual.used > 0
-    and (step.used * usual.micros).floor_div(usual.used) < (step.to - step.from).micros()
+  usual.used > 0 and (step.used * usual.micros).floor_div(usual.used) < step.micros()
 }
 
 // The steps that take some time, aren't refills, and begin short of the limit. One that ends at or

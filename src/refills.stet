@@ -9,13 +9,16 @@ const jitter_odds = 8
 // is about five standard deviations.
 const jitter_reach = 12
 
-// A few readings may not show that a gauge jitters. So a setback is never a refill if it's within
-// both this many usual moves and this percentage of the level's range.
+// A few readings may not show that a gauge jitters. So a setback's size doesn't make it a refill if
+// it's within both this many usual moves and this percentage of the level's range.
 const trifle_moves = 8
 const trifle_percent = 2
 
-// A setback stands out if it's over this many times any other that isn't a refill.
+// A setback stands out if it's over this many times the largest jitter.
 const standout_ratio = 2
+
+// A step is brief if the usual step of use takes over this many times as long.
+const brevity_ratio = 10
 
 // The difference between two headrooms.
 type Gain = i128 where -2 * widest_move <= it <= 2 * widest_move
@@ -34,24 +37,31 @@ pub fn smallest_refill(readings: [Reading], limit: Limit) -> i128 {
   // quarter of its range, and a tank whose refills were missed would seem to last forever.
   range = max(headrooms.max() else 0, 0) - min(headrooms.min() else 0, 0)
   by_size = min(largest_ordinary_setback(headrooms, range), range / 4) + 1
-  smallest_by_timing(separate(readings, limit, by_size).steps) else by_size
+  steps = separate(readings, limit, by_size).steps
+  smallest_by_timing(steps, range * trifle_percent / 100) else by_size
 }
 
-// A setback that's too small to be a refill by its size may be one by its timing, as when a reading
-// is taken just after a refill has begun. It has to stand out, so that jitter isn't taken for one.
-fn smallest_by_timing(steps: [Step]) -> Amount? {
+// A setback that's too small to be a refill by its size may be one by its timing. It may be the
+// start or the end of a larger refill, or be more than a trifle and come all at once. Either way it
+// has to stand out, so that jitter isn't taken for a refill.
+fn smallest_by_timing(steps: [Step], trifle: i128) -> Amount? {
   claim if result is some(size) { size >= 1 and steps.any(step => step.used == -size) }
 
+  usual = usual_use(steps)
   var edges = Set<Moment>()
   for step in steps {
     if step.is_refill() { edges.extend([step.from, step.to]) }
   }
 
-  // Any gauge may flicker by 1.
+  // Any gauge may flicker by 1. Jitter goes both ways, so it also shows as brief spurts of use.
   var jitter: Amount = 1, suspects = List<Amount>()
   for step in steps {
-    if step.used >= 0 { continue }
-    if edges.has(step.from) or edges.has(step.to) {
+    is_brief = step.micros() < (usual?.micros() else 0) / brevity_ratio
+    if step.used >= 0 {
+      if is_brief and usual is some(other) and outpaces(step, other) {
+        jitter = max(jitter, step.used)
+      }
+    } else if edges.has(step.from) or edges.has(step.to) or (is_brief and -step.used > trifle) {
       suspects.push(-step.used)
     } else {
       jitter = max(jitter, -step.used)
@@ -59,6 +69,17 @@ fn smallest_by_timing(steps: [Step]) -> Amount? {
   }
 
   suspects.filter(size => size > standout_ratio * jitter).min()
+}
+
+// Returns the step of use that takes the median time.
+fn usual_use(steps: [Step]) -> Step? {
+  var uses = steps.filter(step => step.used > 0)
+  uses.sort_by_int(step => step.micros())
+  uses.get((uses.size - 1) / 2)
+}
+
+fn outpaces(step: Step, usual: Step) -> Bool {
+  step.used * usual.micros() > standout_ratio * usual.used * step.micros()
 }
 
 fn largest_ordinary_setback(headrooms: [Amount], range: i128) -> i128 {

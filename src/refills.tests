@@ -3,7 +3,10 @@ import ./ledger { separate }
 import ./samples { draining, hourly }
 
 fn refills_in(levels: [Int], limit: Limit = :falls_to(0)) -> List<i128> {
-  readings = hourly(levels)
+  refills_among(hourly(levels), limit)
+}
+
+fn refills_among(readings: [Reading], limit: Limit) -> List<i128> {
   separate(readings, limit, smallest_refill(readings, limit)).refills().map(step => step.refilled)
 }
 
@@ -37,8 +40,30 @@ test "a setback beside a refill is part of it, if it's over twice any other" {
   expect refills_in(draining(uses, 1000).map(reading => reading.level)) == expected
 }
 
+expect refills_in([500, 500, 520, 1000]) == [20, 480]
+
 test "a flicker beside a refill isn't part of it" {
   expect refills_in([50, 48, 50, 90, 90]) == [40]
+}
+
+// Each move is the minutes that it takes, and how far it goes from the limit. It begins at 1,000.
+fn refills_after(moves: [(Int, Int)]) -> List<i128> {
+  var readings = hourly([1000])
+  for (minutes, gain) in moves {
+    last = readings[readings.size - 1]
+    readings.push(Reading { at: last.at + 1m * minutes, level: last.level + gain })
+  }
+
+  refills_among(readings, :falls_to(0))
+}
+
+test refills_after {
+  [(100, -100), (9, 21)]                        => [21]
+  [(100, -100), (10, 21)]                       => []  // It takes a tenth of the usual time.
+  [(100, -100), (9, 20)]                        => []  // It's 2% of the range.
+  [(100, -100), (100, 15), (9, 30)]             => []  // It's only twice another setback.
+  [(100, -100), (100, -100), (7, -15), (9, 30)] => []  // It's only twice a spurt of use.
+  [(100, -100), (100, -100), (8, -15), (9, 30)] => [30]
 }
 
 test "one small top-up doesn't hide a refill" {

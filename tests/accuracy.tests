@@ -102,6 +102,21 @@ test "growth in use spoils the odds of either cycle" {
   expect (before_early - 4 * percent).abs() <= 12
 }
 
+test "uneven spacing doesn't turn jitter into refills" {
+  var rng = random.new(1), refilled = 0
+  for _ in 0..200 {
+    var readings = List<Reading>(), at = time_at(0)
+    for _ in 0..100 {
+      at += if rng.below(5) == 0 { 1m } else { 24h }
+      readings.push(Reading { at, level: 1000 + whole(10.0 * rng.normal()) })
+    }
+
+    refilled += forecast(readings, :falls_to(0)).ledger.refills().size
+  }
+
+  expect refilled == 0
+}
+
 test "jitter alone gets no date, unless a few readings happen to line up" {
   (count, most_dated) = each((10, 4), (24, 1), (100, 0), (1000, 0))
   var rng = random.new(count), dated = 0
