@@ -36,6 +36,19 @@ test "a top-up that's logged just before and just after is a refill" {
   expect result.outlook is :approaching(_)
 }
 
+test "a delivery is a refill, even if it's read many times on the way" {
+  // It's read every ten seconds, and uses 10 an hour. After two days, 1,440 is pumped in at 4 a
+  // reading.
+  readings = List.filled_by(3 * 8640 + 1, i => Reading {
+    at: hour(0) + 10s * i,
+    level: 1000 - i / 36 + 4 * (i - 2 * 8640).clamp(0, 360),
+  })
+
+  result = forecast(readings, :falls_to(0))
+  expect result.ledger.refills().size == 1
+  expect (times_of(result).1 - hour(244)).abs() < 1h
+}
+
 test "time spent empty doesn't slow the rate" {
   expect times_of(tank([20, 10, 0, 0, 0, 0, 0, 100, 90])) == exactly(hour(17))
 }
