@@ -1,5 +1,6 @@
 // Forecasts tanks whose use is known exactly, so that there's one right answer however they're
 // read.
+import random
 import untilempty { Cycle, Forecast, Reading, forecast }
 
 fn time_at(hour: Int) -> Moment { Moment.epoch() + 1h * hour }
@@ -88,4 +89,25 @@ test "top-ups that are logged before and after are all found" (visits: List<(u8,
   result = forecast(readings, :falls_to(0))
   expect result.ledger.refills().size == visits.size + 2
   expect (likely_time(result) - (at + 600h)).abs() < 1s
+}
+
+test "deliveries are found, however often the tank is read" (seed: u64) {
+  var rng = random.new(seed)
+  interval = [5, 10, 30, 60, 300, 900][rng.below(6)]
+  jitter = F64(rng.below(3))
+  (start, pumping) = (rng.between(3600, 20 * 3600), rng.between(60, 5400))
+
+  // It uses 10 an hour for two days, and on each of them 1,500 is pumped in.
+  var readings = List<Reading>()
+  for second in 0..=48 * 3600 by interval {
+    pumped = [start, start + 24 * 3600].sum(at => (second - at).clamp(0, pumping)) * 1500 / pumping
+    error = (jitter * rng.normal()).round().to_int() else panic("it's small")
+    level = 1000 - second / 360 + pumped + error
+    readings.push(Reading { at: time_at(0) + 1s * second, level })
+  }
+
+  // Use is hidden while the pump runs, and jitter blurs both ends of that time.
+  result = forecast(readings, :falls_to(0))
+  expect (result.ledger.total_refilled() - 3000).abs() < 100
+  expect (likely_time(result) - time_at(400)).abs() < 60h
 }
