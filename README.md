@@ -45,7 +45,7 @@ order by 2027-01-22T05:15:58.723140Z
 | `readings` | Times and whole-number levels, oldest first, at any spacing. For a fractional gauge, pick a smaller unit: `whole_units(41.73, 1000)` is 41730. The call fails with `BadReading` if a time is out of order, has two different levels, or is outside the years 0 to 9999. |
 | `limit` | `:falls_to(level)` or `:rises_to(level)`. |
 | `cycle` | `Cycle.daily()`, which is the default, `Cycle.weekly()`, or your own, such as `Cycle(3, 8h, offset: 6h)` for three shifts. Each is in UTC unless you pass it a `time_zone`, whose clock changes it then follows. |
-| `smallest_refill` | The smallest move away from the limit, from one reading to the next, that's a refill. A disk's cleanup is a refill too. By default it's worked out from the readings, so set it if you know it, and above all if your top-ups are small. |
+| `smallest_refill` | The smallest move away from the limit, from one reading to the next, that's a refill. A disk's cleanup is a refill too. By default it's worked out from the readings, so set it if you know it, and above all if your top-ups are small. But leave it out if the level is read many times during one refill, since only the default finds those. |
 
 ## What comes out
 
@@ -53,7 +53,7 @@ order by 2027-01-22T05:15:58.723140Z
 |-|-|
 | `outlook` | `:approaching(times)`, with `early`, `likely` and `late`. `late` is none if the limit may well never be reached. Otherwise there's no date, and it's `:reached`, `:not_approaching`, `:too_distant` (after the year 9999) or `:too_few_readings`. |
 | `reorder(delay, now)` | `:due_by(moment)`, the last moment at which an order arrives by the early time, or `:overdue`, `:not_needed` or `:unknown`. |
-| `ledger` | The `steps` between readings, `refills()`, `total_used()`, `total_refilled()`, and the `smallest_refill` that was applied. |
+| `ledger` | The `steps` between readings, `refills()`, `total_used()`, `total_refilled()`, and the `smallest_refill` that was applied. A gradual refill may be one step across many readings, so go by a step's `from` and `to`, and not its index. |
 | `pattern` | The use per hour in each part of the cycle as `rates`, with `busy_parts()`, `average_rate()`, `expected_use(from, to)`, and `since`, the oldest reading that it was learned from. |
 
 ## How far to trust it
@@ -84,8 +84,10 @@ order by 2027-01-22T05:15:58.723140Z
 ## What's proved
 
 **The ledger**
-- A setback of at least the smallest refill is recorded as a refill and as no use, never as negative
-  use, and no rate is learned from it. Every other move is recorded as use.
+- The steps run from the first reading to the last, and only a refill may pass over readings on the
+  way. If you give a smallest refill, none does.
+- A step that's a setback of at least the smallest refill is recorded as a refill and as no use, never
+  as negative use, and no rate is learned from it. Every other step is recorded as use.
 - Use and refills account exactly for the change in level, in each step and in total.
 - `refills()` lists every refill and nothing else, in order, and they add up to `total_refilled()`.
 - If you give a smallest refill, it's the one applied. If you don't, a setback of over a quarter of
@@ -123,7 +125,9 @@ with the last ordinary step.
 - Whether there's a date in the cases between those rules: a level that has stopped, one that only
   jitters, and one whose drift in either direction is mixed with jitter. A handful of jittery
   readings can line up by chance, and gain a date or lose one.
-- Choosing the smallest refill, below that quarter. A top-up that's missed counts as easing back.
+- Choosing the smallest refill, below that quarter, and finding where a gradual refill begins and
+  ends. A top-up that's missed counts as easing back, and so does a sliver at either end of a refill
+  that's no more than twice the gauge's jitter.
 - The rates, the busy parts, the times themselves and their odds, finding changes of pace and surges,
   following a local clock, and `whole_units`.
 

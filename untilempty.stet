@@ -10,6 +10,7 @@ import ./src/approach {
 }
 import ./src/changes { forget_old_habits, has_turned_away }
 import ./src/cycle as cycles
+import ./src/gradual { join_gradual_refills, skips_only_refills }
 import ./src/ledger as ledgers { moved_toward, separate }
 import ./src/ordinary { are_in_order, ordinary_among, ordinary_steps }
 import ./src/pattern as patterns { learn }
@@ -51,7 +52,8 @@ pub type Outlook =
 
 // Forecasts when the level will reach its limit, if it isn't refilled first. The readings come
 // oldest first, and needn't be evenly spaced. A move away from the limit of at least
-// `smallest_refill` between two readings is a refill. If that's none, the readings decide it.
+// `smallest_refill` between two readings is a refill. If that's none, the readings decide it,
+// and a refill that was read many times on the way is found too.
 pub fn forecast(
   readings: [Reading],
   limit: Limit,
@@ -61,7 +63,15 @@ pub fn forecast(
   require (smallest_refill else 1) >= 1
   claim succeeds == are_acceptable(readings)
   claim if fails refusal { refusal.is_first_fault_in(readings) }
-  claim if succeeds { result.ledger.explains(readings, limit) }
+
+  // The ledger has every reading, but for those in the middle of a gradual refill.
+  spec kept = sift(readings, limit, smallest_refill).readings
+  claim if succeeds {
+    skips_only_refills(kept, readings, limit, result.ledger.smallest_refill)
+  }
+
+  claim if succeeds and smallest_refill is not none { result.ledger.explains(readings, limit) }
+  claim if succeeds { result.ledger.explains(kept, limit) }
   claim if succeeds { result.ledger.balances(readings, limit) }
   claim if succeeds {
     every step in result.ledger.steps { step.refilled == 0 or step.used == 0 }
@@ -90,7 +100,7 @@ pub fn forecast(
 
   // Two steps of ordinary use are always enough, however much history is forgotten.
   claim if succeeds {
-    too_few = ordinary_among(result.ledger.steps, readings, limit).size < 2
+    too_few = ordinary_among(result.ledger.steps, kept, limit).size < 2
     (result.pattern is none) == too_few
       and (result.outlook is :too_few_readings) == (too_few and not ends_at_limit(readings, limit))
   }
@@ -100,19 +110,18 @@ pub fn forecast(
   }
 
   claim if succeeds and never_nears(readings, limit) { result.outlook is not :approaching(_) }
-  claim if succeeds and is_at_farthest(ordinary_among(result.ledger.steps, readings, limit)) {
+  claim if succeeds and is_at_farthest(ordinary_among(result.ledger.steps, kept, limit)) {
     result.outlook is not :approaching(_)
   }
 
-  claim if succeeds
-      and has_turned_away(ordinary_among(result.ledger.steps, readings, limit), cycle) {
+  claim if succeeds and has_turned_away(ordinary_among(result.ledger.steps, kept, limit), cycle) {
     result.outlook is not :approaching(_)
   }
 
   // A tank that's draining is never called safe. It gets a date, unless it would last past the
   // year 9999 at a pace of half its recent use in each stretch as long as its history.
   claim if succeeds and readings.last() is some(last) and not limit.is_reached_by(last) {
-    steps = ordinary_among(result.ledger.steps, readings, limit)
+    steps = ordinary_among(result.ledger.steps, kept, limit)
     left = limit.distance_from(last)
     if is_plainly_approaching(steps, cycle) {
       result.outlook is :approaching(_)
@@ -122,13 +131,9 @@ pub fn forecast(
   }
 
   check_readings(readings)
-  threshold = match smallest_refill {
-    some(size) => i128(size)
-    none => refills.smallest_refill(readings, limit)
-  }
-
-  ledger = separate(readings, limit, threshold)
-  var steps = ordinary_steps(ledger.steps, readings, limit)
+  sifted = sift(readings, limit, smallest_refill)
+  ledger = separate(sifted.readings, limit, sifted.smallest_refill)
+  var steps = ordinary_steps(ledger.steps, sifted.readings, limit)
   spec ordinary = steps
   forget_old_habits(edit steps, cycle)
   proof later_steps_are_at_farthest(ordinary, ordinary.size - steps.size)
@@ -140,6 +145,15 @@ pub fn forecast(
   proof forgetting_keeps_it_in_reach(ordinary, steps, cycle, limit.distance_from(last), last.at)
   outlook = outlook_from(last.at, limit.headroom(last.level), steps, pattern)
   Forecast { outlook, ledger, pattern }
+}
+
+data Sifted { readings: List<Reading>, smallest_refill: i128 }
+
+// Decides what counts as a refill, unless the caller has.
+fn sift(readings: [Reading], limit: Limit, smallest_refill: Int?) -> Sifted {
+  if smallest_refill is some(size) { return Sifted { readings, smallest_refill: i128(size) } }
+  size = refills.smallest_refill(readings, limit)
+  Sifted { readings: join_gradual_refills(readings, limit, size), smallest_refill: size }
 }
 
 fn outlook_from(at: Moment, headroom: Amount, steps: [Step], pattern: Pattern?) -> Outlook {

@@ -1,7 +1,7 @@
 // Separates ordinary use from refills. A disk's cleanup is a refill too, since it gives room back.
 import ./readings { Amount, Limit, Reading }
 
-// What happened between one reading and the next.
+// What happened between one reading and the next, or over the whole of a gradual refill.
 pub data Step {
   from: Moment,
   to: Moment,

@@ -35,8 +35,8 @@ pub fn smallest_refill(readings: [Reading], limit: Limit) -> i128 {
 
   // Refills that come every other reading look just like jitter. But no usable gauge jitters over a
   // quarter of its range, and a tank whose refills were missed would seem to last forever.
-  range = max(headrooms.max() else 0, 0) - min(headrooms.min() else 0, 0)
-  by_size = min(largest_ordinary_setback(headrooms, range), range / 4) + 1
+  range = range_of(headrooms)
+  by_size = min(largest_ordinary_setback(headrooms), range / 4) + 1
   steps = separate(readings, limit, by_size).steps
   smallest_by_timing(steps, range * trifle_percent / 100) else by_size
 }
@@ -82,9 +82,13 @@ fn outpaces(step: Step, usual: Step) -> Bool {
   step.used * usual.micros() > standout_ratio * usual.used * step.micros()
 }
 
-fn largest_ordinary_setback(headrooms: [Amount], range: i128) -> i128 {
-  require 0 <= range <= 2 * widest_move
-  claim result >= 0
+// The limit is counted in, at a headroom of 0.
+fn range_of(headrooms: [Amount]) -> i128 {
+  max(headrooms.max() else 0, 0) - min(headrooms.min() else 0, 0)
+}
+
+internal fn largest_ordinary_setback(headrooms: [Amount]) -> i128 {
+  claim 0 <= result <= 24 * widest_move
 
   // A coarse gauge mostly stands still, which says nothing about the size of its moves.
   var gains = List<Gain>()
@@ -95,7 +99,8 @@ fn largest_ordinary_setback(headrooms: [Amount], range: i128) -> i128 {
   // Moves in both directions count, so that a steady drift away from the limit isn't sudden.
   usual_move = median_size(gains) else return 0
   small = usual_move + usual_move / 2
-  ordinary = max(small, min(usual_move * trifle_moves, range * trifle_percent / 100))
+  trifle = min(usual_move * trifle_moves, range_of(headrooms) * trifle_percent / 100)
+  ordinary = max(small, trifle)
   small_setbacks = gains.filter(gain => 0 < gain <= small)
   jitter = median_size(small_setbacks) else return ordinary
 

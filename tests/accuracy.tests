@@ -102,6 +102,20 @@ test "growth in use spoils the odds of either cycle" {
   expect (before_early - 4 * percent).abs() <= 12
 }
 
+test "frequent readings don't turn jitter or swings into refills" {
+  (swing, hours) = each((0.0, 3), (0.0, 48), (500.0, 48))
+  var rng = random.new(hours)
+  for _ in 0..50 {
+    phase = 7.0 * rng.float()
+    readings = List.filled_by(60 * hours, minute => Reading {
+      at: time_at(0) + 1m * minute,
+      level: 5000 + whole(swing * (phase + F64(minute) / 229.0).sin() + 10.0 * rng.normal()),
+    })
+
+    expect forecast(readings, :falls_to(0)).ledger.steps.size == readings.size - 1
+  }
+}
+
 test "uneven spacing doesn't turn jitter into refills" {
   var rng = random.new(1), refilled = 0
   for _ in 0..200 {

@@ -1,0 +1,39 @@
+import ./samples { hour }
+
+// Each stretch is a number of minutes, and how far the level moves from its limit in each of them.
+fn each_minute(stretches: [(Size, Int)]) -> List<Reading> {
+  var readings: List<Reading> = [Reading { at: hour(0), level: 100_000 }]
+  for gain in stretches.flat_map(((minutes, gain)) => List.filled(minutes, gain)) {
+    last = readings[readings.size - 1]
+    readings.push(Reading { at: last.at + 1m, level: last.level + gain })
+  }
+
+  readings
+}
+
+// Returns the minutes at which each joined refill begins and ends.
+fn joined(readings: [Reading]) -> List<(Int, Int)> {
+  minutes = join_gradual_refills(readings, :falls_to(0), 50).map(kept => (kept.at - hour(0)) / 1m)
+  List.filled_by(minutes.size - 1, i => (minutes[i], minutes[i + 1])).filter(((a, b)) => b - a > 1)
+}
+
+fn joined_in(stretches: [(Size, Int)]) -> List<(Int, Int)> { joined(each_minute(stretches)) }
+
+test joined_in {
+  [(610, -1), (30, 40), (600, -1)]         => [(610, 640)]
+  [(595, -1), (70, 40), (600, -1)]         => [(595, 665)]  // It reaches into the hours on either side.
+  [(600, -1), (30, 40)]                    => [(600, 630)]  // The pump is still running.
+  [(30, 40), (600, -1)]                    => [(0, 30)]
+  [(600, -1), (180, 40), (600, -1)]        => [(600, 780)]
+  [(600, -1), (240, 40), (600, -1)]        => []  // It's a drift.
+  [(600, -1), (30, 50), (600, -1)]         => []  // Each step is a refill already.
+  [(600, -1), (1, 9), (2, 500), (600, -1)] => [(600, 603)]
+  [(600, -1), (1, 9), (1, 900), (600, -1)] => []  // It's a single jump, with jitter.
+  [(120, 40)]                              => []  // It doesn't stand out from the other hours.
+}
+
+test "two deliveries an hour apart are both found, though the gauge wobbles between them" {
+  wobble: List<(Size, Int)> = [(10, 0), (1, -2), (1, 2), (10, 0), (1, 2), (1, -2), (36, 0)]
+  expect joined_in([(600, -1), (60, 40)] + wobble + [(60, 40), (600, -1)])
+    == [(600, 683), (720, 780)]
+}
