@@ -6,12 +6,21 @@
   unit that the caller picks. Should a reading hold a float instead?
 - SPEC.md doesn't say how early "early" is. Here the limit should come before the early time about
   once in 20 forecasts, and after the late time as often. Should the caller choose those odds?
-  They're far worse if use is growing, or if busy cycles come in spells (README.md has figures).
-  Should the early time allow for those too, though everyone would then be told to order sooner?
+  They're far worse if use is growing, if busy cycles come in spells, or with a weekly cycle if one
+  burst would empty the tank (README.md has figures). Should the early time allow for those too,
+  though everyone would then be told to order sooner?
 - SPEC.md doesn't say when a level that was used once has stopped approaching. Here it has once it
   has drifted away for the later half of its history, so daily levels of 1000, 900, 901 and so on to
   929 get no date. If it only stands still, it keeps its date, since use may come in rare bursts.
   Is that the right line?
+- A tank that was in steady use, and has been idle for three cycles, isn't approaching its limit. So
+  after a long weekend it's told that it needn't order, even with half an hour's use left. Should it
+  keep its old pace for longer, or should `reorder` say `:unknown`?
+- A setback of over a quarter of the range is always a refill, so a disk that flickers between 97%
+  and 98% is told that it will be full in two hours. Should a move of 1 always be jitter, though a
+  stock that goes 3, 2, 3, 2 would then get no date?
+- A `smallest_refill` that the caller gives applies from one reading to the next, so it misses a
+  delivery that's read many times on the way. Should it apply to a gradual refill as a whole?
 
 ## Rules that must always hold
 1. A recognized refill never counts as negative use.

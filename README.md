@@ -68,14 +68,20 @@ order by 2027-01-22T05:15:58.723140Z
   | Each day was independent of the last | 4% to 6%, or 8% in rare bursts | 6% |
   | Each day followed the last, as weather does (correlation 0.8) | 29% | 7% |
   | It grew by 1% a day | 60% | 30% |
+  | It came in bursts at random, and the next one would empty the tank | 6% | 16% |
 
-  The last two rows, and the last column, are from four weeks of hourly readings. So if busy days
+  The last three rows, and the last column, are from four weeks of hourly readings. So if busy days
   come in spells, as with heating, use `Cycle.weekly()` and give it four weeks or more. If use is
   growing, neither cycle gives a safe early time, so add a margin of your own to the delivery delay.
 - A clear change of pace replaces the old pattern once it has lasted three cycles or more. A sudden
-  surge, such as a leak, brings the early time forward at once. Seasons aren't foreseen.
+  surge, such as a leak, brings the early time forward as soon as it's well beyond any earlier use,
+  so one old spike can hide it for hours. Seasons aren't foreseen.
 - So a tank that was in steady use, and has then stood idle for three cycles, may get `:not_needed`
   however little is left. Forecast again once it's back in use.
+- A slow trend under large swings is found soon if the readings come at the same times in each cycle.
+  Otherwise it may get no date until it has come to twice the swing.
+- Near its limit, a steady level's jitter can look like use and refills. A disk that flickers between
+  97% and 98% gets a date, unless you set `smallest_refill` above the flicker.
 - Only changes in level can be seen. So whatever is used between the two readings around a refill is
   missing from both totals, and a refill that's used up between two readings is missed altogether.
 - Every reading is believed. Drop any that you know are faulty, since a gauge that reads 0 for a
@@ -86,8 +92,8 @@ order by 2027-01-22T05:15:58.723140Z
 **The ledger**
 - The steps run from the first reading to the last, and only a refill may pass over readings on the
   way. If you give a smallest refill, none does.
-- A step that's a setback of at least the smallest refill is recorded as a refill and as no use, never
-  as negative use, and no rate is learned from it. Every other step is recorded as use.
+- A step that's a setback of at least the smallest refill is recorded as a refill and as no use,
+  never as negative use, and no rate is learned from it. Every other step is recorded as use.
 - Use and refills account exactly for the change in level, in each step and in total.
 - `refills()` lists every refill and nothing else, in order, and they add up to `total_refilled()`.
 - If you give a smallest refill, it's the one applied. If you don't, a setback of over a quarter of
@@ -117,8 +123,9 @@ with the last ordinary step.
 **Every call**
 - Readings are refused for the three reasons above, and no others. A `BadReading` has the index of
   the first reading at fault, and a flaw that this reading has.
-- A call ends, and doesn't panic, apart from the mistakes below or running out of memory. How long it
-  takes is only tested, on a million readings.
+- A call ends, and doesn't panic, apart from the mistakes below or running out of memory. How long
+  it takes is only tested, on a million readings. A cycle of thousands of parts can take many
+  seconds, if its clock changes and the limit is centuries away.
 
 ## What's only tested
 

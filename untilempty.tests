@@ -37,8 +37,7 @@ test "a top-up that's logged just before and just after is a refill" {
 }
 
 test "a delivery is a refill, even if it's read many times on the way" {
-  // It's read every ten seconds, and uses 10 an hour. After two days, 1,440 is pumped in at 4 a
-  // reading.
+  // It's read every ten seconds, and uses 10 an hour. After two days, 1,440 is pumped in.
   readings = List.filled_by(3 * 8640 + 1, i => Reading {
     at: hour(0) + 10s * i,
     level: 1000 - i / 36 + 4 * (i - 2 * 8640).clamp(0, 360),

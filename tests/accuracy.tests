@@ -89,7 +89,7 @@ test "about nine tanks in ten run dry between the early and late times" {
   expect 4 <= after_late <= 32
 }
 
-// These two keep README.md true, so if either figure moves, better or worse, change it there too.
+// These three keep README.md true, so if a figure moves, better or worse, change it there too.
 test "days that follow each other spoil the odds of a daily cycle, and a weekly one mends them" {
   (cycle, percent) = each((Cycle.daily(), 29), (Cycle.weekly(), 7))
   (before_early, _, _) = score(:regular, :like_weather, cycle)
@@ -99,6 +99,26 @@ test "days that follow each other spoil the odds of a daily cycle, and a weekly 
 test "growth in use spoils the odds of either cycle" {
   (cycle, percent) = each((Cycle.daily(), 60), (Cycle.weekly(), 30))
   (before_early, _, _) = score(:regular, :growing, cycle)
+  expect (before_early - 4 * percent).abs() <= 12
+}
+
+test "a weekly cycle is too sure of when the next burst will come" {
+  (cycle, percent) = each((Cycle.daily(), 6), (Cycle.weekly(), 16))
+  var before_early = 0
+  for seed in 0..400 {
+    // A burst comes about once a day, and the first one after four weeks empties the tank.
+    var rng = random.new(seed), readings = List<Reading>(), level = 0, dry = 673
+    for hour in 0..=672 {
+      if rng.below(24) == 0 { level -= 100 }
+      readings.push(Reading { at: time_at(hour), level })
+    }
+
+    while rng.below(24) != 0 { dry += 1 }
+    :approaching(times) =
+      forecast(readings, :falls_to(level - 50), cycle).outlook else panic("no date for {seed}")
+    if time_at(dry) < times.early { before_early += 1 }
+  }
+
   expect (before_early - 4 * percent).abs() <= 12
 }
 
