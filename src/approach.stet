@@ -35,6 +35,8 @@ pub proof fn forgetting_keeps_an_approach(steps: [Step], kept: [Step], cycle: Cy
   if not is_plainly_approaching(steps, cycle) { return }
   forgotten = steps.size - kept.size
   first = steps.find_where(step => is_recent(step, steps, cycle)) else steps.size
+
+  // The steps are in order, so the recent ones are all of those from `first` on.
   prove every i, step in steps { is_recent(step, steps, cycle) == (i >= first) }
   prove steps[first..].sum(step => if is_recent(step, steps, cycle) { step.used } else { 0 })
     == net_use(steps[first..])

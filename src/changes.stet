@@ -79,6 +79,7 @@ fn latest_change(steps: [Step], cycle: Cycle) -> Moment? {
 
   var periods = periods_of(steps, cycle.length()), since: Moment? = none
   while clearest_change(periods) is some(first) {
+    // Dropping the oldest periods leaves each of the others as far from the end as it was.
     invariant every i, period in periods {
       leaves_room(period.from, periods.size - i, steps, cycle.length())
     }
