@@ -151,6 +151,20 @@ test "a tank that's no longer used gets no date" {
   expect forecast(readings, :falls_to(0)).outlook == :not_approaching
 }
 
+// It used 10 an hour for a month, and has had 300 left for this many hours.
+fn idle_tank(hours: Size) -> Forecast {
+  forecast(draining(List.filled(720, 10) + List.filled(hours, 0), 300), :falls_to(0))
+}
+
+test "a long weekend doesn't make a nearly empty tank safe" {
+  idle = each(60, 71, 72, 13 * 24, 14 * 24 - 1)
+  result = idle_tank(idle)
+  expect times_of(result).0 <= hour(720 + idle + 30)
+  expect result.reorder(48h, hour(720 + idle)) == :overdue
+}
+
+expect idle_tank(each(14, 15) * 24).outlook == :not_approaching
+
 test "a leak brings the early time forward, even in quiet hours" {
   result = forecast(draining(office_use(720) + [100, 100], 500), :falls_to(0))
   (early, likely, _) = times_of(result)
