@@ -1,0 +1,78 @@
+// Forecasts tanks that are used for a while, and then stand still.
+import random
+import untilempty { Cycle, Outlook, Reading, forecast }
+
+fn time_at(hour: Int) -> Moment { Moment.epoch() + 1h * hour }
+
+// Each of these is read every hour.
+fn outlook_of(levels: [Int], cycle: Cycle = Cycle.daily()) -> Outlook {
+  readings = List.filled_by(levels.size, hour => Reading { at: time_at(hour), level: levels[hour] })
+  forecast(readings, :falls_to(0), cycle).outlook
+}
+
+fn levels_from(uses: [Int], left: Int) -> List<Int> {
+  var levels: List<Int> = [left + uses.sum()]
+  for hour, used in uses { levels.push(levels[hour] - used) }
+
+  levels
+}
+
+fn early_time(outlook: Outlook) -> Moment {
+  :approaching(times) = outlook else panic("no date was given")
+  times.early
+}
+
+test "standing still never takes a date away, or gives more time than there was" (seed: u64) {
+  var rng = random.new(seed)
+  hours = [1, 8, 24, 168][rng.below(4)]
+  cycle = Cycle(hours, 1h)
+
+  // Use is steady, uneven, jittery or in bursts, and goes on up to the pause.
+  (least, most, odds) = [(10, 10, 1), (0, 20, 1), (-9, 11, 1), (50, 150, 30)][rng.below(4)]
+  uses = List.filled_by(rng.between(1, 700), _ => if rng.below(odds) == 0 {
+    rng.between(least, most)
+  } else {
+    0
+  })
+
+  levels = levels_from(uses + [most], rng.between(1, 5000))
+  :approaching(before) = outlook_of(levels, cycle) else return
+  idle = hours * rng.between(1, max(14 * 24 / hours, 3) - 1)
+  after = outlook_of(levels + List.filled(idle, levels[levels.size - 1]), cycle)
+  expect early_time(after) <= before.early + 1h * idle
+}
+
+test "a pause ends in the date that the old pattern gives, though the gauge jitters" (seed: u64) {
+  var rng = random.new(seed)
+  day = List.filled_by(24, _ => rng.between(0, 40))
+  (used_for, idle) = (rng.between(5 * 24, 40 * 24), rng.between(24, 14 * 24 - 1))
+  still = levels_from(List.filled_by(used_for, hour => day[hour % 24]), rng.between(50, 3000))
+
+  // In the pause the gauge flickers now and then, jitters all the time, or swings with the weather.
+  (size, kind) = (rng.between(1, 5), rng.below(3))
+  levels = still + List.filled_by(
+    idle,
+    hour => still[used_for] + match kind {
+      0 => if rng.below(50) == 0 { 1 - 2 * rng.below(2) } else { 0 }
+      1 => rng.between(-size, size)
+      else => size * (6 - ((hour + 6) % 24 - 12).abs()) / 3
+    },
+  )
+
+  var dry = used_for + idle, left = levels[dry]
+  while left > 0 {
+    left -= day[dry % 24]
+    dry += 1
+  }
+
+  expect early_time(outlook_of(levels)) <= time_at(dry)
+}
+
+test "a level that has stopped or drifts away still gets no date" (seed: u64) {
+  var rng = random.new(seed)
+  (jitter, drift) = (rng.below(3), rng.below(3))
+  days = if drift == 0 { rng.between(15, 30) } else { rng.between(5, 30) }
+  levels = levels_from(List.filled(720, 10), 300)
+    + List.filled_by(days * 24, hour => 300 + drift * hour + rng.between(-jitter, jitter))
+  expect outlook_of(levels) == :not_approaching
+}
