@@ -13,9 +13,6 @@
   has drifted away for the later half of its history, so daily levels of 1000, 900, 901 and so on to
   929 get no date. If it only stands still, it keeps its date, since use may come in rare bursts.
   Is that the right line?
-- A tank that was in steady use, and has been idle for three cycles, isn't approaching its limit. So
-  after a long weekend it's told that it needn't order, even with half an hour's use left. Should it
-  keep its old pace for longer, or should `reorder` say `:unknown`?
 - A setback of over a quarter of the range is always a refill, so a disk that flickers between 97%
   and 98% is told that it will be full in two hours. Should a move of 1 always be jitter, though a
   stock that goes 3, 2, 3, 2 would then get no date?
@@ -32,6 +29,7 @@
 6. If my level is already at its limit, I'm told so.
 7. If my level is approaching its limit, I'm given a date, and never told that I needn't order,
    unless it would last past the year 9999.
+8. A pause of under 14 days never takes my date away. A level that drifts away hasn't paused.
 
 ## Other rules that a user would notice
 - A setback that's too small to be a refill cancels use, so jitter doesn't add up, and a part's rate
@@ -57,6 +55,13 @@
 - The earlier half of the history is forgotten if the level drifted away in the later half, which is
   never less than three cycles. That takes three setbacks or more, and a net move away of over twice
   any run toward the limit.
+- A level stands still if it keeps to a band three times as wide as its jitter. That's its largest
+  setback in that time, or the most that it went both ways in its last cycle, and at least 1. If it
+  jitters, over half of the use that its old pattern expected has to be missing too.
+- Jitter hides just when a pause began, so it may run over by as long as the old pace takes to use up
+  the jitter, and at most a cycle. A refill doesn't end it.
+- A pause isn't a change of pace. The likely and late times come from the old habit and the pause
+  together. If those give no date, the old habit gives the likely time too, and there's no late one.
 - If the rates give no date, but net use is over twice as much as the level ever eased back, the
   average pace gives both the early and the likely time, and there's no late one.
 - A surge is use that's over one and a half times as fast as in each earlier period of its length.

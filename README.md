@@ -76,8 +76,12 @@ order by 2027-01-22T05:15:58.723140Z
 - A clear change of pace replaces the old pattern once it has lasted three cycles or more. A sudden
   surge, such as a leak, brings the early time forward as soon as it's well beyond any earlier use,
   so one old spike can hide it for hours. Seasons aren't foreseen.
-- So a tank that was in steady use, and has then stood idle for three cycles, may get `:not_needed`
-  however little is left. Forecast again once it's back in use.
+- A pause is a cycle or more in which a level that was approaching stands still, apart from jitter.
+  Until it has lasted 14 days, or three cycles if that's longer, the level keeps a date, and the early
+  time is no later than if use resumed at the last reading. After that it may get `:not_needed`
+  however little is left, and so may a level that drifts away, which three small moves can show.
+- A pause ends once the level has moved by over three times its jitter, and by over 3. From then on
+  the times go by the use that's seen, so they can be late until a part of the cycle has passed.
 - A slow trend under large swings is found soon if the readings come at the same times in each cycle.
   Otherwise it may get no date until it has come to twice the swing.
 - Near its limit, a steady level's jitter can look like use and refills. A disk that flickers between
@@ -109,6 +113,8 @@ with the last ordinary step.
   three times as much as it ever eased back. So if it never eases back, any use in that time will do.
   The one exception is `:too_distant`, and only if the level would last past the year 9999 when half
   of that use goes in each stretch as long as its history.
+- Such a level keeps a date if it's then exactly still for a cycle or more, but for under 14 days or
+  three cycles, unless it would last past the year 9999 in that way, or the last rule here applies.
 - A level gets no date if it never moved toward its limit, or if all that it used has since been
   given back by setbacks, so that it's as far from its limit as it has ever been.
 - Nor does it get one if, in the later half of its history (or the last three cycles, if that's
@@ -132,6 +138,7 @@ with the last ordinary step.
 - Whether there's a date in the cases between those rules: a level that has stopped, one that only
   jitters, and one whose drift in either direction is mixed with jitter. A handful of jittery
   readings can line up by chance, and gain a date or lose one.
+- Finding a pause through jitter, and the early time in any pause.
 - Choosing the smallest refill, below that quarter, and finding where a gradual refill begins and
   ends. A top-up that's missed counts as easing back, and so does a sliver at either end of a refill
   that's no more than twice the gauge's jitter.

@@ -6,14 +6,16 @@ must not panic
 must terminate
 
 import ./src/approach {
-  forgetting_keeps_an_approach, forgetting_keeps_it_in_reach, is_plainly_approaching, recent_use,
+  forgetting_keeps_an_approach, forgetting_keeps_it_in_reach, has_limit_in_reach,
+  is_paused_approach, is_plainly_approaching, pausing_gives_nothing_back, recent_use,
 }
-import ./src/changes { forget_old_habits, has_turned_away }
+import ./src/changes { forget_old_habits, has_turned_away, keeps_recent }
 import ./src/cycle as cycles
 import ./src/gradual { join_gradual_refills, skips_only_refills }
 import ./src/ledger as ledgers { moved_toward, separate }
 import ./src/ordinary { are_in_order, ordinary_among, ordinary_steps }
 import ./src/pattern as patterns { learn }
+import ./src/pause { Stillness, before_stillness, ends_in_pause, is_pause, stillnesses }
 import ./src/readings as input { are_acceptable, check_readings }
 import ./src/refills
 import ./src/scatter { measure_approach }
@@ -22,7 +24,7 @@ import ./src/trend {
   outruns_every_retreat, is_at_farthest, later_steps_are_at_farthest, net_use,
   no_use_is_at_farthest, outruns_retreats,
 }
-import ./src/walk { allow_for_surge, at_average_pace, is_within_calendar, walk_to }
+import ./src/walk { allow_for_pause, allow_for_surge, at_average_pace, is_within_calendar, walk_to }
 
 pub type Reading = input.Reading
 pub type Limit = input.Limit
@@ -130,21 +132,102 @@ pub fn forecast(
     }
   }
 
+  // Nor is it called safe for having paused.
+  claim if succeeds and readings.last() is some(last) {
+    steps = ordinary_among(result.ledger.steps, kept, limit)
+    if is_paused_approach(steps, cycle, limit.distance_from(last), last.at) {
+      result.outlook is :approaching(_)
+    }
+  }
+
   check_readings(readings)
   sifted = sift(readings, limit, smallest_refill)
   ledger = separate(sifted.readings, limit, sifted.smallest_refill)
   var steps = ordinary_steps(ledger.steps, sifted.readings, limit)
   spec ordinary = steps
-  forget_old_habits(edit steps, cycle)
+  last = readings.last() else return Forecast { outlook: :too_few_readings, ledger, pattern: none }
+  headroom = limit.headroom(last.level)
+
+  // A pause isn't a new habit, so the one before it is kept.
+  pause = pause_in(steps, cycle, last.at, headroom)
+  if pause is some(found) {
+    steps.remove_range(0, found.forgotten)
+  } else {
+    forget_old_habits(edit steps, cycle)
+  }
+
   proof later_steps_are_at_farthest(ordinary, ordinary.size - steps.size)
   proof no_use_is_at_farthest(steps)
-  prove if never_nears(readings, limit) { steps.all(step => step.used <= 0) }
+  proof no_use_is_at_farthest(ordinary)
+  prove if never_nears(readings, limit) { ordinary.all(step => step.used <= 0) }
   pattern = if steps.size >= 2 { some(learn(steps, cycle)) } else { none }
-  last = readings.last() else return Forecast { outlook: :too_few_readings, ledger, pattern }
   proof forgetting_keeps_an_approach(ordinary, steps, cycle)
   proof forgetting_keeps_it_in_reach(ordinary, steps, cycle, limit.distance_from(last), last.at)
-  outlook = outlook_from(last.at, limit.headroom(last.level), steps, pattern)
+  var outlook = outlook_from(last.at, headroom, steps, pattern)
+  if pause is some(found) {
+    outlook = :approaching(allow_for_pause(outlook.times(), found.resumed))
+  }
+
   Forecast { outlook, ledger, pattern }
+}
+
+fn Outlook.times(self) -> Times? {
+  if self is :approaching(times) { times } else { none }
+}
+
+// `forgotten` steps came before the habit that has paused, which gives these times if it resumes.
+data Pause { forgotten: Size, resumed: Times }
+
+spec fn Pause.fits(self, steps: [Step], cycle: Cycle, at: Moment, headroom: Int) -> Bool {
+  headroom > 0
+    and at <= @resumed.early
+    and @forgotten + 2 <= steps.size
+    and keeps_recent(steps, steps[@forgotten..], cycle)
+}
+
+// Returns the pause that the steps end in, if the level was approaching its limit when that began.
+fn pause_in(steps: [Step], cycle: Cycle, at: Moment, headroom: Amount) -> Pause? {
+  proved require are_in_order(steps), steps.all(step => step.refilled <= 0)
+  claim if result is some(pause) {
+    pause.fits(steps, cycle, at, headroom)
+      and not is_at_farthest(steps)
+      and not has_turned_away(steps, cycle)
+  }
+
+  claim if is_paused_approach(steps, cycle, headroom, at) { result is not none }
+
+  proof pausing_gives_nothing_back(steps, cycle)
+  pauses =
+    stillnesses(steps, cycle).filter_map(still => pause_from(still, steps, cycle, at, headroom))
+  pauses.min_by(pause => pause.resumed.early)
+}
+
+fn pause_from(
+  still: Stillness,
+  steps: [Step],
+  cycle: Cycle,
+  at: Moment,
+  headroom: Amount,
+) -> Pause? {
+  require still.first < steps.size
+  proved require are_in_order(steps), steps.all(step => step.refilled <= 0)
+  claim if result is some(pause) { pause.fits(steps, cycle, at, headroom) }
+  claim if still.jitter == 0
+      and still.first == before_stillness(steps).size
+      and ends_in_pause(steps, cycle)
+      and has_limit_in_reach(steps[..still.first], cycle, headroom, at) {
+    result is not none
+  }
+
+  var habit = copy steps[..still.first]
+  forget_old_habits(edit habit, cycle)
+  proof forgetting_keeps_an_approach(steps[..still.first], habit, cycle)
+  proof forgetting_keeps_it_in_reach(steps[..still.first], habit, cycle, headroom, at)
+  if habit.size < 2 { return none }
+  pattern = learn(habit, cycle)
+  if not is_pause(steps[still.first..], still.jitter, pattern) { return none }
+  resumed = try outlook_from(at, headroom, habit, pattern).times()
+  Pause { forgotten: still.first - habit.size, resumed }
 }
 
 data Sifted { readings: List<Reading>, smallest_refill: i128 }

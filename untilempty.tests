@@ -147,7 +147,7 @@ test "a new habit replaces an old one" {
 }
 
 test "a tank that's no longer used gets no date" {
-  readings = draining(office_use(720) + List.filled(120, 0), 500)
+  readings = draining(office_use(720) + List.filled(14 * 24, 0), 500)
   expect forecast(readings, :falls_to(0)).outlook == :not_approaching
 }
 
@@ -164,6 +164,36 @@ test "a long weekend doesn't make a nearly empty tank safe" {
 }
 
 expect idle_tank(each(14, 15) * 24).outlook == :not_approaching
+
+test "a pause is learned from along with the habit before it" {
+  result = idle_tank(80)
+  expect result.pattern?.since == hour(0)
+  expect (times_of(result).1 - hour(833)).abs() < 1h
+}
+
+test "a pause in a weekly cycle lasts for three weeks" {
+  (idle, is_dated) = each((21 * 24 - 1, true), (21 * 24, false))
+  readings = draining(List.filled(2016, 10) + List.filled(idle, 0), 300)
+  expect (forecast(readings, :falls_to(0), Cycle.weekly()).outlook is :approaching(_)) == is_dated
+}
+
+test "a refill doesn't end a pause" {
+  idle = List.filled(72, 0)
+  result = forecast(draining(List.filled(720, 10) + idle + [-900] + idle, 1200), :falls_to(0))
+  expect times_of(result).0 <= hour(865 + 120)
+}
+
+test "a pause doesn't take away a date that came from a surge" {
+  readings = draining(List.filled(720, -1) + [100, 100] + List.filled(each(24, 200), 0), 500)
+  (early, _, late) = times_of(forecast(readings, :falls_to(0)))
+  expect early == readings[readings.size - 1].at + 5h and late is none
+}
+
+test "a pause doesn't turn an old setback into a drift" {
+  // Once it has stood still for long enough, the setback is most of the later half's movement.
+  uses = List.filled(200, 10) + List.filled(10, -10) + [10, 10] + List.filled(each(24..336), 0)
+  expect forecast(draining(uses, 300), :falls_to(0)).outlook is :approaching(_)
+}
 
 test "a leak brings the early time forward, even in quiet hours" {
   result = forecast(draining(office_use(720) + [100, 100], 500), :falls_to(0))

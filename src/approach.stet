@@ -1,9 +1,10 @@
 // Says which levels have to get a date. It's only for claims, and the forecast also dates others.
-import ./changes { is_recent, keeps_recent }
+import ./changes { has_turned_away, is_recent, keeps_recent }
 import ./cycle { Cycle }
 import ./ledger { Step }
 import ./ordinary { are_in_order }
-import ./trend { net_use, outruns_every_retreat }
+import ./pause { before_stillness, ends_in_pause }
+import ./trend { is_at_farthest, net_use, outruns_every_retreat }
 import ./walk { is_within_calendar }
 
 // The use in the last three cycles is over three times as much as the level ever eased back, over
@@ -16,6 +17,30 @@ pub spec fn is_plainly_approaching(steps: [Step], cycle: Cycle) -> Bool {
 
 pub spec fn recent_use(steps: [Step], cycle: Cycle) -> Int {
   steps.sum(step => if is_recent(step, steps, cycle) { step.used } else { 0 })
+}
+
+// The level has paused, but was plainly approaching a limit that's in reach.
+pub spec fn is_paused_approach(steps: [Step], cycle: Cycle, headroom: Int, from: Moment) -> Bool {
+  ends_in_pause(steps, cycle)
+    and not has_turned_away(steps, cycle)
+    and has_limit_in_reach(before_stillness(steps), cycle, headroom, from)
+}
+
+pub spec fn has_limit_in_reach(steps: [Step], cycle: Cycle, headroom: Int, from: Moment) -> Bool {
+  headroom > 0
+    and is_plainly_approaching(steps, cycle)
+    and is_within_calendar(2 * headroom, recent_use(steps, cycle), steps, from)
+}
+
+// A level that has paused is still nearer its limit than it was before its recent use.
+pub proof fn pausing_gives_nothing_back(steps: [Step], cycle: Cycle) {
+  require are_in_order(steps)
+  claim if is_plainly_approaching(before_stillness(steps), cycle) { not is_at_farthest(steps) }
+
+  before = before_stillness(steps)
+  forgetting_keeps_an_approach(before, before, cycle)
+  prove net_use(steps[before.size..]) == 0
+  prove net_use(steps[0..]) == net_use(before)
 }
 
 // That takes in every level that has never eased back, and was used in the last three cycles.

@@ -32,18 +32,31 @@ fn forget_before_turn(edit steps: List<Step>, cycle: Cycle) {
   claim keeps_recent(old steps, steps, cycle) and are_in_order(steps)
   claim if has_turned_away(old steps, cycle) { steps.all(step => step.used <= 0) }
 
-  end = steps.last()?.to else return
+  first = start_of_later_half(steps, cycle)
+  if is_drifting_away(steps[first..]) { steps.remove_range(0, first) }
+}
+
+pub fn start_of_later_half(steps: [Step], cycle: Cycle) -> Size {
+  proved require are_in_order(steps)
+  claim result <= steps.size and later_half(steps, cycle) == steps[result..]
+  claim every i in 0..result { not is_recent(steps[i], steps, cycle) }
+
+  end = steps.last()?.to else return 0
   first = first_after(end - max((end - steps[0].from) / 2, cycle.length() * habit_cycles), steps)
   prove every i, step in steps { is_in_later_half(step, steps, cycle) == (i >= first) }
   prove steps[..first].filter(step => is_in_later_half(step, steps, cycle)) == []
   prove steps[first..].filter(step => is_in_later_half(step, steps, cycle)) == steps[first..]
-  if is_drifting_away(steps[first..]) { steps.remove_range(0, first) }
+  first
 }
 
 // In the later half of the time, the level has eased away three times or more, and has never moved
 // toward its limit.
 pub spec fn has_turned_away(steps: [Step], cycle: Cycle) -> Bool {
-  only_eases_away(steps.filter(step => is_in_later_half(step, steps, cycle)))
+  only_eases_away(later_half(steps, cycle))
+}
+
+pub spec fn later_half(steps: [Step], cycle: Cycle) -> [Step] {
+  steps.filter(step => is_in_later_half(step, steps, cycle))
 }
 
 // The later half is never less than three cycles.
@@ -66,7 +79,7 @@ pub spec fn is_recent(step: Step, steps: [Step], cycle: Cycle) -> Bool {
 }
 
 // Returns the position of the first step that ends after this time.
-fn first_after(since: Moment, steps: [Step]) -> Size {
+pub fn first_after(since: Moment, steps: [Step]) -> Size {
   claim result <= steps.size
 
   steps.find_where(step => step.to > since) else steps.size

@@ -67,6 +67,13 @@ fn longest_advance(steps: [Step]) -> i128 {
   longest
 }
 
+// Returns the furthest that the level went both ways.
+pub fn largest_swing(steps: [Step]) -> i128 {
+  claim 0 <= result <= widest_move * steps.size
+
+  min(longest_retreat(steps), longest_advance(steps))
+}
+
 // Says whether the level has moved toward its limit, by more than jitter would explain.
 pub fn outruns_retreats(steps: [Step]) -> Bool {
   claim if result { net_use(steps) > 0 }

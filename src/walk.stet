@@ -95,6 +95,15 @@ pub fn allow_for_surge(usual: Times?, headroom: F64, rate: F64, from: Moment) ->
   Times { ..times, early: min(times.early, soonest) }
 }
 
+// Brings the early time forward to what it would be if a pause ended now. If the pattern gave no
+// times, use may never resume, so there's no late one.
+pub fn allow_for_pause(usual: Times?, resumed: Times) -> Times {
+  claim result.early == min(usual?.early else resumed.early, resumed.early)
+
+  times = usual else return Times { ..resumed, late: none }
+  Times { ..times, early: min(times.early, resumed.early) }
+}
+
 // `left` is the use that remains before the next milestone.
 type Walk { at: Moment, left: F64, slack: F64 }
 

@@ -27,7 +27,7 @@ test "standing still never takes a date away, or gives more time than there was"
   hours = [1, 8, 24, 168][rng.below(4)]
   cycle = Cycle(hours, 1h)
 
-  // Use is steady, uneven, jittery or in bursts, and goes on up to the pause.
+  // Use is steady, uneven, jittery or in bursts.
   (least, most, odds) = [(10, 10, 1), (0, 20, 1), (-9, 11, 1), (50, 150, 30)][rng.below(4)]
   uses = List.filled_by(rng.between(1, 700), _ => if rng.below(odds) == 0 {
     rng.between(least, most)
@@ -35,9 +35,11 @@ test "standing still never takes a date away, or gives more time than there was"
     0
   })
 
-  levels = levels_from(uses + [most], rng.between(1, 5000))
-  :approaching(before) = outlook_of(levels, cycle) else return
+  // A jittery level may be in a pause already. If that could become a stop, a large use ends it.
   idle = hours * rng.between(1, max(14 * 24 / hours, 3) - 1)
+  last = if least < 0 and uses.size + idle >= 14 * 24 { 1000 } else { most }
+  levels = levels_from(uses + [last], rng.between(1, 5000))
+  :approaching(before) = outlook_of(levels, cycle) else return
   after = outlook_of(levels + List.filled(idle, levels[levels.size - 1]), cycle)
   expect early_time(after) <= before.early + 1h * idle
 }

@@ -1,0 +1,142 @@
+// Finds the pause that a history ends in. Readings can't tell a pause from a stop, so its length
+// decides.
+import ./changes { first_after, has_turned_away, start_of_later_half }
+import ./cycle { Cycle }
+import ./ledger { Step }
+import ./ordinary { are_in_order }
+import ./pattern { Pattern, hours, hours_in, used_in }
+import ./readings { widest_move }
+import ./trend { has_come_nearer, is_at_farthest, is_drifting_away, largest_swing }
+
+// A pause becomes a stop once it has lasted for both of these.
+const stop_length = 14 * 24h
+const stop_cycles = 3
+
+// A level stands still if it stays within a band this many times as wide as its jitter.
+const band_jitters = 3
+
+// Where a level came to rest is judged from at most this many of the latest cycles.
+const resting_cycles = 3
+
+// In the steps from position `first` on, the level stood still apart from this much jitter.
+pub data Stillness { first: Size, jitter: i128 }
+
+// Returns where a pause may have begun. That's after the level's last move, or before its last
+// jitter. Both are given, since what looks like jitter may have been slow use.
+pub fn stillnesses(steps: [Step], cycle: Cycle) -> List<Stillness> {
+  proved require are_in_order(steps)
+  claim result.all(still => still.first < steps.size)
+  claim if is_at_farthest(steps) or has_turned_away(steps, cycle) { result.is_empty() }
+  claim if ends_in_pause(steps, cycle)
+      and not is_at_farthest(steps)
+      and not has_turned_away(steps, cycle) {
+    result.first() is some(still)
+      and still.first == before_stillness(steps).size
+      and still.jitter == 0
+  }
+
+  // No pause brings back a date that the level has lost by moving away.
+  later = steps[start_of_later_half(steps, cycle)..]
+  has_turned = later.all(step => step.used <= 0) and is_drifting_away(later)
+  if has_turned or not has_come_nearer(steps) { return [] }
+
+  unmoved = after_last_move(steps)
+  var found: List<Stillness> = [Stillness { first: unmoved, jitter: 0 }]
+  if still_apart_from_jitter(steps[..unmoved], cycle) is some(still) { found.push(still) }
+  found.filter(
+    still => still.first < steps.size and length_of(steps[still.first..]) >= cycle.length()
+  )
+}
+
+// Says whether these steps are a pause in the use that `before` was learned from, and not a stop.
+pub fn is_pause(still: [Step], jitter: i128, before: Pattern) -> Bool {
+  longest = max(stop_length, before.cycle.length() * stop_cycles)
+  if jitter == 0 { return length_of(still) < longest }
+
+  // Jitter hides the last of the use, so the pause may have begun that much later than it seems.
+  rate = before.average_rate()
+  doubt = if rate > 0.0 { min(F64(jitter) / rate, hours(before.cycle.length())) } else { 0.0 }
+
+  // It can also hide all of a slow use, which hasn't paused unless half of it is missing.
+  missing = still.sum(step => before.expected_use(step.from, step.to)) - used_in(still)
+  hours(length_of(still)) - doubt < hours(longest) and missing > rate * hours_in(still) / 2.0
+}
+
+fn length_of(steps: [Step]) -> Duration {
+  last = steps.last() else return 0s
+  last.to - steps[0].from
+}
+
+fn after_last_move(steps: [Step]) -> Size {
+  claim result <= steps.size and steps[..result] == before_stillness(steps)
+
+  last = steps.find_last_where(step => step.used != 0) else return 0
+  last + 1
+}
+
+// Finds the most steps, back from the latest, that keep to a narrow band. A level that has never
+// left that band was never approaching.
+fn still_apart_from_jitter(steps: [Step], cycle: Cycle) -> Stillness? {
+  proved require are_in_order(steps)
+
+  end = try steps.last()?.to
+  if is_drifting_away(steps[start_of_later_half(steps, cycle)..]) { return none }
+
+  // Any gauge may flicker by 1, and a tank's contents may swell and shrink over a cycle.
+  var jitter = max(largest_swing(steps[first_after(end - cycle.length(), steps)..]), 1)
+  var height: i128 = 0, low: i128 = 0, high: i128 = 0
+  var band = Stillness { first: steps.size, jitter }
+  for i, step in reverse steps {
+    invariant -widest_move * (steps.size - i)
+      <= low
+      <= height
+      <= high
+      <= widest_move * (steps.size - i)
+
+    height += step.used
+    low = min(low, height)
+    high = max(high, height)
+    jitter = max(jitter, -step.used)
+    if high - low <= band_jitters * jitter { band = Stillness { first: i, jitter } }
+  }
+
+  if band.first == 0 { return none }
+  first = band.first + steps_to_rest(steps[band.first..], cycle)
+  if first == steps.size or is_drifting_away(steps[first..]) { return none }
+  Stillness { ..band, first }
+}
+
+// The band takes in the last of the use too. That's over when the level first comes as near its
+// limit as one of the latest readings.
+fn steps_to_rest(band: [Step], cycle: Cycle) -> Size {
+  claim result <= band.size
+
+  end = band.last()?.to else return 0
+  latest = first_after(end - min(length_of(band) / 2, cycle.length() * resting_cycles), band)
+  var height: i128 = 0, resting: i128 = 0, first = band.size
+  for i, step in reverse band {
+    invariant -widest_move * (band.size - i) <= height <= widest_move * (band.size - i)
+
+    height += step.used
+    if i >= latest { resting = max(resting, height) }
+    if height <= resting { first = i }
+  }
+
+  first
+}
+
+// The level has been exactly still for a cycle or more, but for under 14 days or three cycles.
+pub spec fn ends_in_pause(steps: [Step], cycle: Cycle) -> Bool {
+  first = steps.get(before_stillness(steps).size) else return false
+  still = (steps[steps.size - 1].to - first.from).micros()
+  cycle.length().micros() <= still < max(336h.micros(), 3 * cycle.length().micros())
+}
+
+pub spec fn before_stillness(steps: [Step]) -> [Step] {
+  claim result.size <= steps.size and result == steps[..result.size]
+  claim every i in result.size..steps.size { steps[i].used == 0 }
+  claim result.is_empty() or steps[result.size - 1].used != 0
+
+  last = steps.last() else return []
+  if last.used == 0 { before_stillness(steps[..steps.size - 1]) } else { steps }
+}
