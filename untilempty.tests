@@ -1,4 +1,4 @@
-import ./src/samples { berlin, draining, hour, hourly, office_use }
+import ./src/samples { berlin, draining, each_minute, hour, hourly, office_use }
 
 fn times_of(result: Forecast) -> (Moment, Moment, Moment?) {
   :approaching(times) = result.outlook else panic("no times were given")
@@ -46,6 +46,20 @@ test "a delivery is a refill, even if it's read many times on the way" {
   result = forecast(readings, :falls_to(0))
   expect result.ledger.refills().size == 1
   expect (times_of(result).1 - hour(244)).abs() < 1h
+}
+
+// It's read each minute, and uses 1 a minute for a day before this and for ten hours after it.
+fn pumped(delivery: [(Size, Int)], smallest_refill: Int? = none) -> Forecast {
+  readings = each_minute(2000, [(1440, -1)] + delivery + [(600, -1)])
+  forecast(readings, :falls_to(0), smallest_refill: smallest_refill)
+}
+
+fn totals_of(result: Forecast) -> (i128, i128) {
+  (result.ledger.total_used(), result.ledger.total_refilled())
+}
+
+test "use between two deliveries isn't lost in one long refill" {
+  expect totals_of(pumped([(50, 8), (10, -30), (60, 8)])) == (2340, 880)
 }
 
 test "time spent empty doesn't slow the rate" {

@@ -1,15 +1,4 @@
-import ./samples { hour }
-
-// Each stretch is a number of minutes, and how far the level moves from its limit in each of them.
-fn each_minute(stretches: [(Size, Int)]) -> List<Reading> {
-  var readings: List<Reading> = [Reading { at: hour(0), level: 100_000 }]
-  for gain in stretches.flat_map(((minutes, gain)) => List.filled(minutes, gain)) {
-    last = readings[readings.size - 1]
-    readings.push(Reading { at: last.at + 1m, level: last.level + gain })
-  }
-
-  readings
-}
+import ./samples { each_minute, hour }
 
 // Returns the minutes at which each joined refill begins and ends.
 fn joined(readings: [Reading]) -> List<(Int, Int)> {
@@ -17,7 +6,9 @@ fn joined(readings: [Reading]) -> List<(Int, Int)> {
   List.filled_by(minutes.size - 1, i => (minutes[i], minutes[i + 1])).filter(((a, b)) => b - a > 1)
 }
 
-fn joined_in(stretches: [(Size, Int)]) -> List<(Int, Int)> { joined(each_minute(stretches)) }
+fn joined_in(stretches: [(Size, Int)]) -> List<(Int, Int)> {
+  joined(each_minute(100_000, stretches))
+}
 
 test joined_in {
   [(610, -1), (30, 40), (600, -1)]         => [(610, 640)]

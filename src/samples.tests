@@ -11,6 +11,17 @@ pub fn hourly(levels: [Int]) -> List<Reading> {
   List.filled_by(levels.size, i => Reading { at: hour(i), level: levels[i] })
 }
 
+// Each stretch is a number of minutes, and how far the level rises in each of them.
+pub fn each_minute(start: Int, stretches: [(Size, Int)]) -> List<Reading> {
+  var readings: List<Reading> = [Reading { at: hour(0), level: start }]
+  for gain in stretches.flat_map(((minutes, gain)) => List.filled(minutes, gain)) {
+    last = readings[readings.size - 1]
+    readings.push(Reading { at: last.at + 1m, level: last.level + gain })
+  }
+
+  readings
+}
+
 // Its clocks go forward at 01:00 UTC on 28 March 2027, and back on 31 October.
 pub fn berlin() -> zone.Zone {
   zone.parse_posix("CET-1CEST,M3.5.0,M10.5.0/3") else panic("the rule is valid")
