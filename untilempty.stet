@@ -11,7 +11,7 @@ import ./src/approach {
 }
 import ./src/changes { forget_old_habits, has_turned_away, keeps_recent }
 import ./src/cycle as cycles
-import ./src/gradual { join_gradual_refills, skips_only_refills }
+import ./src/gradual { is_one_rise, join_gradual_refills, skips_only_refills }
 import ./src/ledger as ledgers { moved_toward, separate }
 import ./src/ordinary { are_in_order, ordinary_among, ordinary_steps }
 import ./src/pattern as patterns { learn }
@@ -70,6 +70,15 @@ pub fn forecast(
   spec kept = sift(readings, limit, smallest_refill).readings
   claim if succeeds {
     skips_only_refills(kept, readings, limit, result.ledger.smallest_refill)
+  }
+
+  // A refill never hides a fall that's as large as the smallest refill.
+  claim if succeeds {
+    every step in result.ledger.steps {
+      if step.refilled > 0 {
+        is_one_rise(step.from, step.to, step.refilled, readings, limit, result.ledger.smallest_refill)
+      }
+    }
   }
 
   claim if succeeds and smallest_refill is not none { result.ledger.explains(readings, limit) }

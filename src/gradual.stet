@@ -70,6 +70,26 @@ pub spec fn skips_only_refills(
     }
 }
 
+// From one of these times to the other, no reading is more than `gain` farther from the limit than
+// an earlier one, or `smallest` nearer. So if that's what was gained in all, the first reading is
+// the nearest and the last is the farthest.
+pub spec fn is_one_rise(
+  from: Moment,
+  to: Moment,
+  gain: Int,
+  readings: [Reading],
+  limit: Limit,
+  smallest: Int,
+) -> Bool {
+  every earlier in readings {
+    every later in readings {
+      if from <= earlier.at <= later.at <= to {
+        -gain <= moved_toward(limit, earlier, later) < smallest
+      }
+    }
+  }
+}
+
 // Returns the positions of readings that are a stride apart, and of the last one.
 fn strides(readings: [Reading]) -> List<Int> {
   claim result.all(mark => 0 <= mark < readings.size)

@@ -111,3 +111,33 @@ test "deliveries are found, however often the tank is read" (seed: u64) {
   expect (result.ledger.total_refilled() - 3000).abs() < 100
   expect (likely_time(result) - time_at(400)).abs() < 60h
 }
+
+// Returns a reading for each minute. Each stretch is some minutes, and the gain in each of them.
+fn each_minute(stretches: [(Int, Int)]) -> List<Reading> {
+  var readings: List<Reading> = [Reading { at: time_at(0), level: 2000 }]
+  for (minutes, gain) in stretches {
+    for _ in 0..minutes {
+      last = readings[readings.size - 1]
+      readings.push(Reading { at: last.at + 1m, level: last.level + gain })
+    }
+  }
+
+  readings
+}
+
+// Says whether the ledger has just what was used and what was pumped in.
+fn is_exact(result: Forecast, stretches: [(Int, Int)]) -> Bool {
+  result.ledger.total_used() == stretches.sum(((minutes, gain)) => minutes * max(-gain, 0))
+    and result.ledger.refills().size == stretches.count(((_, gain)) => gain > 0)
+}
+
+test "whatever is used between deliveries is counted" (seed: u64) {
+  var rng = random.new(seed), stretches: List<(Int, Int)> = [(rng.between(1440, 1500), -1)]
+  for _ in 0..rng.between(2, 3) {
+    stretches.push((rng.between(50, 90), rng.between(7, 8)))
+    stretches.push((rng.between(5, 10), -rng.between(2, 10)))
+  }
+
+  stretches.push((600, -1))
+  expect is_exact(forecast(each_minute(stretches), :falls_to(0)), stretches)
+}
