@@ -30,6 +30,7 @@
 7. If my level is approaching its limit, I'm given a date, and never told that I needn't order,
    unless it would last past the year 9999.
 8. A pause of under 14 days never takes my date away. A level that drifts away hasn't paused.
+9. A refill never hides a fall that my readings show, if it's as large as the smallest refill.
 
 ## Other rules that a user would notice
 - A setback that's too small to be a refill cancels use, so jitter doesn't add up, and a part's rate

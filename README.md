@@ -96,6 +96,8 @@ order by 2027-01-22T05:15:58.723140Z
 **The ledger**
 - The steps run from the first reading to the last, and only a refill may pass over readings on the
   way. If you give a smallest refill, none does.
+- A refill runs from its reading that's nearest the limit to the one that's farthest, and nowhere
+  within it does the level fall back by the smallest refill or more.
 - A step that's a setback of at least the smallest refill is recorded as a refill and as no use,
   never as negative use, and no rate is learned from it. Every other step is recorded as use.
 - Use and refills account exactly for the change in level, in each step and in total.

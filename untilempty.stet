@@ -11,7 +11,10 @@ import ./src/approach {
 }
 import ./src/changes { forget_old_habits, has_turned_away, keeps_recent }
 import ./src/cycle as cycles
-import ./src/gradual { is_one_rise, join_gradual_refills, skips_only_refills }
+import ./src/gradual { gradual_refills }
+import ./src/joining {
+  hides_no_falls, is_one_rise, join_refills, skips_only_refills, steps_hide_no_falls,
+}
 import ./src/ledger as ledgers { moved_toward, separate }
 import ./src/ordinary { are_in_order, ordinary_among, ordinary_steps }
 import ./src/pattern as patterns { learn }
@@ -76,7 +79,9 @@ pub fn forecast(
   claim if succeeds {
     every step in result.ledger.steps {
       if step.refilled > 0 {
-        is_one_rise(step.from, step.to, step.refilled, readings, limit, result.ledger.smallest_refill)
+        is_one_rise(
+          step.from, step.to, step.refilled, readings, limit, result.ledger.smallest_refill,
+        )
       }
     }
   }
@@ -243,9 +248,18 @@ data Sifted { readings: List<Reading>, smallest_refill: i128 }
 
 // Decides what counts as a refill, unless the caller has.
 fn sift(readings: [Reading], limit: Limit, smallest_refill: Int?) -> Sifted {
-  if smallest_refill is some(size) { return Sifted { readings, smallest_refill: i128(size) } }
+  claim if are_acceptable(readings) {
+    hides_no_falls(result.readings, readings, limit, result.smallest_refill)
+  }
+
+  if smallest_refill is some(size) {
+    proof steps_hide_no_falls(readings, range_list(0, readings.size), readings, limit, size)
+    return Sifted { readings, smallest_refill: i128(size) }
+  }
+
   size = refills.smallest_refill(readings, limit)
-  Sifted { readings: join_gradual_refills(readings, limit, size), smallest_refill: size }
+  ends = gradual_refills(readings, limit, size)
+  Sifted { readings: join_refills(readings, ends, limit, size), smallest_refill: size }
 }
 
 fn outlook_from(at: Moment, headroom: Amount, steps: [Step], pattern: Pattern?) -> Outlook {

@@ -1,6 +1,6 @@
 // Finds refills that were read so often on the way that no one step stands out from the jitter.
-import ./ledger { moved_toward }
-import ./readings { Amount, Limit, Reading, are_acceptable, widest_move }
+import ./ledger { gain_between }
+import ./readings { Amount, Limit, Reading, widest_move }
 import ./refills { largest_ordinary_setback }
 
 // These refills are looked for among readings that are at least this far apart.
@@ -9,85 +9,55 @@ const stride = 1h
 // A rise that goes on for more strides than this is a drift, and not a sudden refill.
 const most_strides = 3
 
-// Leaves out the readings in the middle of each such refill, so that it's a single step.
-pub fn join_gradual_refills(readings: [Reading], limit: Limit, smallest: i128) -> List<Reading> {
-  claim if are_acceptable(readings) { are_acceptable(result) }
-  claim skips_only_refills(result, readings, limit, smallest)
-
-  ends = gradual_refills(
-    readings.map(reading => limit.headroom(reading.level)),
-    strides(readings),
-    smallest,
-  )
-  var kept = List<Reading>(), next = 0
-  spec var positions: [Int] = []
-  while next < readings.size {
-    invariant positions.size == kept.size and 0 <= next <= readings.size
-    invariant every k, i in positions { 0 <= i < next and kept[k] == readings[i] }
-    invariant if kept.is_empty() {
-      next == 0
-    } else {
-      positions[0] == 0 and is_one_step(positions[kept.size - 1], next, readings, limit, smallest)
-    }
-
-    invariant every k in 0..kept.size - 1 {
-      is_one_step(positions[k], positions[k + 1], readings, limit, smallest)
-    }
-
-    kept.push(readings[next])
-    spec positions = positions + [next]
-    end = ends.get(next) else next
-    is_refill = next < end < readings.size
-      and readings[next].at < readings[end].at
-      and limit.headroom(readings[end].level) - limit.headroom(readings[next].level) >= smallest
-    next = if is_refill { end } else { next + 1 }
-  }
-
-  kept
-}
-
-spec fn is_one_step(from: Int, to: Int, readings: [Reading], limit: Limit, smallest: Int) -> Bool {
-  to == from + 1
-    or (0 <= from < to < readings.size
-      and readings[from].at < readings[to].at
-      and -moved_toward(limit, readings[from], readings[to]) >= smallest)
-}
-
-// Both lists begin and end alike, and each step of `kept` is a step of `readings` or a refill.
-pub spec fn skips_only_refills(
-  kept: [Reading],
-  readings: [Reading],
-  limit: Limit,
-  smallest: Int,
-) -> Bool {
-  kept.first() == readings.first()
-    and kept.last() == readings.last()
-    and (every reading in kept { readings.has(reading) })
-    and every k in 0..kept.size - 1 {
-      -moved_toward(limit, kept[k], kept[k + 1]) >= smallest or any i in 0..readings.size - 1 {
-        readings[i] == kept[k] and readings[i + 1] == kept[k + 1]
-      }
-    }
-}
-
-// From one of these times to the other, no reading is more than `gain` farther from the limit than
-// an earlier one, or `smallest` nearer. So if that's what was gained in all, the first reading is
-// the nearest and the last is the farthest.
-pub spec fn is_one_rise(
-  from: Moment,
-  to: Moment,
-  gain: Int,
-  readings: [Reading],
-  limit: Limit,
-  smallest: Int,
-) -> Bool {
-  every earlier in readings {
-    every later in readings {
-      if from <= earlier.at <= later.at <= to {
-        -gain <= moved_toward(limit, earlier, later) < smallest
+// Maps the position at which each gradual refill begins to the one at which it ends.
+pub fn gradual_refills(readings: [Reading], limit: Limit, smallest: i128) -> Map<Int, Int> {
+  var ends = Map<Int, Int>(), last_end: Size = 0
+  windows = refill_windows(readings, limit, smallest)
+  for i, window in windows {
+    // A rise that begins in the next window is left for that one, which sees where it ends.
+    next = windows.get(i + 1)?.from else readings.size
+    for rise in rises_in(readings, max(window.from, last_end), window.to, limit, smallest) {
+      if rise.from < next and is_gradual(readings[rise.from..rise.to + 1], limit, smallest) {
+        ends[rise.from] = rise.to
+        last_end = rise.to
       }
     }
   }
+
+  ends
+}
+
+// The positions of the first and last of some readings.
+data Stretch { from: Size, to: Size }
+
+// Returns where the readings that are a stride apart show refills.
+fn refill_windows(readings: [Reading], limit: Limit, smallest: i128) -> List<Stretch> {
+  claim result.all(window => window.to < readings.size)
+
+  marks = strides(readings)
+  sampled: List<Amount> = marks.map(mark => limit.headroom(readings[mark].level))
+  bar = max(largest_ordinary_setback(sampled) + 1, smallest)
+  var windows = List<Stretch>(), run = 0
+  for at in 0..marks.size {
+    invariant 0 <= run <= at
+
+    if at + 1 < marks.size and sampled[at + 1] - sampled[at] >= bar {
+      run += 1
+      continue
+    }
+
+    // The refill may reach a little way into the strides on either side.
+    if 1 <= run <= most_strides {
+      windows.push(Stretch {
+        from: marks[max(at - run - 1, 0)],
+        to: marks[min(at + 1, marks.size - 1)],
+      })
+    }
+
+    run = 0
+  }
+
+  windows
 }
 
 // Returns the positions of readings that are a stride apart, and of the last one.
@@ -103,63 +73,66 @@ fn strides(readings: [Reading]) -> List<Int> {
   marks
 }
 
-// Maps the position at which each gradual refill begins to the one at which it ends.
-fn gradual_refills(headrooms: [Amount], marks: [Int], smallest: i128) -> Map<Int, Int> {
-  require marks.all(mark => 0 <= mark < headrooms.size)
+// Returns each rise of at least the smallest refill from position `from` to `to`.
+fn rises_in(
+  readings: [Reading],
+  from: Size,
+  to: Size,
+  limit: Limit,
+  smallest: i128,
+) -> List<Stretch> {
+  require to < readings.size
+  claim result.all(rise => rise.from <= rise.to < readings.size)
 
-  sampled: List<Amount> = marks.map(mark => headrooms[mark])
-  bar = max(largest_ordinary_setback(sampled) + 1, smallest)
-  var ends = Map<Int, Int>(), run = 0, last_end = 0
-  for at in 0..marks.size {
-    invariant 0 <= run <= at and (last_end == 0 or 0 < last_end < headrooms.size)
-
-    if at + 1 < marks.size and sampled[at + 1] - sampled[at] >= bar {
-      run += 1
-      continue
+  var rises = List<Stretch>(), lowest = from
+  for at in from..to + 1 {
+    if at < lowest { continue }
+    gain = gain_between(readings[lowest], readings[at], limit)
+    if gain <= 0 {
+      lowest = at
+    } else if gain >= smallest {
+      end = end_of_rise(readings, at, to, limit, smallest)
+      rises.push(Stretch { from: lowest, to: end })
+      lowest = end
     }
-
-    if 1 <= run <= most_strides {
-      // The refill may reach a little way into the strides on either side.
-      from = max(marks[max(at - run - 1, 0)], last_end)
-      to = marks[min(at + 1, marks.size - 1)]
-      if rise_between(headrooms, from, to) is some((low, high))
-          and is_gradual(headrooms[low..high + 1], smallest) {
-        ends[low] = high
-        last_end = high
-      }
-    }
-
-    run = 0
   }
 
-  ends
+  rises
 }
 
-// Returns where the largest rise from `from` to `to` begins and ends.
-fn rise_between(headrooms: [Amount], from: Int, to: Int) -> (Int, Int)? {
-  require 0 <= from < headrooms.size, 0 <= to < headrooms.size
-  claim if result is some((low, high)) { 0 <= low <= high < headrooms.size }
+// Follows a rise on from `start`, as far as `bound`. It's over once the level has fallen back by
+// the smallest refill, or has got no further for a stride.
+fn end_of_rise(
+  readings: [Reading],
+  start: Size,
+  bound: Size,
+  limit: Limit,
+  smallest: i128,
+) -> Size {
+  require start <= bound < readings.size
+  claim start <= result <= bound
 
-  var lowest = from, rise: (Int, Int)? = none, largest: i128 = 0
-  for i in from..to + 1 {
-    if headrooms[i] <= headrooms[lowest] { lowest = i }
-    if headrooms[i] - headrooms[lowest] > largest {
-      largest = headrooms[i] - headrooms[lowest]
-      rise = (lowest, i)
+  var end = start
+  for at in start + 1..bound + 1 {
+    gain = gain_between(readings[end], readings[at], limit)
+    if gain > 0 {
+      end = at
+    } else if -gain >= smallest or readings[at].at - readings[end].at >= stride {
+      break
     }
   }
 
-  rise
+  end
 }
 
 // Says whether some of a rise would count as negative use, if it were taken a step at a time. A
 // little is let pass beside a single jump, since that's more likely jitter.
-fn is_gradual(rise: [Amount], smallest: i128) -> Bool {
+fn is_gradual(rise: [Reading], limit: Limit, smallest: i128) -> Bool {
   var missed: i128 = 0, jumps = 0
   for i in 1..rise.size {
-    invariant -2 * widest_move * i <= missed <= 2 * widest_move * i
+    invariant -widest_move * i <= missed <= widest_move * i
 
-    gain = rise[i] - rise[i - 1]
+    gain = gain_between(rise[i - 1], rise[i], limit)
     if gain >= smallest { jumps += 1 } else { missed += gain }
   }
 

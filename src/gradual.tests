@@ -1,8 +1,10 @@
+import ./joining { join_refills }
 import ./samples { each_minute, hour }
 
 // Returns the minutes at which each joined refill begins and ends.
 fn joined(readings: [Reading]) -> List<(Int, Int)> {
-  minutes = join_gradual_refills(readings, :falls_to(0), 50).map(kept => (kept.at - hour(0)) / 1m)
+  ends = gradual_refills(readings, :falls_to(0), 50)
+  minutes = join_refills(readings, ends, :falls_to(0), 50).map(kept => (kept.at - hour(0)) / 1m)
   List.filled_by(minutes.size - 1, i => (minutes[i], minutes[i + 1])).filter(((a, b)) => b - a > 1)
 }
 
@@ -20,6 +22,9 @@ test joined_in {
   [(600, -1), (30, 50), (600, -1)]         => []  // Each step is a refill already.
   [(600, -1), (1, 9), (2, 500), (600, -1)] => [(600, 603)]
   [(600, -1), (1, 9), (1, 900), (600, -1)] => []  // It's a single jump, with jitter.
+  [(600, -1), (20, 40), (1, -49), (20, 40), (600, -1)] => [(600, 641)]
+  [(600, -1), (20, 40), (1, -50), (20, 40), (600, -1)] => [(600, 620), (621, 641)]
+  [(600, -1), (60, 40), (58, -1), (30, 28), (600, -1)] => [(600, 660), (718, 748)]
   [(120, 40)]                              => []  // It doesn't stand out from the other hours.
 }
 

@@ -32,12 +32,19 @@ pub fn separate(readings: [Reading], limit: Limit, smallest_refill: i128) -> Led
   var steps = List<Step>()
   for i in 0..readings.size - 1 {
     (before, after) = (readings[i], readings[i + 1])
-    gained = limit.headroom(after.level) - limit.headroom(before.level)
+    gained = gain_between(before, after, limit)
     refilled = if gained >= smallest_refill { gained } else { 0 }
     steps.push(Step { from: before.at, to: after.at, used: refilled - gained, refilled })
   }
 
   Ledger { steps, smallest_refill }
+}
+
+// Returns how far the level moved from its limit.
+pub fn gain_between(before: Reading, after: Reading, limit: Limit) -> Amount {
+  claim result == -moved_toward(limit, before, after)
+
+  limit.headroom(after.level) - limit.headroom(before.level)
 }
 
 pub fn Ledger.total_used(self) -> i128 {

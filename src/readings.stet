@@ -62,6 +62,17 @@ pub spec fn are_acceptable(readings: [Reading]) -> Bool {
   }
 }
 
+pub proof fn acceptable_readings_are_sorted(readings: [Reading]) {
+  require are_acceptable(readings)
+  claim every j, later in readings {
+    every i in 0..j { readings[i].at < later.at or readings[i] == later }
+  }
+
+  if not readings.is_empty() {
+    acceptable_readings_are_sorted(readings[..readings.size - 1])
+  }
+}
+
 // Nothing is wrong before the reading that's named, and that one has the flaw that's named.
 pub spec fn BadReading.is_first_fault_in(self, readings: [Reading]) -> Bool {
   if not (0 <= @index < readings.size and are_acceptable(readings[..@index])) { return false }
