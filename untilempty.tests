@@ -58,6 +58,12 @@ fn totals_of(result: Forecast) -> (i128, i128) {
   (result.ledger.total_used(), result.ledger.total_refilled())
 }
 
+test "a pump that runs for eight hours is a refill" {
+  result = pumped([(480, 5)])
+  expect totals_of(result) == (2040, 2400)
+  expect times_of(result).1 == hour(42) + 2360m
+}
+
 test "use between two deliveries isn't lost in one long refill" {
   expect totals_of(pumped([(50, 8), (10, -30), (60, 8)])) == (2340, 880)
 }
