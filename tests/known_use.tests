@@ -1,7 +1,7 @@
 // Forecasts tanks whose use is known exactly, so that there's one right answer however they're
 // read.
 import random
-import untilempty { Cycle, Forecast, Reading, forecast }
+import untilempty { Cycle, Forecast, Reading, Step, forecast }
 
 fn time_at(hour: Int) -> Moment { Moment.epoch() + 1h * hour }
 
@@ -133,11 +133,40 @@ fn is_exact(result: Forecast, stretches: [(Int, Int)]) -> Bool {
 
 test "whatever is used between deliveries is counted" (seed: u64) {
   var rng = random.new(seed), stretches: List<(Int, Int)> = [(rng.between(1440, 1500), -1)]
-  for _ in 0..2 {
-    stretches.push((rng.between(50, 55), rng.between(7, 8)))
+  for _ in 0..rng.between(2, 3) {
+    stretches.push((rng.between(50, 90), rng.between(7, 8)))
     stretches.push((rng.between(5, 10), -rng.between(2, 10)))
   }
 
   stretches.push((600, -1))
   expect is_exact(forecast(each_minute(stretches), :falls_to(0)), stretches)
+}
+
+test "a refill that hourly readings show is found among more frequent ones" (seed: u64) {
+  var rng = random.new(seed), level = rng.between(600, 5000), readings = List<Reading>()
+  (pace, lump) = (rng.between(1, 60), [1, 10][rng.below(2)])
+  pumping = rng.between(1, [20, 120, 1200][rng.below(3)])
+  (start, flow) = (rng.between(0, 1440), rng.between(1, 50))
+
+  // It's used in lumps for three days, and the pump runs on the first two.
+  for minute in 0..=72 * 60 {
+    readings.push(Reading { at: time_at(0) + 1m * minute, level })
+    level += if 0 <= minute - start < 2880 and (minute - start) % 1440 < pumping {
+      flow
+    } else {
+      lump * (minute * pace / (60 * lump) - (minute + 1) * pace / (60 * lump))
+    }
+  }
+
+  read_every = [1, 2, 5, 10, 15, 30][rng.below(6)]
+  found = refills_at(read_every, readings)
+  for shown in refills_at(60, readings) {
+    inside = found.filter(refill => refill.from < shown.to and shown.from < refill.to)
+    expect inside.sum(refill => refill.refilled) >= shown.refilled
+  }
+}
+
+fn refills_at(minutes: Int, readings: [Reading]) -> List<Step> {
+  taken = readings.chunks(minutes).map(chunk => chunk[0])
+  forecast(taken, :falls_to(0)).ledger.refills()
 }
