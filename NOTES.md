@@ -41,9 +41,11 @@
 - A setback that's smaller still is a refill by its timing, if it's just before or after a refill, or
   if it's over 2% of the range and takes under a tenth as long as the usual step of use. But it has
   to be over 2, and over twice every other small setback and every spurt of use that's as brief.
-- Unless the caller gives a size, a gradual refill is one step in the ledger, from its lowest reading
-  to its highest. It's a rise that would be a refill by its size among readings an hour apart, lasts
-  for at most three of those, and would otherwise partly count as negative use.
+- A gradual refill is one step in the ledger, if part of it would otherwise count as negative use. It
+  ends once the level has fallen back by the smallest refill, or has got no further for an hour.
+- Unless the caller gives a size, it's looked for within an hour of each refill among readings an
+  hour apart, counted from the first. One that's under the smallest refill lowers that to its own
+  size, unless it's within four times as much as the level goes both ways in the usual hour.
 - A sudden move toward the limit is use.
 - No rate is learned from a step that began at or past the limit, though the ledger has it. Nor is
   one learned from a step that ended there, if it was slower than the average of the others.

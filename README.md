@@ -86,6 +86,9 @@ order by 2027-01-22T05:15:58.723140Z
   Otherwise it may get no date until it has come to twice the swing.
 - Near its limit, a steady level's jitter can look like use and refills. A disk that flickers between
   97% and 98% gets a date, unless you set `smallest_refill` above the flicker.
+- By default, a refill that hourly readings show is found among more frequent ones, however long the
+  pump runs, unless it's within their jitter. But a level that rises for most of its history is
+  drifting away, and in the first few hours a mere swing can pass for a refill.
 - Only changes in level can be seen. So whatever is used between the two readings around a refill is
   missing from both totals, and a refill that's used up between two readings is missed altogether.
 - Every reading is believed. Drop any that you know are faulty, since a gauge that reads 0 for a

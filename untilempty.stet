@@ -11,7 +11,7 @@ import ./src/approach {
 }
 import ./src/changes { forget_old_habits, has_turned_away, keeps_recent }
 import ./src/cycle as cycles
-import ./src/gradual { gradual_refills }
+import ./src/gradual { find_refills }
 import ./src/joining {
   hides_no_falls, is_one_rise, join_refills, skips_only_refills, steps_hide_no_falls,
 }
@@ -257,9 +257,11 @@ fn sift(readings: [Reading], limit: Limit, smallest_refill: Int?) -> Sifted {
     return Sifted { readings, smallest_refill: i128(size) }
   }
 
-  size = refills.smallest_refill(readings, limit)
-  ends = gradual_refills(readings, limit, size)
-  Sifted { readings: join_refills(readings, ends, limit, size), smallest_refill: size }
+  found = find_refills(readings, limit)
+  Sifted {
+    readings: join_refills(readings, found.ends, limit, found.smallest),
+    smallest_refill: found.smallest,
+  }
 }
 
 fn outlook_from(at: Moment, headroom: Amount, steps: [Step], pattern: Pattern?) -> Outlook {

@@ -1,23 +1,117 @@
 // Finds refills that were read so often on the way that no one step stands out from the jitter.
-import ./ledger { gain_between }
+import ./ledger { gain_between, separate }
 import ./readings { Amount, Limit, Reading, widest_move }
-import ./refills { largest_ordinary_setback }
+import ./refills { smallest_refill }
+import ./trend { largest_swing }
 
 // These refills are looked for among readings that are at least this far apart.
 const stride = 1h
 
-// A rise that goes on for more strides than this is a drift, and not a sudden refill.
-const most_strides = 3
+// Jitter may reach this many times as far as the level swings in the usual stride.
+const swing_reach = 4
 
-// Maps the position at which each gradual refill begins to the one at which it ends.
-pub fn gradual_refills(readings: [Reading], limit: Limit, smallest: i128) -> Map<Int, Int> {
+// `ends` maps the position at which each gradual refill begins to the one at which it ends.
+pub data Refills { smallest: i128, ends: Map<Int, Int> }
+
+// The positions of the first and last of some readings.
+data Stretch { from: Size, to: Size }
+
+// Where to look for a refill that hourly readings show, and how much they say that it gained.
+data Window { from: Size, to: Size, gain: Amount }
+
+// Decides the smallest refill, and finds the gradual ones that hourly readings would show.
+pub fn find_refills(readings: [Reading], limit: Limit) -> Refills {
+  claim 1 <= result.smallest <= smallest_refill(readings, limit)
+
+  hourly = Hourly(readings, limit)
+  var windows = hourly.windows(readings, limit), smallest = smallest_refill(readings, limit)
+
+  // A pump's steps can pass for jitter, and make its own refill seem too small. But real jitter
+  // goes both ways within a stride.
+  if windows.any(window => window.gain < smallest)
+      and hourly.usual_swing(readings, limit) is some(swing) {
+    for window in windows {
+      if window.gain > swing_reach * swing { smallest = min(smallest, window.gain) }
+    }
+  }
+
+  windows.retain(window => window.gain >= smallest)
+  Refills { smallest, ends: gradual_refills(readings, windows, limit, smallest, hourly.smallest) }
+}
+
+// The positions of readings that are a stride apart and of the last one, and the smallest refill
+// among those.
+data Hourly { marks: List<Size>, smallest: i128 }
+
+fn Hourly.new(readings: [Reading], limit: Limit) -> Hourly {
+  claim result.marks.is_sorted() and result.marks.all(mark => mark < readings.size)
+
+  var marks = List<Size>()
+  for i, reading in readings {
+    wait = if i == readings.size - 1 { 1us } else { stride }
+    if marks.last() is not some(last) or reading.at - readings[last].at >= wait { marks.push(i) }
+  }
+
+  Hourly { marks, smallest: smallest_refill(marks.map(mark => readings[mark]), limit) }
+}
+
+// Returns a window around each run of strides that are refills.
+fn Hourly.windows(self, readings: [Reading], limit: Limit) -> List<Window> {
+  require @marks.all(mark => mark < readings.size)
+  claim result.all(window => window.to < readings.size)
+
+  var windows = List<Window>(), first = 0
+  for at, mark in @marks {
+    invariant 0 <= first <= at
+
+    next = @marks.get(at + 1) else mark
+    if next > mark and gain_between(readings[mark], readings[next], limit) >= @smallest { continue }
+
+    // The refill may reach a little way into the strides on either side.
+    if first < at {
+      gain = gain_between(readings[@marks[first]], readings[mark], limit)
+      windows.push(Window { from: @marks[max(first - 1, 0)], to: next, gain })
+    }
+
+    first = at + 1
+  }
+
+  windows
+}
+
+// Returns how far the level goes both ways in the median stride, if half of them were read on the
+// way.
+fn Hourly.usual_swing(self, readings: [Reading], limit: Limit) -> i128? {
+  require @marks.is_sorted(), @marks.all(mark => mark < readings.size)
+  claim if result is some(swing) { 0 <= swing <= widest_move * readings.size }
+
+  steps = separate(readings, limit, widest_move + 1).steps
+  var swings = List<i128>()
+  for i in 1..@marks.size {
+    within = steps[@marks[i - 1]..@marks[i]]
+    if within.count(step => step.from < step.to) >= 2 { swings.push(largest_swing(within)) }
+  }
+
+  if 2 * swings.size < @marks.size - 1 { return none }
+  swings.sorted().get(swings.size / 2)
+}
+
+fn gradual_refills(
+  readings: [Reading],
+  windows: [Window],
+  limit: Limit,
+  smallest: i128,
+  smallest_hourly: i128,
+) -> Map<Int, Int> {
+  require windows.all(window => window.to < readings.size)
+
   var ends = Map<Int, Int>(), last_end: Size = 0
-  windows = refill_windows(readings, limit, smallest)
   for i, window in windows {
     // A rise that begins in the next window is left for that one, which sees where it ends.
     next = windows.get(i + 1)?.from else readings.size
     for rise in rises_in(readings, max(window.from, last_end), window.to, limit, smallest) {
-      if rise.from < next and is_gradual(readings[rise.from..rise.to + 1], limit, smallest) {
+      along = readings[rise.from..rise.to + 1]
+      if rise.from < next and is_gradual(along, limit, smallest, min(smallest, smallest_hourly)) {
         ends[rise.from] = rise.to
         last_end = rise.to
       }
@@ -25,52 +119,6 @@ pub fn gradual_refills(readings: [Reading], limit: Limit, smallest: i128) -> Map
   }
 
   ends
-}
-
-// The positions of the first and last of some readings.
-data Stretch { from: Size, to: Size }
-
-// Returns where the readings that are a stride apart show refills.
-fn refill_windows(readings: [Reading], limit: Limit, smallest: i128) -> List<Stretch> {
-  claim result.all(window => window.to < readings.size)
-
-  marks = strides(readings)
-  sampled: List<Amount> = marks.map(mark => limit.headroom(readings[mark].level))
-  bar = max(largest_ordinary_setback(sampled) + 1, smallest)
-  var windows = List<Stretch>(), run = 0
-  for at in 0..marks.size {
-    invariant 0 <= run <= at
-
-    if at + 1 < marks.size and sampled[at + 1] - sampled[at] >= bar {
-      run += 1
-      continue
-    }
-
-    // The refill may reach a little way into the strides on either side.
-    if 1 <= run <= most_strides {
-      windows.push(Stretch {
-        from: marks[max(at - run - 1, 0)],
-        to: marks[min(at + 1, marks.size - 1)],
-      })
-    }
-
-    run = 0
-  }
-
-  windows
-}
-
-// Returns the positions of readings that are a stride apart, and of the last one.
-fn strides(readings: [Reading]) -> List<Int> {
-  claim result.all(mark => 0 <= mark < readings.size)
-
-  var marks = List<Int>()
-  for i, reading in readings {
-    is_due = marks.last() is not some(last) or reading.at - readings[last].at >= stride
-    if is_due or i == readings.size - 1 { marks.push(i) }
-  }
-
-  marks
 }
 
 // Returns each rise of at least the smallest refill from position `from` to `to`.
@@ -125,9 +173,9 @@ fn end_of_rise(
   end
 }
 
-// Says whether some of a rise would count as negative use, if it were taken a step at a time. A
-// little is let pass beside a single jump, since that's more likely jitter.
-fn is_gradual(rise: [Reading], limit: Limit, smallest: i128) -> Bool {
+// Says whether some of a rise would count as negative use, if it were taken a step at a time. Less
+// than `too_much` is let pass beside a single jump, since that's more likely jitter.
+fn is_gradual(rise: [Reading], limit: Limit, smallest: i128, too_much: i128) -> Bool {
   var missed: i128 = 0, jumps = 0
   for i in 1..rise.size {
     invariant -widest_move * i <= missed <= widest_move * i
@@ -136,5 +184,5 @@ fn is_gradual(rise: [Reading], limit: Limit, smallest: i128) -> Bool {
     if gain >= smallest { jumps += 1 } else { missed += gain }
   }
 
-  missed >= smallest or (missed > 0 and jumps >= 2)
+  missed >= too_much or (missed > 0 and jumps >= 2)
 }

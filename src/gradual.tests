@@ -3,7 +3,8 @@ import ./samples { each_minute, hour }
 
 // Returns the minutes at which each joined refill begins and ends.
 fn joined(readings: [Reading]) -> List<(Int, Int)> {
-  ends = gradual_refills(readings, :falls_to(0), 50)
+  windows = Hourly(readings, :falls_to(0)).windows(readings, :falls_to(0))
+  ends = gradual_refills(readings, windows, :falls_to(0), 50, 50)
   minutes = join_refills(readings, ends, :falls_to(0), 50).map(kept => (kept.at - hour(0)) / 1m)
   List.filled_by(minutes.size - 1, i => (minutes[i], minutes[i + 1])).filter(((a, b)) => b - a > 1)
 }
@@ -18,7 +19,8 @@ test joined_in {
   [(600, -1), (30, 40)]                    => [(600, 630)]  // The pump is still running.
   [(30, 40), (600, -1)]                    => [(0, 30)]
   [(600, -1), (180, 40), (600, -1)]        => [(600, 780)]
-  [(600, -1), (240, 40), (600, -1)]        => []  // It's a drift.
+  [(600, -1), (240, 40), (600, -1)]        => [(600, 840)]
+  [(600, -1), (1300, 40), (600, -1)]       => []  // Hourly readings would show a drift.
   [(600, -1), (30, 50), (600, -1)]         => []  // Each step is a refill already.
   [(600, -1), (1, 9), (2, 500), (600, -1)] => [(600, 603)]
   [(600, -1), (1, 9), (1, 900), (600, -1)] => []  // It's a single jump, with jitter.
@@ -32,4 +34,13 @@ test "two deliveries an hour apart are both found, though the gauge wobbles betw
   wobble: List<(Size, Int)> = [(10, 0), (1, -2), (1, 2), (10, 0), (1, 2), (1, -2), (36, 0)]
   expect joined_in([(600, -1), (60, 40)] + wobble + [(60, 40), (600, -1)])
     == [(600, 683), (720, 780)]
+}
+
+test "a coarse gauge's ticks under a pump aren't taken for jitter" {
+  hours: List<(Size, Int)> = List.filled_by(40, i => [(59, 0), (1, -1)][i % 2])
+  delivery: List<(Size, Int)> = List.filled_by(20, i => [(2, 0), (1, 1)][i % 2])
+  readings = each_minute(90, hours + delivery + hours)
+  expect smallest_refill(readings, :falls_to(0)) == 13
+  expect find_refills(readings, :falls_to(0))
+    == Refills { smallest: 10, ends: Map.of_pairs([(1202, 1230)]) }
 }

@@ -87,7 +87,7 @@ fn range_of(headrooms: [Amount]) -> i128 {
   max(headrooms.max() else 0, 0) - min(headrooms.min() else 0, 0)
 }
 
-internal fn largest_ordinary_setback(headrooms: [Amount]) -> i128 {
+fn largest_ordinary_setback(headrooms: [Amount]) -> i128 {
   claim 0 <= result <= 24 * widest_move
 
   // A coarse gauge mostly stands still, which says nothing about the size of its moves.

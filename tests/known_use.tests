@@ -1,7 +1,7 @@
 // Forecasts tanks whose use is known exactly, so that there's one right answer however they're
 // read.
 import random
-import untilempty { Cycle, Forecast, Reading, Step, forecast }
+import untilempty { Cycle, Forecast, Ledger, Reading, forecast }
 
 fn time_at(hour: Int) -> Moment { Moment.epoch() + 1h * hour }
 
@@ -159,14 +159,16 @@ test "a refill that hourly readings show is found among more frequent ones" (see
   }
 
   read_every = [1, 2, 5, 10, 15, 30][rng.below(6)]
-  found = refills_at(read_every, readings)
-  for shown in refills_at(60, readings) {
+  (found, hourly) = (ledger_at(read_every, readings).refills(), ledger_at(60, readings))
+  for shown in hourly.refills() {
     inside = found.filter(refill => refill.from < shown.to and shown.from < refill.to)
-    expect inside.sum(refill => refill.refilled) >= shown.refilled
+
+    // A sliver beside a single jump may be left out, if it's too small to be a refill itself.
+    expect inside.sum(refill => refill.refilled) > shown.refilled - hourly.smallest_refill
   }
 }
 
-fn refills_at(minutes: Int, readings: [Reading]) -> List<Step> {
+fn ledger_at(minutes: Int, readings: [Reading]) -> Ledger {
   taken = readings.chunks(minutes).map(chunk => chunk[0])
-  forecast(taken, :falls_to(0)).ledger.refills()
+  forecast(taken, :falls_to(0)).ledger
 }
