@@ -59,9 +59,16 @@ fn totals_of(result: Forecast) -> (i128, i128) {
 }
 
 test "a pump that runs for eight hours is a refill" {
-  result = pumped([(480, 5)])
+  result = pumped([(480, 5)], each(none, 250))
   expect totals_of(result) == (2040, 2400)
   expect times_of(result).1 == hour(42) + 2360m
+}
+
+test "the caller's smallest refill applies to a rise as a whole" {
+  result = pumped([(40, 50)], 500)
+  expect totals_of(result) == (2040, 2000) and result.ledger.refills().size == 1
+  expect times_of(result).1 == hour(0) + 2080m + 1960m
+  expect totals_of(pumped([(60, 5)], 500)) == (1740, 0)
 }
 
 test "use between two deliveries isn't lost in one long refill" {
