@@ -172,3 +172,25 @@ fn ledger_at(minutes: Int, readings: [Reading]) -> Ledger {
   taken = readings.chunks(minutes).map(chunk => chunk[0])
   forecast(taken, :falls_to(0)).ledger
 }
+
+test "a rise is all refill if it gains the caller's size in an hour, and otherwise none is" (
+  seed: u64,
+) {
+  var rng = random.new(seed), stretches: List<(Int, Int)> = [(rng.between(1, 200), -1)]
+  size = rng.between(1, 1000)
+  var refilled = 0
+  for _ in 0..3 {
+    // The pump changes its flow as it goes, and may start or end with a trickle.
+    flows = List.filled_by(
+      rng.between(1, 3),
+      _ => (rng.between(1, 90), 1 + rng.below([3, 30, 600][rng.below(3)])),
+    )
+    levels = each_minute(flows).map(reading => reading.level)
+    best_hour = List.filled_by(levels.size, i => levels[i] - levels[max(i - 60, 0)]).max() else 0
+    if best_hour >= size { refilled += levels[levels.size - 1] - levels[0] }
+    stretches += flows + [(rng.between(60, 200), -rng.below(3))]
+  }
+
+  result = forecast(each_minute(stretches), :falls_to(0), smallest_refill: size)
+  expect result.ledger.total_refilled() == refilled
+}
