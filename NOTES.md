@@ -16,8 +16,6 @@
 - A setback of over a quarter of the range is always a refill, so a disk that flickers between 97%
   and 98% is told that it will be full in two hours. Should a move of 1 always be jitter, though a
   stock that goes 3, 2, 3, 2 would then get no date?
-- A `smallest_refill` that the caller gives applies from one reading to the next, so it misses a
-  delivery that's read many times on the way. Should it apply to a gradual refill as a whole?
 
 ## Rules that must always hold
 1. A recognized refill never counts as negative use.
@@ -46,6 +44,8 @@
 - Unless the caller gives a size, it's looked for within an hour of each refill among readings an
   hour apart, counted from the first. One that's under the smallest refill lowers that to its own
   size, unless it's within four times as much as the level goes both ways in the usual hour.
+- If the caller gives a size, the whole rise takes in however slow a start or end, so long as the level
+  keeps getting further each hour. A steady drift away that runs into a refill is part of it.
 - A sudden move toward the limit is use.
 - No rate is learned from a step that began at or past the limit, though the ledger has it. Nor is
   one learned from a step that ended there, if it was slower than the average of the others.

@@ -45,7 +45,7 @@ order by 2027-01-22T05:15:58.723140Z
 | `readings` | Times and whole-number levels, oldest first, at any spacing. For a fractional gauge, pick a smaller unit: `whole_units(41.73, 1000)` is 41730. The call fails with `BadReading` if a time is out of order, has two different levels, or is outside the years 0 to 9999. |
 | `limit` | `:falls_to(level)` or `:rises_to(level)`. |
 | `cycle` | `Cycle.daily()`, which is the default, `Cycle.weekly()`, or your own, such as `Cycle(3, 8h, offset: 6h)` for three shifts. Each is in UTC unless you pass it a `time_zone`, whose clock changes it then follows. |
-| `smallest_refill` | The smallest move away from the limit, from one reading to the next, that's a refill. A disk's cleanup is a refill too. By default it's worked out from the readings, so set it if you know it, and above all if your top-ups are small. But leave it out if the level is read many times during one refill, since only the default finds those. |
+| `smallest_refill` | The smallest move away from the limit that's a refill. If the level gains that much from one reading to the next, that step is a refill, and if it does within an hour, over however many readings, the whole rise is. A disk's cleanup is a refill too. By default it's worked out from the readings, so set it if you know it, and above all if your top-ups are small. |
 
 ## What comes out
 
@@ -89,6 +89,9 @@ order by 2027-01-22T05:15:58.723140Z
 - By default, a refill that hourly readings show is found among more frequent ones, however long the
   pump runs, unless it's within their jitter. But a level that rises for most of its history is
   drifting away, and in the first few hours a mere swing can pass for a refill.
+- If you give `smallest_refill`, a pump that never gains that much in an hour counts as negative use.
+- Two deliveries are one refill if the level falls by less than the smallest refill between them, and
+  is back within an hour. That fall is then missing from both totals.
 - Only changes in level can be seen. So whatever is used between the two readings around a refill is
   missing from both totals, and a refill that's used up between two readings is missed altogether.
 - Every reading is believed. Drop any that you know are faulty, since a gauge that reads 0 for a
@@ -98,7 +101,7 @@ order by 2027-01-22T05:15:58.723140Z
 
 **The ledger**
 - The steps run from the first reading to the last, and only a refill may pass over readings on the
-  way. If you give a smallest refill, none does.
+  way.
 - A refill runs from its reading that's nearest the limit to the one that's farthest, and nowhere
   within it does the level fall back by the smallest refill or more.
 - A step that's a setback of at least the smallest refill is recorded as a refill and as no use,

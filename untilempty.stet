@@ -11,10 +11,8 @@ import ./src/approach {
 }
 import ./src/changes { forget_old_habits, has_turned_away, keeps_recent }
 import ./src/cycle as cycles
-import ./src/gradual { find_refills }
-import ./src/joining {
-  hides_no_falls, is_one_rise, join_refills, skips_only_refills, steps_hide_no_falls,
-}
+import ./src/gradual { find_refills, refills_of_size }
+import ./src/joining { hides_no_falls, is_one_rise, join_refills, skips_only_refills }
 import ./src/ledger as ledgers { moved_toward, separate }
 import ./src/ordinary { are_in_order, ordinary_among, ordinary_steps }
 import ./src/pattern as patterns { learn }
@@ -57,8 +55,8 @@ pub type Outlook =
 
 // Forecasts when the level will reach its limit, if it isn't refilled first. The readings come
 // oldest first, and needn't be evenly spaced. A move away from the limit of at least
-// `smallest_refill` between two readings is a refill. If that's none, the readings decide it,
-// and a refill that was read many times on the way is found too.
+// `smallest_refill`, between two readings or within an hour, is a refill. If that's none, the
+// readings decide it.
 pub fn forecast(
   readings: [Reading],
   limit: Limit,
@@ -86,7 +84,6 @@ pub fn forecast(
     }
   }
 
-  claim if succeeds and smallest_refill is not none { result.ledger.explains(readings, limit) }
   claim if succeeds { result.ledger.explains(kept, limit) }
   claim if succeeds { result.ledger.balances(readings, limit) }
   claim if succeeds {
@@ -252,12 +249,11 @@ fn sift(readings: [Reading], limit: Limit, smallest_refill: Int?) -> Sifted {
     hides_no_falls(result.readings, readings, limit, result.smallest_refill)
   }
 
-  if smallest_refill is some(size) {
-    proof steps_hide_no_falls(readings, range_list(0, readings.size), readings, limit, size)
-    return Sifted { readings, smallest_refill: i128(size) }
+  found = match smallest_refill {
+    some(size) => refills_of_size(readings, limit, i128(size))
+    none => find_refills(readings, limit)
   }
 
-  found = find_refills(readings, limit)
   Sifted {
     readings: join_refills(readings, found.ends, limit, found.smallest),
     smallest_refill: found.smallest,

@@ -1,6 +1,6 @@
 // Finds refills that were read so often on the way that no one step stands out from the jitter.
 import ./ledger { gain_between, separate }
-import ./readings { Amount, Limit, Reading, widest_move }
+import ./readings { Amount, Limit, Reading, calendar_end, calendar_start, widest_move }
 import ./refills { smallest_refill }
 import ./trend { largest_swing }
 
@@ -18,6 +18,30 @@ data Stretch { from: Size, to: Size }
 
 // Where to look for a refill that hourly readings show, and how much they say that it gained.
 data Window { from: Size, to: Size, gain: Amount }
+
+// Finds each gradual rise that gains the caller's smallest refill within a stride.
+pub fn refills_of_size(readings: [Reading], limit: Limit, smallest: i128) -> Refills {
+  claim result.smallest == smallest
+
+  var ends = Map<Int, Int>()
+  if readings.is_empty() { return Refills { smallest, ends } }
+  for rise in rises_in(
+    readings,
+    Stretch { from: 0, to: readings.size - 1 },
+    limit,
+    smallest,
+    stride,
+  ) {
+    for i in rise.from..rise.to {
+      if 0 < gain_between(readings[i], readings[i + 1], limit) < smallest {
+        ends[rise.from] = rise.to
+        break
+      }
+    }
+  }
+
+  Refills { smallest, ends }
+}
 
 // Decides the smallest refill, and finds the gradual ones that hourly readings would show.
 pub fn find_refills(readings: [Reading], limit: Limit) -> Refills {
@@ -109,7 +133,8 @@ fn gradual_refills(
   for i, window in windows {
     // A rise that begins in the next window is left for that one, which sees where it ends.
     next = windows.get(i + 1)?.from else readings.size
-    for rise in rises_in(readings, max(window.from, last_end), window.to, limit, smallest) {
+    stretch = Stretch { from: max(window.from, last_end), to: window.to }
+    for rise in rises_in(readings, stretch, limit, smallest, calendar_end - calendar_start) {
       along = readings[rise.from..rise.to + 1]
       if rise.from < next and is_gradual(along, limit, smallest, min(smallest, smallest_hourly)) {
         ends[rise.from] = rise.to
@@ -121,35 +146,47 @@ fn gradual_refills(
   ends
 }
 
-// Returns each rise of at least the smallest refill from position `from` to `to`.
+// Returns the whole of each rise in a stretch that gains the smallest refill in at most `time`.
 fn rises_in(
   readings: [Reading],
-  from: Size,
-  to: Size,
+  stretch: Stretch,
   limit: Limit,
   smallest: i128,
+  time: Duration,
 ) -> List<Stretch> {
-  require to < readings.size
+  require stretch.to < readings.size
   claim result.all(rise => rise.from <= rise.to < readings.size)
 
-  var rises = List<Stretch>(), lowest = from
-  for at in from..to + 1 {
-    if at < lowest { continue }
-    gain = gain_between(readings[lowest], readings[at], limit)
-    if gain <= 0 {
-      lowest = at
-    } else if gain >= smallest {
-      end = end_of_rise(readings, at, to, limit, smallest)
-      rises.push(Stretch { from: lowest, to: end })
-      lowest = end
+  // `lows` has the readings in that time that are nearer the limit than all of the later ones.
+  var rises = List<Stretch>(), lows = Deque<Size>(), last_end = stretch.from
+  for at in stretch.from..stretch.to + 1 {
+    invariant lows.all(low => last_end <= low < at)
+
+    if at < last_end { continue }
+    reading = readings[at]
+    while lows.last() is some(low) and gain_between(readings[low], reading, limit) <= 0 {
+      _ = lows.pop_back()
     }
+
+    while lows.first() is some(low) and reading.at - readings[low].at > time {
+      _ = lows.pop_front()
+    }
+
+    if lows.first() is some(low) and gain_between(readings[low], reading, limit) >= smallest {
+      from = end_of_rise(readings, low, last_end, limit, smallest)
+      last_end = end_of_rise(readings, at, stretch.to, limit, smallest)
+      rises.push(Stretch { from, to: last_end })
+      lows.clear()
+    }
+
+    if at >= last_end { lows.push_back(at) }
   }
 
   rises
 }
 
-// Follows a rise on from `start`, as far as `bound`. It's over once the level has fallen back by
-// the smallest refill, or has got no further for a stride.
+// Follows a rise forward or back from `start`, as far as `bound`. It's over once the level has
+// fallen back by the smallest refill, or has got no further for a stride.
 fn end_of_rise(
   readings: [Reading],
   start: Size,
@@ -157,15 +194,17 @@ fn end_of_rise(
   limit: Limit,
   smallest: i128,
 ) -> Size {
-  require start <= bound < readings.size
-  claim start <= result <= bound
+  require start < readings.size, bound < readings.size
+  claim min(start, bound) <= result <= max(start, bound)
 
+  direction = if bound < start { -1 } else { 1 }
   var end = start
-  for at in start + 1..bound + 1 {
-    gain = gain_between(readings[end], readings[at], limit)
+  for distance in 1..=(bound - start).abs() {
+    at = start + direction * distance
+    gain = direction * gain_between(readings[end], readings[at], limit)
     if gain > 0 {
       end = at
-    } else if -gain >= smallest or readings[at].at - readings[end].at >= stride {
+    } else if -gain >= smallest or (readings[at].at - readings[end].at).abs() >= stride {
       break
     }
   }

@@ -44,3 +44,20 @@ test "a coarse gauge's ticks under a pump aren't taken for jitter" {
   expect find_refills(readings, :falls_to(0))
     == Refills { smallest: 10, ends: Map.of_pairs([(1202, 1230)]) }
 }
+
+// Returns the positions at which each gradual refill begins and ends, if the caller's size is 500.
+fn joined_by_size(stretches: [(Size, Int)]) -> List<(Int, Int)> {
+  refills_of_size(each_minute(1000, stretches), :falls_to(0), 500).ends
+    .map((from, to) => (from, to))
+}
+
+test joined_by_size {
+  [(10, -1), (1, 250), (58, 0), (1, 250)] => [(10, 70)]
+  [(10, -1), (1, 250), (59, 0), (1, 250)] => []  // It takes over an hour.
+  [(10, -1), (1, 250), (1, 249)]          => []
+  [(100, 0), (1, 9), (1, 900), (100, 0)]  => [(100, 102)]
+  [(1, 900), (10, -1), (1, 900)]          => []  // Each is a single jump.
+  [(10, 30), (5, -9), (10, 30)]           => [(0, 25)]
+  [(10, 50), (60, -1), (10, 50)]          => [(0, 10), (70, 80)]
+  [(10, 50), (2, -250), (20, 50)]         => [(0, 10), (12, 32)]
+}

@@ -150,7 +150,7 @@ spec fn rises_throughout(
   }
 }
 
-pub proof fn steps_hide_no_falls(
+proof fn steps_hide_no_falls(
   kept: [Reading],
   positions: [Int],
   readings: [Reading],
