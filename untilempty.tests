@@ -126,6 +126,29 @@ fn daily_tank(levels: [Int]) -> Forecast {
   )
 }
 
+fn repeating_disk(levels: [Int], count: Size, size: Int) -> Forecast {
+  forecast(hourly(List.filled_by(count, i => levels[i % levels.size])), :rises_to(size))
+}
+
+test "a steady disk gets no date for being nearly full" {
+  result = each(
+    repeating_disk([97, 98], 48, 100),
+    repeating_disk([970, 978, 972, 980, 971, 975, 979, 970, 977, 973], 720, 1000),
+  )
+
+  expect result.ledger.refills() == [] and result.outlook == :not_approaching
+}
+
+test "small refills near the limit are still found" {
+  disk = repeating_disk([95, 96, 97, 98], 80, 100)
+  expect disk.ledger.refills().map(step => step.refilled) == List.filled(19, i128(3))
+  expect times_of(disk).1 == hour(81)
+
+  stock = daily_tank(List.filled_by(20, day => 3 - day % 2))
+  expect stock.ledger.refills().size == 9
+  expect times_of(stock).1 == hour(24 * 21)
+}
+
 test "one day's use gives no date after a month of drifting away" {
   wobble = each(0, 2)
   result = daily_tank([1000] + List.filled_by(30, day => 900 + day + wobble * (day % 2)))
