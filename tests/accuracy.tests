@@ -1,6 +1,6 @@
 // Forecasts made-up tanks, and then lets them run dry to see how the forecasts did.
 import random
-import untilempty { Cycle, Reading, forecast }
+import untilempty { Cycle, Limit, Reading, forecast }
 
 // `interval` is the most hours between readings, and `unevenness` how much days differ.
 table Habit | days: Int | interval: Int | unevenness: F64 | jitter: F64 | burst_odds: Int {
@@ -164,4 +164,27 @@ test "jitter alone gets no date, unless a few readings happen to line up" {
   }
 
   expect dated <= most_dated
+}
+
+test "jitter gets no date, however near its limit the level is" (seed: u64) {
+  var rng = random.new(seed)
+  size = rng.between(100, 100_000)
+  (jitter, sign) = (rng.between(1, size / 40), 1 - 2 * rng.below(2))
+  gap = jitter + rng.between(1, size / 10)
+
+  // The limit may be on either side of 0, and the level on either side of the limit.
+  (limit, level): (Limit, Int) = if rng.below(2) == 0 {
+    (:rises_to(sign * size), sign * size - gap)
+  } else {
+    (:falls_to(sign * size), sign * size + gap)
+  }
+
+  interval = [1m, 1h][rng.below(2)]
+  readings = List.filled_by(720, i => Reading {
+    at: time_at(0) + interval * i,
+    level: level + rng.between(-jitter, jitter),
+  })
+
+  result = forecast(readings, limit)
+  expect result.ledger.refills().is_empty() and result.outlook == :not_approaching
 }
