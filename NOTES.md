@@ -13,9 +13,6 @@
   has drifted away for the later half of its history, so daily levels of 1000, 900, 901 and so on to
   929 get no date. If it only stands still, it keeps its date, since use may come in rare bursts.
   Is that the right line?
-- A setback of over a quarter of the range is always a refill, so a disk that flickers between 97%
-  and 98% is told that it will be full in two hours. Should a move of 1 always be jitter, though a
-  stock that goes 3, 2, 3, 2 would then get no date?
 
 ## Rules that must always hold
 1. A recognized refill never counts as negative use.
@@ -34,8 +31,8 @@
 - A setback that's too small to be a refill cancels use, so jitter doesn't add up, and a part's rate
   can be negative.
 - Unless the caller gives a size, a setback of over a quarter of the level's range (with the limit
-  counted in) is always a refill. A smaller one has to exceed one and a half usual moves, any jitter
-  that the gauge shows, and either eight usual moves or 2% of the range.
+  counted in) and over 5% of the limit is always a refill. A smaller one has to exceed one and a half
+  usual moves, any jitter that the gauge shows, and either eight usual moves or 2% of the range.
 - A setback that's smaller still is a refill by its timing, if it's just before or after a refill, or
   if it's over 2% of the range and takes under a tenth as long as the usual step of use. But it has
   to be over 2, and over twice every other small setback and every spurt of use that's as brief.

@@ -84,8 +84,9 @@ order by 2027-01-22T05:15:58.723140Z
   the times go by the use that's seen, so they can be late until a part of the cycle has passed.
 - A slow trend under large swings is found soon if the readings come at the same times in each cycle.
   Otherwise it may get no date until it has come to twice the swing.
-- Near its limit, a steady level's jitter can look like use and refills. A disk that flickers between
-  97% and 98% gets a date, unless you set `smallest_refill` above the flicker.
+- Near its limit, a steady level's jitter can look like use and refills if it's over 5% of the limit,
+  as any jitter is for a limit of 0. Then set `smallest_refill` above it. Within that 5%, cleanups
+  that come every other reading look like jitter, so set it to their size.
 - By default, a refill that hourly readings show is found among more frequent ones, however long the
   pump runs, unless it's within their jitter. But a level that rises for most of its history is
   drifting away, and in the first few hours a mere swing can pass for a refill.
@@ -109,7 +110,8 @@ order by 2027-01-22T05:15:58.723140Z
 - Use and refills account exactly for the change in level, in each step and in total.
 - `refills()` lists every refill and nothing else, in order, and they add up to `total_refilled()`.
 - If you give a smallest refill, it's the one applied. If you don't, a setback of over a quarter of
-  the range of the levels and the limit is always a refill.
+  the range of the levels and the limit is always a refill, if it's also over 5% of the limit,
+  ignoring its sign.
 
 **Whether there's a date.** These rules look only at *ordinary steps*, which take some time, aren't
 refills and begin short of the limit. One that ends at or past the limit may have been spent mostly
@@ -147,7 +149,7 @@ with the last ordinary step.
   jitters, and one whose drift in either direction is mixed with jitter. A handful of jittery
   readings can line up by chance, and gain a date or lose one.
 - Finding a pause through jitter, and the early time in any pause.
-- Choosing the smallest refill, below that quarter, and finding where a gradual refill begins and
+- Choosing the smallest refill, below those sizes, and finding where a gradual refill begins and
   ends. A top-up that's missed counts as easing back, and so does a sliver at either end of a refill
   that's no more than twice the gauge's jitter.
 - The rates, the busy parts, the times themselves and their odds, finding changes of pace and surges,

@@ -102,7 +102,7 @@ pub fn forecast(
   claim if succeeds and smallest_refill is none {
     every low: Int, high: Int {
       if refills.stays_between(readings, limit, low, high) {
-        result.ledger.smallest_refill <= (high - low) / 4 + 1
+        result.ledger.smallest_refill <= refills.surest_refill(limit, high - low)
       }
     }
   }

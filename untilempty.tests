@@ -297,11 +297,13 @@ fn spaced(history: [(u16, u8, Int)]) -> List<Reading> {
   readings
 }
 
-test "a disk is a tank upside down" (history: List<(u16, u8, Int)>, floor: Int) {
-  readings = spaced(history)
-  mirrored = readings.map(reading => Reading { ..reading, level: -1 - reading.level })
-  (falling, rising) =
-    (forecast(readings, :falls_to(floor)), forecast(mirrored, :rises_to(-1 - floor)))
+// Each of these has an opposite.
+type Level = Int where it > Int.min_value()
+
+test "a disk is a tank upside down" (history: List<(u16, u8, Level)>, floor: Level) {
+  readings = spaced(history.map(((gap, scale, level)) => (gap, scale, Int(level))))
+  mirrored = readings.map(reading => Reading { ..reading, level: -reading.level })
+  (falling, rising) = (forecast(readings, :falls_to(floor)), forecast(mirrored, :rises_to(-floor)))
   expect falling.outlook == rising.outlook and falling.ledger == rising.ledger
 }
 

@@ -14,6 +14,9 @@ const jitter_reach = 12
 const trifle_moves = 8
 const trifle_percent = 2
 
+// A setback may be jitter if it's within this percentage of the limit, however small the range is.
+const limit_percent = 5
+
 // A setback stands out if it's over this many times the largest jitter.
 const standout_ratio = 2
 
@@ -26,17 +29,19 @@ type Gain = i128 where -2 * widest_move <= it <= 2 * widest_move
 pub fn smallest_refill(readings: [Reading], limit: Limit) -> i128 {
   claim result >= 1
 
-  // However the gauge behaves, a setback of over a quarter of the level's range is a refill.
+  // However the gauge behaves, a large enough setback is a refill.
   claim every low: Int, high: Int {
-    if stays_between(readings, limit, low, high) { result <= (high - low) / 4 + 1 }
+    if stays_between(readings, limit, low, high) { result <= surest_refill(limit, high - low) }
   }
 
   headrooms: List<Amount> = readings.map(reading => limit.headroom(reading.level))
 
   // Refills that come every other reading look just like jitter. But no usable gauge jitters over a
-  // quarter of its range, and a tank whose refills were missed would seem to last forever.
+  // quarter of its range, and a tank whose refills were missed would seem to last forever. A disk
+  // that's always nearly full shows little of its range, so there the limit stands for its size.
   range = range_of(headrooms)
-  by_size = min(largest_ordinary_setback(headrooms), range / 4) + 1
+  most_jitter = max(range / 4, limit.headroom(0).abs() * limit_percent / 100)
+  by_size = min(largest_ordinary_setback(headrooms), most_jitter) + 1
   steps = separate(readings, limit, by_size).steps
   smallest_by_timing(steps, range * trifle_percent / 100) else by_size
 }
@@ -117,12 +122,19 @@ fn median_size(moves: [Gain]) -> Gain? {
   sizes.sorted().get((moves.size - 1) / 2)
 }
 
+// The least that's over both a quarter of the range and 5% of the limit, whatever its sign.
+pub spec fn surest_refill(limit: Limit, range: Int) -> Int {
+  max(range / 4, level_of(limit).abs() / 20) + 1
+}
+
 // The limit and all of the levels are from `low` to `high`.
 pub spec fn stays_between(readings: [Reading], limit: Limit, low: Int, high: Int) -> Bool {
-  bound = match limit {
+  low <= level_of(limit) <= high and every reading in readings { low <= reading.level <= high }
+}
+
+spec fn level_of(limit: Limit) -> Int {
+  match limit {
     :falls_to(floor) => floor
     :rises_to(ceiling) => ceiling
   }
-
-  low <= bound <= high and every reading in readings { low <= reading.level <= high }
 }

@@ -103,6 +103,12 @@ test threshold_for {
   [600, 100, -400]                             => 251  // The range goes on past the limit.
 }
 
+test "near its limit, a setback is only sure to be a refill if it's over 5% of that" {
+  (sign, (setback, expected)) = (each(1, -1), each((50, 0), (51, 9)))
+  levels = List.filled_by(20, i => sign * 1000 - 10 - setback * (1 - i % 2))
+  expect refills_in(levels, :rises_to(sign * 1000)).size == expected
+}
+
 test "a gauge jitters if one move in eight is a small setback" {
   (uses, expected) = each((14, 121), (15, 81))
   readings = draining(List.filled(uses, 10) + [-10, -10], 10_000)
