@@ -196,6 +196,14 @@ test "a new habit replaces an old one" {
   expect result.ledger.steps.size == 816
 }
 
+test "the early time allows for growth" {
+  growing = forecast(draining(List.filled_by(672, i => 100 + i / 24), 31_800), :falls_to(0))
+  expect hour(672 + 216) < times_of(growing).0 <= hour(672 + 241)
+
+  steady = forecast(draining(List.filled(672, 100), 31_800), :falls_to(0))
+  expect times_of(steady) == exactly(hour(672 + 318))
+}
+
 test "a tank that's no longer used gets no date" {
   readings = draining(office_use(720) + List.filled(14 * 24, 0), 500)
   expect forecast(readings, :falls_to(0)).outlook == :not_approaching
