@@ -89,6 +89,24 @@ test "about nine tanks in ten run dry between the early and late times" {
   expect 4 <= after_late <= 32
 }
 
+test "few tanks run dry before the early time, though use grows or comes in spells" {
+  (before_early, _, _) = score(:regular, each(Days.like_weather, Days.growing), Cycle.daily())
+  expect before_early <= 60
+}
+
+test "the early time leaves most of the time that's really left, if days are independent" {
+  habit = each(Habit.regular, Habit.jittery, Habit.by_hand)
+  var roomy = 0
+  for seed in 0..400 {
+    (readings, dry) = run_tank(habit, :independent, seed)
+    now = readings[readings.size - 1].at
+    :approaching(times) = forecast(readings, :falls_to(0)).outlook else panic("no date for {seed}")
+    if (times.early - now) * 4 > (dry - now) * 3 { roomy += 1 }
+  }
+
+  expect roomy > 200
+}
+
 // These three keep README.md true, so if a figure moves, better or worse, change it there too.
 test "days that follow each other spoil the odds of a daily cycle, and a weekly one mends them" {
   (cycle, percent) = each((Cycle.daily(), 29), (Cycle.weekly(), 7))

@@ -194,3 +194,22 @@ test "a rise is all refill if it gains the caller's size in an hour, and otherwi
   result = forecast(each_minute(stretches), :falls_to(0), smallest_refill: size)
   expect result.ledger.total_refilled() == refilled
 }
+
+test "use that grows steadily doesn't run dry before the early time" (seed: u64) {
+  var rng = random.new(seed)
+  day = List.filled_by(24, _ => rng.between(1, 10))
+  (pace, growth) = (rng.between(10, 200), rng.between(0, 10))
+  (now, lasts) = (24 * rng.between(3, 40), rng.between(1, 60 * 24))
+
+  // Each day uses the same amount more than the one before it.
+  uses = List.filled_by(now + lasts, hour => day[hour % 24] * (pace + growth * (hour / 24)))
+  var level = uses.sum(), readings = List<Reading>()
+  for hour in 0..=now {
+    readings.push(Reading { at: time_at(hour), level })
+    level -= uses[hour]
+  }
+
+  :approaching(times) = forecast(readings, :falls_to(0)).outlook else panic("no date was given")
+  expect times.early <= time_at(now + lasts)
+  expect growth > 0 or times.early == time_at(now + lasts)
+}
