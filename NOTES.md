@@ -1,18 +1,12 @@
 # Notes
 
 ## Open questions
-- SPEC.md promises exact accounts "for whole-number readings", and doesn't say what becomes of
-  others. Here every level is a whole number, and a fractional one is first rounded to a smaller
-  unit that the caller picks. Should a reading hold a float instead?
-- SPEC.md doesn't say how early "early" is. Here the limit should come before the early time about
-  once in 20 forecasts, and after the late time as often. Should the caller choose those odds?
-  They're far worse if use is growing, if busy cycles come in spells, or with a weekly cycle if one
-  burst would empty the tank (README.md has figures). Should the early time allow for those too,
-  though everyone would then be told to order sooner?
-- SPEC.md doesn't say when a level that was used once has stopped approaching. Here it has once it
-  has drifted away for the later half of its history, so daily levels of 1000, 900, 901 and so on to
-  929 get no date. If it only stands still, it keeps its date, since use may come in rare bursts.
-  Is that the right line?
+- A level that has eased away three times, and not been used, in the later half of its history has
+  drifted away and loses its date. That holds even if it has stood still since, for under 14 days.
+  Should the pause come first?
+- If the caller gives a smallest refill, the whole of a rise is refill. So a level that drifts away
+  every hour for a month, with one delivery in it, has one month-long refill. Should a rise end
+  where it slows to a trickle?
 
 ## Rules that must always hold
 1. A recognized refill never counts as negative use.
@@ -42,7 +36,7 @@
   hour apart, counted from the first. One that's under the smallest refill lowers that to its own
   size, unless it's within four times as much as the level goes both ways in the usual hour.
 - If the caller gives a size, the whole rise takes in however slow a start or end, so long as the level
-  keeps getting further each hour. A steady drift away that runs into a refill is part of it.
+  keeps getting further each hour.
 - A sudden move toward the limit is use.
 - No rate is learned from a step that began at or past the limit, though the ledger has it. Nor is
   one learned from a step that ended there, if it was slower than the average of the others.
@@ -52,9 +46,13 @@
 - A part is busy if its rate is positive, and more than a tenth above the average.
 - Until three cycles have been seen, busy hours count as uncertainty, and widen the early and late
   times.
+- Growth is the slope of a straight line through the cycles' use, plus half its standard error, which
+  at most doubles it. Spells are measured by how each cycle's use follows the last one's. Neither
+  ever makes the early time later, so shrinking use isn't counted on.
 - The earlier half of the history is forgotten if the level drifted away in the later half, which is
   never less than three cycles. That takes three setbacks or more, and a net move away of over twice
-  any run toward the limit.
+  any run toward the limit. So daily levels of 1000, 900, 901 and so on to 929 get no date. A level
+  that only stands still after one use keeps its date, since use may come in rare bursts.
 - A level stands still if it keeps to a band three times as wide as its jitter. That's its largest
   setback in that time, or the most that it went both ways in its last cycle, and at least 1. If it
   jitters, over half of the use that its old pattern expected has to be missing too.

@@ -59,20 +59,25 @@ order by 2027-01-22T05:15:58.723140Z
 ## How far to trust it
 
 - The times suppose that there are no more refills or cleanups.
-- The limit should come before the early time about once in 20 forecasts, and after the late time as
-  often, **but only if use isn't growing or shrinking, and one cycle's use says nothing about the
-  next one's.** This is how many of 400 simulated tanks ran dry before the early time:
+- The early time allows for chance, and for growth and busy spells as far as the readings show them.
+  This is how many of 400 simulated tanks ran dry before it:
 
   | How use varied | `Cycle.daily()` | `Cycle.weekly()` |
   |-|-|-|
-  | Each day was independent of the last | 4% to 6%, or 8% in rare bursts | 6% |
-  | Each day followed the last, as weather does (correlation 0.8) | 29% | 7% |
-  | It grew by 1% a day | 60% | 30% |
-  | It came in bursts at random, and the next one would empty the tank | 6% | 16% |
+  | Each day was independent of the last | 2% to 3%, or 4% in rare bursts | 5% |
+  | Each day followed the last, as weather does (correlation 0.8) | 11% | 4% |
+  | It grew by 1% a day | 11% | 11% |
+  | It came in bursts at random, and the next one would empty the tank | 5% | 13% |
 
   The last three rows, and the last column, are from four weeks of hourly readings. So if busy days
-  come in spells, as with heating, use `Cycle.weekly()` and give it four weeks or more. If use is
-  growing, neither cycle gives a safe early time, so add a margin of your own to the delivery delay.
+  come in spells, as with heating, use `Cycle.weekly()` and give it four weeks or more.
+- With independent days, the median early time leaves about 80% of the time that's really left. It's
+  about 60% after only four days of readings, and 50% if use comes in rare bursts.
+- Growth and spells only show after three cycles, and only since the last change of pace. Growth is
+  carried on in a straight line, so add a margin of your own if it's speeding up and the limit is far.
+- The likely and late times allow for neither. The limit should come after the late time about once
+  in 20 forecasts, **but only if use isn't shrinking, and one cycle's use says nothing about the next
+  one's.**
 - A clear change of pace replaces the old pattern once it has lasted three cycles or more. A sudden
   surge, such as a leak, brings the early time forward as soon as it's well beyond any earlier use,
   so one old spike can hide it for hours. Seasons aren't foreseen.

@@ -1,4 +1,5 @@
 // Measures how unevenly use has gone, which decides how far apart the early and late times are.
+import ./growth { Growth, carryover_in, growth_in, spell_factor }
 import ./ledger { Step }
 import ./pattern { Pattern, hours_in }
 import ./periods { Pace, Period, periods_of }
@@ -18,7 +19,14 @@ pub type Scatter {
 
   // How far off the latest reading may be.
   jitter: F64,
+
+  // This is none until there are enough cycles to compare.
+  course: Course? = none,
 }
+
+// How use has gone from one cycle to the next. The pattern uses `rate` an hour, and `per_period` in
+// each period whose `carryover` was measured.
+data Course { rate: F64, per_period: F64, carryover: F64, growth: Growth }
 
 // Returns none if the steps don't show that the level is approaching its limit.
 pub fn measure_approach(steps: [Step], pattern: Pattern) -> Scatter? {
@@ -29,11 +37,14 @@ pub fn measure_approach(steps: [Step], pattern: Pattern) -> Scatter? {
   rate = pattern.average_rate()
   if not (has_come_nearer(steps) and rate > 0.0) { return none }
 
-  periods = periods_to_compare(steps, pattern.cycle.length())
+  cycles = periods_of(steps, pattern.cycle.length())
+  course = course_of(cycles, rate)
+  periods = if course is none { pieces_of(steps) } else { cycles }
   scatter = Scatter {
     spread: student_t(periods.size - 1).powi(2) * Pace(periods).variance() / rate,
     seen: rate * hours_in(steps),
     jitter: F64(largest_setback(steps)),
+    course,
   }
 
   // Use that comes in rare bursts only outruns retreats, and a slow trend under large daily swings
@@ -42,21 +53,37 @@ pub fn measure_approach(steps: [Step], pattern: Pattern) -> Scatter? {
   if outruns_retreats(steps) or outruns_chance { scatter } else { none }
 }
 
-fn periods_to_compare(steps: [Step], cycle_length: Duration) -> List<Period> {
+fn pieces_of(steps: [Step]) -> List<Period> {
   require steps.size >= 2
   claim result.size >= 2
 
-  cycles = periods_of(steps, cycle_length)
-  if cycles.size >= fewest_cycles { return cycles }
   steps.chunks(steps.size.ceil_div(fallback_periods)).map(chunk => Period(chunk))
+}
+
+// Only whole cycles will do, since busy hours would look like growth or a spell.
+fn course_of(cycles: [Period], rate: F64) -> Course? {
+  if cycles.size < fewest_cycles { return none }
+  Course {
+    rate,
+    per_period: rate * cycles.sum(cycle => cycle.hours) / F64(cycles.size),
+    carryover: carryover_in(cycles),
+    growth: growth_in(cycles),
+  }
 }
 
 pub fn Scatter.milestones(self, headroom: F64) -> Milestones {
   Milestones {
-    early: if headroom > @jitter { @least_use(headroom - @jitter) } else { 0.0 },
+    early: if headroom > @jitter { @early_use(headroom - @jitter) } else { 0.0 },
     likely: headroom,
     late: @most_use(headroom + @jitter),
   }
+}
+
+// Allows for spells, in which chance doesn't even out from one cycle to the next, and for growth.
+fn Scatter.early_use(self, amount: F64) -> F64 {
+  course = @course else return @least_use(amount)
+  spread = @spread * spell_factor(course.carryover, amount / course.per_period)
+  course.growth.steady_use(Scatter { ..self, spread }.least_use(amount), course.rate)
 }
 
 // Returns the least that the pattern may have used when real use reaches `amount`. A history that

@@ -108,20 +108,20 @@ test "the early time leaves most of the time that's really left, if days are ind
 }
 
 // These three keep README.md true, so if a figure moves, better or worse, change it there too.
-test "days that follow each other spoil the odds of a daily cycle, and a weekly one mends them" {
-  (cycle, percent) = each((Cycle.daily(), 29), (Cycle.weekly(), 7))
+test "days that follow each other worsen the odds of a daily cycle, and a weekly one mends them" {
+  (cycle, percent) = each((Cycle.daily(), 11), (Cycle.weekly(), 4))
   (before_early, _, _) = score(:regular, :like_weather, cycle)
   expect (before_early - 4 * percent).abs() <= 12
 }
 
-test "growth in use spoils the odds of either cycle" {
-  (cycle, percent) = each((Cycle.daily(), 60), (Cycle.weekly(), 30))
+test "growth in use worsens the odds of either cycle" {
+  (cycle, percent) = each((Cycle.daily(), 11), (Cycle.weekly(), 11))
   (before_early, _, _) = score(:regular, :growing, cycle)
   expect (before_early - 4 * percent).abs() <= 12
 }
 
 test "a weekly cycle is too sure of when the next burst will come" {
-  (cycle, percent) = each((Cycle.daily(), 6), (Cycle.weekly(), 16))
+  (cycle, percent) = each((Cycle.daily(), 5), (Cycle.weekly(), 13))
   var before_early = 0
   for seed in 0..400 {
     // A burst comes about once a day, and the first one after four weeks empties the tank.

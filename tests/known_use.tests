@@ -213,3 +213,20 @@ test "use that grows steadily doesn't run dry before the early time" (seed: u64)
   expect times.early <= time_at(now + lasts)
   expect growth > 0 or times.early == time_at(now + lasts)
 }
+
+test "use that repeats exactly has exact times, however coarse it is" (seed: u64) {
+  var rng = random.new(seed)
+  (odds, most) = (rng.between(1, 30), [1, 3, 100][rng.below(3)])
+  var day = List.filled_by(24, _ => if rng.below(odds) == 0 { rng.between(1, most) } else { 0 })
+  day[rng.below(24)] = 1
+
+  var level = 100_000, readings = List<Reading>()
+  for hour in 0..=rng.between(72, 720) {
+    readings.push(Reading { at: time_at(hour), level })
+    level -= day[hour % 24]
+  }
+
+  :approaching(times) =
+    forecast(readings, :falls_to(level - 200)).outlook else panic("no date was given")
+  expect times.early == times.likely and times.late == times.likely
+}
