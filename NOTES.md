@@ -56,8 +56,8 @@
 - A level stands still if it keeps to a band three times as wide as its jitter. That's its largest
   setback in that time, or the most that it went both ways in its last cycle, and at least 1. If it
   jitters, over half of the use that its old pattern expected has to be missing too.
-- Jitter hides just when a pause began, so it may run over by as long as the old pace takes to use up
-  the jitter, and at most a cycle. A refill doesn't end it.
+- Jitter hides just when a pause began, so it may run over by as long as the old pattern takes to use
+  up the jitter, and at most a cycle. A refill doesn't end it.
 - A pause isn't a change of pace. The likely and late times come from the old habit and the pause
   together. If those give no date, the old habit gives the likely time too, and there's no late one.
 - If the rates give no date, but net use is over twice as much as the level ever eased back, the

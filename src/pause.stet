@@ -4,7 +4,7 @@ import ./changes { first_after, has_turned_away, start_of_later_half }
 import ./cycle { Cycle }
 import ./ledger { Step }
 import ./ordinary { are_in_order }
-import ./pattern { Pattern, hours, hours_in, used_in }
+import ./pattern { Pattern, hours_in, used_in }
 import ./readings { widest_move }
 import ./trend { has_come_nearer, is_at_farthest, is_drifting_away, largest_swing }
 
@@ -50,16 +50,17 @@ pub fn stillnesses(steps: [Step], cycle: Cycle) -> List<Stillness> {
 
 // Says whether these steps are a pause in the use that `before` was learned from, and not a stop.
 pub fn is_pause(still: [Step], jitter: i128, before: Pattern) -> Bool {
-  longest = max(stop_length, before.cycle.length() * stop_cycles)
-  if jitter == 0 { return length_of(still) < longest }
+  first = still.first() else return false
+  overrun = length_of(still) - max(stop_length, before.cycle.length() * stop_cycles)
+  if jitter == 0 { return overrun < 0s }
 
-  // Jitter hides the last of the use, so the pause may have begun that much later than it seems.
-  rate = before.average_rate()
-  doubt = if rate > 0.0 { min(F64(jitter) / rate, hours(before.cycle.length())) } else { 0.0 }
+  // Jitter hides the last of the use, so the pause may have begun later than it seems.
+  may_be_shorter = overrun < before.cycle.length()
+    and before.expected_use(first.from, first.from + overrun) <= F64(jitter)
 
   // It can also hide all of a slow use, which hasn't paused unless half of it is missing.
   missing = still.sum(step => before.expected_use(step.from, step.to)) - used_in(still)
-  hours(length_of(still)) - doubt < hours(longest) and missing > rate * hours_in(still) / 2.0
+  (overrun < 0s or may_be_shorter) and missing > before.average_rate() * hours_in(still) / 2.0
 }
 
 fn length_of(steps: [Step]) -> Duration {

@@ -37,6 +37,12 @@ test "jitter lets a pause run over by the time that it could have hidden, up to 
   expect not is_pause_after([usual], List.filled(longest + 1, 0), jitter)
 }
 
+test "jitter can hide the start of a pause for longer in quiet hours" {
+  day = [1, 1, 1, 1, 1] + List.filled(19, 50)
+  expect is_pause_after(day, List.filled(336 + 5, 0), 13)
+  expect not is_pause_after(day, List.filled(336 + 6, 0), 13)
+}
+
 test "use that goes on under the jitter hasn't paused" {
   expect not is_pause_after([51, -49], repeating([51, -50], 48), 50)
   expect is_pause_after([51, -49], repeating([50, -50], 48), 50)
