@@ -85,6 +85,7 @@ order by 2027-01-22T05:15:58.723140Z
   Until it has lasted 14 days, or three cycles if that's longer, the level keeps a date, and the early
   time is no later than if use resumed at the last reading. After that it may get `:not_needed`
   however little is left, and so may a level that drifts away, which three small moves can show.
+  So with one jittery reading a day, about one forecast in ten misses a pause of three to six days.
 - A pause ends once the level has moved by over three times its jitter, and by over 3. From then on
   the times go by the use that's seen, so they can be late until a part of the cycle has passed.
 - A slow trend under large swings is found soon if the readings come at the same times in each cycle.
@@ -128,8 +129,9 @@ with the last ordinary step.
   three times as much as it ever eased back. So if it never eases back, any use in that time will do.
   The one exception is `:too_distant`, and only if the level would last past the year 9999 when half
   of that use goes in each stretch as long as its history.
-- Such a level keeps a date if it's then exactly still for a cycle or more, but for under 14 days or
-  three cycles, unless it would last past the year 9999 in that way, or the last rule here applies.
+- If such a level stops nearer its limit than it has ever been, it keeps a date while it's exactly
+  still for a cycle or more, but for under 14 days or three cycles. The exceptions are that distance,
+  and the last rule here.
 - A level gets no date if it never moved toward its limit, or if all that it used has since been
   given back by setbacks, so that it's as far from its limit as it has ever been.
 - Nor does it get one if, in the later half of its history (or the last three cycles, if that's

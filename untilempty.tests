@@ -223,6 +223,12 @@ test "a long weekend doesn't make a nearly empty tank safe" {
 
 expect idle_tank(each(14, 15) * 24).outlook == :not_approaching
 
+test "a flicker doesn't make a pause begin again" {
+  flicker = List.filled(each(5, 30, 50, 131, 300), 0) + each([-1, 1], [1, -1])
+  uses = List.filled(720, 10) + flicker + List.filled(15 * 24 - flicker.size, 0)
+  expect forecast(draining(uses, 300), :falls_to(0)).outlook == :not_approaching
+}
+
 test "a pause is learned from along with the habit before it" {
   result = idle_tank(80)
   expect result.pattern?.since == hour(0)

@@ -6,7 +6,9 @@ import ./ledger { Step }
 import ./ordinary { are_in_order }
 import ./pattern { Pattern, hours_in, used_in }
 import ./readings { widest_move }
-import ./trend { has_come_nearer, is_at_farthest, is_drifting_away, largest_swing }
+import ./trend {
+  has_been_as_near, has_come_nearer, is_at_farthest, is_at_nearest, is_drifting_away, largest_swing,
+}
 
 // A pause becomes a stop once it has lasted for both of these.
 const stop_length = 14 * 24h
@@ -42,7 +44,13 @@ pub fn stillnesses(steps: [Step], cycle: Cycle) -> List<Stillness> {
 
   unmoved = after_last_move(steps)
   var found: List<Stillness> = [Stillness { first: unmoved, jitter: 0 }]
-  if still_apart_from_jitter(steps[..unmoved], cycle) is some(still) { found.push(still) }
+  if still_apart_from_jitter(steps[..unmoved], cycle) is some(still) {
+    // A flicker doesn't begin a new pause in what has become a stop.
+    is_stop = length_of(steps[still.first..]) >= longest_pause(cycle)
+    if is_stop and is_only_jitter(still, steps[..unmoved], cycle) { found.clear() }
+    found.push(still)
+  }
+
   found.filter(
     still => still.first < steps.size and length_of(steps[still.first..]) >= cycle.length()
   )
@@ -51,7 +59,7 @@ pub fn stillnesses(steps: [Step], cycle: Cycle) -> List<Stillness> {
 // Says whether these steps are a pause in the use that `before` was learned from, and not a stop.
 pub fn is_pause(still: [Step], jitter: i128, before: Pattern) -> Bool {
   first = still.first() else return false
-  overrun = length_of(still) - max(stop_length, before.cycle.length() * stop_cycles)
+  overrun = length_of(still) - longest_pause(before.cycle)
   if jitter == 0 { return overrun < 0s }
 
   // Jitter hides the last of the use, so the pause may have begun later than it seems.
@@ -61,6 +69,20 @@ pub fn is_pause(still: [Step], jitter: i128, before: Pattern) -> Bool {
   // It can also hide all of a slow use, which hasn't paused unless half of it is missing.
   missing = still.sum(step => before.expected_use(step.from, step.to)) - used_in(still)
   (overrun < 0s or may_be_shorter) and missing > before.average_rate() * hours_in(still) / 2.0
+}
+
+fn longest_pause(cycle: Cycle) -> Duration { max(stop_length, cycle.length() * stop_cycles) }
+
+// Says whether the stillness can't be slow use, because it came after a cycle of use that was well
+// beyond its jitter, and its last move took the level to nowhere new.
+fn is_only_jitter(still: Stillness, steps: [Step], cycle: Cycle) -> Bool {
+  require still.first < steps.size
+  claim if is_at_nearest(steps) { not result }
+
+  before = steps[..still.first]
+  last_cycle = before[first_after(steps[still.first].from - cycle.length(), before)..]
+  used_in(last_cycle) > F64(band_jitters) * F64(still.jitter)
+    and has_been_as_near(steps, still.first)
 }
 
 fn length_of(steps: [Step]) -> Duration {
@@ -79,6 +101,7 @@ fn after_last_move(steps: [Step]) -> Size {
 // left that band was never approaching.
 fn still_apart_from_jitter(steps: [Step], cycle: Cycle) -> Stillness? {
   proved require are_in_order(steps)
+  claim if result is some(still) { still.first < steps.size }
 
   end = try steps.last()?.to
   if is_drifting_away(steps[start_of_later_half(steps, cycle)..]) { return none }
@@ -126,11 +149,13 @@ fn steps_to_rest(band: [Step], cycle: Cycle) -> Size {
   first
 }
 
-// The level has been exactly still for a cycle or more, but for under 14 days or three cycles.
+// The level came nearer its limit than ever, and has since been exactly still for a cycle or more,
+// but for under 14 days or three cycles.
 pub spec fn ends_in_pause(steps: [Step], cycle: Cycle) -> Bool {
   first = steps.get(before_stillness(steps).size) else return false
   still = (steps[steps.size - 1].to - first.from).micros()
-  cycle.length().micros() <= still < max(336h.micros(), 3 * cycle.length().micros())
+  is_at_nearest(before_stillness(steps))
+    and cycle.length().micros() <= still < max(336h.micros(), 3 * cycle.length().micros())
 }
 
 pub spec fn before_stillness(steps: [Step]) -> [Step] {

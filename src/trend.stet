@@ -23,6 +23,23 @@ pub fn has_come_nearer(steps: [Step]) -> Bool {
   false
 }
 
+// Says whether the level was as near its limit as it is now, before some step from `first` on.
+pub fn has_been_as_near(steps: [Step], first: Size) -> Bool {
+  claim if result { not is_at_nearest(steps) }
+
+  var used: i128 = 0
+  for i in reverse first..steps.size {
+    invariant 0 <= used <= widest_move * max(steps.size - i, 0)
+    invariant i > steps.size or used == net_use(steps[i..])
+
+    used += steps[i].used
+    prove used == net_use(steps[i..])
+    if used <= 0 { return true }
+  }
+
+  false
+}
+
 internal fn largest_setback(steps: [Step]) -> Amount {
   var largest: Amount = 0
   for step in steps { largest = max(largest, -step.used) }
@@ -106,6 +123,10 @@ pub spec fn outruns_every_retreat(steps: [Step]) -> Bool {
 // Whatever was used has since been given back, so the level has never been farther from its limit.
 pub spec fn is_at_farthest(steps: [Step]) -> Bool {
   every from in 0..steps.size { net_use(steps[from..]) <= 0 }
+}
+
+pub spec fn is_at_nearest(steps: [Step]) -> Bool {
+  every from in 0..steps.size { net_use(steps[from..]) > 0 }
 }
 
 pub proof fn later_steps_are_at_farthest(steps: [Step], first: Int) {
