@@ -130,8 +130,8 @@ with the last ordinary step.
   The one exception is `:too_distant`, and only if the level would last past the year 9999 when half
   of that use goes in each stretch as long as its history.
 - If such a level stops nearer its limit than it has ever been, it keeps a date while it's exactly
-  still for a cycle or more, but for under 14 days or three cycles. The exceptions are that distance,
-  and the last rule here.
+  still for a cycle or more, but for under 14 days or three cycles. It may still be
+  `:too_distant` in the same way, and the last rule in this list comes first.
 - A level gets no date if it never moved toward its limit, or if all that it used has since been
   given back by setbacks, so that it's as far from its limit as it has ever been.
 - Nor does it get one if, in the later half of its history (or the last three cycles, if that's
@@ -155,12 +155,12 @@ with the last ordinary step.
 - Whether there's a date in the cases between those rules: a level that has stopped, one that only
   jitters, and one whose drift in either direction is mixed with jitter. A handful of jittery
   readings can line up by chance, and gain a date or lose one.
-- Finding a pause through jitter, and the early time in any pause.
+- Finding a pause through jitter, that it ends after 14 days, and the early time in any pause.
 - Choosing the smallest refill, below those sizes, and finding where a gradual refill begins and
-  ends. A top-up that's missed counts as easing back, and so does a sliver at either end of a refill
-  that's no more than twice the gauge's jitter.
-- The rates, the busy parts, the times themselves and their odds, finding changes of pace and surges,
-  following a local clock, and `whole_units`.
+  ends, with your size or without. A top-up that's missed counts as easing back, and so by default
+  does a sliver at either end of a refill that's no more than twice the gauge's other setbacks.
+- The rates, the busy parts, the times themselves and their odds, finding changes of pace, surges,
+  growth and spells, following a local clock, and `whole_units`.
 
 ## What's checked at run time
 

@@ -208,9 +208,16 @@ fn pause_in(steps: [Step], cycle: Cycle, at: Moment, headroom: Amount) -> Pause?
   claim if is_paused_approach(steps, cycle, headroom, at) { result is not none }
 
   proof pausing_gives_nothing_back(steps, cycle)
-  pauses =
-    stillnesses(steps, cycle).filter_map(still => pause_from(still, steps, cycle, at, headroom))
-  pauses.min_by(pause => pause.resumed.early)
+  var soonest: Pause? = none
+  for i, still in stillnesses(steps, cycle) {
+    invariant if soonest is some(pause) { i > 0 and pause.fits(steps, cycle, at, headroom) }
+    invariant if i > 0 and is_paused_approach(steps, cycle, headroom, at) { soonest is not none }
+
+    pause = pause_from(still, steps, cycle, at, headroom) else continue
+    if soonest is not some(other) or pause.resumed.early < other.resumed.early { soonest = pause }
+  }
+
+  soonest
 }
 
 fn pause_from(

@@ -25,13 +25,9 @@ pub fn refills_of_size(readings: [Reading], limit: Limit, smallest: i128) -> Ref
 
   var ends = Map<Int, Int>()
   if readings.is_empty() { return Refills { smallest, ends } }
-  for rise in rises_in(
-    readings,
-    Stretch { from: 0, to: readings.size - 1 },
-    limit,
-    smallest,
-    stride,
-  ) {
+  history = Stretch { from: 0, to: readings.size - 1 }
+  for rise in rises_in(readings, history, limit, smallest, stride) {
+    // A rise whose steps are each a refill or a fall is right as it stands.
     for i in rise.from..rise.to {
       if 0 < gain_between(readings[i], readings[i + 1], limit) < smallest {
         ends[rise.from] = rise.to
