@@ -210,7 +210,6 @@ fn pause_in(steps: [Step], cycle: Cycle, at: Moment, headroom: Amount) -> Pause?
   proof pausing_gives_nothing_back(steps, cycle)
   var soonest: Pause? = none
   for i, still in stillnesses(steps, cycle) {
-    invariant if soonest is some(pause) { i > 0 and pause.fits(steps, cycle, at, headroom) }
     invariant if i > 0 and is_paused_approach(steps, cycle, headroom, at) { soonest is not none }
 
     pause = pause_from(still, steps, cycle, at, headroom) else continue

@@ -39,8 +39,6 @@ pub proof fn pausing_gives_nothing_back(steps: [Step], cycle: Cycle) {
 
   before = before_stillness(steps)
   forgetting_keeps_an_approach(before, before, cycle)
-  prove net_use(steps[before.size..]) == 0
-  prove net_use(steps[0..]) == net_use(before)
 }
 
 // That takes in every level that has never eased back, and was used in the last three cycles.

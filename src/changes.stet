@@ -43,6 +43,8 @@ pub fn start_of_later_half(steps: [Step], cycle: Cycle) -> Size {
 
   end = steps.last()?.to else return 0
   first = first_after(end - max((end - steps[0].from) / 2, cycle.length() * habit_cycles), steps)
+
+  // The steps are in order, so the later half is all of those from `first` on.
   prove every i, step in steps { is_in_later_half(step, steps, cycle) == (i >= first) }
   prove steps[..first].filter(step => is_in_later_half(step, steps, cycle)) == []
   prove steps[first..].filter(step => is_in_later_half(step, steps, cycle)) == steps[first..]

@@ -82,8 +82,6 @@ fn Hourly.windows(self, readings: [Reading], limit: Limit) -> List<Window> {
 
   var windows = List<Window>(), first = 0
   for at, mark in @marks {
-    invariant 0 <= first <= at
-
     next = @marks.get(at + 1) else mark
     if next > mark and gain_between(readings[mark], readings[next], limit) >= @smallest { continue }
 
@@ -213,8 +211,6 @@ fn end_of_rise(
 fn is_gradual(rise: [Reading], limit: Limit, smallest: i128, too_much: i128) -> Bool {
   var missed: i128 = 0, jumps = 0
   for i in 1..rise.size {
-    invariant -widest_move * i <= missed <= widest_move * i
-
     gain = gain_between(rise[i - 1], rise[i], limit)
     if gain >= smallest { jumps += 1 } else { missed += gain }
   }

@@ -20,6 +20,7 @@ pub fn join_refills(
   var kept = List<Reading>(), next = 0
   spec var positions: [Int] = []
   while next < readings.size {
+    // `positions` says where each kept reading came from.
     invariant positions.size == kept.size and 0 <= next <= readings.size
     invariant every k, i in positions { 0 <= i < next and kept[k] == readings[i] }
     invariant if kept.is_empty() {
@@ -28,6 +29,7 @@ pub fn join_refills(
       positions[0] == 0 and is_one_step(positions[kept.size - 1], next, readings, limit, smallest)
     }
 
+    // Each step so far is one that was read, or a refill that passed the check.
     invariant every k in 0..kept.size - 1 {
       is_one_step(positions[k], positions[k + 1], readings, limit, smallest)
     }
@@ -59,6 +61,7 @@ fn keeps_rising(readings: [Reading], from: Int, to: Int, limit: Limit, smallest:
       0 <= -moved_toward(limit, readings[from], readings[j]) <= most <= whole
     }
 
+    // A fall from any earlier reading is no larger than the one from the farthest.
     invariant every j in from..i {
       every earlier in from..=j {
         moved_toward(limit, readings[earlier], readings[j]) < smallest
