@@ -1,12 +1,12 @@
 # Notes
 
 ## Open questions
-- A level that has eased away three times, and not been used, in the later half of its history has
-  drifted away and loses its date. That holds even if it has stood still since, for under 14 days.
-  Should the pause come first?
-- If the caller gives a smallest refill, the whole of a rise is refill. So a level that drifts away
-  every hour for a month, with one delivery in it, has one month-long refill. Should a rise end
-  where it slows to a trickle?
+- An order that no whole number of 64 bits would make large enough "won't fit", even with no full
+  level. So does a late one that wouldn't fit at the early time. Should those have answers of their
+  own?
+- A surge or growth is carried on for ever, as in the forecast. So the slightest growth outruns any
+  repeat in the end, and a level with uneven days is often given a distant early time in place of
+  being covered. Should a plan look only so far ahead?
 
 ## Rules that must always hold
 1. A recognized refill never counts as negative use.
@@ -17,9 +17,13 @@
 5. If I reorder by the moment that I'm given, my delivery arrives by the early time.
 6. If my level is already at its limit, I'm told so.
 7. If my level is approaching its limit, I'm given a date, and never told that I needn't order,
-   unless it would last past the year 9999.
+   unless it would last past the year 9999, with my plan's refills if I give any.
 8. A pause of under 14 days never takes my date away. A level that drifts away hasn't paused.
 9. A refill never hides a fall that my readings show, if it's as large as the smallest refill.
+10. A refill that comes after my early time never moves it.
+11. No expected refill makes a time sooner, and an empty plan gives my forecast's times.
+12. If I add the amount that I'm told to my plan, and it isn't too late, I have no early time sooner
+    than I asked.
 
 ## Other rules that a user would notice
 - A setback that's too small to be a refill cancels use, so jitter doesn't add up, and a part's rate
@@ -65,3 +69,13 @@
 - A surge is use that's over one and a half times as fast as in each earlier period of its length.
   If the level would have no date without it, it gives the likely time too, and there's no late one.
 - Times are counted from the last reading, so old readings may give times that have passed.
+- An expected refill never lowers a level that's already beyond the full level. It's all lost.
+- Heavy and light use are reckoned afresh from a refill that fills the tank, since what was used
+  before it no longer matters. Growth and jitter still count.
+- A repeat comes when the cycle's clock first reaches its time. So it comes once in an hour that's
+  repeated, and at the change itself in one that's skipped.
+- A plan or an arrival is refused even if the forecast has no date. Otherwise a level that isn't
+  approaching its limit, or is too distant from it, needs an order of 0.
+- A regular refill's earlier ones are those that ended nearest to one and two cycles before it, by
+  the cycle's clock, and the later one in a tie. It's left out if its amount would be under 1, and
+  there are none without a pattern. They're listed soonest first.
