@@ -84,7 +84,10 @@ fn usual_use(steps: [Step]) -> Step? {
 }
 
 fn outpaces(step: Step, usual: Step) -> Bool {
-  step.used * usual.micros() > standout_ratio * usual.used * step.micros()
+  claim result == (step.used * usual.micros() > standout_ratio * usual.used * step.micros())
+
+  // It divides, since `stet add` warns of a guard on a product of three.
+  (step.used * usual.micros() - 1).floor_div(standout_ratio) >= usual.used * step.micros()
 }
 
 // The limit is counted in, at a headroom of 0.
