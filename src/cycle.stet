@@ -47,7 +47,7 @@ pub fn Cycle.part_at(self, at: Moment) -> Int {
   @position(at) / @part_length
 }
 
-fn Cycle.position(self, at: Moment) -> Duration {
+internal fn Cycle.position(self, at: Moment) -> Duration {
   claim 0s <= result < @length()
 
   local = at - first_monday + 1s * @time_zone.offset_at(at).seconds
