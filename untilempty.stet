@@ -15,17 +15,22 @@ import ./src/gradual { find_refills, refills_of_size }
 import ./src/joining { hides_no_falls, is_one_rise, join_refills, skips_only_refills }
 import ./src/ledger as ledgers { moved_toward, separate }
 import ./src/ordinary { are_in_order, ordinary_among, ordinary_steps }
-import ./src/pattern as patterns { learn }
+import ./src/pattern as patterns { average_pace, learn }
 import ./src/pause { Stillness, before_stillness, ends_in_pause, is_pause, stillnesses }
+import ./src/plan as plans { check_plan }
+import ./src/planning { basis_of, times_with }
 import ./src/readings as input { are_acceptable, check_readings }
 import ./src/refills
 import ./src/scatter { measure_approach }
+import ./src/scenario { Scenarios }
 import ./src/surge { surge_rate }
 import ./src/trend {
   outruns_every_retreat, is_at_farthest, later_steps_are_at_farthest, net_use,
   no_use_is_at_farthest, outruns_retreats,
 }
 import ./src/walk { allow_for_pause, allow_for_surge, at_average_pace, is_within_calendar, walk_to }
+
+pub type Basis = planning.Basis
 
 pub type Reading = input.Reading
 pub type Limit = input.Limit
@@ -37,6 +42,10 @@ pub type Ledger = ledgers.Ledger
 pub type Step = ledgers.Step
 pub type Pattern = patterns.Pattern
 pub type Times = walk.Times
+pub type Plan = plans.Plan
+pub type Refill = plans.Refill
+pub type BadPlan = plans.BadPlan
+pub type PlannedTimes = planning.PlannedTimes
 
 pub data Forecast {
   outlook: Outlook,
@@ -44,6 +53,9 @@ pub data Forecast {
 
   // This is none if there were too few readings to learn from.
   pattern: Pattern?,
+
+  // What plans are tried against.
+  basis: Basis = basis_of(none, none),
 }
 
 pub type Outlook =
@@ -156,7 +168,13 @@ pub fn forecast(
   ledger = separate(sifted.readings, limit, sifted.smallest_refill)
   var steps = ordinary_steps(ledger.steps, sifted.readings, limit)
   spec ordinary = steps
-  last = readings.last() else return Forecast { outlook: :too_few_readings, ledger, pattern: none }
+  last = readings.last() else return Forecast {
+    outlook: :too_few_readings,
+    ledger,
+    pattern: none,
+    basis: basis_of(limit, none),
+  }
+
   headroom = limit.headroom(last.level)
 
   // A pause isn't a new habit, so the one before it is kept.
@@ -174,12 +192,14 @@ pub fn forecast(
   pattern = if steps.size >= 2 { some(learn(steps, cycle)) } else { none }
   proof forgetting_keeps_an_approach(ordinary, steps, cycle)
   proof forgetting_keeps_it_in_reach(ordinary, steps, cycle, limit.distance_from(last), last.at)
-  var outlook = outlook_from(last.at, headroom, steps, pattern)
+  var scenarios = Scenarios {}
+  var outlook = outlook_from(last.at, headroom, steps, pattern, edit scenarios)
   if pause is some(found) {
     outlook = :approaching(allow_for_pause(outlook.times(), found.resumed))
+    scenarios.allow_for(found.scenarios)
   }
 
-  Forecast { outlook, ledger, pattern }
+  Forecast { outlook, ledger, pattern, basis: basis_of(limit, last, scenarios) }
 }
 
 fn Outlook.times(self) -> Times? {
@@ -187,7 +207,7 @@ fn Outlook.times(self) -> Times? {
 }
 
 // `forgotten` steps came before the habit that has paused, which gives these times if it resumes.
-data Pause { forgotten: Size, resumed: Times }
+data Pause { forgotten: Size, resumed: Times, scenarios: Scenarios }
 
 spec fn Pause.fits(self, steps: [Step], cycle: Cycle, at: Moment, headroom: Int) -> Bool {
   headroom > 0
@@ -208,15 +228,18 @@ fn pause_in(steps: [Step], cycle: Cycle, at: Moment, headroom: Amount) -> Pause?
   claim if is_paused_approach(steps, cycle, headroom, at) { result is not none }
 
   proof pausing_gives_nothing_back(steps, cycle)
-  var soonest: Pause? = none
+  var soonest: Pause? = none, scenarios = Scenarios {}
   for i, still in stillnesses(steps, cycle) {
     invariant if i > 0 and is_paused_approach(steps, cycle, headroom, at) { soonest is not none }
 
     pause = pause_from(still, steps, cycle, at, headroom) else continue
     if soonest is not some(other) or pause.resumed.early < other.resumed.early { soonest = pause }
+    scenarios.allow_for(pause.scenarios)
   }
 
-  soonest
+  // With a plan, another start of the pause may give the sooner time.
+  pause = try soonest
+  Pause { ..pause, scenarios: Scenarios { ..pause.scenarios, heavy: scenarios.heavy } }
 }
 
 fn pause_from(
@@ -243,8 +266,9 @@ fn pause_from(
   if habit.size < 2 { return none }
   pattern = learn(habit, cycle)
   if not is_pause(steps[still.first..], still.jitter, pattern) { return none }
-  resumed = try outlook_from(at, headroom, habit, pattern).times()
-  Pause { forgotten: still.first - habit.size, resumed }
+  var scenarios = Scenarios {}
+  resumed = try outlook_from(at, headroom, habit, pattern, edit scenarios).times()
+  Pause { forgotten: still.first - habit.size, resumed, scenarios }
 }
 
 data Sifted { readings: List<Reading>, smallest_refill: i128 }
@@ -266,7 +290,14 @@ fn sift(readings: [Reading], limit: Limit, smallest_refill: Int?) -> Sifted {
   }
 }
 
-fn outlook_from(at: Moment, headroom: Amount, steps: [Step], pattern: Pattern?) -> Outlook {
+// Also records the scenarios that its times come from.
+fn outlook_from(
+  at: Moment,
+  headroom: Amount,
+  steps: [Step],
+  pattern: Pattern?,
+  edit scenarios: Scenarios,
+) -> Outlook {
   require pattern is none or steps.size >= 2
   proved require are_in_order(steps)
   claim (result is :reached) == (headroom <= 0)
@@ -284,13 +315,19 @@ fn outlook_from(at: Moment, headroom: Amount, steps: [Step], pattern: Pattern?) 
   var times: Times? = none
   if approach is some(found) {
     times = walk_to(found.milestones(F64(headroom)), learned, at)
+    if times is not none { scenarios = Scenarios.around(learned, found) }
   }
 
   // The rates can miss an approach that the totals show, if refills hide much of the cycle.
   is_missed = times is none and outruns_retreats(steps)
-  if is_missed { times = at_average_pace(steps, headroom, at) }
+  if is_missed {
+    times = at_average_pace(steps, headroom, at)
+    if times is not none { scenarios = Scenarios.steady(learned, average_pace(steps)) }
+  }
+
   if surge_rate(steps, learned.cycle) is some(rate) {
     times = allow_for_surge(times, F64(headroom), rate, at)
+    if times is not none { scenarios.allow_for(Scenarios.steady(learned, rate)) }
   }
 
   if times is some(found) { return :approaching(found) }
@@ -324,9 +361,46 @@ pub fn Forecast.reorder(self, delay: Duration, now: Moment) -> Reorder {
   }
 
   match @outlook {
-    :approaching(times) if delay <= times.early - now => :due_by(times.early - delay)
-    :approaching(_) | :reached => :overdue
+    :approaching(times) => reorder_by(times.early, delay, now)
+    :reached => :overdue
     :not_approaching | :too_distant => :not_needed
+    :too_few_readings => :unknown
+  }
+}
+
+fn reorder_by(early: Moment, delay: Duration, now: Moment) -> Reorder {
+  if delay <= early - now { :due_by(early - delay) } else { :overdue }
+}
+
+// The last four are the forecast's own answer, which stands if it has no date.
+pub type PlannedOutlook =
+  | approaching(PlannedTimes)
+  | covered  // Even heavy use doesn't reach the limit by the year 9999.
+  | reached
+  | not_approaching
+  | too_distant
+  | too_few_readings
+
+// Says when the limit will be reached if a plan's refills come.
+pub fn Forecast.with_plan(self, plan: Plan) -> PlannedOutlook fails BadPlan {
+  check_plan(plan)
+  match @outlook {
+    :approaching(times) => :approaching(times_with(plan, @basis, times) else return :covered)
+    :reached => :reached
+    :not_approaching => :not_approaching
+    :too_distant => :too_distant
+    :too_few_readings => :too_few_readings
+  }
+}
+
+// Says when to order, as a forecast does, but by the plan's early time.
+pub fn PlannedOutlook.reorder(self, delay: Duration, now: Moment) -> Reorder {
+  require delay >= 0s
+
+  match self {
+    :approaching(times) => reorder_by(times.early, delay, now)
+    :reached => :overdue
+    :covered | :not_approaching | :too_distant => :not_needed
     :too_few_readings => :unknown
   }
 }

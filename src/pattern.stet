@@ -36,6 +36,10 @@ pub fn Pattern.expected_use(self, from: Moment, to: Moment) -> F64 {
   @cycle.spans(from, to).sum(span => @use_in(span))
 }
 
+internal fn Pattern.flattened_to(self, rate: F64) -> Pattern {
+  Pattern { ..self, rates: List.filled(@cycle.parts, rate) }
+}
+
 internal fn Pattern.use_in(self, span: Span) -> F64 {
   require 0 <= span.part < @cycle.parts
 
@@ -47,6 +51,8 @@ internal fn hours(length: Duration) -> F64 { length.float_seconds() / 3600.0 }
 internal fn hours_in(steps: [Step]) -> F64 { steps.sum(step => hours(step.to - step.from)) }
 
 internal fn used_in(steps: [Step]) -> F64 { F64(steps.sum(step => step.used)) }
+
+pub fn average_pace(steps: [Step]) -> F64 { used_in(steps) / hours_in(steps) }
 
 // A step that covers several parts, and so doesn't say in which of them its use happened.
 data Straddle { used: F64, spans: List<Span> }
@@ -71,7 +77,7 @@ pub fn learn(steps: [Step], cycle: Cycle) -> Pattern {
   }
 
   // What wasn't watched of a part is taken to be average, so one second can't set an hour's rate.
-  overall_rate = used_in(steps) / hours_in(steps)
+  overall_rate = average_pace(steps)
   for part in 0..cycle.parts {
     unwatched = max(hours(cycle.part_length) - watched[part], 0.0)
     watched[part] += unwatched

@@ -73,11 +73,17 @@ fn course_of(cycles: [Period], rate: F64) -> Course? {
 
 pub fn Scatter.milestones(self, headroom: F64) -> Milestones {
   Milestones {
-    early: if headroom > @jitter { @early_use(headroom - @jitter) } else { 0.0 },
+    early: @early_milestone(headroom),
     likely: headroom,
-    late: @most_use(headroom + @jitter),
+    late: @late_milestone(headroom),
   }
 }
+
+pub fn Scatter.early_milestone(self, headroom: F64) -> F64 {
+  if headroom > @jitter { @early_use(headroom - @jitter) } else { 0.0 }
+}
+
+pub fn Scatter.late_milestone(self, headroom: F64) -> F64? { @most_use(headroom + @jitter) }
 
 // Allows for spells, in which chance doesn't even out from one cycle to the next, and for growth.
 fn Scatter.early_use(self, amount: F64) -> F64 {

@@ -1,0 +1,40 @@
+// The ways that use may go on, which a forecast keeps so that a plan can be tried against them.
+import ./pattern { Pattern }
+import ./scatter { Scatter }
+
+// Real use keeps to the pattern, or strays from it as far as the scatter allows.
+pub type Load = usual | heavy(Scatter) | light(Scatter)
+
+pub data Scenario { pattern: Pattern, load: Load }
+
+// Returns how much the pattern has used when real use has taken up this much room.
+pub fn Load.milestone(self, room: F64) -> F64 {
+  match self {
+    :usual => room
+    :heavy(scatter) => scatter.early_milestone(room)
+    :light(scatter) => scatter.late_milestone(room) else F64.infinity()
+  }
+}
+
+// The early time is the soonest that any of the heavy ones gives.
+pub data Scenarios { heavy: List<Scenario> = [], usual: Scenario? = none, light: Scenario? = none }
+
+pub fn Scenarios.around(pattern: Pattern, scatter: Scatter) -> Scenarios {
+  Scenarios {
+    heavy: [Scenario { pattern, load: :heavy(scatter) }],
+    usual: Scenario { pattern, load: :usual },
+    light: Scenario { pattern, load: :light(scatter) },
+  }
+}
+
+// Use goes on at one rate in every part of the pattern's cycle.
+pub fn Scenarios.steady(pattern: Pattern, rate: F64) -> Scenarios {
+  scenario = Scenario { pattern: pattern.flattened_to(rate), load: :usual }
+  Scenarios { heavy: [scenario], usual: scenario }
+}
+
+// The others may bring the early time forward, and give the likely time if these give none.
+pub fn Scenarios.allow_for(edit self, others: Scenarios) {
+  @heavy.extend(others.heavy)
+  if @usual is none { @usual = others.usual }
+}

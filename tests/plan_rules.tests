@@ -1,0 +1,76 @@
+// Tries drawn plans on drawn levels, for the rules that must always hold.
+import random
+import untilempty { Cycle, Forecast, Plan, Refill }
+import ../src/samples { berlin }
+import ./levels { after, drawn_uses, early_with, once, tank_of, times_with }
+
+fn drawn_cycle(edit rng: random.Rng) -> Cycle {
+  [Cycle.daily(), Cycle.daily(berlin()), Cycle.weekly(), Cycle(3, 8h, offset: 6h)][rng.below(4)]
+}
+
+fn drawn_tank(edit rng: random.Rng) -> Forecast {
+  tank_of(drawn_uses(edit rng), rng.between(1, 2000), drawn_cycle(edit rng))
+}
+
+fn drawn_refill(edit rng: random.Rng) -> Refill {
+  Refill { at: after(0) + 20m * rng.between(-30, 500), amount: rng.between(1, 1000) }
+}
+
+fn drawn_plan(edit rng: random.Rng) -> Plan {
+  Plan { refills: List.filled_by(rng.below(5), _ => drawn_refill(edit rng)) }
+}
+
+fn adding(plan: Plan, refill: Refill) -> Plan { Plan { ..plan, refills: plan.refills + [refill] } }
+
+fn is_no_sooner(time: Moment?, other: Moment?) -> Bool {
+  at = time else return true
+  other is some(bound) and at >= bound
+}
+
+test "an empty plan gives the forecast's times" (seed: u64) {
+  var rng = random.new(seed)
+  level = drawn_tank(edit rng)
+  :approaching(times) = level.outlook else return
+  expected: List<Moment?> = [times.early, times.likely, times.late]
+  expect times_with(level, Plan {}) == expected
+}
+
+test "a refill moves the early time only if it comes by then" (seed: u64) {
+  var rng = random.new(seed)
+  (level, plan) = (drawn_tank(edit rng), drawn_plan(edit rng))
+  if level.outlook is not :approaching(_) { return }
+  early = early_with(level, plan) else return
+  late = Refill { ..drawn_refill(edit rng), at: early + [1us, 1m, 30h][rng.below(3)] }
+  expect early_with(level, adding(plan, late)) == early
+  if early > after(0) {
+    expect early_with(level, adding(plan, Refill { at: early, amount: 500 })) != early
+  }
+}
+
+test "no refill makes a time sooner, and their order doesn't matter" (seed: u64) {
+  var rng = random.new(seed)
+  (level, plan) = (drawn_tank(edit rng), drawn_plan(edit rng))
+  if level.outlook is not :approaching(_) { return }
+  var more = adding(plan, drawn_refill(edit rng))
+  (before, planned) = (times_with(level, plan), times_with(level, more))
+  for i in 0..3 { expect is_no_sooner(planned[i], before[i]) }
+
+  rng.shuffle(edit more.refills)
+  expect times_with(level, more) == planned
+}
+
+test "a refill that's in time is as good as having had that much more" (seed: u64) {
+  var rng = random.new(seed)
+  (uses, cycle) = (drawn_uses(edit rng), drawn_cycle(edit rng))
+  (left, amount) = (rng.between(2000, 3000), rng.between(1, 1000))
+  :approaching(fuller) = tank_of(uses, left + amount, cycle).outlook else return
+  planned = times_with(tank_of(uses, left, cycle), Plan { refills: [once(amount, 1)] })
+  expected: List<Moment?> = [fuller.early, fuller.likely, fuller.late]
+  for i, time in expected {
+    expect if time is some(at) {
+      planned[i] is some(found) and (found - at).abs() < 1ms
+    } else {
+      planned[i] is none
+    }
+  }
+}

@@ -1,0 +1,79 @@
+// Tries plans whose answers are known.
+import untilempty { Forecast, Plan, Reading, Refill, forecast }
+import ./levels { after, early_with, exactly, once, shop, tank, tank_of, times_with }
+
+test "with an empty plan the tank is overdue" {
+  expect times_with(tank(), Plan {}) == exactly(after(30))
+  expect tank().with_plan(Plan {}).reorder(48h, after(0)) == :overdue
+}
+
+test "a booked delivery puts off the date and the order" {
+  plan = Plan { refills: [once(500, each(24, 30))] }
+  expect times_with(tank(), plan) == exactly(after(80))
+  expect tank().with_plan(plan).reorder(48h, after(0)) == :due_by(after(32))
+}
+
+test "a refill that's too late, or was due by the last reading, isn't counted" {
+  at = each(after(31), after(30) + 1us, after(0), after(-5))
+  expect times_with(tank(), Plan { refills: [Refill { at, amount: 500 }] }) == exactly(after(30))
+}
+
+test "a delivery lasts through a shop's busy hours" {
+  expect times_with(shop(), Plan {}) == exactly(after(37))
+  expect times_with(shop(), Plan { refills: [once(300, 20)] }) == exactly(after(61))
+}
+
+test "a shop that's empty at closing time isn't saved by a delivery that evening" {
+  plan = Plan { refills: [once(150, 20), once(300, 44)] }
+  expect times_with(shop(), plan) == exactly(after(42))
+}
+
+test "a refill only counts for the times that it comes by" {
+  uneven = tank_of(List.filled_by(720, i => [7, 13, 13, 7][i / 24 % 4]), 1000)
+  before = times_with(uneven, Plan {})
+  planned = times_with(uneven, Plan { refills: [once(500, 99)] })
+  expect planned[0] == before[0] and planned[1] == after(150)
+  expect planned[2] is some(late) and late > after(150)
+}
+
+test "the early time allows for a pause to end" {
+  idle = tank_of(List.filled(720, 10) + List.filled(72, 0), 300)
+  expect early_with(idle, Plan { refills: [once(500, 12)] }) is some(early)
+    and after(12) < early <= after(80)
+  expect idle.outlook is :approaching(times)
+    and early_with(idle, Plan { refills: [once(500, 31)] }) == times.early
+}
+
+test "the early time allows for a surge to go on" {
+  leaking = tank_of(List.filled(720, each(10, -1)) + [100, 100], 500)
+  expect early_with(leaking, Plan { refills: [once(500, 2)] }) == after(10)
+}
+
+test "where the forecast has no date, its answer stands" {
+  plan = Plan { refills: [once(500, 1)] }
+  empty = tank_of(List.filled(720, 10), 0).with_plan(plan)
+  expect empty == :reached and empty.reorder(48h, after(0)) == :overdue
+  expect tank_of([0, 0, 0], 300).with_plan(plan) == :not_approaching
+  expect tank_of([1, 1, 1], 1 << 50).with_plan(plan) == :too_distant
+  expect tank_of([10], 300).with_plan(plan).reorder(48h, after(0)) == :unknown
+}
+
+test "a time that doesn't come by the year 9999 is missing" {
+  covered = tank().with_plan(Plan { refills: [once(Int.max_value(), 1), once(Int.max_value(), 2)] })
+  expect covered == :covered and covered.reorder(48h, after(0)) == :not_needed
+
+  // Usual use comes to 601 million by then.
+  uneven = tank_of(List.filled_by(720, i => [13, 7, 7, 7][i / 24 % 4]), 1000)
+  expect times_with(uneven, Plan { refills: [once(610_000_000, 1)] }) is [some(_), none, none]
+}
+
+test "an amount under 1 is refused, wherever it's due" {
+  plan = Plan { refills: [once(1, 1), once(each(0, -1, Int.min_value()), each(-5, 24))] }
+  expect tank().with_plan(plan) fails :amount_under_one(1)
+  expect tank_of([], 0).with_plan(plan) fails :amount_under_one(1)
+}
+
+test "no plan changes the times of a forecast that was put together by hand" {
+  made = Forecast { outlook: tank().outlook, ledger: tank().ledger, pattern: none }
+  expect times_with(made, Plan { refills: [once(500, 24)] }) == exactly(after(30))
+}
