@@ -17,8 +17,8 @@ import ./src/ledger as ledgers { moved_toward, separate }
 import ./src/ordinary { are_in_order, ordinary_among, ordinary_steps }
 import ./src/pattern as patterns { average_pace, learn }
 import ./src/pause { Stillness, before_stillness, ends_in_pause, is_pause, stillnesses }
-import ./src/plan as plans { check_plan }
-import ./src/planning { basis_of, times_with }
+import ./src/plan as plans
+import ./src/planning { basis_of, check_plan, times_with }
 import ./src/readings as input { are_acceptable, check_readings }
 import ./src/refills
 import ./src/scatter { measure_approach }
@@ -29,8 +29,6 @@ import ./src/trend {
   no_use_is_at_farthest, outruns_retreats,
 }
 import ./src/walk { allow_for_pause, allow_for_surge, at_average_pace, is_within_calendar, walk_to }
-
-pub type Basis = planning.Basis
 
 pub type Reading = input.Reading
 pub type Limit = input.Limit
@@ -46,6 +44,7 @@ pub type Plan = plans.Plan
 pub type Refill = plans.Refill
 pub type BadPlan = plans.BadPlan
 pub type PlannedTimes = planning.PlannedTimes
+pub type Basis = planning.Basis
 
 pub data Forecast {
   outlook: Outlook,
@@ -383,7 +382,7 @@ pub type PlannedOutlook =
 
 // Says when the limit will be reached if a plan's refills come.
 pub fn Forecast.with_plan(self, plan: Plan) -> PlannedOutlook fails BadPlan {
-  check_plan(plan)
+  check_plan(plan, @basis)
   match @outlook {
     :approaching(times) => :approaching(times_with(plan, @basis, times) else return :covered)
     :reached => :reached

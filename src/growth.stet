@@ -41,6 +41,12 @@ pub fn Growth.steady_use(self, amount: F64, rate: F64) -> F64 {
   amount * (2.0 / (start + (start * start + 2.0 * @per_hour * amount / (rate * rate)).sqrt()))
 }
 
+// This is the opposite of `steady_use`. A level that eases back doesn't do so any faster.
+pub fn Growth.grown_use(self, steady: F64, rate: F64) -> F64 {
+  if steady <= 0.0 { return steady }
+  steady * (1.0 + @so_far / rate + @per_hour * steady / (2.0 * rate * rate))
+}
+
 // Returns the correlation of each period's rate with the next one's, or 0 if that's negative.
 internal fn carryover_in(periods: [Period]) -> F64 {
   pace = Pace(periods)

@@ -9,6 +9,7 @@ test "steady growth is measured exactly" {
 
   // The next three hours use 18, 20 and 22.
   expect is_close(growth.steady_use(60.0, 13.0), 39.0)
+  expect is_close(growth.grown_use(39.0, 13.0), 60.0)
 }
 
 test "doubtful growth gets half a standard error more, but is at most doubled" {

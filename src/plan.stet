@@ -1,24 +1,26 @@
-// What goes into a plan: the refills that are expected.
+// What goes into a plan: the refills that are expected, and how much there's room for.
 
 // An expected delivery or cleanup, which moves the level this far from its limit.
 pub data Refill { at: Moment, amount: Int }
 
-// The refills may be in any order.
-pub data Plan { refills: List<Refill> = [] }
+pub data Plan {
+  // These may be in any order.
+  refills: List<Refill> = [],
 
-pub type BadPlan = amount_under_one(Int)  // This is the refill's index, counting from 0.
+  // No refill takes the level beyond this, and the excess is lost.
+  full_level: Int? = none,
+}
+
+pub type BadPlan =
+  | amount_under_one(Int)  // This is the refill's index, counting from 0.
+  | full_level_at_limit    // It's at the limit or past it.
 
 pub BadPlan is Shown {
   fn text(self) -> Text {
     match self {
       :amount_under_one(index) => "the refill at index {index} has an amount under 1"
+      :full_level_at_limit => "the full level is at or past the limit"
     }
-  }
-}
-
-pub fn check_plan(plan: Plan) fails BadPlan {
-  if plan.refills.find_where(refill => refill.amount < 1) is some(index) {
-    fail :amount_under_one(index)
   }
 }
 

@@ -1,5 +1,5 @@
 // Tries a plan against what a forecast was based on.
-import ./plan { Plan, Refill }
+import ./plan { BadPlan, Plan, Refill }
 import ./readings { Limit, Reading, calendar_end }
 import ./scenario { Scenario, Scenarios }
 import ./timetable { Timetable }
@@ -11,6 +11,16 @@ pub type Basis { limit: Limit?, last: Reading?, scenarios: Scenarios }
 
 pub fn basis_of(limit: Limit?, last: Reading?, take scenarios: Scenarios = Scenarios {}) -> Basis {
   Basis { limit, last, scenarios }
+}
+
+pub fn check_plan(plan: Plan, basis: Basis) fails BadPlan {
+  if plan.refills.find_where(refill => refill.amount < 1) is some(index) {
+    fail :amount_under_one(index)
+  }
+
+  if plan.full_level is some(full) and basis.limit is some(limit) and limit.headroom(full) <= 0 {
+    fail :full_level_at_limit
+  }
 }
 
 // When the limit is first reached under heavy, usual and light use. A time is missing if it doesn't
@@ -45,6 +55,7 @@ fn Basis.supply(self, plan: Plan) -> Supply? {
   Supply {
     from: last.at,
     headroom: F64(limit.headroom(last.level)),
+    capacity: plan.full_level.map(full => F64(limit.headroom(full))),
     timetable: Timetable(plan.counted(last.at)),
   }
 }

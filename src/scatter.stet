@@ -11,6 +11,9 @@ import ./walk { Milestones }
 const fewest_cycles = 3
 const fallback_periods = 8
 
+// `heaviest_use` usually settles within ten rounds.
+const most_rounds = 100
+
 // While the pattern uses x, real use may stray from it by sqrt(spread * (x + x * x / seen)). The
 // first term is chance, and the second is the error in a rate that was learned from `seen` of use.
 pub type Scatter {
@@ -85,11 +88,48 @@ pub fn Scatter.early_milestone(self, headroom: F64) -> F64 {
 
 pub fn Scatter.late_milestone(self, headroom: F64) -> F64? { @most_use(headroom + @jitter) }
 
-// Allows for spells, in which chance doesn't even out from one cycle to the next, and for growth.
+// Returns the headroom whose early milestone is where `capacity` would run out, if it were all that
+// was left once the pattern had used this much. Use has been growing in the meantime.
+pub fn Scatter.heavy_room(self, used: F64, capacity: F64) -> F64 {
+  amount = capacity - @jitter
+  tankful = if amount > 0.0 { @with_spells(amount).least_use(amount) } else { 0.0 }
+  grown = if @course is some(course) { course.growth.grown_use(used, course.rate) } else { used }
+  @heaviest_use(grown + tankful) + @jitter
+}
+
+// This is the same for the late milestone.
+pub fn Scatter.light_room(self, used: F64, capacity: F64) -> F64 {
+  x = max(used + (@late_milestone(capacity) else return F64.infinity()), 0.0)
+  x - (@spread * (x + x * x / @seen)).sqrt() - @jitter
+}
+
+// Allows for spells and for growth.
 fn Scatter.early_use(self, amount: F64) -> F64 {
-  course = @course else return @least_use(amount)
-  spread = @spread * spell_factor(course.carryover, amount / course.per_period)
-  course.growth.steady_use(Scatter { ..self, spread }.least_use(amount), course.rate)
+  least = @with_spells(amount).least_use(amount)
+  course = @course else return least
+  course.growth.steady_use(least, course.rate)
+}
+
+// In spells, chance doesn't even out from one cycle to the next while this much is used.
+fn Scatter.with_spells(self, amount: F64) -> Scatter {
+  course = @course else return self
+  Scatter { ..self, spread: @spread * spell_factor(course.carryover, amount / course.per_period) }
+}
+
+// Returns the amount whose least use, with spells, is x. The spells depend on that amount, so it's
+// approached from below.
+fn Scatter.heaviest_use(self, x: F64) -> F64 {
+  if x <= 0.0 { return x }
+  var amount = x
+  for _ in 0..most_rounds {
+    variance = @with_spells(amount).spread * x
+    half = variance / (2.0 * @seen)
+    more = x + half + (half * half + variance * (1.0 + x / @seen)).sqrt()
+    if more <= amount { break }
+    amount = more
+  }
+
+  amount
 }
 
 // Returns the least that the pattern may have used when real use reaches `amount`. A history that

@@ -56,6 +56,31 @@ test "the bounds are where real use may just reach the amount" (spread: u8, amou
   expect is_close(most - stray(scatter, most), goal)
 }
 
+test "a tank that's filled gets the same allowances as one that begins full" (
+  spread: u8,
+  percent: u8,
+  used: u16,
+  size: u16,
+) {
+  course = Course {
+    rate: 10.0,
+    per_period: 240.0,
+    carryover: F64(percent % 90) / 100.0,
+    growth: Growth {},
+  }
+
+  scatter = Scatter { spread: F64(spread), seen: 7200.0, jitter: 3.0, course }
+  (before, capacity) = (F64(used), F64(size) + 1.0)
+  full = scatter.milestones(capacity)
+  expect is_close(
+    scatter.early_milestone(scatter.heavy_room(before, capacity)),
+    before + full.early,
+  )
+  expect scatter.late_milestone(scatter.light_room(before, capacity)) is some(late)
+    and full.late is some(tankful)
+    and is_close(late, before + tankful)
+}
+
 fn stray(scatter: Scatter, x: F64) -> F64 { (scatter.spread * (x + x * x / scatter.seen)).sqrt() }
 
 test "Student's t matches its printed tables" {

@@ -16,6 +16,17 @@ pub fn Load.milestone(self, room: F64) -> F64 {
   }
 }
 
+// Returns the room, counted from the last reading, of a tank that's filled once the pattern has
+// used this much. Luck before that no longer matters, so the next tankful gets a whole allowance of
+// its own. That's given as room, so that it's only a ceiling and more refills never give less.
+pub fn Load.room_if_full(self, used: F64, capacity: F64) -> F64 {
+  match self {
+    :usual => used + capacity
+    :heavy(scatter) => scatter.heavy_room(used, capacity)
+    :light(scatter) => scatter.light_room(used, capacity)
+  }
+}
+
 // The early time is the soonest that any of the heavy ones gives.
 pub data Scenarios { heavy: List<Scenario> = [], usual: Scenario? = none, light: Scenario? = none }
 

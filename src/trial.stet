@@ -3,8 +3,9 @@ import ./scenario { Load, Scenario }
 import ./timetable { Delivery, Timetable }
 import ./track { Leg, Track }
 
-// What a plan gives every scenario. `headroom` is what was left at the last reading, `from`.
-pub data Supply { from: Moment, headroom: F64, timetable: Timetable }
+// What a plan gives every scenario. `headroom` is what was left at the last reading, `from`, and
+// `capacity` is what's left at the full level.
+pub data Supply { from: Moment, headroom: F64, capacity: F64?, timetable: Timetable }
 
 // Returns when the limit is first reached, or else the end of the calendar. With no refills, that
 // would be at `unplanned`.
@@ -12,12 +13,8 @@ pub fn time_to_limit(scenario: Scenario, supply: Supply, unplanned: Moment) -> M
   claim result >= unplanned
 
   trial = Trial { supply, load: scenario.load, track: Track(scenario.pattern) }
-  var run = Run {
-    room: supply.headroom,
-    lasts_until: unplanned,
-    ahead: trial.track.leg_from(supply.from),
-  }
-
+  start = trial.track.leg_from(supply.from)
+  var run = Run { room: supply.headroom, now: start, lasts_until: unplanned, ahead: start }
   for delivery in supply.timetable.booked { run.receive(delivery, trial) }
 
   run.look_ahead(trial)
@@ -29,6 +26,7 @@ type Trial { supply: read Supply, load: Load, track: Track }
 type Run {
   // How much may be used in all, from the last reading on.
   room: F64,
+  now: Leg,
 
   // The room lasts at least this long. It's only brought up to date when that isn't long enough.
   lasts_until: Moment,
@@ -51,5 +49,13 @@ fn Run.receive(edit self, delivery: Delivery, trial: Trial) {
   if @is_dry { return }
   if delivery.at > @lasts_until { @look_ahead(trial) }
   @is_dry = delivery.at > @lasts_until
-  if not @is_dry { @room += F64(delivery.amount) }
+  if @is_dry { return }
+
+  // A level that's already beyond full stays there.
+  @room = max(@room, min(@room + F64(delivery.amount), @room_if_full(delivery.at, trial)))
+}
+
+fn Run.room_if_full(edit self, at: Moment, trial: Trial) -> F64 {
+  capacity = trial.supply.capacity else return F64.infinity()
+  trial.load.room_if_full(trial.track.used_by(at, edit @now), capacity)
 }

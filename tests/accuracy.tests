@@ -1,6 +1,6 @@
 // Forecasts made-up tanks, and then lets them run dry to see how the forecasts did.
 import random
-import untilempty { Cycle, Limit, Reading, forecast }
+import untilempty { Cycle, Limit, Plan, Reading, Refill, forecast }
 
 // `interval` is the most hours between readings, and `unevenness` how much days differ.
 table Habit | days: Int | interval: Int | unevenness: F64 | jitter: F64 | burst_odds: Int {
@@ -40,7 +40,7 @@ fn whole(amount: F64) -> Int { amount.round().to_int() else panic("the amount is
 fn time_at(hour: Int) -> Moment { Moment.epoch() + 1h * hour }
 
 // Returns a tank's readings, and the end of the hour in which it runs dry once its refills stop.
-fn run_tank(habit: Habit, days: Days, seed: Int) -> (List<Reading>, Moment) {
+fn run_tank(habit: Habit, days: Days, seed: Int, plan: Plan = Plan {}) -> (List<Reading>, Moment) {
   var rng = random.new(seed), readings = List<Reading>(), next_reading = 0
   var level = rng.between(10_000, 40_000)
   for hour, used in uses_of(habit, days, edit rng) {
@@ -53,6 +53,12 @@ fn run_tank(habit: Habit, days: Days, seed: Int) -> (List<Reading>, Moment) {
         })
 
         next_reading += rng.between(1, habit.interval)
+      }
+    }
+
+    for refill in plan.refills {
+      if refill.at == time_at(hour) {
+        level = max(level, min(level + refill.amount, plan.full_level else Int.max_value()))
       }
     }
 
@@ -105,6 +111,43 @@ test "the early time leaves most of the time that's really left, if days are ind
   }
 
   expect roomy > 200
+}
+
+// The delivery comes after this many quarters of the time to the early one.
+table Delivery | quarters: Int | amount: Int | full_level: Int? {
+  roomy        | 2             | 20_000      | none
+  last_minute  | 4             | 5000        | none
+  overflowing  | 2             | 90_000      | 40_000
+  nearly_full  | 3             | 30_000      | 40_000
+  small_tank   | 4             | 90_000      | 10_000
+}
+
+// Counts how many of 400 tanks ran dry before the early time of a plan with this delivery.
+fn score_plan(habit: Habit, days: Days, cycle: Cycle, delivery: Delivery) -> Int {
+  var before_early = 0
+  for seed in 0..400 {
+    (readings, _) = run_tank(habit, days, seed)
+    now = readings[readings.size - 1].at
+    tank = forecast(readings, :falls_to(0), cycle)
+    :approaching(unplanned) = tank.outlook else panic("no date for {seed}")
+    at = (now + (unplanned.early - now) * delivery.quarters / 4).round_down(1h)
+    plan = Plan {
+      refills: [Refill { at: max(at, now + 1h), amount: delivery.amount }],
+      full_level: delivery.full_level,
+    }
+
+    :approaching(times) = tank.with_plan(plan) else panic("no planned date for {seed}")
+    if run_tank(habit, days, seed, plan).1 < times.early { before_early += 1 }
+  }
+
+  before_early
+}
+
+test "at most one tank in ten runs dry before the early time, with a booked delivery" {
+  set_time_limit(120s)
+  (habit, cycle) =
+    each(Habit.all.map(habit => (habit, Cycle.daily())) + [(Habit.regular, Cycle.weekly())])
+  expect 4 <= score_plan(habit, :independent, cycle, each(Delivery.all)) <= 40
 }
 
 // These three keep README.md true, so if a figure moves, better or worse, change it there too.

@@ -17,7 +17,10 @@ fn drawn_refill(edit rng: random.Rng) -> Refill {
 }
 
 fn drawn_plan(edit rng: random.Rng) -> Plan {
-  Plan { refills: List.filled_by(rng.below(5), _ => drawn_refill(edit rng)) }
+  Plan {
+    refills: List.filled_by(rng.below(5), _ => drawn_refill(edit rng)),
+    full_level: if rng.below(3) == 0 { none } else { rng.between(1, 2000) },
+  }
 }
 
 fn adding(plan: Plan, refill: Refill) -> Plan { Plan { ..plan, refills: plan.refills + [refill] } }
@@ -42,7 +45,7 @@ test "a refill moves the early time only if it comes by then" (seed: u64) {
   early = early_with(level, plan) else return
   late = Refill { ..drawn_refill(edit rng), at: early + [1us, 1m, 30h][rng.below(3)] }
   expect early_with(level, adding(plan, late)) == early
-  if early > after(0) {
+  if early > after(0) and plan.full_level is none {
     expect early_with(level, adding(plan, Refill { at: early, amount: 500 })) != early
   }
 }
@@ -57,6 +60,19 @@ test "no refill makes a time sooner, and their order doesn't matter" (seed: u64)
 
   rng.shuffle(edit more.refills)
   expect times_with(level, more) == planned
+}
+
+test "a larger delivery never makes a time sooner, even where it begins to overflow" (seed: u64) {
+  var rng = random.new(seed)
+  level = tank_of(drawn_uses(edit rng), 1000)
+  if level.outlook is not :approaching(_) { return }
+  var before = times_with(level, Plan {})
+  for amount in 1..1500 by 25 {
+    planned =
+      times_with(level, Plan { refills: [once(amount, 48), once(300, 90)], full_level: 1200 })
+    for i in 0..3 { expect is_no_sooner(planned[i], before[i]) }
+    before = planned
+  }
 }
 
 test "a refill that's in time is as good as having had that much more" (seed: u64) {

@@ -28,6 +28,37 @@ test "a shop that's empty at closing time isn't saved by a delivery that evening
   expect times_with(shop(), plan) == exactly(after(42))
 }
 
+test "what doesn't fit is lost" {
+  expect times_with(tank(), Plan { refills: [once(500, 24)], full_level: 400 })
+    == exactly(after(64))
+  expect times_with(tank(), Plan { refills: [once(100, 60), once(500, 24)], full_level: 400 })
+    == exactly(after(74))
+}
+
+test "a cleanup can't take a disk below its full level" {
+  readings = List.filled_by(4, i => Reading { at: after(i - 3), level: 670 + 10 * i })
+  plan = Plan { refills: [once(5000, 24)], full_level: 600 }
+  expect times_with(forecast(readings, :rises_to(1000)), plan) == exactly(after(64))
+}
+
+test "a refill doesn't lower a level that's beyond full" {
+  expect times_with(tank(), Plan { refills: [once(500, 1)], full_level: 100 }) == exactly(after(30))
+}
+
+test "use goes on growing after the tank is filled" {
+  growing = tank_of(List.filled_by(720, i => 100 + i / 24), 50_000)
+
+  // By then it's 140 an hour, and it will be 150 an hour 240 hours later.
+  early = early_with(growing, Plan { refills: [once(99_000, 240)], full_level: 34_680 })
+  expect early is some(at) and after(240 + 216) < at <= after(240 + 241)
+}
+
+test "a full level at or past the limit is refused, whatever the forecast" {
+  level = each(tank(), tank_of([], 0), forecast([], :falls_to(0)))
+  expect level.with_plan(Plan { full_level: each(0, Int.min_value()) }) fails :full_level_at_limit
+  expect forecast([], :rises_to(9)).with_plan(Plan { full_level: 10 }) fails :full_level_at_limit
+}
+
 test "a refill only counts for the times that it comes by" {
   uneven = tank_of(List.filled_by(720, i => [7, 13, 13, 7][i / 24 % 4]), 1000)
   before = times_with(uneven, Plan {})
