@@ -50,8 +50,15 @@ pub fn Cycle.part_at(self, at: Moment) -> Int {
 internal fn Cycle.position(self, at: Moment) -> Duration {
   claim 0s <= result < @length()
 
-  local = at - first_monday + 1s * @time_zone.offset_at(at).seconds
+  local = at - first_monday + @ahead_at(at)
   1us * (local.micros() - @offset.micros()).floor_mod(@length().micros())
+}
+
+// Returns how far the clock is ahead of UTC.
+internal fn Cycle.ahead_at(self, at: Moment) -> Duration { 1s * @time_zone.offset_at(at).seconds }
+
+internal fn Cycle.last_change_by(self, at: Moment) -> Moment? {
+  @time_zone.previous_change(at + 1us)
 }
 
 // Time that's spent in one part.

@@ -1,7 +1,8 @@
 // What goes into a plan: the refills that are expected, and how much there's room for.
 
-// An expected delivery or cleanup, which moves the level this far from its limit.
-pub data Refill { at: Moment, amount: Int }
+// An expected delivery or cleanup, which moves the level this far from its limit. If it repeats, it
+// comes at the same time in every later cycle too, by the cycle's clock.
+pub data Refill { at: Moment, amount: Int, repeats: Bool = false }
 
 pub data Plan {
   // These may be in any order.
@@ -26,5 +27,5 @@ pub BadPlan is Shown {
 
 // Returns the refills that are still to come after the last reading.
 internal fn Plan.counted(self, last: Moment) -> List<Refill> {
-  @refills.filter(refill => refill.at > last)
+  @refills.filter(refill => refill.repeats or refill.at > last)
 }

@@ -51,12 +51,12 @@ pub fn times_with(plan: Plan, basis: Basis, unplanned: Times) -> PlannedTimes? {
 }
 
 fn Basis.supply(self, plan: Plan) -> Supply? {
-  (limit, last) = (try @limit, try @last)
+  (limit, last, usual) = (try @limit, try @last, try @scenarios.usual)
   Supply {
     from: last.at,
     headroom: F64(limit.headroom(last.level)),
     capacity: plan.full_level.map(full => F64(limit.headroom(full))),
-    timetable: Timetable(plan.counted(last.at)),
+    timetable: Timetable(plan.counted(last.at), last.at, usual.pattern.cycle),
   }
 }
 

@@ -7,6 +7,10 @@ pub fn after(hours: Int) -> Moment { Moment.from_seconds(1_799_366_400) + 1h * h
 
 pub fn once(amount: Int, hour: Int) -> Refill { Refill { at: after(hour), amount } }
 
+pub fn repeating(amount: Int, hour: Int) -> Refill {
+  Refill { ..once(amount, hour), repeats: true }
+}
+
 // Returns the readings of a tank that uses these amounts, and ends with `left` in it.
 pub fn draining(uses: [Int], left: Int, last: Moment = after(0)) -> List<Reading> {
   var readings: List<Reading> = [Reading { at: last, level: left }]

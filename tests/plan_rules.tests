@@ -13,7 +13,9 @@ fn drawn_tank(edit rng: random.Rng) -> Forecast {
 }
 
 fn drawn_refill(edit rng: random.Rng) -> Refill {
-  Refill { at: after(0) + 20m * rng.between(-30, 500), amount: rng.between(1, 1000) }
+  repeats = rng.below(3) == 0
+  amount = rng.between(1, if repeats { 100 } else { 1000 })
+  Refill { at: after(0) + 20m * rng.between(-30, 500), amount, repeats }
 }
 
 fn drawn_plan(edit rng: random.Rng) -> Plan {

@@ -1,6 +1,9 @@
 // Tries plans whose answers are known.
-import untilempty { Forecast, Plan, Reading, Refill, forecast }
-import ./levels { after, early_with, exactly, once, shop, tank, tank_of, times_with }
+import untilempty { Cycle, Forecast, Plan, Reading, Refill, forecast }
+import ../src/samples { berlin, moment }
+import ./levels {
+  after, draining, early_with, exactly, once, repeating, shop, tank, tank_of, times_with,
+}
 
 test "with an empty plan the tank is overdue" {
   expect times_with(tank(), Plan {}) == exactly(after(30))
@@ -57,6 +60,50 @@ test "a full level at or past the limit is refused, whatever the forecast" {
   level = each(tank(), tank_of([], 0), forecast([], :falls_to(0)))
   expect level.with_plan(Plan { full_level: each(0, Int.min_value()) }) fails :full_level_at_limit
   expect forecast([], :rises_to(9)).with_plan(Plan { full_level: 10 }) fails :full_level_at_limit
+}
+
+test "a repeat comes in every cycle, however long ago it began" {
+  plan = Plan { refills: [repeating(200, each(12, -36, 12 - 24 * 5_000_000))] }
+  expect times_with(tank(), plan) == exactly(after(130))
+}
+
+test "a repeat that was due at the last reading next comes a cycle later" {
+  expect times_with(tank(), Plan { refills: [repeating(200, 0)] }) == exactly(after(70))
+}
+
+test "a repeat that makes up for all use covers the tank, if it begins in time" {
+  covered = tank().with_plan(Plan { refills: [repeating(240, each(12, 30))] })
+  expect covered == :covered and covered.reorder(48h, after(0)) == :not_needed
+  expect times_with(tank(), Plan { refills: [repeating(240, 36)] }) == exactly(after(30))
+}
+
+// It uses 10 an hour, and gets 10 a day by Berlin's clock, from `first` on.
+fn dry_in_berlin(last: Text, left: Int, first: Text) -> Moment? {
+  readings = draining(List.filled(720, 10), left, moment(last))
+  level = forecast(readings, :falls_to(0), Cycle.daily(berlin())) catch _ { panic("in order") }
+  early_with(level, Plan { refills: [Refill { at: moment(first), amount: 10, repeats: true }] })
+}
+
+test "a repeat follows the cycle's clock" {
+  // In summer 09:00 is an hour sooner in UTC, and only then does it come in time.
+  (last, first) = ("2027-03-28T00:00:00Z", "2027-01-01T09:00:00+01:00")
+  expect dry_in_berlin(last, 70, first) == moment("2027-03-28T08:00:00Z")
+  expect dry_in_berlin(last, 69, first) == moment("2027-03-28T06:54:00Z")
+}
+
+test "a repeat comes once in an hour that's skipped or repeated" {
+  first = "2027-01-01T02:30:00+01:00"
+  expect dry_in_berlin("2027-03-28T00:00:00Z", 10, first) == moment("2027-03-28T02:00:00Z")
+  expect dry_in_berlin("2027-10-31T00:00:00Z", 50, first) == moment("2027-10-31T06:00:00Z")
+
+  // It came before this reading, though the clock shows 02:10 again.
+  expect dry_in_berlin("2027-10-31T01:10:00Z", 50, first) == moment("2027-10-31T06:10:00Z")
+}
+
+test "a repeat may begin the second time that the clock shows its hour" {
+  (last, first) = ("2027-10-31T00:00:00Z", "2027-10-31T02:30:00+01:00")
+  expect dry_in_berlin(last, 10, first) == moment("2027-10-31T01:00:00Z")
+  expect dry_in_berlin(last, 250, first) == moment("2027-11-01T03:00:00Z")
 }
 
 test "a refill only counts for the times that it comes by" {
