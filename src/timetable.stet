@@ -5,6 +5,8 @@ import ./plan { Refill }
 
 pub data Delivery { at: Moment, amount: Int }
 
+pub fn Delivery.later_by(self, wait: Duration) -> Delivery { Delivery { ..self, at: @at + wait } }
+
 // It comes `phase` into each lap, once its first delivery has come, when the clock showed
 // `first_shown`.
 pub data Repeat { phase: Duration, first: Delivery, first_shown: Moment }

@@ -8,6 +8,13 @@ import ./track { Leg, Track }
 // No clock is this far ahead of UTC.
 const last_lap = calendar_end + 8 * 24h
 
+// A leap skips at most one lap for this many that have passed. Heavy and light use curve so little
+// in that time that they stray from a straight line by under a millionth of their allowance.
+const laps_per_skip = 1000
+
+// A level is only beyond full if it's by more than this fraction, which rounding can't explain.
+const tolerance = 1e-12
+
 // What a plan gives every scenario. `headroom` is what was left at the last reading, `from`, and
 // `capacity` is what's left at the full level.
 pub data Supply { from: Moment, headroom: F64, capacity: F64?, timetable: Timetable }
@@ -31,7 +38,7 @@ pub fn time_to_limit(scenario: Scenario, supply: Supply, unplanned: Moment) -> M
   while not supply.timetable.repeats.is_empty() and not run.is_over() {
     decreases max((last_lap - run.lap).micros(), 0)
 
-    run.go_round(trial)
+    run.go_on(trial)
   }
 
   run.receive_booked(calendar_end, trial)
@@ -61,20 +68,79 @@ type Run {
 
 fn Run.is_over(self) -> Bool { @is_dry or @lasts_until >= calendar_end or @lap >= last_lap }
 
-// Receives one lap's repeats, and the booked refills that come before them.
-fn Run.go_round(edit self, trial: Trial) {
+// Goes round one lap, and then leaps over as many more as are sure to be like it.
+fn Run.go_on(edit self, trial: Trial) {
+  claim old @lasts_until <= @lasts_until
+  claim @lap >= old @lap + trial.supply.timetable.cycle.length()
+
+  timetable = trial.supply.timetable
+  passed = (@lap - timetable.start) / timetable.cycle.length()
+
+  // A leap goes round one lap before those that it skips, and two after them.
+  var skipped = min(@quiet_laps(timetable) - 3, passed / laps_per_skip)
+  counted = @go_round(trial)
+  while skipped >= 1 and not @is_dry {
+    decreases max(skipped, 0)
+
+    if @after_leap(skipped, counted, trial) is some(landed) {
+      self = landed
+      return
+    }
+
+    skipped /= 2
+  }
+}
+
+// Returns how many laps lie ahead with no booked refill, and no clock change in them or just
+// before.
+fn Run.quiet_laps(self, timetable: Timetable) -> Int {
+  claim -(1 << 60) <= result
+
+  (from, length) = (@lap - @setting.ahead, timetable.cycle.length())
+  if from - length < @setting.from { return 0 }
+  until = min(@setting.until, timetable.booked.get(@received)?.at else calendar_end)
+  (until - 1us - from) / length
+}
+
+// Supposes that the deliveries that counted in the last lap do so in the next ones. Each lap then
+// gains or loses the same, until the tank is full. So if a later lap goes the same way, and doesn't
+// run dry, that's true of those in between. Otherwise this returns none.
+fn Run.after_leap(self, skipped: Int, counted: [Delivery], trial: Trial) -> Run? {
+  require skipped >= 1
+  claim if result is some(landed) { @lasts_until <= landed.lasts_until and @lap <= landed.lap }
+
+  length = trial.supply.timetable.cycle.length()
+  wait = length * skipped + length
+  var run = Run { ..self, lap: @lap + wait }
+  run.room += F64(skipped) * counted.sum(delivery => F64(delivery.amount))
+
+  // Whatever would have overflowed on the way is lost in one lap.
+  for delivery in counted {
+    run.room = min(run.room + F64(delivery.amount), run.room_if_full(delivery.at + wait, trial))
+  }
+
+  is_alike = run.go_round(trial) == counted.map(delivery => delivery.later_by(wait + length))
+  if is_alike and not run.is_dry { run } else { none }
+}
+
+// Receives one lap's repeats, and the booked refills that come before them. Returns the repeats'
+// deliveries that counted.
+fn Run.go_round(edit self, trial: Trial) -> List<Delivery> {
   claim old @lasts_until <= @lasts_until
   claim @lap == old @lap + trial.supply.timetable.cycle.length()
 
   timetable = trial.supply.timetable
+  var counted = List<Delivery>()
   for repeat in timetable.repeats {
     shown = @lap + repeat.phase
     at = @setting.first_showing(shown, timetable.cycle)
     @receive_booked(at, trial)
-    @receive(Delivery { at, amount: repeat.amount_at(at, shown) }, trial)
+    delivery = Delivery { at, amount: repeat.amount_at(at, shown) }
+    if @receive(delivery, trial) { counted.push(delivery) }
   }
 
   @lap += timetable.cycle.length()
+  counted
 }
 
 fn Run.receive_booked(edit self, before: Moment, trial: Trial) {
@@ -83,7 +149,7 @@ fn Run.receive_booked(edit self, before: Moment, trial: Trial) {
   booked = trial.supply.timetable.booked
   for next in @received..booked.size {
     if booked[next].at >= before { return }
-    @receive(booked[next], trial)
+    _ = @receive(booked[next], trial)
     @received = next + 1
   }
 }
@@ -95,16 +161,18 @@ fn Run.look_ahead(edit self, trial: Trial) {
   @lasts_until = max(@lasts_until, reached)
 }
 
-fn Run.receive(edit self, delivery: Delivery, trial: Trial) {
+// Says whether it counted, which it doesn't if it's too late or the level is already beyond full.
+fn Run.receive(edit self, delivery: Delivery, trial: Trial) -> Bool {
   claim old @lasts_until <= @lasts_until
 
-  if @is_dry { return }
+  if @is_dry { return false }
   if delivery.at > @lasts_until { @look_ahead(trial) }
   @is_dry = delivery.at > @lasts_until
-  if @is_dry { return }
+  if @is_dry or delivery.amount == 0 { return false }
 
-  // A level that's already beyond full stays there.
-  @room = max(@room, min(@room + F64(delivery.amount), @room_if_full(delivery.at, trial)))
+  most = @room_if_full(delivery.at, trial)
+  @room = max(@room, min(@room + F64(delivery.amount), most))
+  most >= @room * (1.0 - tolerance)
 }
 
 fn Run.room_if_full(edit self, at: Moment, trial: Trial) -> F64 {

@@ -92,3 +92,30 @@ test "a refill that's in time is as good as having had that much more" (seed: u6
     }
   }
 }
+
+test "a repeat gives the same times as its deliveries do, booked one by one" (seed: u64) {
+  set_time_limit(120s)
+  var rng = random.new(seed)
+  level = tank_of(drawn_uses(edit rng), rng.between(1000, 30_000), Cycle(2, 1h))
+  if level.outlook is not :approaching(_) { return }
+
+  // Two repeats come to a little more or less than is used.
+  total = (level.pattern?.average_rate() else 0.0) * 2.0 * (0.9 + 0.3 * rng.float())
+  both = total.to_int_clamped(2, 1000)
+  repeats = [(both / 2, 20m), (both - both / 2, 10m * rng.between(1, 12))]
+  full_level = if rng.below(3) == 0 { none } else { some(rng.between(1000, 40_000)) }
+  refills = repeats.map(((amount, wait)) => Refill { at: after(0) + wait, amount, repeats: true })
+  booked = refills.flat_map(first => List.filled_by(6000, lap => Refill {
+    at: first.at + 2h * lap,
+    amount: first.amount,
+  }))
+
+  repeated = times_with(level, Plan { refills, full_level })
+  for i, time in times_with(level, Plan { refills: booked, full_level }) {
+    if time is some(at) and at < after(12_000) {
+      expect repeated[i] is some(found) and (found - at).abs() < 1ms
+    } else {
+      expect is_no_sooner(repeated[i], after(12_000))
+    }
+  }
+}

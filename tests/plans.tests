@@ -77,6 +77,23 @@ test "a repeat that makes up for all use covers the tank, if it begins in time" 
   expect times_with(tank(), Plan { refills: [repeating(240, 36)] }) == exactly(after(30))
 }
 
+test "a repeat that's 1 short each day runs out after a thousand years" {
+  // It's lowest just before each delivery, at 365,000 before the first.
+  level = tank_of(List.filled(720, 10), 365_120)
+  expect times_with(level, Plan { refills: [repeating(239, 12)] })
+    == exactly(after(12 + 24 * 365_001) - 6m)
+}
+
+test "a full level keeps what a repeat has to spare from piling up" {
+  level = tank_of(List.filled_by(720, i => 10_000 + i / 24), 500_000)
+  refills: List<Refill> = [repeating(300_000, 12)]
+
+  // Use grows by 24 a day each day, and outruns the repeat after 2,470 days.
+  expect early_with(level, Plan { refills }) is some(early) and early > after(24 * 4900)
+  expect early_with(level, Plan { refills, full_level: 500_000 }) is some(sooner)
+    and after(24 * 2470) < sooner < after(24 * 2620)
+}
+
 // It uses 10 an hour, and gets 10 a day by Berlin's clock, from `first` on.
 fn dry_in_berlin(last: Text, left: Int, first: Text) -> Moment? {
   readings = draining(List.filled(720, 10), left, moment(last))
