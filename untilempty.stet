@@ -14,11 +14,12 @@ import ./src/cycle as cycles
 import ./src/gradual { find_refills, refills_of_size }
 import ./src/joining { hides_no_falls, is_one_rise, join_refills, skips_only_refills }
 import ./src/ledger as ledgers { moved_toward, separate }
+import ./src/order { order_for }
 import ./src/ordinary { are_in_order, ordinary_among, ordinary_steps }
 import ./src/pattern as patterns { average_pace, learn }
 import ./src/pause { Stillness, before_stillness, ends_in_pause, is_pause, stillnesses }
 import ./src/plan as plans
-import ./src/planning { basis_of, check_plan, times_with }
+import ./src/planning { basis_of, check_plan, is_to_come, times_with }
 import ./src/readings as input { are_acceptable, check_readings }
 import ./src/refills
 import ./src/scatter { measure_approach }
@@ -44,6 +45,7 @@ pub type Plan = plans.Plan
 pub type Refill = plans.Refill
 pub type BadPlan = plans.BadPlan
 pub type PlannedTimes = planning.PlannedTimes
+pub type Order = order.Order
 pub type Basis = planning.Basis
 
 pub data Forecast {
@@ -401,6 +403,20 @@ pub fn PlannedOutlook.reorder(self, delay: Duration, now: Moment) -> Reorder {
     :reached => :overdue
     :covered | :not_approaching | :too_distant => :not_needed
     :too_few_readings => :unknown
+  }
+}
+
+// Returns the least amount that, added to the plan at `arrival`, leaves no early time before
+// `until`.
+pub fn Forecast.order_size(self, plan: Plan, arrival: Moment, until: Moment) -> Order
+    fails BadPlan {
+  check_plan(plan, @basis)
+  if not is_to_come(arrival, @basis) { fail :arrival_too_soon }
+  match @outlook {
+    :approaching(times) => order_for(plan, arrival, until, @basis, times.early)
+    :reached => :reached
+    :not_approaching | :too_distant => :amount(0)
+    :too_few_readings => :too_few_readings
   }
 }
 

@@ -15,17 +15,14 @@ pub data Plan {
 pub type BadPlan =
   | amount_under_one(Int)  // This is the refill's index, counting from 0.
   | full_level_at_limit    // It's at the limit or past it.
+  | arrival_too_soon       // An order's arrival isn't after the last reading.
 
 pub BadPlan is Shown {
   fn text(self) -> Text {
     match self {
       :amount_under_one(index) => "the refill at index {index} has an amount under 1"
       :full_level_at_limit => "the full level is at or past the limit"
+      :arrival_too_soon => "the arrival isn't after the last reading"
     }
   }
-}
-
-// Returns the refills that are still to come after the last reading.
-internal fn Plan.counted(self, last: Moment) -> List<Refill> {
-  @refills.filter(refill => refill.repeats or refill.at > last)
 }

@@ -35,13 +35,13 @@ pub type PlannedTimes {
 
 // Returns none if there's no early time.
 pub fn times_with(plan: Plan, basis: Basis, unplanned: Times) -> PlannedTimes? {
-  supply = basis.supply(plan) else return PlannedTimes {
+  supply = basis.supply(basis.counted(plan), plan.full_level) else return PlannedTimes {
     early: unplanned.early,
     likely: unplanned.likely,
     late: unplanned.late,
   }
 
-  early = try soonest(basis.scenarios.heavy, supply, unplanned.early)
+  early = try in_calendar(soonest(basis.scenarios.heavy, supply, unplanned.early, calendar_end))
   likely = following(early, basis.scenarios.usual, supply, unplanned.likely)
   PlannedTimes {
     early,
@@ -50,28 +50,49 @@ pub fn times_with(plan: Plan, basis: Basis, unplanned: Times) -> PlannedTimes? {
   }
 }
 
-fn Basis.supply(self, plan: Plan) -> Supply? {
+// Returns the early time if all of these refills count, or `horizon` if that's sooner.
+pub fn early_time(
+  refills: [Refill],
+  full_level: Int?,
+  basis: Basis,
+  unplanned: Moment,
+  horizon: Moment,
+) -> Moment {
+  supply = basis.supply(refills, full_level) else return min(unplanned, horizon)
+  soonest(basis.scenarios.heavy, supply, unplanned, horizon)
+}
+
+// Returns the refills that are still to come after the last reading.
+internal fn Basis.counted(self, plan: Plan) -> List<Refill> {
+  plan.refills.filter(refill => refill.repeats or is_to_come(refill.at, self))
+}
+
+pub fn is_to_come(at: Moment, basis: Basis) -> Bool { basis.last is not some(last) or at > last.at }
+
+fn Basis.supply(self, refills: [Refill], full_level: Int?) -> Supply? {
   (limit, last, usual) = (try @limit, try @last, try @scenarios.usual)
   Supply {
     from: last.at,
     headroom: F64(limit.headroom(last.level)),
-    capacity: plan.full_level.map(full => F64(limit.headroom(full))),
-    timetable: Timetable(plan.counted(last.at), last.at, usual.pattern.cycle),
+    capacity: full_level.map(full => F64(limit.headroom(full))),
+    timetable: Timetable(refills, last.at, usual.pattern.cycle),
   }
 }
 
-// Returns when the first of these scenarios reaches the limit, if one does by the year 9999.
-fn soonest(scenarios: [Scenario], supply: Supply, unplanned: Moment) -> Moment? {
-  if not supply.timetable.has_any_by(unplanned) { return unplanned }
-  var first = calendar_end
-  for scenario in scenarios {
-    first = min(first, time_to_limit(scenario, supply, unplanned))
-  }
+// Returns when the first of these scenarios reaches the limit, or `horizon` if that's sooner.
+fn soonest(scenarios: [Scenario], supply: Supply, unplanned: Moment, horizon: Moment) -> Moment {
+  if not supply.timetable.has_any_by(unplanned) { return min(unplanned, horizon) }
+  var first = horizon
+  for scenario in scenarios { first = time_to_limit(scenario, supply, unplanned, first) }
 
-  if first < calendar_end { first } else { none }
+  first
 }
 
 // Lighter use never reaches the limit before heavier use does, however the floats round.
 fn following(heavier: Moment?, scenario: Scenario?, supply: Supply, unplanned: Moment?) -> Moment? {
-  max(try heavier, try soonest([try scenario], supply, try unplanned))
+  in_calendar(max(try heavier, soonest([try scenario], supply, try unplanned, calendar_end)))
+}
+
+fn in_calendar(at: Moment) -> Moment? {
+  if at < calendar_end { at } else { none }
 }

@@ -19,10 +19,15 @@ const tolerance = 1e-12
 // `capacity` is what's left at the full level.
 pub data Supply { from: Moment, headroom: F64, capacity: F64?, timetable: Timetable }
 
-// Returns when the limit is first reached, or else the end of the calendar. With no refills, that
-// would be at `unplanned`.
-pub fn time_to_limit(scenario: Scenario, supply: Supply, unplanned: Moment) -> Moment {
-  claim result >= unplanned
+// Returns when the limit is first reached, or `horizon` if that's sooner. With no refills, it would
+// be reached at `unplanned`.
+pub fn time_to_limit(
+  scenario: Scenario,
+  supply: Supply,
+  unplanned: Moment,
+  horizon: Moment,
+) -> Moment {
+  claim min(unplanned, horizon) <= result <= horizon
 
   trial = Trial { supply, load: scenario.load, track: Track(scenario.pattern) }
   start = trial.track.leg_from(supply.from)
@@ -35,7 +40,7 @@ pub fn time_to_limit(scenario: Scenario, supply: Supply, unplanned: Moment) -> M
     setting: setting_from(supply.from, supply.timetable.cycle),
   }
 
-  while not supply.timetable.repeats.is_empty() and not run.is_over() {
+  while run.has_laps_left(trial) and run.lasts_until < horizon {
     decreases max((last_lap - run.lap).micros(), 0)
 
     run.go_on(trial)
@@ -43,7 +48,7 @@ pub fn time_to_limit(scenario: Scenario, supply: Supply, unplanned: Moment) -> M
 
   run.receive_booked(calendar_end, trial)
   run.look_ahead(trial)
-  run.lasts_until
+  min(run.lasts_until, horizon)
 }
 
 type Trial { supply: read Supply, load: Load, track: Track }
@@ -66,7 +71,9 @@ type Run {
   setting: Setting,
 }
 
-fn Run.is_over(self) -> Bool { @is_dry or @lasts_until >= calendar_end or @lap >= last_lap }
+fn Run.has_laps_left(self, trial: Trial) -> Bool {
+  not @is_dry and @lap < last_lap and not trial.supply.timetable.repeats.is_empty()
+}
 
 // Goes round one lap, and then leaps over as many more as are sure to be like it.
 fn Run.go_on(edit self, trial: Trial) {

@@ -93,6 +93,30 @@ test "a refill that's in time is as good as having had that much more" (seed: u6
   }
 }
 
+fn lasts(level: Forecast, plan: Plan, at: Moment, amount: Int, until: Moment) -> Bool {
+  ordered = if amount == 0 { plan } else { adding(plan, Refill { at, amount }) }
+  is_no_sooner(early_with(level, ordered), until)
+}
+
+test "an order is the least that lasts as long as was asked" (seed: u64) {
+  var rng = random.new(seed)
+  (level, plan) = (drawn_tank(edit rng), drawn_plan(edit rng))
+  if level.outlook is not :approaching(_) { return }
+  (arrival, until) = (after(0) + 20m * rng.between(1, 300), after(0) + 20m * rng.between(-9, 900))
+  at = min(arrival, early_with(level, plan) else arrival)
+  order = level.order_size(plan, arrival, until)
+  if order == :amount(0) {
+    expect lasts(level, plan, at, 0, until)
+  } else if order is :amount(amount) | :too_late(amount) {
+    expect (order is :too_late(_)) == (at < arrival)
+    expect at == after(0) or lasts(level, plan, at, amount, until)
+    expect not lasts(level, plan, at, amount - 1, until)
+  } else {
+    expect order == :wont_fit and plan.full_level is not none
+    expect not lasts(level, plan, at, 1 << 50, until)
+  }
+}
+
 test "a repeat gives the same times as its deliveries do, booked one by one" (seed: u64) {
   set_time_limit(120s)
   var rng = random.new(seed)

@@ -84,6 +84,15 @@ test "a repeat that's 1 short each day runs out after a thousand years" {
     == exactly(after(12 + 24 * 365_001) - 6m)
 }
 
+test "a delivery that's centuries away overflows on its own day" {
+  level = tank_of(List.filled(720, 10), 365_120)
+  day = 300_000 + each(0, 77, 150)
+  plan = Plan { refills: [repeating(239, 12), once(900_000, 24 * day)], full_level: 400_120 }
+
+  // That day's repeat fills it again, and 399,880 is left before the next one.
+  expect times_with(level, plan) == exactly(after(12 + 24 * (day + 399_882)) - 6m)
+}
+
 test "a full level keeps what a repeat has to spare from piling up" {
   level = tank_of(List.filled_by(720, i => 10_000 + i / 24), 500_000)
   refills: List<Refill> = [repeating(300_000, 12)]
