@@ -22,6 +22,7 @@ import ./src/plan as plans
 import ./src/planning { basis_of, check_plan, is_to_come, times_with }
 import ./src/readings as input { are_acceptable, check_readings }
 import ./src/refills
+import ./src/regular { regular_refills_in }
 import ./src/scatter { measure_approach }
 import ./src/scenario { Scenarios }
 import ./src/surge { surge_rate }
@@ -418,6 +419,12 @@ pub fn Forecast.order_size(self, plan: Plan, arrival: Moment, until: Moment) -> 
     :not_approaching | :too_distant => :amount(0)
     :too_few_readings => :too_few_readings
   }
+}
+
+// Returns the ledger's regular refills, as repeats to put in a plan. Each has come in all of the
+// last three cycles, and is given the least of those three amounts.
+pub fn Forecast.regular_refills(self) -> List<Refill> {
+  regular_refills_in(@ledger.steps, @pattern else return [])
 }
 
 // Turns a fractional measurement into the nearest whole number of smaller units, so 41.73 liters

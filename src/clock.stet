@@ -3,6 +3,9 @@
 import ./cycle { Cycle }
 import ./readings { calendar_end }
 
+// No clock is this far from UTC.
+pub const widest_offset = 8 * 24h
+
 // The clock is this far ahead of UTC, and doesn't change, between these two moments.
 pub data Setting { from: Moment, until: Moment, ahead: Duration }
 
@@ -30,4 +33,11 @@ pub fn Setting.first_showing(edit self, shown: Moment, cycle: Cycle) -> Moment {
   }
 
   max(shown - @ahead, @from)
+}
+
+// Returns when the clock shows the same time, this many cycles later or earlier.
+pub fn cycles_later(at: Moment, count: Int, cycle: Cycle) -> Moment {
+  shown = shown_at(at, cycle) + cycle.length() * count
+  var setting = setting_from(shown - widest_offset, cycle)
+  setting.first_showing(shown, cycle)
 }

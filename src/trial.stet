@@ -1,12 +1,11 @@
 // Follows one scenario through a plan's refills, until it reaches the limit.
-import ./clock { Setting, setting_from }
+import ./clock { Setting, setting_from, widest_offset }
 import ./readings { calendar_end }
 import ./scenario { Load, Scenario }
 import ./timetable { Delivery, Timetable }
 import ./track { Leg, Track }
 
-// No clock is this far ahead of UTC.
-const last_lap = calendar_end + 8 * 24h
+const last_lap = calendar_end + widest_offset
 
 // A leap skips at most one lap for this many that have passed. Heavy and light use curve so little
 // in that time that they stray from a straight line by under a millionth of their allowance.
