@@ -11,7 +11,7 @@ const last_lap = calendar_end + widest_offset
 // in that time that they stray from a straight line by under a millionth of their allowance.
 const laps_per_skip = 1000
 
-// A level is only beyond full if it's by more than this fraction, which rounding can't explain.
+// Rounding may put a level this fraction of its room to either side of full.
 const tolerance = 1e-12
 
 // What a plan gives every scenario. `headroom` is what was left at the last reading, `from`, and
@@ -84,11 +84,11 @@ fn Run.go_on(edit self, trial: Trial) {
 
   // A leap goes round one lap before those that it skips, and two after them.
   var skipped = min(@quiet_laps(timetable) - 3, passed / laps_per_skip)
-  counted = @go_round(trial)
+  lap = @go_round(trial)
   while skipped >= 1 and not @is_dry {
     decreases max(skipped, 0)
 
-    if @after_leap(skipped, counted, trial) is some(landed) {
+    if @after_leap(skipped, lap, trial) is some(landed) {
       self = landed
       return
     }
@@ -111,42 +111,50 @@ fn Run.quiet_laps(self, timetable: Timetable) -> Int {
 // Supposes that the deliveries that counted in the last lap do so in the next ones. Each lap then
 // gains or loses the same, until the tank is full. So if a later lap goes the same way, and doesn't
 // run dry, that's true of those in between. Otherwise this returns none.
-fn Run.after_leap(self, skipped: Int, counted: [Delivery], trial: Trial) -> Run? {
+fn Run.after_leap(self, skipped: Int, last: Lap, trial: Trial) -> Run? {
   require skipped >= 1
   claim if result is some(landed) { @lasts_until <= landed.lasts_until and @lap <= landed.lap }
 
   length = trial.supply.timetable.cycle.length()
   wait = length * skipped + length
   var run = Run { ..self, lap: @lap + wait }
-  run.room += F64(skipped) * counted.sum(delivery => F64(delivery.amount))
+  run.room += F64(skipped) * last.counted.sum(delivery => F64(delivery.amount))
 
   // Whatever would have overflowed on the way is lost in one lap.
-  for delivery in counted {
+  for delivery in last.counted {
     run.room = min(run.room + F64(delivery.amount), run.room_if_full(delivery.at + wait, trial))
   }
 
-  is_alike = run.go_round(trial) == counted.map(delivery => delivery.later_by(wait + length))
-  if is_alike and not run.is_dry { run } else { none }
+  later = run.go_round(trial)
+  is_alike = later.counted == last.counted.map(delivery => delivery.later_by(wait + length))
+
+  // If growth has put an end to overflows, it matters just when the last one was.
+  has_turned = last.least_spare < -tolerance and later.least_spare > tolerance
+  if is_alike and not has_turned and not run.is_dry { run } else { none }
 }
 
-// Receives one lap's repeats, and the booked refills that come before them. Returns the repeats'
-// deliveries that counted.
-fn Run.go_round(edit self, trial: Trial) -> List<Delivery> {
+// The deliveries of a lap's repeats that counted, and the least that any of them left to spare.
+data Lap { counted: List<Delivery> = [], least_spare: F64 = F64.infinity() }
+
+// Receives one lap's repeats, and the booked refills that come before them.
+fn Run.go_round(edit self, trial: Trial) -> Lap {
   claim old @lasts_until <= @lasts_until
   claim @lap == old @lap + trial.supply.timetable.cycle.length()
 
   timetable = trial.supply.timetable
-  var counted = List<Delivery>()
+  var lap = Lap {}
   for repeat in timetable.repeats {
     shown = @lap + repeat.phase
     at = @setting.first_showing(shown, timetable.cycle)
     @receive_booked(at, trial)
     delivery = Delivery { at, amount: repeat.amount_at(at, shown) }
-    if @receive(delivery, trial) { counted.push(delivery) }
+    spare = @receive(delivery, trial) else continue
+    lap.counted.push(delivery)
+    lap.least_spare = min(lap.least_spare, spare)
   }
 
   @lap += timetable.cycle.length()
-  counted
+  lap
 }
 
 fn Run.receive_booked(edit self, before: Moment, trial: Trial) {
@@ -167,18 +175,21 @@ fn Run.look_ahead(edit self, trial: Trial) {
   @lasts_until = max(@lasts_until, reached)
 }
 
-// Says whether it counted, which it doesn't if it's too late or the level is already beyond full.
-fn Run.receive(edit self, delivery: Delivery, trial: Trial) -> Bool {
+// Returns how much more would have fit, as a fraction of the room, which is negative if it
+// overflows. Returns none if it doesn't count, because it's too late or the level is already beyond
+// full.
+fn Run.receive(edit self, delivery: Delivery, trial: Trial) -> F64? {
   claim old @lasts_until <= @lasts_until
 
-  if @is_dry { return false }
+  if @is_dry { return none }
   if delivery.at > @lasts_until { @look_ahead(trial) }
   @is_dry = delivery.at > @lasts_until
-  if @is_dry or delivery.amount == 0 { return false }
+  if @is_dry or delivery.amount == 0 { return none }
 
-  most = @room_if_full(delivery.at, trial)
-  @room = max(@room, min(@room + F64(delivery.amount), most))
-  most >= @room * (1.0 - tolerance)
+  (wanted, most) = (@room + F64(delivery.amount), @room_if_full(delivery.at, trial))
+  if most < @room * (1.0 - tolerance) { return none }
+  @room = max(@room, min(wanted, most))
+  most / wanted - 1.0
 }
 
 fn Run.room_if_full(edit self, at: Moment, trial: Trial) -> F64 {

@@ -143,3 +143,14 @@ test "a repeat gives the same times as its deliveries do, booked one by one" (se
     }
   }
 }
+
+test "a delivery that's wholly lost changes nothing, though growth later outruns the repeat" {
+  // The tank overflows every two hours for some 5,000 hours, and then runs down.
+  level = tank_of(List.filled_by(720, i => 1_000_000 + 100 * i), 20_000_000, Cycle(2, 1h))
+  plan = Plan {
+    refills: [Refill { at: after(1), amount: 3_200_000, repeats: true }],
+    full_level: 20_000_000,
+  }
+
+  expect early_with(level, adding(plan, once(1, 4001 + 2 * each(0..12)))) == early_with(level, plan)
+}
