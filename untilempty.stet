@@ -14,12 +14,12 @@ import ./src/cycle as cycles
 import ./src/gradual { find_refills, refills_of_size }
 import ./src/joining { hides_no_falls, is_one_rise, join_refills, skips_only_refills }
 import ./src/ledger as ledgers { moved_toward, separate }
-import ./src/order { order_for }
+import ./src/order { lasts, order_for }
 import ./src/ordinary { are_in_order, ordinary_among, ordinary_steps }
 import ./src/pattern as patterns { average_pace, learn }
 import ./src/pause { Stillness, before_stillness, ends_in_pause, is_pause, stillnesses }
 import ./src/plan as plans
-import ./src/planning { basis_of, check_plan, is_to_come, times_with }
+import ./src/planning { basis_of, check_plan, is_to_come, planned_early, times_with }
 import ./src/readings as input { are_acceptable, check_readings }
 import ./src/refills
 import ./src/regular { regular_refills_in }
@@ -98,6 +98,7 @@ pub fn forecast(
     }
   }
 
+  claim if succeeds { result.basis.is_of(readings, limit) }
   claim if succeeds { result.ledger.explains(kept, limit) }
   claim if succeeds { result.ledger.balances(readings, limit) }
   claim if succeeds {
@@ -385,6 +386,32 @@ pub type PlannedOutlook =
 
 // Says when the limit will be reached if a plan's refills come.
 pub fn Forecast.with_plan(self, plan: Plan) -> PlannedOutlook fails BadPlan {
+  claim succeeds == @basis.accepts(plan)
+  claim if succeeds { result.early() == @early_with(plan) }
+  claim if succeeds {
+    match @outlook {
+      :approaching(_) => result is :covered | :approaching(_)
+      :reached => result is :reached
+      :not_approaching => result is :not_approaching
+      :too_distant => result is :too_distant
+      :too_few_readings => result is :too_few_readings
+    }
+  }
+
+  claim if succeeds and @outlook is :approaching(before) {
+    (if result is :approaching(times) { times.are_no_sooner_than(before) })
+      and (if plan.refills.is_empty() {
+        result is :approaching(times) and times.are_those_of(before)
+      })
+  }
+
+  // Nobody is given more time by refills that would come after they may have run dry.
+  claim if succeeds
+      and @outlook is :approaching(before)
+      and @basis.has_none_by(before.early, plan) {
+    result.early() == before.early
+  }
+
   check_plan(plan, @basis)
   match @outlook {
     :approaching(times) => :approaching(times_with(plan, @basis, times) else return :covered)
@@ -398,6 +425,16 @@ pub fn Forecast.with_plan(self, plan: Plan) -> PlannedOutlook fails BadPlan {
 // Says when to order, as a forecast does, but by the plan's early time.
 pub fn PlannedOutlook.reorder(self, delay: Duration, now: Moment) -> Reorder {
   require delay >= 0s
+  claim match self {
+    :approaching(times) => if now.micros() + delay.micros() <= times.early.micros() {
+      result is :due_by(deadline) and deadline.micros() + delay.micros() == times.early.micros()
+    } else {
+      result is :overdue
+    }
+    :reached => result is :overdue
+    :covered | :not_approaching | :too_distant => result is :not_needed
+    :too_few_readings => result is :unknown
+  }
 
   match self {
     :approaching(times) => reorder_by(times.early, delay, now)
@@ -411,6 +448,30 @@ pub fn PlannedOutlook.reorder(self, delay: Duration, now: Moment) -> Reorder {
 // `until`.
 pub fn Forecast.order_size(self, plan: Plan, arrival: Moment, until: Moment) -> Order
     fails BadPlan {
+  claim succeeds == (@basis.accepts(plan) and @basis.ends_before(arrival))
+  claim if succeeds {
+    (result is :reached) == (@outlook is :reached)
+      and (result is :too_few_readings) == (@outlook is :too_few_readings)
+  }
+
+  claim if succeeds and @outlook is not :reached and @outlook is not :too_few_readings {
+    (result == :amount(0)) == lasts(@early_with(plan), until)
+  }
+
+  // The amount is enough, and one less isn't.
+  claim if succeeds and result is :amount(amount) and amount != 0 {
+    amount >= 1 and every ordered: Plan {
+      (if ordered.adds(amount, arrival, plan) { lasts(@early_with(ordered), until) })
+        and (if amount > 1 and ordered.adds(amount - 1, arrival, plan) {
+          not lasts(@early_with(ordered), until)
+        })
+    }
+  }
+
+  claim if succeeds and result is :amount(amount) | :too_late(amount) and amount != 0 {
+    @early_with(plan) is some(early) and (result is :too_late(_)) == (early < arrival)
+  }
+
   check_plan(plan, @basis)
   if not is_to_come(arrival, @basis) { fail :arrival_too_soon }
   match @outlook {
@@ -424,6 +485,8 @@ pub fn Forecast.order_size(self, plan: Plan, arrival: Moment, until: Moment) -> 
 // Returns the ledger's regular refills, as repeats to put in a plan. Each has come in all of the
 // last three cycles, and is given the least of those three amounts.
 pub fn Forecast.regular_refills(self) -> List<Refill> {
+  claim every refill in result { refill.repeats and refill.amount >= 1 }
+
   regular_refills_in(@ledger.steps, @pattern else return [])
 }
 
@@ -433,6 +496,15 @@ pub fn whole_units(measured: F64, per_unit: Int) -> Int? {
   require per_unit >= 1
 
   (measured * F64(per_unit)).round().to_int()
+}
+
+pub spec fn PlannedOutlook.early(self) -> Moment? {
+  if self is :approaching(times) { times.early } else { none }
+}
+
+// `with_plan` claims that this is its early time.
+pub spec fn Forecast.early_with(self, plan: Plan) -> Moment? {
+  if @outlook is :approaching(times) { planned_early(plan, @basis, times.early) } else { none }
 }
 
 pub spec fn ends_at_limit(readings: [Reading], limit: Limit) -> Bool {

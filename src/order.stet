@@ -1,7 +1,6 @@
 // Works out how much to order, by trying amounts in the plan.
 import ./plan { Plan, Refill }
-import ./planning { Basis, early_time }
-import ./readings { calendar_end }
+import ./planning { Basis, early_before, is_to_come, planned_early }
 
 pub type Order =
   | amount(Int)    // This is the least that will do, and 0 if nothing is needed.
@@ -18,19 +17,33 @@ pub fn order_for(
   basis: Basis,
   unplanned: Moment,
 ) -> Order {
-  need = Need {
-    refills: basis.counted(plan),
-    full_level: plan.full_level,
-    basis,
-    unplanned,
-    until: min(until, calendar_end),
+  proved require is_to_come(arrival, basis)
+  claim result is :amount(_) | :too_late(_) | :wont_fit
+  claim (result == :amount(0)) == lasts(planned_early(plan, basis, unplanned), until)
+  claim if result is :amount(amount) and amount != 0 {
+    amount >= 1 and every ordered: Plan {
+      (if ordered.adds(amount, arrival, plan) {
+        lasts(planned_early(ordered, basis, unplanned), until)
+      })
+        and (if amount > 1 and ordered.adds(amount - 1, arrival, plan) {
+          not lasts(planned_early(ordered, basis, unplanned), until)
+        })
+    }
   }
 
-  early = need.early_with([])
-  if early >= need.until { return :amount(0) }
+  claim if result is :amount(amount) | :too_late(amount) and amount != 0 {
+    planned_early(plan, basis, unplanned) is some(early)
+      and (result is :too_late(_)) == (early < arrival)
+  }
+
+  need = Need { refills: basis.counted(plan), full_level: plan.full_level, basis, unplanned, until }
+  early =
+    early_before(until, need.refills, plan.full_level, basis, unplanned) else return :amount(0)
   amount = need.least_amount(min(arrival, early)) else return :wont_fit
   if arrival <= early { :amount(amount) } else { :too_late(amount) }
 }
+
+pub spec fn lasts(early: Moment?, until: Moment) -> Bool { early is not some(at) or at >= until }
 
 type Need {
   refills: List<Refill>,
@@ -41,19 +54,20 @@ type Need {
 }
 
 // An order counts even at the last reading, since a late one may be sized as if it came then.
-fn Need.early_with(self, orders: [Refill]) -> Moment {
-  early_time(@refills + orders, @full_level, @basis, @unplanned, @until)
-}
-
 fn Need.is_met_by(self, amount: Int, at: Moment) -> Bool {
-  @early_with([Refill { at, amount }]) >= @until
+  early_before(@until, @refills + [Refill { at, amount }], @full_level, @basis, @unplanned) is none
 }
 
 fn Need.least_amount(self, at: Moment) -> Int? {
+  claim if result is some(amount) {
+    amount >= 1 and @is_met_by(amount, at) and (amount == 1 or not @is_met_by(amount - 1, at))
+  }
+
   var too_little = 0, enough = Int.max_value()
   if not @is_met_by(enough, at) { return none }
   while enough - too_little > 1 {
     invariant 0 <= too_little < enough
+    invariant @is_met_by(enough, at) and (too_little == 0 or not @is_met_by(too_little, at))
     decreases enough - too_little
 
     // It doubles until it has enough, and then halves the gap.

@@ -26,3 +26,8 @@ pub BadPlan is Shown {
     }
   }
 }
+
+// This plan is the other one, with one more refill at the end of its list.
+pub spec fn Plan.adds(self, amount: Int, at: Moment, other: Plan) -> Bool {
+  @full_level == other.full_level and @refills == other.refills + [Refill { at, amount }]
+}

@@ -15,6 +15,10 @@ data Rise { from: Moment, to: Moment, refilled: Total, is_spent: Bool = false }
 
 // Returns them as repeats, soonest first.
 pub fn regular_refills_in(steps: [Step], pattern: Pattern) -> List<Refill> {
+  claim every refill in result {
+    refill.repeats and refill.amount >= 1 and steps.last() is some(last) and refill.at > last.to
+  }
+
   last = steps.last()?.to else return []
   var rises = rises_in(steps), found = List<Refill>()
   for latest in reverse 0..rises.size {

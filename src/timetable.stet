@@ -22,9 +22,15 @@ pub data Timetable { cycle: Cycle, start: Moment, booked: List<Delivery>, repeat
 
 // A repeat that began by `from` is taken up after that.
 pub fn Timetable.new(refills: [Refill], from: Moment, cycle: Cycle) -> Timetable {
+  claim every at: Moment {
+    if from <= at and refills.all(refill => refill.at > at) { not result.has_any_by(at) }
+  }
+
   start = latest_shown(from, cycle)
   var booked = List<Delivery>(), repeats = List<Repeat>()
   for refill in refills {
+    invariant every delivery in booked { refills.any(other => other.at <= max(delivery.at, from)) }
+
     if refill.repeats {
       repeat = repeat_of(refill, from, start, cycle)
       booked.push(repeat.first)

@@ -7,13 +7,13 @@ import ./readings { calendar_end }
 // error. This is finer, since it's a fraction of all that's used in thousands of years.
 const tolerance = 1e-11
 
-// `totals` is the use from the start of a cycle to the start of each part, and then to its end.
-// `peak` is the most of those, which isn't the last if some rates are negative.
+// `totals` is the use from the start of a cycle to the end of each part. `peak` is the most of
+// those, which isn't the last if some rates are negative.
 pub type Track { pattern: Pattern, totals: List<F64>, peak: F64 }
-  where totals.size == pattern.rates.size + 1
+  where totals.size == pattern.rates.size
 
 pub fn Track.new(take pattern: Pattern) -> Track {
-  var totals: List<F64> = [0.0], sum = 0.0, peak = 0.0
+  var totals = List<F64>(), sum = 0.0, peak = 0.0
   for rate in pattern.rates {
     sum += rate
     total = sum * hours(pattern.cycle.part_length)
@@ -70,13 +70,19 @@ fn Track.used_in(self, leg: Leg, at: Moment) -> F64 {
 
 fn Track.per_cycle(self) -> F64 { @totals[@totals.size - 1] }
 
+fn Track.total_before(self, part: Int) -> F64 {
+  require 0 <= part < @totals.size
+
+  if part == 0 { 0.0 } else { @totals[part - 1] }
+}
+
 // Returns the use in this long from the start of a cycle.
 fn Track.total_to(self, position: Duration) -> F64 {
   cycle = @pattern.cycle
   whole_parts = position / cycle.part_length
   part = whole_parts.floor_mod(cycle.parts)
   within = @pattern.rates[part] * hours(position % cycle.part_length)
-  @per_cycle() * F64(whole_parts / cycle.parts) + @totals[part] + within
+  @per_cycle() * F64(whole_parts / cycle.parts) + @total_before(part) + within
 }
 
 // Returns when an amount would have been used if the leg never ended.
@@ -93,7 +99,7 @@ fn Track.time_in(self, leg: Leg, amount: F64) -> Moment {
   }
 
   last = part else return calendar_end
-  left = goal - cycles * @per_cycle() - @totals[last]
+  left = goal - cycles * @per_cycle() - @total_before(last)
   whole = @pattern.rates[last] * hours(cycle.part_length)
   micros = cycle.part_length.micros()
   taken = if left >= whole - slack {
@@ -112,7 +118,7 @@ fn Track.part_reaching(self, total: F64, first: Int) -> Int? {
   claim if result is some(part) { 0 <= part < @pattern.rates.size }
 
   for part in max(first, 0)..@pattern.rates.size {
-    if @totals[part + 1] >= total { return part }
+    if @totals[part] >= total { return part }
   }
 
   none

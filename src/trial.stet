@@ -26,31 +26,40 @@ pub fn time_to_limit(
   unplanned: Moment,
   horizon: Moment,
 ) -> Moment {
-  claim min(unplanned, horizon) <= result <= horizon
+  claim result == min(final_time(scenario, supply, unplanned), horizon)
 
-  trial = Trial { supply, load: scenario.load, track: Track(scenario.pattern) }
-  start = trial.track.leg_from(supply.from)
-  var run = Run {
-    room: supply.headroom,
-    now: start,
-    lasts_until: unplanned,
-    ahead: start,
-    lap: supply.timetable.start,
-    setting: setting_from(supply.from, supply.timetable.cycle),
-  }
-
+  trial = Trial(scenario, supply)
+  var run = Run(trial, unplanned)
   while run.has_laps_left(trial) and run.lasts_until < horizon {
+    invariant run.final_time(trial) == final_time(scenario, supply, unplanned)
     decreases max((last_lap - run.lap).micros(), 0)
 
-    run.go_on(trial)
+    run = run.further(trial)
   }
 
-  run.receive_booked(calendar_end, trial)
-  run.look_ahead(trial)
-  min(run.lasts_until, horizon)
+  min(run.finish(trial), horizon)
+}
+
+// This is the time with no horizon.
+pub spec fn final_time(scenario: Scenario, supply: Supply, unplanned: Moment) -> Moment {
+  claim result >= unplanned
+
+  trial = Trial(scenario, supply)
+  Run(trial, unplanned).final_time(trial)
+}
+
+spec fn Run.final_time(self, trial: Trial) -> Moment {
+  claim result >= @lasts_until
+  decreases max((last_lap - @lap).micros(), 0)
+
+  if @has_laps_left(trial) { @further(trial).final_time(trial) } else { @finish(trial) }
 }
 
 type Trial { supply: read Supply, load: Load, track: Track }
+
+fn Trial.new(scenario: Scenario, supply: Supply) -> Trial {
+  Trial { supply, load: scenario.load, track: Track(scenario.pattern) }
+}
 
 type Run {
   // How much may be used in all, from the last reading on.
@@ -70,31 +79,52 @@ type Run {
   setting: Setting,
 }
 
+fn Run.new(trial: Trial, unplanned: Moment) -> Run {
+  supply = trial.supply
+  start = trial.track.leg_from(supply.from)
+  Run {
+    room: supply.headroom,
+    now: start,
+    lasts_until: unplanned,
+    ahead: start,
+    lap: supply.timetable.start,
+    setting: setting_from(supply.from, supply.timetable.cycle),
+  }
+}
+
+fn Run.finish(self, trial: Trial) -> Moment {
+  claim result >= @lasts_until
+
+  var run = self
+  run.receive_booked(calendar_end, trial)
+  run.look_ahead(trial)
+  run.lasts_until
+}
+
 fn Run.has_laps_left(self, trial: Trial) -> Bool {
   not @is_dry and @lap < last_lap and not trial.supply.timetable.repeats.is_empty()
 }
 
 // Goes round one lap, and then leaps over as many more as are sure to be like it.
-fn Run.go_on(edit self, trial: Trial) {
-  claim old @lasts_until <= @lasts_until
-  claim @lap >= old @lap + trial.supply.timetable.cycle.length()
+fn Run.further(self, trial: Trial) -> Run {
+  claim result.lasts_until >= @lasts_until
+  claim result.lap >= @lap + trial.supply.timetable.cycle.length()
 
   timetable = trial.supply.timetable
   passed = (@lap - timetable.start) / timetable.cycle.length()
 
   // A leap goes round one lap before those that it skips, and two after them.
   var skipped = min(@quiet_laps(timetable) - 3, passed / laps_per_skip)
-  lap = @go_round(trial)
-  while skipped >= 1 and not @is_dry {
+  var run = self
+  lap = run.go_round(trial)
+  while skipped >= 1 and not run.is_dry {
     decreases max(skipped, 0)
 
-    if @after_leap(skipped, lap, trial) is some(landed) {
-      self = landed
-      return
-    }
-
+    if run.after_leap(skipped, lap, trial) is some(landed) { return landed }
     skipped /= 2
   }
+
+  run
 }
 
 // Returns how many laps lie ahead with no booked refill, and no clock change in them or just
