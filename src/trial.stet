@@ -61,9 +61,24 @@ fn Trial.new(scenario: Scenario, supply: Supply) -> Trial {
   Trial { supply, load: scenario.load, track: Track(scenario.pattern) }
 }
 
+// Refills are added up exactly, or a leap would round differently from the laps that it skips.
+data Room { base: F64, added: i128 = 0 }
+
+fn Room.total(self) -> F64 { @base + F64(@added) }
+
+// No pattern uses as much by the year 9999 as an i128 holds.
+fn Room.plus(self, amount: i128, count: Int = 1) -> Room {
+  added = amount.checked_mul(count)?.checked_add(@added) else i128.max_value()
+  Room { ..self, added }
+}
+
+fn Room.at_most(self, most: F64) -> Room {
+  if most < @total() { Room { base: most } } else { self }
+}
+
 type Run {
   // How much may be used in all, from the last reading on.
-  room: F64,
+  room: Room,
   now: Leg,
 
   // The room lasts at least this long. It's only brought up to date when that isn't long enough.
@@ -83,7 +98,7 @@ fn Run.new(trial: Trial, unplanned: Moment) -> Run {
   supply = trial.supply
   start = trial.track.leg_from(supply.from)
   Run {
-    room: supply.headroom,
+    room: Room { base: supply.headroom },
     now: start,
     lasts_until: unplanned,
     ahead: start,
@@ -117,7 +132,7 @@ fn Run.further(self, trial: Trial) -> Run {
   var skipped = min(@quiet_laps(timetable) - 3, passed / laps_per_skip)
   var run = self
   lap = run.go_round(trial)
-  while skipped >= 1 and not run.is_dry {
+  while skipped >= 1 and not run.is_dry and run.received == @received {
     decreases max(skipped, 0)
 
     if run.after_leap(skipped, lap, trial) is some(landed) { return landed }
@@ -127,36 +142,39 @@ fn Run.further(self, trial: Trial) -> Run {
   run
 }
 
-// Returns how many laps lie ahead with no booked refill, and no clock change in them or just
-// before.
+// Returns how many laps lie ahead with no clock change in them or just before.
 fn Run.quiet_laps(self, timetable: Timetable) -> Int {
   claim -(1 << 60) <= result
 
   (from, length) = (@lap - @setting.ahead, timetable.cycle.length())
   if from - length < @setting.from { return 0 }
-  until = min(@setting.until, timetable.booked.get(@received)?.at else calendar_end)
-  (until - 1us - from) / length
+  (@setting.until - 1us - from) / length
 }
 
 // Supposes that the deliveries that counted in the last lap do so in the next ones. Each lap then
 // gains or loses the same, until the tank is full. So if a later lap goes the same way, and doesn't
-// run dry, that's true of those in between. Otherwise this returns none.
+// run dry, that's true of those in between. Otherwise this returns none. So it does if a booked
+// refill comes first, but one that's too late has no say in which leaps are made.
 fn Run.after_leap(self, skipped: Int, last: Lap, trial: Trial) -> Run? {
   require skipped >= 1
   claim if result is some(landed) { @lasts_until <= landed.lasts_until and @lap <= landed.lap }
 
   length = trial.supply.timetable.cycle.length()
   wait = length * skipped + length
+  booked = trial.supply.timetable.booked.get(@received)?.at else calendar_end
+  if booked <= @lap + wait - @setting.ahead { return none }
   var run = Run { ..self, lap: @lap + wait }
-  run.room += F64(skipped) * last.counted.sum(delivery => F64(delivery.amount))
+  run.room = run.room.plus(last.counted.sum(delivery => i128(delivery.amount)), skipped)
 
   // Whatever would have overflowed on the way is lost in one lap.
   for delivery in last.counted {
-    run.room = min(run.room + F64(delivery.amount), run.room_if_full(delivery.at + wait, trial))
+    most = run.room_if_full(delivery.at + wait, trial)
+    run.room = run.room.plus(delivery.amount).at_most(most)
   }
 
   later = run.go_round(trial)
-  is_alike = later.counted == last.counted.map(delivery => delivery.later_by(wait + length))
+  is_alike = run.received == @received
+    and later.counted == last.counted.map(delivery => delivery.later_by(wait + length))
 
   // If growth has put an end to overflows, it matters just when the last one was.
   has_turned = last.least_spare < -tolerance and later.least_spare > tolerance
@@ -201,7 +219,7 @@ fn Run.receive_booked(edit self, before: Moment, trial: Trial) {
 fn Run.look_ahead(edit self, trial: Trial) {
   claim old @lasts_until <= @lasts_until
 
-  reached = trial.track.time_to_use(trial.load.milestone(@room), edit @ahead)
+  reached = trial.track.time_to_use(trial.load.milestone(@room.total()), edit @ahead)
   @lasts_until = max(@lasts_until, reached)
 }
 
@@ -216,10 +234,10 @@ fn Run.receive(edit self, delivery: Delivery, trial: Trial) -> F64? {
   @is_dry = delivery.at > @lasts_until
   if @is_dry or delivery.amount == 0 { return none }
 
-  (wanted, most) = (@room + F64(delivery.amount), @room_if_full(delivery.at, trial))
-  if most < @room * (1.0 - tolerance) { return none }
-  @room = max(@room, min(wanted, most))
-  most / wanted - 1.0
+  (wanted, most) = (@room.plus(delivery.amount), @room_if_full(delivery.at, trial))
+  if most < @room.total() * (1.0 - tolerance) { return none }
+  if most > @room.total() { @room = wanted.at_most(most) }
+  most / wanted.total() - 1.0
 }
 
 fn Run.room_if_full(edit self, at: Moment, trial: Trial) -> F64 {

@@ -154,3 +154,12 @@ test "a delivery that's wholly lost changes nothing, though growth later outruns
 
   expect early_with(level, adding(plan, once(1, 4001 + 2 * each(0..12)))) == early_with(level, plan)
 }
+
+test "rounding doesn't move a time that's thousands of years away" {
+  // Far more is used by then than a float can count exactly.
+  level = tank_of(List.filled(720, 10_000_000_070), 3_000_000_000_021)
+  plan = Plan { refills: [Refill { at: after(12), amount: 239_998_001_681, repeats: true }] }
+  early = early_with(level, plan) else panic("it falls 2 million short each day")
+  expect early_with(level, adding(plan, Refill { at: early + 1us, amount: 1 })) == early
+  expect is_no_sooner(early_with(level, adding(plan, once(1, 1_000_000 * each(1..12)))), early)
+}
