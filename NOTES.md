@@ -1,6 +1,9 @@
 # Notes
 
 ## Open questions
+- A weekly cycle with only four days of readings misses the 10% for one booked delivery. Its
+  forecast alone has about one tank in ten run dry before the early time, and rules 10 and 11 keep a
+  plan to that time. Should such a forecast be more cautious?
 - An order that no whole number of 64 bits would make large enough "won't fit", even with no full
   level. So does a late one that wouldn't fit at the early time. Should those have answers of their
   own?

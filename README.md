@@ -2,8 +2,9 @@
 
 A Stet package that forecasts when a rising or falling level will reach its limit, such as a disk
 that's filling or a tank that's draining. It separates ordinary use from sudden refills, learns which
-hours are busy, and walks that pattern forward to an early, a likely and a late time. It uses no
-ports, not even the clock.
+hours are busy, and walks that pattern forward to an early, a likely and a late time. You can then
+try a plan of deliveries or cleanups against that, and ask how much to order. It uses no ports, not
+even the clock.
 
 Add it to your program with `stet add PATH/TO/THIS/FOLDER local/untilempty`, and then:
 
@@ -55,10 +56,12 @@ order by 2027-01-22T05:15:58.723140Z
 | `reorder(delay, now)` | `:due_by(moment)`, the last moment at which an order arrives by the early time, or `:overdue`, `:not_needed` or `:unknown`. |
 | `ledger` | The `steps` between readings, `refills()`, `total_used()`, `total_refilled()`, and the `smallest_refill` that was applied. A gradual refill may be one step across many readings, so go by a step's `from` and `to`, and not its index. |
 | `pattern` | The use per hour in each part of the cycle as `rates`, with `busy_parts()`, `average_rate()`, `expected_use(from, to)`, and `since`, the oldest reading that it was learned from. |
+| `basis` | What plans are tried against. There's nothing in it to read. |
 
 ## How far to trust it
 
-- The times suppose that there are no more refills or cleanups.
+- A forecast's times suppose that there are no more refills or cleanups. For those, see
+  [Planning ahead](#planning-ahead).
 - The early time allows for chance, and for growth and busy spells as far as the readings show them.
   This is how many of 400 simulated tanks ran dry before it:
 
@@ -104,6 +107,71 @@ order by 2027-01-22T05:15:58.723140Z
 - Every reading is believed. Drop any that you know are faulty, since a gauge that reads 0 for a
   moment looks like a great deal of use and then a refill.
 
+## Planning ahead
+
+This goes on from the example above, with `Plan` and `Refill` imported too. The tank holds 1,000
+liters, and 800 are booked for ten days' time.
+
+```stet
+now = readings[6].at
+plan = Plan { refills: [Refill { at: now + 10 * 24h, amount: 800 }], full_level: 1000 }
+
+planned = tank.with_plan(plan)
+if planned is :approaching(times) { Console.print("may be empty at {times.early}") }
+if planned.reorder(72h, now) is :due_by(deadline) { Console.print("order again by {deadline}") }
+
+match tank.order_size(plan, arrival: now + 25 * 24h, until: now + 40 * 24h) {
+  :amount(size) => Console.print("order {size}")
+  :too_late(size) => Console.print("order {size}, and have it come sooner")
+  :wont_fit => Console.print("one delivery can't last that long")
+  :reached | :too_few_readings => Console.print("there's no forecast to go by")
+}
+```
+
+```text
+may be empty at 2027-02-08T00:39:24.795619Z
+order again by 2027-02-05T00:39:24.795619Z
+order 574
+```
+
+For a disk with a nightly cleanup, try `disk.with_plan(Plan { refills: disk.regular_refills() })`.
+
+| Name | What it is |
+|-|-|
+| `Refill { at, amount, repeats }` | It comes once, or if it `repeats`, from then on once in every cycle, by the cycle's clock. One that's due by the last reading isn't counted, though its later repeats are. |
+| `Plan { refills, full_level }` | The refills are in any order. If there's a full level, no refill takes the level beyond it, and the excess is lost. |
+| `with_plan(plan)` | `:approaching(times)`, which says when the limit is first reached under heavy, usual and light use. A refill only helps a time that it comes by, and one at that very moment is in time. `likely` and `late` are none if they don't come by the year 9999, and if `early` doesn't, you're `:covered`. If the forecast has no date, you get its answer. Any of these has `reorder(delay, now)`. |
+| `order_size(plan, arrival, until)` | `:amount(n)`, the least that leaves no early time before `until`, which is 0 if you need nothing. If it's needed and would arrive after the early time, it's `:too_late(n)`, sized as if it came at the early time. Otherwise it's `:wont_fit` if no amount is enough, `:reached` or `:too_few_readings`. |
+| `regular_refills()` | A repeat for each refill that ended under a cycle ago, and also one and two cycles before that, give or take an hour. Its amount is the least of the three, each with the use that it hid. Back-to-back refills count as one. No plan has these unless you put them in. |
+
+`with_plan` and `order_size` fail with `BadPlan` for an amount under 1, a full level at or past the
+limit, or an arrival that isn't after the last reading.
+
+**Its odds.** This is how many of 400 simulated tanks ran dry before the early time, with one booked
+delivery. Five kinds were tried, and the worst was usually one that overflows at the last minute.
+
+| How use varied | `Cycle.daily()` | `Cycle.weekly()` |
+|-|-|-|
+| Each day was independent of the last | 2% to 7% | 2% to 7% |
+| The same, with only four days of readings | 2% to 4% | 11% to 16% |
+| Each day followed the last | 12% to 17% | 4% to 7% |
+| It grew by 1% a day | 12% to 16% | 15% to 17% |
+
+**Its limits**
+- Every refill is believed to come on time and in full. If one may be late, give its latest time.
+- The odds weren't measured for several deliveries or for repeats. Each one is another chance to run
+  dry just before it, so they may be worse.
+- The early time carries growth and surges on for ever, and supposes that a pause ends now. Uneven
+  days often show a little growth, so expect a distant early time more often than `:covered`.
+- There's no late time if the forecast had none.
+- `regular_refills()` only sees what the ledger has, so set `smallest_refill` if cleanups are small.
+  A cleanup that comes less often than the cycle isn't found, and can't be a repeat.
+- After 1,000 cycles, repeats are checked every so often and not in each cycle. That's exact for
+  usual use, but a heavy or light level that only grazes the limit or the full level may be missed.
+- Following a daily cycle to the year 9999 takes about 3 ms for each repeat, or 15 ms if its clock
+  changes. Sizing an order that has to last that long takes some 20 times as long. A cycle of under
+  a minute can take far longer, if its clock changes.
+
 ## What's proved
 
 **The ledger**
@@ -143,6 +211,17 @@ with the last ordinary step.
 - The moment to reorder is exactly one delivery before the early time. Once that has passed, or the
   limit is reached, the answer is `:overdue`.
 
+**Plans**
+- A plan is refused for the reasons above, and no others. If the forecast has no date, its answer
+  stands.
+- The early, likely and late times are in order, and none is sooner than the forecast's. An empty
+  plan gives the forecast's times, and the early time stays if every refill first comes after it.
+- If you add the `:amount` that you're told to your plan, it has no early time before `until`, and
+  with one less it does. You're told 0 exactly when your plan already lasts.
+- An order that's given a size is `:too_late` exactly when it arrives after your plan's early time.
+- The moment to reorder is exactly one delivery before the plan's early time.
+- A regular refill repeats, and has an amount of at least 1.
+
 **Every call**
 - Readings are refused for the three reasons above, and no others. A `BadReading` has the index of
   the first reading at fault, and a flaw that this reading has.
@@ -161,6 +240,10 @@ with the last ordinary step.
   does a sliver at either end of a refill that's no more than twice the gauge's other setbacks.
 - The rates, the busy parts, the times themselves and their odds, finding changes of pace, surges,
   growth and spells, following a local clock, and `whole_units`.
+- A plan's times and their odds. That includes that adding a refill to a plan that already has some
+  never makes a time sooner, and doesn't move the early time if it comes after that.
+- That no smaller order would do, the size of a late one, when one won't fit, and finding regular
+  refills.
 
 ## What's checked at run time
 

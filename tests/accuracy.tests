@@ -150,7 +150,7 @@ test "at most one tank in ten runs dry before the early time, with a booked deli
   expect 4 <= score_plan(habit, :independent, cycle, each(Delivery.all)) <= 40
 }
 
-// These three keep README.md true, so if a figure moves, better or worse, change it there too.
+// These four keep README.md true, so if a figure moves, better or worse, change it there too.
 test "days that follow each other worsen the odds of a daily cycle, and a weekly one mends them" {
   (cycle, percent) = each((Cycle.daily(), 11), (Cycle.weekly(), 4))
   (before_early, _, _) = score(:regular, :like_weather, cycle)
@@ -161,6 +161,16 @@ test "growth in use worsens the odds of either cycle" {
   (cycle, percent) = each((Cycle.daily(), 11), (Cycle.weekly(), 11))
   (before_early, _, _) = score(:regular, :growing, cycle)
   expect (before_early - 4 * percent).abs() <= 12
+}
+
+test "a delivery worsens the odds where they were already poor" {
+  (habit, days, cycle, percent) = each(
+    (Habit.regular, Days.like_weather, Cycle.daily(), 17),
+    (Habit.regular, Days.growing, Cycle.daily(), 16),
+    (Habit.brief, Days.independent, Cycle.weekly(), 16),
+  )
+
+  expect (score_plan(habit, days, cycle, :small_tank) - 4 * percent).abs() <= 12
 }
 
 test "a weekly cycle is too sure of when the next burst will come" {

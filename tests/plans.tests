@@ -181,3 +181,12 @@ test "no plan changes the times of a forecast that was put together by hand" {
   made = Forecast { outlook: tank().outlook, ledger: tank().ledger, pattern: none }
   expect times_with(made, Plan { refills: [once(500, 24)] }) == exactly(after(30))
 }
+
+test "README.md's plan gives what it shows" {
+  liters = [400, 352, 299, 251, 900, 848, 801]
+  readings = List.filled_by(7, day => Reading { at: after(24 * (day - 4)), level: liters[day] })
+  (level, now) = (forecast(readings, :falls_to(0)), readings[6].at)
+  plan = Plan { refills: [Refill { at: now + 10 * 24h, amount: 800 }], full_level: 1000 }
+  expect level.with_plan(plan).reorder(72h, now) == :due_by(moment("2027-02-05T00:39:24.795619Z"))
+  expect level.order_size(plan, now + 25 * 24h, now + 40 * 24h) == :amount(574)
+}
