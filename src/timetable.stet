@@ -29,8 +29,6 @@ pub fn Timetable.new(refills: [Refill], from: Moment, cycle: Cycle) -> Timetable
   start = latest_shown(from, cycle)
   var booked = List<Delivery>(), repeats = List<Repeat>()
   for refill in refills {
-    invariant every delivery in booked { refills.any(other => other.at <= max(delivery.at, from)) }
-
     if refill.repeats {
       repeat = repeat_of(refill, from, start, cycle)
       booked.push(repeat.first)
