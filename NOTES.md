@@ -1,15 +1,12 @@
 # Notes
 
 ## Open questions
-- A weekly cycle with only four days of readings misses the 10% for one booked delivery. Its
-  forecast alone has about one tank in ten run dry before the early time, and rules 10 and 11 keep a
-  plan to that time. Should such a forecast be more cautious?
-- An order that no whole number of 64 bits would make large enough "won't fit", even with no full
-  level. So does a late one that wouldn't fit at the early time. Should those have answers of their
-  own?
-- A surge or growth is carried on for ever, as in the forecast. So the slightest growth outruns any
-  repeat in the end, and a level with uneven days is often given a distant early time in place of
-  being covered. Should a plan look only so far ahead?
+- A level that I name as a dropout may be at or past my limit, as 0 is for a tank, and then a gauge
+  that has failed reads the same as a tank that's dry. The ticket passes over any number of those,
+  which would never tell me that it's dry, against rule 6. So rule 6 wins: such a dropout gives
+  `:reached` until a reading that's believed comes after it. It's still listed, and still isn't use.
+  The price is a false alarm, and no date, while the gauge is failing. Should that have an answer of
+  its own, or should I be able to say that a level can never be real?
 
 ## Rules that must always hold
 1. A recognized refill never counts as negative use.
@@ -27,6 +24,11 @@
 11. No expected refill makes a time sooner, and an empty plan gives my forecast's times.
 12. If I add the amount that I'm told to my plan, and it isn't too late, I have no early time sooner
     than I asked.
+13. A reading that's passed over never counts as use or as a refill.
+14. If none of my readings has a level that I named as a dropout, naming it changes no answer.
+
+Dropouts are as if they'd never been taken, so "my readings" and "my last reading" leave them out,
+here and below. Only rule 6 goes by them too, and it comes before rules 7 and 8.
 
 ## Other rules that a user would notice
 - A setback that's too small to be a refill cancels use, so jitter doesn't add up, and a part's rate
@@ -71,7 +73,8 @@
   average pace gives both the early and the likely time, and there's no late one.
 - A surge is use that's over one and a half times as fast as in each earlier period of its length.
   If the level would have no date without it, it gives the likely time too, and there's no late one.
-- Times are counted from the last reading, so old readings may give times that have passed.
+- Times are counted from the last reading, so old readings may give times that have passed. If
+  dropouts have come since, the times may be before those.
 - An expected refill never lowers a level that's already beyond the full level. It's all lost.
 - Heavy and light use are reckoned afresh from a refill that fills the tank, since what was used
   before it no longer matters. Growth and jitter still count.
@@ -79,6 +82,8 @@
   repeated, and at the change itself in one that's skipped.
 - A plan or an arrival is refused even if the forecast has no date. Otherwise a level that isn't
   approaching its limit, or is too distant from it, needs an order of 0.
+- An order "won't fit" if no whole number of 64 bits is large enough, even with no full level. So
+  does a late one that wouldn't fit at the early time.
 - A regular refill's earlier ones are those that ended nearest to one and two cycles before it, by
   the cycle's clock, and the later one in a tie. It's left out if its amount would be under 1, and
   there are none without a pattern. They're listed soonest first.
