@@ -11,6 +11,7 @@ import ./src/approach {
 }
 import ./src/changes { forget_old_habits, has_turned_away, keeps_recent }
 import ./src/cycle as cycles
+import ./src/dropouts { find_dropouts, may_be_at_limit, without_dropouts }
 import ./src/gradual { find_refills, refills_of_size }
 import ./src/joining { hides_no_falls, is_one_rise, join_refills, skips_only_refills }
 import ./src/ledger as ledgers { moved_toward, separate }
@@ -58,11 +59,14 @@ pub data Forecast {
 
   // What plans are tried against.
   basis: Basis = basis_of(none, none),
+
+  // The index of each dropout among all the readings that were given, in order.
+  passed_over: List<Int> = [],
 }
 
 pub type Outlook =
   | approaching(Times)
-  | reached           // The last reading is at or past the limit.
+  | reached           // The last believed reading, or a dropout since, is at or past the limit.
   | not_approaching   // Apart from refills and jitter, the level is steady or moving away.
   | too_distant       // It would likely take until after the year 9999.
   | too_few_readings  // There weren't two steps of ordinary use to compare.
@@ -71,11 +75,15 @@ pub type Outlook =
 // oldest first, and needn't be evenly spaced. A move away from the limit of at least
 // `smallest_refill`, between two readings or within an hour, is a refill. If that's none, the
 // readings decide it.
+//
+// A reading with one of the `dropout_levels` is passed over, and the others are believed. Only
+// `:reached` takes any notice of a dropout, since the level may really be at its limit.
 pub fn forecast(
   readings: [Reading],
   limit: Limit,
   cycle: Cycle = Cycle.daily(),
   smallest_refill: Int? = none,
+  dropout_levels: [Int] = [],
 ) -> Forecast fails BadReading {
   require (smallest_refill else 1) >= 1
   claim succeeds == are_acceptable(readings)
@@ -167,15 +175,24 @@ pub fn forecast(
   }
 
   check_readings(readings)
-  sifted = sift(readings, limit, smallest_refill)
+  passed_over = find_dropouts(readings, dropout_levels)
+  others = if passed_over.is_empty() {
+    readings
+  } else {
+    without_dropouts(readings, dropout_levels)
+  }
+
+  is_reached = may_be_at_limit(readings, dropout_levels, limit)
+  sifted = sift(others, limit, smallest_refill)
   ledger = separate(sifted.readings, limit, sifted.smallest_refill)
   var steps = ordinary_steps(ledger.steps, sifted.readings, limit)
   spec ordinary = steps
-  last = readings.last() else return Forecast {
-    outlook: :too_few_readings,
+  last = others.last() else return Forecast {
+    outlook: if is_reached { :reached } else { :too_few_readings },
     ledger,
     pattern: none,
     basis: basis_of(limit, none),
+    passed_over,
   }
 
   headroom = limit.headroom(last.level)
@@ -202,7 +219,8 @@ pub fn forecast(
     scenarios.allow_for(found.scenarios)
   }
 
-  Forecast { outlook, ledger, pattern, basis: basis_of(limit, last, scenarios) }
+  if is_reached { outlook = :reached }
+  Forecast { outlook, ledger, pattern, basis: basis_of(limit, last, scenarios), passed_over }
 }
 
 fn Outlook.times(self) -> Times? {

@@ -1,0 +1,134 @@
+// Passes over the readings of a gauge that fails now and then.
+import untilempty { BadReading, Forecast, Plan, Reading, Refill, Step, forecast }
+import ../src/samples { hour, hourly }
+import ./levels { exactly, times_with }
+
+// Returns hourly readings of these levels, but for the faults, which are each an hour and a level.
+fn gauged(levels: [Int], faults: [(Int, Int)]) -> List<Reading> {
+  var readings = hourly(levels)
+  for (at, level) in faults { readings[at].level = level }
+  readings
+}
+
+// The tank falls by 10 an hour, from 5,000 to 2,600.
+fn tank(faults: [(Int, Int)], named: [Int]) -> Forecast {
+  readings = gauged(List.filled_by(241, i => 5000 - 10 * i), faults)
+  forecast(readings, :falls_to(0), dropout_levels: named)
+}
+
+fn short_tank(levels: [Int], named: [Int]) -> Forecast {
+  forecast(hourly(levels), :falls_to(0), dropout_levels: named)
+}
+
+fn times_of(result: Forecast) -> List<Moment?> {
+  :approaching(times) = result.outlook else panic("no times were given")
+  [times.early, times.likely, times.late]
+}
+
+fn refills_of(result: Forecast) -> List<i128> { result.ledger.refills().map(step => step.refilled) }
+
+test "a stray 0 is passed over if it's named" {
+  result = tank([(100, 0)], [0])
+  expect result.passed_over == [100]
+  expect result.ledger.total_used() == 2400 and refills_of(result) == []
+  expect times_of(result) == exactly(hour(500))
+}
+
+test "a stray 0 is believed if it isn't named" {
+  result = each(tank([(100, 0)], []), tank([(100, 0)], [-1, 1]))
+  expect result.passed_over == []
+  expect result.ledger.total_used() == 6390 and refills_of(result) == [3990]
+}
+
+test "levels are named in any order, and dropouts may come first or in a row" {
+  faults = [(0, 0), (50, 0), (51, 0), (52, 0), (200, 65_535)]
+  result = each(tank(faults, [65_535, 0]), tank(faults, [0, 65_535, 0]))
+  expect result.passed_over == [0, 50, 51, 52, 200]
+  expect result.ledger.total_used() == 2390 and refills_of(result) == []
+  expect times_of(result) == exactly(hour(500))
+
+  partly = tank(faults, [0])
+  expect partly.passed_over == [0, 50, 51, 52] and refills_of(partly) == [62_525]
+}
+
+test "times, plans and orders go by the last reading that's believed" {
+  result = tank([(239, 65_535), (240, 65_535)], [65_535])
+  expect result.passed_over == [239, 240] and result.ledger.total_used() == 2380
+  expect times_of(result) == exactly(hour(500))
+  expect result.reorder(48h, hour(240)) == :due_by(hour(452))
+
+  expect times_with(result, Plan { refills: [Refill { at: hour(239), amount: 500 }] })
+    == exactly(hour(550))
+  expect times_with(result, Plan { refills: [Refill { at: hour(238), amount: 500 }] })
+    == exactly(hour(500))
+  expect result.order_size(Plan {}, hour(239), until: hour(550)) == :amount(500)
+  expect result.order_size(Plan {}, hour(238), until: hour(550)) fails :arrival_too_soon
+}
+
+test "a dropout doesn't add to the refill that it falls in" {
+  levels = List.filled_by(241, i => 5000 - 10 * i + if i > 100 { 2000 } else { 0 })
+  result = forecast(gauged(levels, [(101, 0)]), :falls_to(0), dropout_levels: [0])
+  expect result.ledger.refills()
+    == [Step { from: hour(100), to: hour(102), used: 0, refilled: 1980 }]
+  expect times_of(result) == exactly(hour(700))
+}
+
+test "dropouts at noon aren't a regular cleanup" {
+  levels = List.filled_by(721, i => 400_000 + 1000 * i - 21_600 * ((i + 21) / 24))
+  readings = gauged(levels, [(660, 0), (684, 0), (708, 0)])
+  disk = forecast(readings, :rises_to(1_000_000), dropout_levels: [0])
+  expect times_of(disk) == exactly(hour(1248))
+  expect disk.regular_refills() == [Refill { at: hour(723), amount: 21_600, repeats: true }]
+  expect times_with(disk, Plan { refills: disk.regular_refills() }) == exactly(hour(5978) + 24m)
+}
+
+test "dropouts don't count toward the readings that a forecast needs" {
+  some_left = short_tank([500, 65_535, 480], [65_535])
+  expect some_left.outlook == :too_few_readings
+  expect some_left.passed_over == [1] and some_left.ledger.total_used() == 20
+
+  none_left = short_tank([65_535, 65_535, 65_535], [65_535])
+  expect none_left.outlook == :too_few_readings and none_left.passed_over == [0, 1, 2]
+}
+
+test "a dropout is refused like any other reading" {
+  readings = [(0, 500), (1, 0), (3, 470), (2, 0), (4, 460)].map(((at, level)) => Reading {
+    at: hour(at),
+    level,
+  })
+
+  expect forecast(readings, :falls_to(0), dropout_levels: [0]) fails BadReading {
+    index: 3,
+    flaw: :out_of_order,
+  }
+
+  expect forecast(hourly([500]) + hourly([0]), :falls_to(0), dropout_levels: [0]) fails BadReading {
+    index: 1,
+    flaw: :conflicting,
+  }
+}
+
+test "a tank that runs dry is told so, even if 0 is named" {
+  dry = short_tank([30, 20, 10, 0, 0], [0])
+  expect dry.outlook == :reached and dry.reorder(0s, hour(4)) == :overdue
+  expect dry.with_plan(Plan {}) == :reached
+  expect dry.passed_over == [3, 4] and dry.ledger.total_used() == 20
+
+  // It may have burst, or been dry all along, or its gauge may have failed since.
+  expect short_tank([500, 500, 500, 0], [0]).outlook == :reached
+  expect short_tank([0, 0, 0], [0]).outlook == :reached
+  expect short_tank([30, 20, 10, 0, 65_535], [0, 65_535]).outlook == :reached
+  expect short_tank([30, 20, 10, 0, 65_535], [65_535]).outlook == :reached
+  expect forecast(hourly([70, 80, 90, 255]), :rises_to(100), dropout_levels: [255]).outlook
+    == :reached
+}
+
+test "a dropout at the limit is forgotten once a reading is believed" {
+  expect times_of(tank([(239, 0)], [0])) == exactly(hour(500))
+  expect times_of(tank([(238, 0), (240, 65_535)], [0, 65_535])) == exactly(hour(500))
+}
+
+test "a gauge that has failed for longer than the tank would last leaves an order overdue" {
+  result = short_tank([30, 20, 10] + List.filled(10, 65_535), [65_535])
+  expect times_of(result) == exactly(hour(3)) and result.reorder(0s, hour(12)) == :overdue
+}
