@@ -176,12 +176,11 @@ pub fn forecast(
 
   check_readings(readings)
   passed_over = find_dropouts(readings, dropout_levels)
-  others = if passed_over.is_empty() {
-    readings
-  } else {
-    without_dropouts(readings, dropout_levels)
-  }
 
+  // The readings are only copied if some have to be left out.
+  var rest = List<Reading>()
+  if not passed_over.is_empty() { rest = without_dropouts(readings, dropout_levels) }
+  others = if passed_over.is_empty() { readings } else { rest[..] }
   is_reached = may_be_at_limit(readings, dropout_levels, limit)
   sifted = sift(others, limit, smallest_refill)
   ledger = separate(sifted.readings, limit, sifted.smallest_refill)
