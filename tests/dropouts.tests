@@ -1,7 +1,8 @@
 // Passes over the readings of a gauge that fails now and then.
+import random
 import untilempty { BadReading, Forecast, Plan, Reading, Refill, Step, forecast }
 import ../src/samples { hour, hourly }
-import ./levels { exactly, times_with }
+import ./levels { after, draining, drawn_uses, exactly, once, times_with }
 
 // Returns hourly readings of these levels, but for the faults, which are each an hour and a level.
 fn gauged(levels: [Int], faults: [(Int, Int)]) -> List<Reading> {
@@ -131,4 +132,56 @@ test "a dropout at the limit is forgotten once a reading is believed" {
 test "a gauge that has failed for longer than the tank would last leaves an order overdue" {
   result = short_tank([30, 20, 10] + List.filled(10, 65_535), [65_535])
   expect times_of(result) == exactly(hour(3)) and result.reorder(0s, hour(12)) == :overdue
+}
+
+// Each fault is how many of the readings come after it, and the level that the gauge reports.
+fn interrupted(readings: [Reading], faults: [(u16, Int)]) -> List<Reading> {
+  var all = List<Reading>()
+  for i in 0..=readings.size {
+    at = readings.get(i)?.at else after(1)
+    for k, (position, level) in faults {
+      if (readings.size - position).floor_mod(readings.size + 1) == i {
+        all.push(Reading { at: at - 1us * (faults.size - k), level })
+      }
+    }
+
+    if i < readings.size { all.push(readings[i]) }
+  }
+
+  all
+}
+
+test "dropouts are as if they'd never been taken, unless the last ones are at the limit" (
+  seed: u16,
+  faults: List<(u16, Int)>,
+) {
+  var rng = random.new(Int(seed))
+  var uses = drawn_uses(edit rng)
+  for day in 0..uses.size / 24 { uses[24 * day + 2] -= 150 * (seed % 2) }
+  sound = draining(uses, 3000)
+  strays = faults.filter(((_, level)) => sound.all(reading => reading.level != level))
+  named = strays.map(((_, level)) => level)
+  readings = interrupted(sound, strays)
+
+  result = forecast(readings, :falls_to(0), dropout_levels: named)
+  expected = forecast(sound, :falls_to(0))
+  expect result.passed_over.map(i => readings[i]) == readings.filter(r => named.has(r.level))
+  expect result.ledger == expected.ledger and result.pattern?.rates == expected.pattern?.rates
+  expect result.regular_refills() == expected.regular_refills()
+  if readings.any(reading => reading.at > after(0) and reading.level <= 0) {
+    expect result.outlook == :reached
+    return
+  }
+
+  plan = Plan { refills: [once(900, 1)] + result.regular_refills() }
+  expect result.outlook == expected.outlook and result.with_plan(plan) == expected.with_plan(plan)
+  expect result.order_size(plan, after(1), until: after(2000))
+    == expected.order_size(plan, after(1), until: after(2000))
+}
+
+test "naming levels that no reading has changes nothing" (levels: List<Int>, named: List<Int>) {
+  result = short_tank(levels, named.filter(level => not levels.has(level)))
+  expected = forecast(hourly(levels), :falls_to(0))
+  expect result.passed_over == []
+  expect result.outlook == expected.outlook and result.ledger == expected.ledger
 }
