@@ -11,7 +11,11 @@ import ./src/approach {
 }
 import ./src/changes { forget_old_habits, has_turned_away, keeps_recent }
 import ./src/cycle as cycles
-import ./src/dropouts { find_dropouts, may_be_at_limit, without_dropouts }
+import ./src/dropouts {
+  avoids_dropouts, believed_among, believed_readings_are_acceptable, believed_steps_avoid_dropouts,
+  find_dropouts, is_left_at_limit, last_believed_reading_stands, lists_dropouts, may_be_at_limit,
+  without_dropouts,
+}
 import ./src/gradual { find_refills, refills_of_size }
 import ./src/joining { hides_no_falls, is_one_rise, join_refills, skips_only_refills }
 import ./src/ledger as ledgers { moved_toward, separate }
@@ -89,10 +93,15 @@ pub fn forecast(
   claim succeeds == are_acceptable(readings)
   claim if fails refusal { refusal.is_first_fault_in(readings) }
 
-  // The ledger has every reading, but for those in the middle of a gradual refill.
-  spec kept = sift(readings, limit, smallest_refill).readings
+  spec believed = believed_among(readings, dropout_levels)
+  spec is_at_limit = is_left_at_limit(readings, dropout_levels, limit)
+  claim if succeeds { lists_dropouts(result.passed_over, readings, dropout_levels) }
+  claim if succeeds { avoids_dropouts(result.ledger, readings, dropout_levels) }
+
+  // The ledger has every believed reading, but for those in the middle of a gradual refill.
+  spec kept = sift(believed, limit, smallest_refill).readings
   claim if succeeds {
-    skips_only_refills(kept, readings, limit, result.ledger.smallest_refill)
+    skips_only_refills(kept, believed, limit, result.ledger.smallest_refill)
   }
 
   // A refill never hides a fall that's as large as the smallest refill.
@@ -100,15 +109,15 @@ pub fn forecast(
     every step in result.ledger.steps {
       if step.refilled > 0 {
         is_one_rise(
-          step.from, step.to, step.refilled, readings, limit, result.ledger.smallest_refill,
+          step.from, step.to, step.refilled, believed, limit, result.ledger.smallest_refill,
         )
       }
     }
   }
 
-  claim if succeeds { result.basis.is_of(readings, limit) }
+  claim if succeeds { result.basis.is_of(believed, limit) }
   claim if succeeds { result.ledger.explains(kept, limit) }
-  claim if succeeds { result.ledger.balances(readings, limit) }
+  claim if succeeds { result.ledger.balances(believed, limit) }
   claim if succeeds {
     every step in result.ledger.steps { step.refilled == 0 or step.used == 0 }
   }
@@ -124,28 +133,31 @@ pub fn forecast(
   claim if succeeds and smallest_refill is some(size) { result.ledger.smallest_refill == size }
   claim if succeeds and smallest_refill is none {
     every low: Int, high: Int {
-      if refills.stays_between(readings, limit, low, high) {
+      if refills.stays_between(believed, limit, low, high) {
         result.ledger.smallest_refill <= refills.surest_refill(limit, high - low)
       }
     }
   }
 
-  claim if succeeds {
-    (result.outlook is :reached) == ends_at_limit(readings, limit)
+  claim if succeeds { (result.outlook is :reached) == is_at_limit }
+
+  // Whatever levels are named, a tank that reads dry is never told anything else.
+  claim if succeeds and (ends_at_limit(readings, limit) or ends_at_limit(believed, limit)) {
+    result.outlook is :reached
   }
 
   // Two steps of ordinary use are always enough, however much history is forgotten.
   claim if succeeds {
     too_few = ordinary_among(result.ledger.steps, kept, limit).size < 2
     (result.pattern is none) == too_few
-      and (result.outlook is :too_few_readings) == (too_few and not ends_at_limit(readings, limit))
+      and (result.outlook is :too_few_readings) == (too_few and not is_at_limit)
   }
 
   claim if succeeds and result.outlook is :approaching(times) {
-    readings.last() is some(last) and last.at <= times.early
+    believed.last() is some(last) and last.at <= times.early
   }
 
-  claim if succeeds and never_nears(readings, limit) { result.outlook is not :approaching(_) }
+  claim if succeeds and never_nears(believed, limit) { result.outlook is not :approaching(_) }
   claim if succeeds and is_at_farthest(ordinary_among(result.ledger.steps, kept, limit)) {
     result.outlook is not :approaching(_)
   }
@@ -156,7 +168,7 @@ pub fn forecast(
 
   // A tank that's draining is never called safe. It gets a date, unless it would last past the
   // year 9999 at a pace of half its recent use in each stretch as long as its history.
-  claim if succeeds and readings.last() is some(last) and not limit.is_reached_by(last) {
+  claim if succeeds and believed.last() is some(last) and not is_at_limit {
     steps = ordinary_among(result.ledger.steps, kept, limit)
     left = limit.distance_from(last)
     if is_plainly_approaching(steps, cycle) {
@@ -167,7 +179,7 @@ pub fn forecast(
   }
 
   // Nor is it called safe for having paused.
-  claim if succeeds and readings.last() is some(last) {
+  claim if succeeds and believed.last() is some(last) and not is_at_limit {
     steps = ordinary_among(result.ledger.steps, kept, limit)
     if is_paused_approach(steps, cycle, limit.distance_from(last), last.at) {
       result.outlook is :approaching(_)
@@ -181,9 +193,12 @@ pub fn forecast(
   var rest = List<Reading>()
   if not passed_over.is_empty() { rest = without_dropouts(readings, dropout_levels) }
   others = if passed_over.is_empty() { readings } else { rest[..] }
+  proof believed_readings_are_acceptable(readings, dropout_levels)
+  proof last_believed_reading_stands(readings, dropout_levels, limit)
   is_reached = may_be_at_limit(readings, dropout_levels, limit)
   sifted = sift(others, limit, smallest_refill)
   ledger = separate(sifted.readings, limit, sifted.smallest_refill)
+  proof believed_steps_avoid_dropouts(ledger, sifted.readings, readings, dropout_levels, limit)
   var steps = ordinary_steps(ledger.steps, sifted.readings, limit)
   spec ordinary = steps
   last = others.last() else return Forecast {
@@ -207,7 +222,7 @@ pub fn forecast(
   proof later_steps_are_at_farthest(ordinary, ordinary.size - steps.size)
   proof no_use_is_at_farthest(steps)
   proof no_use_is_at_farthest(ordinary)
-  prove if never_nears(readings, limit) { ordinary.all(step => step.used <= 0) }
+  prove if never_nears(others, limit) { ordinary.all(step => step.used <= 0) }
   pattern = if steps.size >= 2 { some(learn(steps, cycle)) } else { none }
   proof forgetting_keeps_an_approach(ordinary, steps, cycle)
   proof forgetting_keeps_it_in_reach(ordinary, steps, cycle, limit.distance_from(last), last.at)
@@ -220,6 +235,31 @@ pub fn forecast(
 
   if is_reached { outlook = :reached }
   Forecast { outlook, ledger, pattern, basis: basis_of(limit, last, scenarios), passed_over }
+}
+
+// Dropouts are as if they'd never been taken, unless they leave the level at its limit. So naming
+// levels that no reading has changes nothing.
+pub proof fn dropouts_change_nothing_else(
+  readings: [Reading],
+  others: [Reading],
+  limit: Limit,
+  cycle: Cycle,
+  smallest_refill: Int?,
+  levels: [Int],
+) {
+  require (smallest_refill else 1) >= 1
+  require are_acceptable(readings), others == believed_among(readings, levels)
+  claim if forecast(readings, limit, cycle, smallest_refill, levels) returns named {
+    if forecast(others, limit, cycle, smallest_refill) returns plain {
+      identical(named.ledger, plain.ledger)
+        and identical(named.pattern, plain.pattern)
+        and identical(named.basis, plain.basis)
+        and (named.outlook is :reached or named.outlook == plain.outlook)
+    }
+  }
+
+  believed_readings_are_acceptable(readings, levels)
+  prove believed_among(others, []) == others
 }
 
 fn Outlook.times(self) -> Times? {
