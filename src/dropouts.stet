@@ -60,7 +60,6 @@ pub proof fn believed_readings_are_acceptable(readings: [Reading], levels: [Int]
   require are_acceptable(readings)
   claim are_acceptable(believed_among(readings, levels))
 
-  acceptable_readings_are_sorted(readings)
   if not readings.is_empty() {
     believed_readings_are_acceptable(readings[..readings.size - 1], levels)
   }
@@ -98,9 +97,4 @@ pub proof fn believed_steps_avoid_dropouts(
 
   acceptable_readings_are_sorted(readings)
   prove every reading in kept { readings.has(reading) and not levels.has(reading.level) }
-  prove every sound in kept {
-    every reading in readings {
-      if reading.at == sound.at { reading == sound }
-    }
-  }
 }
