@@ -39,7 +39,7 @@ order by 2027-01-22T05:15:58.723140Z
 
 ## What goes in
 
-`forecast(readings, limit, cycle, smallest_refill)` needs only its first two arguments.
+`forecast(readings, limit, cycle, smallest_refill, dropout_levels)` needs only its first two arguments.
 
 | Argument | What it is |
 |-|-|
@@ -47,6 +47,7 @@ order by 2027-01-22T05:15:58.723140Z
 | `limit` | `:falls_to(level)` or `:rises_to(level)`. |
 | `cycle` | `Cycle.daily()`, which is the default, `Cycle.weekly()`, or your own, such as `Cycle(3, 8h, offset: 6h)` for three shifts. Each is in UTC unless you pass it a `time_zone`, whose clock changes it then follows. |
 | `smallest_refill` | The smallest move away from the limit that's a refill. If the level gains that much from one reading to the next, that step is a refill, and if it does within an hour, over however many readings, the whole rise is. A disk's cleanup is a refill too. By default it's worked out from the readings, so set it if you know it, and above all if your top-ups are small. |
+| `dropout_levels` | The levels that your gauge reports when it fails, in any order. By default there are none. See [A gauge that fails](#a-gauge-that-fails). |
 
 ## What comes out
 
@@ -56,6 +57,7 @@ order by 2027-01-22T05:15:58.723140Z
 | `reorder(delay, now)` | `:due_by(moment)`, the last moment at which an order arrives by the early time, or `:overdue`, `:not_needed` or `:unknown`. |
 | `ledger` | The `steps` between readings, `refills()`, `total_used()`, `total_refilled()`, and the `smallest_refill` that was applied. A gradual refill may be one step across many readings, so go by a step's `from` and `to`, and not its index. |
 | `pattern` | The use per hour in each part of the cycle as `rates`, with `busy_parts()`, `average_rate()`, `expected_use(from, to)`, and `since`, the oldest reading that it was learned from. |
+| `passed_over` | The index of each dropout among all the readings that you gave, in order. |
 | `basis` | What plans are tried against. There's nothing in it to read. |
 
 ## How far to trust it
@@ -104,8 +106,40 @@ order by 2027-01-22T05:15:58.723140Z
   is back within an hour. That fall is then missing from both totals.
 - Only changes in level can be seen. So whatever is used between the two readings around a refill is
   missing from both totals, and a refill that's used up between two readings is missed altogether.
-- Every reading is believed. Drop any that you know are faulty, since a gauge that reads 0 for a
-  moment looks like a great deal of use and then a refill.
+- Every reading is believed unless you name its level in `dropout_levels`.
+
+## A gauge that fails
+
+A gauge that reads 0 for a moment looks like a great deal of use and then a refill. So name the
+levels that yours reports when it fails. This goes on from the example above.
+
+```stet
+var faulty = copy readings
+faulty[2].level = 0
+faulty[5].level = 65_535
+
+mended = forecast(faulty, :falls_to(0), dropout_levels: [0, 65_535])
+Console.print("passed over {mended.passed_over}")
+Console.print("used {mended.ledger.total_used()}, refilled {mended.ledger.total_refilled()}")
+```
+
+```text
+passed over [2, 5]
+used 248, refilled 649
+```
+
+A reading with exactly one of those levels is a *dropout*, and is passed over, however many come in
+a row. The rest of the forecast, with its plans, orders and regular refills, is worked out from the
+other readings. So elsewhere on this page, "readings" and "the last reading" leave dropouts out,
+except that a dropout can be a `BadReading` like any other.
+
+- **A dropout at or past the limit gives `:reached`, until a believed reading comes after it.** A
+  tank that's really dry reads 0 too, and you have to be told. If `passed_over` ends with your last
+  index, it may only be the gauge, so take another reading or go and look.
+- Times are counted from the last believed reading. If the gauge has been failing for long, they may
+  have passed, and `reorder` then says `:overdue`.
+- A true reading with a level that you named is passed over too. So if 0 is named, time that the tank
+  spent empty before a refill isn't seen, and nor is the last use before it ran dry.
 
 ## Planning ahead
 
@@ -174,6 +208,13 @@ delivery. Five kinds were tried, and the worst was usually one that overflows at
 
 ## What's proved
 
+**Dropouts**
+- `passed_over` lists every dropout and nothing else, in order. No step of use or refill begins or
+  ends at one.
+- The ledger, the pattern and what plans are tried against are just what the other readings give
+  alone. So is the outlook, unless a dropout at or past the limit has no believed reading after it.
+  So naming levels that no reading has changes nothing.
+
 **The ledger**
 - The steps run from the first reading to the last, and only a refill may pass over readings on the
   way.
@@ -191,8 +232,9 @@ delivery. Five kinds were tried, and the worst was usually one that overflows at
 refills and begin short of the limit. One that ends at or past the limit may have been spent mostly
 empty, so it also has to be as fast as the average of those that don't. "The last three cycles" end
 with the last ordinary step.
-- The outlook is `:reached` exactly when the last reading is at or past the limit. Otherwise it's
-  `:too_few_readings` exactly when there aren't two ordinary steps.
+- The outlook is `:reached` exactly when the last believed reading, or a dropout with no believed one
+  after it, is at or past the limit. Otherwise it's `:too_few_readings` exactly when there aren't
+  two ordinary steps.
 - Apart from those two cases, a level gets a date if its net use in the last three cycles is over
   three times as much as it ever eased back. So if it never eases back, any use in that time will do.
   The one exception is `:too_distant`, and only if the level would last past the year 9999 when half
@@ -223,8 +265,8 @@ with the last ordinary step.
 - A regular refill repeats, and has an amount of at least 1.
 
 **Every call**
-- Readings are refused for the three reasons above, and no others. A `BadReading` has the index of
-  the first reading at fault, and a flaw that this reading has.
+- Readings, dropouts included, are refused for the three reasons above, and no others. A
+  `BadReading` has the index of the first reading at fault, and a flaw that this reading has.
 - A call ends, and doesn't panic, apart from the mistakes below or running out of memory. How long
   it takes is only tested, on a million readings. A cycle of thousands of parts can take many
   seconds, if its clock changes and the limit is centuries away.
