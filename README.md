@@ -211,27 +211,29 @@ delivery. Five kinds were tried, and the worst was usually one that overflows at
 **Dropouts**
 - `passed_over` lists every dropout and nothing else, in order. No step of use or refill begins or
   ends at one.
-- The ledger, the pattern and what plans are tried against are just what the other readings give
-  alone. So is the outlook, unless a dropout at or past the limit has no believed reading after it.
-  So naming levels that no reading has changes nothing.
+- The rest of the forecast is just what the other readings give alone, so naming levels that no
+  reading has changes nothing. The one exception is a dropout at or past the limit, with no believed
+  reading after it. Then the outlook, and the answer to any plan or order, is `:reached`.
 
-**The ledger**
-- The steps run from the first reading to the last, and only a refill may pass over readings on the
-  way.
+**The ledger.** A *setback* is a move away from the limit.
+- The steps run from the first reading to the last, and only a refill may skip readings on the way.
 - A refill runs from its reading that's nearest the limit to the one that's farthest, and nowhere
   within it does the level fall back by the smallest refill or more.
 - A step that's a setback of at least the smallest refill is recorded as a refill and as no use,
   never as negative use, and no rate is learned from it. Every other step is recorded as use.
 - Use and refills account exactly for the change in level, in each step and in total.
 - `refills()` lists every refill and nothing else, in order, and they add up to `total_refilled()`.
-- If you give a smallest refill, it's the one applied. If you don't, a setback of over a quarter of
-  the range of the levels and the limit is always a refill, if it's also over 5% of the limit,
-  ignoring its sign.
+- If you give a smallest refill, it's the one applied. If you don't, a setback **from one reading to
+  the next** is always a refill if it's over both a quarter of the levels' range, with the limit
+  counted in, and 5% of the limit, ignoring its sign.
+- That's all that's proved about finding refills. A delivery that's spread over several readings may
+  be missed, wholly or in part, however large it is. What's missed counts as negative use.
 
 **Whether there's a date.** These rules look only at *ordinary steps*, which take some time, aren't
 refills and begin short of the limit. One that ends at or past the limit may have been spent mostly
 empty, so it also has to be as fast as the average of those that don't. "The last three cycles" end
-with the last ordinary step.
+with the last ordinary step. A level *eases back* when a run of those steps leaves it farther from
+its limit. **A refill that's missed counts as easing back, so it can cost a draining tank its date.**
 - The outlook is `:reached` exactly when the last believed reading, or a dropout with no believed one
   after it, is at or past the limit. Otherwise it's `:too_few_readings` exactly when there aren't
   two ordinary steps.
@@ -239,9 +241,10 @@ with the last ordinary step.
   three times as much as it ever eased back. So if it never eases back, any use in that time will do.
   The one exception is `:too_distant`, and only if the level would last past the year 9999 when half
   of that use goes in each stretch as long as its history.
-- If such a level stops nearer its limit than it has ever been, it keeps a date while it's exactly
-  still for a cycle or more, but for under 14 days or three cycles. It may still be
-  `:too_distant` in the same way, and the last rule in this list comes first.
+- If such a level stops nearer its limit than it has ever been, and is exactly still for a cycle or
+  more, it keeps a date for 14 days from when it stopped, or three cycles if that's longer. A refill
+  doesn't restart that count, even after a long gap in the readings. The level may be `:too_distant`
+  in the same way, and the last rule in this list comes first.
 - A level gets no date if it never moved toward its limit, or if all that it used has since been
   given back by setbacks, so that it's as far from its limit as it has ever been.
 - Nor does it get one if, in the later half of its history (or the last three cycles, if that's
@@ -259,8 +262,10 @@ with the last ordinary step.
 - The early, likely and late times are in order, and none is sooner than the forecast's. An empty
   plan gives the forecast's times, and the early time stays if every refill first comes after it.
 - If you add the `:amount` that you're told to your plan, it has no early time before `until`, and
-  with one less it does. You're told 0 exactly when your plan already lasts.
-- An order that's given a size is `:too_late` exactly when it arrives after your plan's early time.
+  with one less it does.
+- Unless the limit is reached or readings are too few, you're told 0 exactly when your plan has no
+  early time before `until`. So `:not_approaching` and `:too_distant` always give 0.
+- An order of 1 or more is `:too_late` exactly when it arrives after your plan's early time.
 - The moment to reorder is exactly one delivery before the plan's early time.
 - A regular refill repeats, and has an amount of at least 1.
 
@@ -278,12 +283,14 @@ with the last ordinary step.
   readings can line up by chance, and gain a date or lose one.
 - Finding a pause through jitter, that it ends after 14 days, and the early time in any pause.
 - Choosing the smallest refill, below those sizes, and finding where a gradual refill begins and
-  ends, with your size or without. A top-up that's missed counts as easing back, and so by default
-  does a sliver at either end of a refill that's no more than twice the gauge's other setbacks.
+  ends, with your size or without. By default, a sliver at either end of a refill is missed if it's
+  no more than twice the gauge's other setbacks.
 - The rates, the busy parts, the times themselves and their odds, finding changes of pace, surges,
   growth and spells, following a local clock, and `whole_units`.
-- A plan's times and their odds. That includes that adding a refill to a plan that already has some
-  never makes a time sooner, and doesn't move the early time if it comes after that.
+- A plan's times and their odds, whether you're `:covered`, and that the order of its refills doesn't
+  matter. So an order is proved to agree with the plan's early time, but that time is only tested.
+- That adding a refill to a plan that already has some never makes a time sooner, and doesn't move
+  the early time if it comes after that.
 - That no smaller order would do, the size of a late one, when one won't fit, and finding regular
   refills.
 
