@@ -76,3 +76,75 @@ README.md or NOTES.md names each of these gaps, or a ticket asked for the rule, 
   toward 1,000,000 by 1,000 an hour, and is cleaned of 24,000 at 02:00 on weekdays. At hour 624, as a
   Saturday begins, it's `:covered` with its regular refills. It's really full 176 hours later, which
   `Cycle.weekly()` gets exactly.
+
+## 2027-01-08, again, of 79f028c
+
+The code is as in the review above, so its findings stand, and I looked elsewhere. From a program of
+my own, which isn't committed, I tried use and swings that are quicker than a part of the cycle, other
+cycles, regular refills around clock changes, leaks, long gaps, and levels that turn round. Inputs
+and times are given as above, and a disk's limit is `:rises_to(1_000_000)`.
+
+These held up:
+- 3,000 random histories gave the same totals, times and regular refills, with a plan of those, when
+  they were turned upside down, moved by 5,000 weeks, or had readings sent twice.
+- Of 2,400 disks with independent days and a nightly cleanup in the plan, at most 6% of any kind were
+  full before the early time. README.md says that those odds weren't measured.
+- All of 1,400 levels that rose for months and then fell for five days or more got a date.
+- Nothing panicked. A million readings took under 1 s, or 12 s with `Cycle(1, 1m)`.
+
+### Bugs, worst first
+
+**1. A plan misses a nightly peak that's over within the hour, and is six weeks late.**
+- Input: a disk begins at 850,000, grows by 1 a minute, and is read every 10 minutes until hour 720.
+  Each night a job writes 100,000 from 02:00 to 02:10, and deletes it at 02:20. The plan is its
+  `regular_refills()`, as README.md advises.
+- Right: full in 122 hours, and about 35,000 to be freed to last 30 days. The readings show last
+  night's peak at 991,890, and each peak 1,440 above the one before. The plan says 122 hours with
+  `Cycle(144, 10m)`, and 123 if the job runs 50 minutes later. README.md names no such limit.
+- Got: all three times are 1,130, and the order is 0. Its regular refill is 120,000. If the disk
+  begins at 857,000, it's full tonight, in 2.2 hours, and all three times are 1,010. Readings every
+  minute don't help, and nor does `Cycle.weekly()`.
+
+**2. A quick, regular swing is taken for a trend, so the early time is far too late, or missing.**
+- Input: a tank is read every minute, and at minute m its level is 700 - 10 * |m % 20 - 10| - m / 60,
+  with the division rounded down. So it swings by 100 every 20 minutes, and loses 1 an hour. The last
+  reading is at minute 10,090, which is a week and 10 minutes.
+- Right: empty in 432 hours, which is the likely time that it was given 10 minutes before. README.md
+  says that a slow trend under large swings is found soon, if the readings come at the same times in
+  each cycle.
+- Got: times of 1,246, 1,270 and 1,294, and an order that takes 48 hours is due a month after the
+  tank is dry. If it loses 1 in two hours, it's empty in 1,032, but is `:not_needed` (rule 7).
+- It also gives a date to a level that's going nowhere, against SPEC.md. At the same minutes,
+  100 + 10 * |m % 20 - 10| never goes under 100, but gets times of 144, 168 and 192. Of 360 steady
+  sine waves of 20, 30 or 60 minutes, read each minute for one week or four, 162 got a date, and a
+  late time too. None with a period of 12 or 24 hours did.
+
+**3. On a short cycle, a cleanup that comes less often is offered as a repeat, and covers the disk.**
+- Input: a disk begins at 500,000, grows by 100 a minute, and is cleaned of 8,000 every 90 minutes.
+  It's read every minute until minute 4,350, and the cycle is an hour, `Cycle(60, 1m)`.
+- Right: no regular refill, since README.md says that "a cleanup that comes less often than the cycle
+  isn't found". With its real cleanups, the disk is full in 667 hours.
+- Got: a repeat of 8,000 in every hour. With that it's `:covered`, and the order for 60 days is 0.
+  README.md's "give or take an hour" allows this, so its two rules conflict.
+
+### For the owner to decide
+
+README.md or NOTES.md names each of these gaps, or gives the rule behind it, but they could hurt.
+
+- **Use past the limit is never learned, though the limit may only be a warning line.** With
+  `:rises_to(800_000)`, a disk grows by 100 an hour for 30 days, up to that line. It then grows by
+  2,000 an hour for five days, and is cleaned to 700,000. At that pace it's back in 50 hours, but all
+  three times are 1,000. Should steps count if the level goes on moving past the limit?
+- **A regular refill counts twice if tonight's came early, or is under way.** A disk begins at
+  850,000, grows by 1,000 an hour, and is cleaned of 21,600 at 04:00. On the 31st night that comes at
+  02:00. At 03:00 it's offered again for 04:00, so the early time is 961, and not 745. If the cleanup
+  always runs from 02:00 to 06:00, the early time at 04:00 is 841, and not 765.
+- **One old spike hides a leak for over a day.** A tank uses 10 an hour for 30 days, and 2,000 more in
+  one hour of the 11th. It then leaks, at 100 an hour in all, and has 4,800 left, which is 48 hours'
+  worth. The early time is 146 after 12 hours of that, and 84 after 24. Without the spike it's 48.
+- **A runaway is averaged over its first hour, however often it's read.** A disk that's read every
+  minute grows by 10 a minute for ten days, and then by 5,000 a minute. Five minutes later it has
+  100,000 left, which is 20 minutes' worth. The early time is 3.9 hours.
+- **A first day's load is never forgotten.** A disk begins at 10,000, takes 20,000 an hour for a day,
+  and then exactly 40 an hour for 90 days. That leaves 10,590 hours, but the likely time is 1,633,
+  and the early one 253. It errs on the safe side, but isn't that "a clear change of pace"?
