@@ -1,12 +1,7 @@
 # Notes
 
 ## Open questions
-- A level that I name as a dropout may be at or past my limit, as 0 is for a tank, and then a gauge
-  that has failed reads the same as a tank that's dry. The ticket passes over any number of those,
-  which would never tell me that it's dry, against rule 6. So rule 6 wins: such a dropout gives
-  `:reached` until a reading that's believed comes after it. It's still listed, and still isn't use.
-  The price is a false alarm, and no date, while the gauge is failing. Should that have an answer of
-  its own, or should I be able to say that a level can never be real?
+None.
 
 ## Rules that must always hold
 1. A recognized refill never counts as negative use.
