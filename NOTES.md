@@ -41,6 +41,10 @@ here and below. Only rule 6 goes by them too, and it comes before rules 7 and 8.
   size, unless it's within four times as much as the level goes both ways in the usual hour.
 - If the caller gives a size, the whole rise takes in however slow a start or end, so long as the level
   keeps getting further each hour.
+- A long rise ends if the level falls back by as much as one has to gain. A smaller fall that's as
+  large as the smallest refill is still use, by rule 9, and cuts it into two refills.
+- The use before and after a long rise needn't be right beside it. It has to be more than any fall
+  within a long rise that's under the smallest refill, since that's jitter.
 - A sudden move toward the limit is use.
 - No rate is learned from a step that began at or past the limit, though the ledger has it. Nor is
   one learned from a step that ended there, if it was slower than the average of the others.

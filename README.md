@@ -101,6 +101,12 @@ order by 2027-01-22T05:15:58.723140Z
 - By default, a refill that hourly readings show is found among more frequent ones, however long the
   pump runs, unless it's within their jitter. But a level that rises for most of its history is
   drifting away, and in the first few hours a mere swing can pass for a refill.
+- By default, the whole of a *long rise* is refill too, if long rises take up under a third of the
+  history. One takes over an hour, and gets farther from the limit every hour, or at every reading if
+  they're further apart. In all it's over both a quarter of the levels' range, with the limit counted
+  in, and 5% of the limit, and use comes before and after it. **So a slow delivery can still count as
+  negative use** while it's under way, if it's smaller, if it stalls for an hour, or if the history is
+  short. And a large, steady drift away is a refill once use follows it.
 - If you give `smallest_refill`, a pump that never gains that much in an hour counts as negative use.
 - Two deliveries are one refill if the level falls by less than the smallest refill between them, and
   is back within an hour. That fall is then missing from both totals.

@@ -1,11 +1,12 @@
 // Finds refills that were read so often on the way that no one step stands out from the jitter.
 import ./ledger { gain_between, separate }
+import ./long_rises { long_refills }
 import ./readings { Amount, Limit, Reading, calendar_end, calendar_start, widest_move }
 import ./refills { smallest_refill }
 import ./trend { largest_swing }
 
 // These refills are looked for among readings that are at least this far apart.
-const stride = 1h
+pub const stride = 1h
 
 // Jitter may reach this many times as far as the level swings in the usual stride.
 const swing_reach = 4
@@ -14,7 +15,7 @@ const swing_reach = 4
 pub data Refills { smallest: i128, ends: Map<Int, Int> }
 
 // The positions of the first and last of some readings.
-data Stretch { from: Size, to: Size }
+pub data Stretch { from: Size, to: Size }
 
 // Where to look for a refill that hourly readings show, and how much they say that it gained.
 data Window { from: Size, to: Size, gain: Amount }
@@ -39,7 +40,8 @@ pub fn refills_of_size(readings: [Reading], limit: Limit, smallest: i128) -> Ref
   Refills { smallest, ends }
 }
 
-// Decides the smallest refill, and finds the gradual ones that hourly readings would show.
+// Decides the smallest refill, and finds the gradual ones that hourly readings would show, and the
+// long rises.
 pub fn find_refills(readings: [Reading], limit: Limit) -> Refills {
   claim 1 <= result.smallest <= smallest_refill(readings, limit)
 
@@ -56,7 +58,21 @@ pub fn find_refills(readings: [Reading], limit: Limit) -> Refills {
   }
 
   windows.retain(window => window.gain >= smallest)
-  Refills { smallest, ends: gradual_refills(readings, windows, limit, smallest, hourly.smallest) }
+  ends = gradual_refills(readings, windows, limit, smallest, hourly.smallest)
+  Refills { smallest, ends: merged(ends, long_refills(readings, limit, smallest)) }
+}
+
+// Refills that overlap become one.
+fn merged(ends: Map<Int, Int>, others: [Stretch]) -> Map<Int, Int> {
+  all = ends.map((from, to) => (from, to)) + others.map(other => (Int(other.from), Int(other.to)))
+  var joined = Map<Int, Int>(), start = 0, end = 0
+  for (from, to) in all.sorted() {
+    if from >= end { start = from }
+    end = max(end, to)
+    joined[start] = end
+  }
+
+  joined
 }
 
 // The positions of readings that are a stride apart and of the last one, and the smallest refill

@@ -35,15 +35,17 @@ pub fn smallest_refill(readings: [Reading], limit: Limit) -> i128 {
   }
 
   headrooms: List<Amount> = readings.map(reading => limit.headroom(reading.level))
-
-  // Refills that come every other reading look just like jitter. But no usable gauge jitters over a
-  // quarter of its range, and a tank whose refills were missed would seem to last forever. A disk
-  // that's always nearly full shows little of its range, so there the limit stands for its size.
   range = range_of(headrooms)
-  most_jitter = max(range / 4, limit.headroom(0).abs() * limit_percent / 100)
-  by_size = min(largest_ordinary_setback(headrooms), most_jitter) + 1
+  by_size = min(largest_ordinary_setback(headrooms), most_jitter(headrooms, limit)) + 1
   steps = separate(readings, limit, by_size).steps
   smallest_by_timing(steps, range * trifle_percent / 100) else by_size
+}
+
+// Refills that come every other reading look just like jitter. But no usable gauge jitters over a
+// quarter of its range, and a tank whose refills were missed would seem to last forever. A disk
+// that's always nearly full shows little of its range, so there the limit stands for its size.
+pub fn most_jitter(headrooms: [Amount], limit: Limit) -> i128 {
+  max(range_of(headrooms) / 4, limit.headroom(0).abs() * limit_percent / 100)
 }
 
 // A setback that's too small to be a refill by its size may be one by its timing. It may be the

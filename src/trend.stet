@@ -69,7 +69,7 @@ fn longest_retreat(steps: [Step]) -> i128 {
 }
 
 // Returns the furthest that the level ever moved toward its limit, over any run of steps.
-fn longest_advance(steps: [Step]) -> i128 {
+pub fn longest_advance(steps: [Step]) -> i128 {
   claim 0 <= result <= widest_move * steps.size
   claim if steps.all(step => step.used <= 0) { result == 0 }
 

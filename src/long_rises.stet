@@ -1,0 +1,100 @@
+// Finds refills that are so slow that no hour of them stands out. Readings can't always tell one
+// from a drift, so its size and its share of the history decide.
+import ./gradual { Stretch, stride }
+import ./ledger { Step, gain_between, separate }
+import ./readings { Limit, Reading, widest_move }
+import ./refills { most_jitter }
+import ./trend { longest_advance }
+
+// Long rises are refills if the history is over this many times as long as they are.
+const history_ratio = 3
+
+// Returns the stretches that have to be joined for the whole of each long rise to be refill.
+pub fn long_refills(readings: [Reading], limit: Limit, smallest: i128) -> List<Stretch> {
+  if readings.is_empty() { return [] }
+  history = Stretch { from: 0, to: readings.size - 1 }
+  least = most_jitter(readings.map(reading => limit.headroom(reading.level)), limit) + 1
+  large = steady_rises(readings, history, limit, least)
+  long = between_uses(
+    large.filter(rise => time_in([rise], readings) > stride),
+    readings,
+    limit,
+    smallest,
+  )
+  if time_in(long, readings) * history_ratio >= time_in([history], readings) { return [] }
+
+  // No refill may hide a fall that's as large as the smallest one, so a rise is cut at those.
+  pieces = long.flat_map(rise => steady_rises(readings, rise, limit, smallest))
+  pieces.filter(piece => not is_all_refill(readings[piece.from..piece.to + 1], limit, smallest))
+}
+
+// Returns each rise in a stretch that gains at least `size`, never falls back by that much, and
+// gets further in every stride, or at every reading if they're further apart.
+fn steady_rises(readings: [Reading], stretch: Stretch, limit: Limit, size: i128) -> List<Stretch> {
+  require stretch.to < readings.size
+  claim result.all(rise => rise.from <= rise.to < readings.size)
+
+  var rises = List<Stretch>(), start = stretch.from
+  while start < stretch.to {
+    // `low` is the reading that's nearest the limit since `to`, where the next rise may begin.
+    var from = start, to = start, low = start
+    for at in start + 1..stretch.to + 1 {
+      invariant start <= from <= to <= low < at
+
+      gain = gain_between(readings[to], readings[at], limit)
+      if gain > 0 {
+        if gain_between(readings[from], readings[low], limit) <= 0 { from = low }
+        to = at
+        low = at
+      } else {
+        if gain_between(readings[low], readings[at], limit) <= 0 { low = at }
+        if -gain >= size or readings[at].at - readings[to].at >= stride { break }
+      }
+    }
+
+    if gain_between(readings[from], readings[to], limit) >= size {
+      rises.push(Stretch { from, to })
+    }
+
+    start = max(low, start + 1)
+  }
+
+  rises
+}
+
+// Returns the rises that have use before and after them, which is a fall beyond their own jitter.
+fn between_uses(
+  rises: [Stretch],
+  readings: [Reading],
+  limit: Limit,
+  smallest: i128,
+) -> List<Stretch> {
+  require rises.all(rise => rise.from <= rise.to < readings.size)
+  claim result.all(rise => rise.from <= rise.to < readings.size)
+
+  if rises.is_empty() { return [] }
+  steps = separate(readings, limit, widest_move + 1).steps
+  falls = rises.map(rise => longest_advance(steps[rise.from..rise.to]))
+  jitter = falls.filter(fall => fall < smallest).max() else 0
+  later = rises[rises.partition_point(rise => longest_advance(steps[..rise.from]) <= jitter)..]
+  later[..later.partition_point(rise => longest_advance(steps[rise.to..]) > jitter)]
+}
+
+fn time_in(stretches: [Stretch], readings: [Reading]) -> Duration {
+  require stretches.all(stretch => stretch.from <= stretch.to < readings.size)
+
+  var time = 0s
+  for stretch in stretches { time += readings[stretch.to].at - readings[stretch.from].at }
+
+  time
+}
+
+fn is_all_refill(rise: [Reading], limit: Limit, smallest: i128) -> Bool {
+  for i in 1..rise.size {
+    if rise[i - 1] != rise[i] and gain_between(rise[i - 1], rise[i], limit) < smallest {
+      return false
+    }
+  }
+
+  true
+}
