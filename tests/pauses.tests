@@ -78,3 +78,23 @@ test "a level that has stopped or drifts away still gets no date" (seed: u64) {
     + List.filled_by(days * 24, hour => 300 + drift * hour + rng.between(-jitter, jitter))
   expect outlook_of(levels) == :not_approaching
 }
+
+// The shop goes from 9,300 to 300 in 720 hours. It's next read at hour 1,008, and then stands
+// still.
+fn shop_after_gap(level: Int, last: Int, has_dropouts: Bool) -> Outlook {
+  before = levels_from(List.filled_by(720, hour => if 8 <= hour % 24 < 18 { 30 } else { 0 }), 300)
+  levels = before + List.filled(287, 65_535) + List.filled(last - 1007, level)
+  all = List.filled_by(levels.size, hour => Reading { at: time_at(hour), level: levels[hour] })
+  readings = all.filter(reading => has_dropouts or reading.level != 65_535)
+  forecast(readings, :falls_to(0), dropout_levels: [65_535]).outlook
+}
+
+test "a gap with a delivery in it doesn't turn a pause into a stop" {
+  last = each(1080, 1320)
+  expect early_time(shop_after_gap(1500, last, each(false, true))) <= time_at(last + 114)
+}
+
+test "a pause still becomes a stop after a gap" {
+  (level, last) = each((1500, 1368), (300, 1080))
+  expect shop_after_gap(level, last, each(false, true)) == :not_approaching
+}
