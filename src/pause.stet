@@ -150,12 +150,13 @@ fn steps_to_rest(band: [Step], cycle: Cycle) -> Size {
 }
 
 // The level came nearer its limit than ever, and has since been exactly still for a cycle or more,
-// but for under 14 days or three cycles.
+// but has been seen to be for under 14 days or three cycles.
 pub spec fn ends_in_pause(steps: [Step], cycle: Cycle) -> Bool {
   first = steps.get(before_stillness(steps).size) else return false
-  still = (steps[steps.size - 1].to - first.from).micros()
+  seen = steps[before_stillness(steps).size..].sum(step => (step.to - step.from).micros())
   is_at_nearest(before_stillness(steps))
-    and cycle.length().micros() <= still < max(336h.micros(), 3 * cycle.length().micros())
+    and cycle.length().micros() <= (steps[steps.size - 1].to - first.from).micros()
+    and seen < max(336h.micros(), 3 * cycle.length().micros())
 }
 
 pub spec fn before_stillness(steps: [Step]) -> [Step] {

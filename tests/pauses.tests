@@ -98,3 +98,25 @@ test "a pause still becomes a stop after a gap" {
   (level, last) = each((1500, 1368), (300, 1080))
   expect shop_after_gap(level, last, each(false, true)) == :not_approaching
 }
+
+test "no time around a refill counts toward a stop" (seed: u64) {
+  var rng = random.new(seed)
+  (cycle, longest) = if rng.below(2) == 0 { (Cycle.daily(), 336) } else { (Cycle.weekly(), 504) }
+  (flicker, idle) = (rng.below(2), longest - rng.between(1, 100))
+  levels = levels_from(List.filled(2016, 10), 300)
+  var readings = List.filled_by(2017, hour => Reading { at: time_at(hour), level: levels[hour] })
+  var now = 2016, level = 300
+  for hour in 1..=idle {
+    if rng.below(100) == 0 {
+      now += rng.between(1, 1000)
+      level += 1000
+      readings.push(Reading { at: time_at(now), level: level + flicker * ((hour - 1) % 2) })
+    }
+
+    now += 1
+    readings.push(Reading { at: time_at(now), level: level + flicker * (hour % 2) })
+  }
+
+  outlook = forecast(readings, :falls_to(0), cycle).outlook
+  expect early_time(outlook) <= time_at(now) + 6m * (level + flicker)
+}
