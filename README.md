@@ -91,6 +91,10 @@ order by 2027-01-22T05:15:58.723140Z
   time is no later than if use resumed at the last reading. After that it may get `:not_needed`
   however little is left, and so may a level that drifts away, which three small moves can show.
   So with one jittery reading a day, about one forecast in ten misses a pause of three to six days.
+- The time between the two readings around a refill doesn't count toward those 14 days or three
+  cycles, and nor does time spent at the limit. A refill doesn't end a pause, or restart the count.
+  A gap in the readings does count if the level is the same after it, even if a delivery was used up
+  in between.
 - A pause ends once the level has moved by over three times its jitter, and by over 3. From then on
   the times go by the use that's seen, so they can be late until a part of the cycle has passed.
 - A slow trend under large swings is found soon if the readings come at the same times in each cycle.
@@ -248,9 +252,9 @@ its limit. **A refill that's missed counts as easing back, so it can cost a drai
   The one exception is `:too_distant`, and only if the level would last past the year 9999 when half
   of that use goes in each stretch as long as its history.
 - If such a level stops nearer its limit than it has ever been, and is exactly still for a cycle or
-  more, it keeps a date for 14 days from when it stopped, or three cycles if that's longer. A refill
-  doesn't restart that count, even after a long gap in the readings. The level may be `:too_distant`
-  in the same way, and the last rule in this list comes first.
+  more, it keeps a date until its ordinary steps since then add up to 14 days, or three cycles if
+  that's longer. So the time around a refill doesn't count. The level may be `:too_distant` in the
+  same way, and the last rule in this list comes first.
 - A level gets no date if it never moved toward its limit, or if all that it used has since been
   given back by setbacks, so that it's as far from its limit as it has ever been.
 - Nor does it get one if, in the later half of its history (or the last three cycles, if that's

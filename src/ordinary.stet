@@ -29,6 +29,23 @@ pub fn ordinary_steps(steps: [Step], readings: [Reading], limit: Limit) -> List<
   ordinary
 }
 
+// Leaves out the time between the steps, such as refills, when use couldn't be seen.
+pub fn time_watched(steps: [Step]) -> Duration {
+  proved require are_in_order(steps)
+  claim 0 <= result.micros() <= micros_spanned(steps)
+  claim result.micros() == steps.sum(step => (step.to - step.from).micros())
+
+  var watched = 0s
+  for step in steps { watched += step.to - step.from }
+
+  watched
+}
+
+pub spec fn micros_spanned(steps: [Step]) -> Int {
+  last = steps.last() else return 0
+  (last.to - steps[0].from).micros()
+}
+
 data Total { used: i128, micros: Int }
 
 // Adds up the steps of use that begin and end short of the limit.

@@ -3,14 +3,15 @@
 import ./changes { first_after, has_turned_away, start_of_later_half }
 import ./cycle { Cycle }
 import ./ledger { Step }
-import ./ordinary { are_in_order }
+import ./ordinary { are_in_order, time_watched }
 import ./pattern { Pattern, hours_in, used_in }
 import ./readings { widest_move }
 import ./trend {
   has_been_as_near, has_come_nearer, is_at_farthest, is_at_nearest, is_drifting_away, largest_swing,
 }
 
-// A pause becomes a stop once it has lasted for both of these.
+// A pause becomes a stop once it has lasted for both of these. Readings can't show whether anything
+// was used around a refill, so only the time that was watched counts.
 const stop_length = 14 * 24h
 const stop_cycles = 3
 
@@ -46,7 +47,7 @@ pub fn stillnesses(steps: [Step], cycle: Cycle) -> List<Stillness> {
   var found: List<Stillness> = [Stillness { first: unmoved, jitter: 0 }]
   if still_apart_from_jitter(steps[..unmoved], cycle) is some(still) {
     // A flicker doesn't begin a new pause in what has become a stop.
-    is_stop = length_of(steps[still.first..]) >= longest_pause(cycle)
+    is_stop = time_watched(steps[still.first..]) >= longest_pause(cycle)
     if is_stop and is_only_jitter(still, steps[..unmoved], cycle) { found.clear() }
     found.push(still)
   }
@@ -58,8 +59,10 @@ pub fn stillnesses(steps: [Step], cycle: Cycle) -> List<Stillness> {
 
 // Says whether these steps are a pause in the use that `before` was learned from, and not a stop.
 pub fn is_pause(still: [Step], jitter: i128, before: Pattern) -> Bool {
+  proved require are_in_order(still)
+
   first = still.first() else return false
-  overrun = length_of(still) - longest_pause(before.cycle)
+  overrun = time_watched(still) - longest_pause(before.cycle)
   if jitter == 0 { return overrun < 0s }
 
   // Jitter hides the last of the use, so the pause may have begun later than it seems.

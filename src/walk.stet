@@ -1,7 +1,7 @@
 // Walks a pattern forward to find when given amounts will have been used.
 import ./cycle { Span }
 import ./ledger { Step }
-import ./ordinary { are_in_order }
+import ./ordinary { are_in_order, micros_spanned, time_watched }
 import ./pattern { Pattern, hours }
 import ./readings { Amount, calendar_end }
 import ./trend { net_use }
@@ -51,21 +51,6 @@ pub fn at_average_pace(steps: [Step], headroom: Amount, from: Moment) -> Times? 
   if wait >= (calendar_end - from).micros() { return none }
   at = from + 1us * wait
   Times { early: at, likely: at, late: none }
-}
-
-fn time_watched(steps: [Step]) -> Duration {
-  proved require are_in_order(steps)
-  claim 0 <= result.micros() <= micros_spanned(steps)
-
-  var watched = 0s
-  for step in steps { watched += step.to - step.from }
-
-  watched
-}
-
-spec fn micros_spanned(steps: [Step]) -> Int {
-  last = steps.last() else return 0
-  (last.to - steps[0].from).micros()
 }
 
 // If `used` goes in each stretch as long as the steps, the headroom is gone by the year 9999.
