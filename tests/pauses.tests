@@ -1,6 +1,7 @@
 // Forecasts tanks that are used for a while, and then stand still.
 import random
 import untilempty { Cycle, Outlook, Reading, forecast }
+import ../src/samples { draining }
 
 fn time_at(hour: Int) -> Moment { Moment.epoch() + 1h * hour }
 
@@ -119,4 +120,24 @@ test "no time around a refill counts toward a stop" (seed: u64) {
 
   outlook = forecast(readings, :falls_to(0), cycle).outlook
   expect early_time(outlook) <= time_at(now) + 6m * (level + flicker)
+}
+
+test "the early time doesn't jump when use resumes" {
+  hours = each(1, 2)
+  uses = List.filled(720, 10) + List.filled(284, 0) + List.filled(hours, 10)
+  (result, now) =
+    (forecast(draining(uses, 320 - 10 * hours), :falls_to(0)), samples.hour(uses.size))
+  expect early_time(result.outlook) <= now + 1h * (32 - hours)
+  expect result.reorder(48h, now) == :overdue
+}
+
+test "a shop that reopened on Friday is expected to be busy on Monday" {
+  uses = List.filled_by(1184, hour => {
+    is_open = hour % 168 < 120 and 8 <= hour % 24 < 18 and not (672 <= hour < 1104)
+    if is_open { 30 } else { 0 }
+  })
+
+  result = forecast(draining(uses, 100), :falls_to(0), Cycle.weekly())
+  expect early_time(result.outlook) <= samples.hour(1184) + 200m
+  expect result.reorder(48h, samples.hour(1184)) == :overdue
 }
