@@ -161,6 +161,8 @@ test "a refill that hourly readings show is found among more frequent ones" (see
   read_every = [1, 2, 5, 10, 15, 30][rng.below(6)]
   (found, hourly) = (ledger_at(read_every, readings).refills(), ledger_at(60, readings))
   for shown in hourly.refills() {
+    // Long rises that take up a third of the history may seem not to, if they're only read hourly.
+    if 3 * 2 * pumping >= 72 * 60 and shown.to - shown.from > 1h { continue }
     inside = found.filter(refill => refill.from < shown.to and shown.from < refill.to)
 
     // A sliver beside a single jump may be left out, if it's too small to be a refill itself.
