@@ -141,3 +141,47 @@ test "a shop that reopened on Friday is expected to be busy on Monday" {
   expect early_time(result.outlook) <= samples.hour(1184) + 200m
   expect result.reorder(48h, samples.hour(1184)) == :overdue
 }
+
+test "a tank that takes up its old habit again doesn't run dry before the early time" (seed: u64) {
+  var rng = random.new(seed)
+  (hours, jitter) = ([8, 24, 168][rng.below(3)], rng.below(3))
+  habit = List.filled_by(hours, _ => rng.between(20, 60))
+  var uses = List.filled_by(hours * rng.between(4, 20), hour => habit[hour % hours])
+
+  // Use may pause again before it has been back for long.
+  for _ in 0..rng.between(1, 2) {
+    uses += List.filled(rng.between(hours + 1, 600), 0)
+    for _ in 0..rng.between(1, [3, 3 * hours][rng.below(2)]) { uses.push(habit[uses.size % hours]) }
+  }
+
+  if rng.below(3) == 0 { uses += List.filled(rng.between(hours + 1, 330), 0) }
+  levels = levels_from(uses, rng.between(50, 3000)).map(level => level + rng.between(0, jitter))
+  var dry = uses.size, left = levels[dry]
+  while left > 0 {
+    left -= habit[dry % hours]
+    dry += 1
+  }
+
+  expect early_time(outlook_of(levels, Cycle(hours, 1h))) <= time_at(dry)
+}
+
+// The tank uses 10 an hour for a month, and stands still for ten days before this. It ends
+// with 300.
+fn hours_left_after(stretches: [(Size, Int)]) -> Int? {
+  uses = List.filled(720, 10)
+    + List.filled(240, 0)
+    + stretches.flat_map(((hours, used)) => List.filled(hours, used))
+  :approaching(times) = outlook_of(levels_from(uses, 300)) else return none
+  (times.early - time_at(uses.size)) / 1h
+}
+
+test hours_left_after {
+  [(72, 2)]                    => 30
+  [(96, 2)]                    => 150  // It's a new habit.
+  [(200, 0), (1, 10)]          => 30
+  [(1, 10), (335, 0)]          => 30
+  [(1, 10), (24, 0), (1, 10)]  => 30
+  [(2, 10), (48, -1)]          => none  // It's drifting away.
+  [(100, 0), (1, -1), (1, 2)]  => none  // A flicker isn't use.
+  [(100, 0), (1, -5), (1, 10)] => none
+}
