@@ -1,7 +1,9 @@
 # Notes
 
 ## Open questions
-None.
+- Does use that ends a pause of 14 days or more bring back the old pattern too? The ticket only says
+  "a pause", and its cases are shorter. Since it's the safe side, a pause of any length does. The
+  price is an early time that's too soon for three cycles, if the use is of a new and slower kind.
 
 ## Rules that must always hold
 1. A recognized refill never counts as negative use.
@@ -68,6 +70,10 @@ here and below. Only rule 6 goes by them too, and it comes before rules 7 and 8.
   up the jitter, and at most a cycle. A refill doesn't end it.
 - A pause isn't a change of pace. The likely and late times come from the old habit and the pause
   together. If those give no date, the old habit gives the likely time too, and there's no late one.
+- The three cycles after a pause leave out the time around refills, as its 14 days do. If use pauses
+  again within them, the habit before the first pause still counts, during the second one and for
+  three cycles after it. If only an old habit gives a date, it gives the likely time too.
+- A stillness with jitter in it is forgotten once use ends it, unless a cycle of use came before it.
 - If the rates give no date, but net use is over twice as much as the level ever eased back, the
   average pace gives both the early and the likely time, and there's no late one.
 - A surge is use that's over one and a half times as fast as in each earlier period of its length.

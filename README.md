@@ -95,8 +95,11 @@ order by 2027-01-22T05:15:58.723140Z
   cycles, and nor does time spent at the limit. A refill doesn't end a pause, or restart the count.
   A gap in the readings does count if the level is the same after it, even if a delivery was used up
   in between.
-- A pause ends once the level has moved by over three times its jitter, and by over 3. From then on
-  the times go by the use that's seen, so they can be late until a part of the cycle has passed.
+- A pause ends once the level has moved by over three times its jitter, and by over 3. For three cycles
+  after use ends one, however long it lasted, the early time is no later than the pattern from before
+  it gives. That's too soon if use has come back slower. It doesn't hold for a level that drifts away,
+  or has given back all that it used since. The likely and late times go by the use that's seen, pause
+  and all, so they can be far too late, and after those three cycles the early time does too.
 - A slow trend under large swings is found soon if the readings come at the same times in each cycle.
   Otherwise it may get no date until it has come to twice the swing.
 - Near its limit, a steady level's jitter can look like use and refills if it's over 5% of the limit,
@@ -291,7 +294,8 @@ its limit. **A refill that's missed counts as easing back, so it can cost a drai
 - Whether there's a date in the cases between those rules: a level that has stopped, one that only
   jitters, and one whose drift in either direction is mixed with jitter. A handful of jittery
   readings can line up by chance, and gain a date or lose one.
-- Finding a pause through jitter, that it ends after 14 days, and the early time in any pause.
+- Finding a pause through jitter, that it ends after 14 days, and the early time in any pause or
+  after it.
 - Choosing the smallest refill, below those sizes, and finding where a gradual refill begins and
   ends, with your size or without. By default, a sliver at either end of a refill is missed if it's
   no more than twice the gauge's other setbacks.

@@ -22,12 +22,16 @@ import ./src/ledger as ledgers { moved_toward, separate }
 import ./src/order { lasts, order_for }
 import ./src/ordinary { are_in_order, ordinary_among, ordinary_steps }
 import ./src/pattern as patterns { average_pace, learn }
-import ./src/pause { Stillness, before_stillness, ends_in_pause, is_pause, stillnesses }
+import ./src/pause {
+  Stillness, before_stillness, ends_in_pause, has_moved_away, is_missing_use, is_pause, is_stop,
+  stillnesses,
+}
 import ./src/plan as plans
 import ./src/planning { basis_of, check_plan, is_to_come, planned_early, times_with }
 import ./src/readings as input { are_acceptable, check_readings }
 import ./src/refills
 import ./src/regular { regular_refills_in }
+import ./src/resumption { ended_lulls }
 import ./src/scatter { measure_approach }
 import ./src/scenario { Scenarios }
 import ./src/surge { surge_rate }
@@ -213,6 +217,7 @@ pub fn forecast(
 
   // A pause isn't a new habit, so the one before it is kept.
   pause = pause_in(steps, cycle, last.at, headroom)
+  ended = ended_pause_in(steps, cycle, last.at, headroom)
   if pause is some(found) {
     steps.remove_range(0, found.forgotten)
   } else {
@@ -229,6 +234,11 @@ pub fn forecast(
   var scenarios = Scenarios {}
   var outlook = outlook_from(last.at, headroom, steps, pattern, edit scenarios)
   if pause is some(found) {
+    outlook = :approaching(allow_for_pause(outlook.times(), found.resumed))
+    scenarios.allow_for(found.scenarios)
+  }
+
+  if ended is some(found) {
     outlook = :approaching(allow_for_pause(outlook.times(), found.resumed))
     scenarios.allow_for(found.scenarios)
   }
@@ -288,18 +298,15 @@ fn pause_in(steps: [Step], cycle: Cycle, at: Moment, headroom: Amount) -> Pause?
   claim if is_paused_approach(steps, cycle, headroom, at) { result is not none }
 
   proof pausing_gives_nothing_back(steps, cycle)
-  var soonest: Pause? = none, scenarios = Scenarios {}
+  var pauses = List<Pause>()
   for i, still in stillnesses(steps, cycle) {
-    invariant if i > 0 and is_paused_approach(steps, cycle, headroom, at) { soonest is not none }
+    invariant if i > 0 and is_paused_approach(steps, cycle, headroom, at) { not pauses.is_empty() }
+    invariant every pause in pauses { pause.fits(steps, cycle, at, headroom) }
 
-    pause = pause_from(still, steps, cycle, at, headroom) else continue
-    if soonest is not some(other) or pause.resumed.early < other.resumed.early { soonest = pause }
-    scenarios.allow_for(pause.scenarios)
+    pauses.push(pause_from(still, steps, cycle, at, headroom) else continue)
   }
 
-  // With a plan, another start of the pause may give the sooner time.
-  pause = try soonest
-  Pause { ..pause, scenarios: Scenarios { ..pause.scenarios, heavy: scenarios.heavy } }
+  soonest_of(pauses)
 }
 
 fn pause_from(
@@ -325,10 +332,71 @@ fn pause_from(
   proof forgetting_keeps_it_in_reach(steps[..still.first], habit, cycle, headroom, at)
   if habit.size < 2 { return none }
   pattern = learn(habit, cycle)
-  if not is_pause(steps[still.first..], still.jitter, pattern) { return none }
+  is_paused = if still.has_ended {
+    still.jitter == 0 or is_missing_use(steps[still.first..], pattern)
+  } else {
+    is_pause(steps[still.first..], still.jitter, pattern)
+  }
+
+  if not is_paused { return none }
   var scenarios = Scenarios {}
   resumed = try outlook_from(at, headroom, habit, pattern, edit scenarios).times()
   Pause { forgotten: still.first - habit.size, resumed, scenarios }
+}
+
+// Returns the pause that use has lately ended, whose old habit may be about to come back.
+fn ended_pause_in(steps: [Step], cycle: Cycle, at: Moment, headroom: Amount) -> Pause? {
+  proved require are_in_order(steps), steps.all(step => step.refilled <= 0)
+  claim if result is some(pause) {
+    headroom > 0
+      and at <= pause.resumed.early
+      and steps.size >= 2
+      and not is_at_farthest(steps)
+      and not has_turned_away(steps, cycle)
+  }
+
+  if headroom <= 0 or has_moved_away(steps, cycle) { return none }
+
+  // Use that soon pauses again hasn't shown a habit of its own. So this also looks back from the
+  // start of any pause that's still going on, and then once more from the earliest that it finds.
+  ongoing = stillnesses(steps, cycle).filter(still => not is_stop(steps[still.first..], cycle))
+  var pauses = List<Pause>(), starts = Set<Int>()
+  for i in 0..ongoing.size + 1 {
+    invariant every pause in pauses { at <= pause.resumed.early and steps.size >= 2 }
+
+    var earliest = ongoing.get(i)?.first else steps.size
+    for _ in 0..2 {
+      invariant every pause in pauses { at <= pause.resumed.early and steps.size >= 2 }
+
+      searched = earliest
+      for lull in ended_lulls(steps[..searched], cycle) {
+        invariant every pause in pauses { at <= pause.resumed.early and steps.size >= 2 }
+
+        if not starts.has(lull.still.first) {
+          pauses.push(pause_from(lull.still, steps[..lull.end], cycle, at, headroom) else continue)
+          starts.add(lull.still.first)
+        }
+
+        earliest = min(earliest, lull.still.first)
+      }
+
+      if earliest == searched { break }
+    }
+  }
+
+  soonest_of(pauses)
+}
+
+// With a plan, another of the pauses may give the sooner time, so their heavy scenarios are kept.
+fn soonest_of(pauses: [Pause]) -> Pause? {
+  claim (result is none) == pauses.is_empty()
+  claim if result is some(found) {
+    pauses.any(pause => pause.forgotten == found.forgotten and pause.resumed == found.resumed)
+  }
+
+  pause = try pauses.min_by(other => other.resumed.early)
+  heavy = pauses.flat_map(other => other.scenarios.heavy)
+  Pause { ..pause, scenarios: Scenarios { ..pause.scenarios, heavy } }
 }
 
 data Sifted { readings: List<Reading>, smallest_refill: i128 }

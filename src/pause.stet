@@ -16,13 +16,13 @@ const stop_length = 14 * 24h
 const stop_cycles = 3
 
 // A level stands still if it stays within a band this many times as wide as its jitter.
-const band_jitters = 3
+pub const band_jitters = 3
 
 // Where a level came to rest is judged from at most this many of the latest cycles.
 const resting_cycles = 3
 
 // In the steps from position `first` on, the level stood still apart from this much jitter.
-pub data Stillness { first: Size, jitter: i128 }
+pub data Stillness { first: Size, jitter: i128, has_ended: Bool = false }
 
 // Returns where a pause may have begun. That's after the level's last move, or before its last
 // jitter. Both are given, since what looks like jitter may have been slow use.
@@ -38,23 +38,31 @@ pub fn stillnesses(steps: [Step], cycle: Cycle) -> List<Stillness> {
       and still.jitter == 0
   }
 
-  // No pause brings back a date that the level has lost by moving away.
-  later = steps[start_of_later_half(steps, cycle)..]
-  has_turned = later.all(step => step.used <= 0) and is_drifting_away(later)
-  if has_turned or not has_come_nearer(steps) { return [] }
-
+  if has_moved_away(steps, cycle) { return [] }
   unmoved = after_last_move(steps)
   var found: List<Stillness> = [Stillness { first: unmoved, jitter: 0 }]
   if still_apart_from_jitter(steps[..unmoved], cycle) is some(still) {
     // A flicker doesn't begin a new pause in what has become a stop.
-    is_stop = time_watched(steps[still.first..]) >= longest_pause(cycle)
-    if is_stop and is_only_jitter(still, steps[..unmoved], cycle) { found.clear() }
+    if is_stop(steps[still.first..], cycle) and is_only_jitter(still, steps[..unmoved], cycle) {
+      found.clear()
+    }
+
     found.push(still)
   }
 
   found.filter(
     still => still.first < steps.size and length_of(steps[still.first..]) >= cycle.length()
   )
+}
+
+// No pause brings back a date that the level has lost by moving away.
+pub fn has_moved_away(steps: [Step], cycle: Cycle) -> Bool {
+  proved require are_in_order(steps)
+  claim result == (is_at_farthest(steps) or has_turned_away(steps, cycle))
+
+  later = steps[start_of_later_half(steps, cycle)..]
+  has_turned = later.all(step => step.used <= 0) and is_drifting_away(later)
+  has_turned or not has_come_nearer(steps)
 }
 
 // Says whether these steps are a pause in the use that `before` was learned from, and not a stop.
@@ -68,10 +76,19 @@ pub fn is_pause(still: [Step], jitter: i128, before: Pattern) -> Bool {
   // Jitter hides the last of the use, so the pause may have begun later than it seems.
   may_be_shorter = overrun < before.cycle.length()
     and before.expected_use(first.from, first.from + overrun) <= F64(jitter)
+  (overrun < 0s or may_be_shorter) and is_missing_use(still, before)
+}
 
-  // It can also hide all of a slow use, which hasn't paused unless half of it is missing.
+// Jitter can hide all of a slow use, which hasn't paused unless half of it is missing.
+pub fn is_missing_use(still: [Step], before: Pattern) -> Bool {
   missing = still.sum(step => before.expected_use(step.from, step.to)) - used_in(still)
-  (overrun < 0s or may_be_shorter) and missing > before.average_rate() * hours_in(still) / 2.0
+  missing > before.average_rate() * hours_in(still) / 2.0
+}
+
+pub fn is_stop(still: [Step], cycle: Cycle) -> Bool {
+  proved require are_in_order(still)
+
+  time_watched(still) >= longest_pause(cycle)
 }
 
 fn longest_pause(cycle: Cycle) -> Duration { max(stop_length, cycle.length() * stop_cycles) }
