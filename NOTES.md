@@ -53,6 +53,11 @@ here and below. Only rule 6 goes by them too, and it comes before rules 7 and 8.
 - A forecast needs two steps to learn from, so it needs at least three readings.
 - A reading that repeats the one before it exactly is accepted, and doesn't change the times.
 - A part of the cycle that was never watched gets the overall rate.
+- If the readings come at the same times in each cycle, and the level keeps easing back or being
+  refilled, each of those times counts equally toward the rates, wherever the history begins and ends.
+- Within a part that has a regular peak, all three times follow the one of the last three cycles in
+  which it was highest. `rates` and `expected_use` don't show that. Use that's only uneven within a
+  part is no peak, unless the level is refilled twice in five cycles, or eases back by half as much.
 - A part is busy if its rate is positive, and more than a tenth above the average.
 - Until three cycles have been seen, busy hours count as uncertainty, and widen the early and late
   times.

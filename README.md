@@ -211,6 +211,14 @@ delivery. Five kinds were tried, and the worst was usually one that overflows at
 - The early time carries growth and surges on for ever, and supposes that a pause ends now. Uneven
   days often show a little growth, so expect a distant early time more often than `:covered`.
 - There's no late time if the forecast had none.
+- The times and the order allow for a peak that comes at the same time in every cycle, such as a
+  nightly job's temporary file, even if it's over within one part. So do the forecast's own times.
+  They may err on the safe side by a quarter of its height. The readings have to have shown it in each
+  of the last three cycles, or in both if there have been two, at over twice their jitter. **So one
+  that falls between two readings on any of those nights is missed,** as is one that moves about.
+- If a peak's cleanup is a refill, plan with `regular_refills()` and not the cleanup's true size, or
+  the times will be too soon. If it isn't one, and the level is only read once in each part, it counts
+  as jitter too, so the early time may err by the whole peak.
 - `regular_refills()` only sees what the ledger has, so set `smallest_refill` if cleanups are small.
   A cleanup that comes less often than the cycle isn't found, and can't be a repeat.
 - After 1,000 cycles, repeats are checked every so often and not in each cycle. That's exact for
@@ -300,7 +308,7 @@ its limit. **A refill that's missed counts as easing back, so it can cost a drai
   ends, with your size or without. By default, a sliver at either end of a refill is missed if it's
   no more than twice the gauge's other setbacks.
 - The rates, the busy parts, the times themselves and their odds, finding changes of pace, surges,
-  growth and spells, following a local clock, and `whole_units`.
+  growth, spells and peaks, following a local clock, and `whole_units`.
 - A plan's times and their odds, whether you're `:covered`, and that the order of its refills doesn't
   matter. So an order is proved to agree with the plan's early time, but that time is only tested.
 - That adding a refill to a plan that already has some never makes a time sooner, and doesn't move

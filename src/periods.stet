@@ -41,6 +41,19 @@ internal fn periods_of(steps: [Step], length: Duration) -> List<Period> {
   periods.reversed()
 }
 
+// Leaves out the last step if a regular refill comes next. Otherwise the latest period would reach
+// back across one, and might have the peak before it as well as its own.
+internal fn clear_of_refills(steps: [Step], length: Duration) -> [Step] {
+  end = steps.last()?.to else return steps
+  is_due = [1, 2].all(count => {
+    at = end - length * count
+    next = steps.partition_point(step => step.to <= at)
+    next > 0 and steps.get(next) is some(step) and step.from > at
+  })
+
+  if is_due { steps[..steps.size - 1] } else { steps }
+}
+
 // `from` is early enough for `count` periods to fit in the rest of the steps.
 internal spec fn leaves_room(from: Moment, count: Int, steps: [Step], length: Duration) -> Bool {
   1 <= count <= steps.size

@@ -2,8 +2,8 @@
 import ./growth { Growth, carryover_in, growth_in, spell_factor }
 import ./ledger { Step }
 import ./pattern { Pattern, hours_in }
-import ./periods { Pace, Period, periods_of }
-import ./trend { has_come_nearer, is_at_farthest, largest_setback, outruns_retreats }
+import ./periods { Pace, Period, clear_of_refills, periods_of }
+import ./trend { has_come_nearer, is_at_farthest, outruns_retreats }
 import ./walk { Milestones }
 
 // With fewer cycles than this, the history is cut into `fallback_periods` pieces instead. Busy
@@ -40,13 +40,14 @@ pub fn measure_approach(steps: [Step], pattern: Pattern) -> Scatter? {
   rate = pattern.average_rate()
   if not (has_come_nearer(steps) and rate > 0.0) { return none }
 
-  cycles = periods_of(steps, pattern.cycle.length())
+  length = pattern.cycle.length()
+  cycles = periods_of(clear_of_refills(steps, length), length)
   course = course_of(cycles, rate)
   periods = if course is none { pieces_of(steps) } else { cycles }
   scatter = Scatter {
     spread: student_t(periods.size - 1).powi(2) * Pace(periods).variance() / rate,
     seen: rate * hours_in(steps),
-    jitter: F64(largest_setback(steps)),
+    jitter: jitter_in(steps, pattern),
     course,
   }
 
@@ -54,6 +55,19 @@ pub fn measure_approach(steps: [Step], pattern: Pattern) -> Scatter? {
   // only outruns chance.
   outruns_chance = scatter.seen > (scatter.spread * scatter.seen).sqrt() + scatter.jitter
   if outruns_retreats(steps) or outruns_chance { scatter } else { none }
+}
+
+// Returns the largest setback, apart from what a regular peak explains. Rounding may be 1 of that.
+fn jitter_in(steps: [Step], pattern: Pattern) -> F64 {
+  var jitter = 0.0
+  for step in steps {
+    setback = -F64(step.used)
+    if setback > jitter {
+      jitter = max(jitter, setback - max(pattern.fall_from_peak(step) - 1.0, 0.0))
+    }
+  }
+
+  jitter
 }
 
 fn pieces_of(steps: [Step]) -> List<Period> {

@@ -2,7 +2,7 @@
 // before that has gone on for enough cycles to be a habit.
 import ./cycle { Cycle }
 import ./ledger { Step }
-import ./periods { Period, periods_of }
+import ./periods { Period, clear_of_refills, periods_of }
 import ./trend { has_come_nearer, is_at_farthest, largest_setback }
 
 // A surge is more than this many times as fast as each earlier period of its length, and there have
@@ -25,7 +25,7 @@ pub fn surge_rate(steps: [Step], cycle: Cycle) -> F64? {
   while length < history {
     decreases (history - length).micros()
 
-    periods = periods_of(steps, length)
+    periods = periods_of(clear_of_refills(steps, length), length)
     if periods.size < fewest_earlier + 2 { break }
 
     // The period before the latest is left out, since the surge may have begun in it.

@@ -7,21 +7,28 @@ import ./readings { calendar_end }
 // error. This is finer, since it's a fraction of all that's used in thousands of years.
 const tolerance = 1e-11
 
-// `totals` is the use from the start of a cycle to the end of each part. `peak` is the most of
-// those, which isn't the last if some rates are negative.
-pub type Track { pattern: Pattern, totals: List<F64>, peak: F64 }
-  where totals.size == pattern.rates.size
+// `totals` is the use from the start of a cycle to the end of each part, and `highs` is the most
+// that it comes to within each. `peak` is the most of those, which isn't the last if use is ever
+// negative.
+pub type Track { pattern: Pattern, totals: List<F64>, highs: List<F64>, peak: F64 }
+  where totals.size == pattern.rates.size and highs.size == pattern.rates.size
 
 pub fn Track.new(take pattern: Pattern) -> Track {
-  var totals = List<F64>(), sum = 0.0, peak = 0.0
-  for rate in pattern.rates {
+  var totals = List<F64>(), highs = List<F64>(), sum = 0.0, peak = 0.0
+  for part, rate in pattern.rates {
+    before = totals.last() else 0.0
+    var high = -F64.infinity()
+    for bend in pattern.bends(part) {
+      if bend.after > 0s { high = max(high, before + bend.used(rate)) }
+    }
+
     sum += rate
-    total = sum * hours(pattern.cycle.part_length)
-    totals.push(total)
-    peak = max(peak, total)
+    totals.push(sum * hours(pattern.cycle.part_length))
+    highs.push(high)
+    peak = max(peak, high)
   }
 
-  Track { pattern, totals, peak }
+  Track { pattern, totals, highs, peak }
 }
 
 // A place on the track, which only moves forward. It lasts from one clock change until the next,
@@ -81,7 +88,7 @@ fn Track.total_to(self, position: Duration) -> F64 {
   cycle = @pattern.cycle
   whole_parts = position / cycle.part_length
   part = whole_parts.floor_mod(cycle.parts)
-  within = @pattern.rates[part] * hours(position % cycle.part_length)
+  within = @pattern.rates[part] * hours(position % cycle.part_length) + @pattern.lead(position)
   @per_cycle() * F64(whole_parts / cycle.parts) + @total_before(part) + within
 }
 
@@ -92,33 +99,35 @@ fn Track.time_in(self, leg: Leg, amount: F64) -> Moment {
 
   cycle = @pattern.cycle
   goal = amount - leg.used + @total_to(leg.position)
-  var cycles = 0.0, part = @part_reaching(goal - slack, leg.position / cycle.part_length)
-  if part is none {
-    cycles = max(((goal - slack - @peak) / @per_cycle()).ceil(), 1.0)
-    part = @part_reaching(min(goal - slack - cycles * @per_cycle(), @peak), 0)
+  if @position_reaching(goal, goal - slack, leg.position) is some(position) {
+    return leg.from + max(position - leg.position, 0s)
   }
 
-  last = part else return calendar_end
-  left = goal - cycles * @per_cycle() - @total_before(last)
-  whole = @pattern.rates[last] * hours(cycle.part_length)
-  micros = cycle.part_length.micros()
-  taken = if left >= whole - slack {
-    micros
-  } else {
-    (F64(micros) * left / whole).round().to_int_clamped(0, micros)
-  }
+  cycles = max(((goal - slack - @peak) / @per_cycle()).ceil(), 1.0)
+  left = goal - cycles * @per_cycle()
+  position = @position_reaching(left, min(left - slack, @peak), 0s) else return calendar_end
 
   // Any count that's clamped here is past the end of the calendar.
-  wait = cycle.length() * cycles.to_int_clamped(0, 1 << 60) + cycle.part_length * last + 1us * taken
+  wait = cycle.length() * cycles.to_int_clamped(0, 1 << 60) + position
   leg.from + max(wait - leg.position, 0s)
 }
 
-// Returns the first part, from `first` on, that ends with at least this total.
-fn Track.part_reaching(self, total: F64, first: Int) -> Int? {
-  claim if result is some(part) { 0 <= part < @pattern.rates.size }
-
-  for part in max(first, 0)..@pattern.rates.size {
-    if @totals[part] >= total { return part }
+// Returns how far into a cycle its use reaches `goal`, on the way to the first bend after `from` at
+// which it's at least `enough`.
+fn Track.position_reaching(self, goal: F64, enough: F64, from: Duration) -> Duration? {
+  length = @pattern.cycle.part_length
+  for part in max(from / length, 0)..@highs.size {
+    if @highs[part] < enough { continue }
+    (before, rate, bends) = (@total_before(part), @pattern.rates[part], @pattern.bends(part))
+    for i in 1..bends.size {
+      (start, end) = (bends[i - 1], bends[i])
+      if length * part + end.after <= from or before + end.used(rate) < enough { continue }
+      (left, whole) = (goal - before - start.used(rate), end.used(rate) - start.used(rate))
+      if left >= whole - (goal - enough) { return length * part + end.after }
+      micros = max((end.after - start.after).micros(), 0)
+      taken = (F64(micros) * left / whole).round().to_int_clamped(0, micros)
+      return length * part + start.after + 1us * taken
+    }
   }
 
   none

@@ -47,7 +47,7 @@ internal fn largest_setback(steps: [Step]) -> Amount {
 }
 
 // Returns the furthest that the level ever eased back, over any run of steps.
-fn longest_retreat(steps: [Step]) -> i128 {
+pub fn longest_retreat(steps: [Step]) -> i128 {
   claim 0 <= result <= widest_move * steps.size
   claim if outruns_every_retreat(steps) { net_use(steps) > 2 * result }
 

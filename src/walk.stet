@@ -4,6 +4,7 @@ import ./ledger { Step }
 import ./ordinary { are_in_order, micros_spanned, time_watched }
 import ./pattern { Pattern, hours }
 import ./readings { Amount, calendar_end }
+import ./track { Track }
 import ./trend { net_use }
 
 // An amount counts as used once less than this fraction of it is left. Otherwise a rounding error
@@ -28,11 +29,25 @@ pub fn walk_to(milestones: Milestones, pattern: Pattern, from: Moment) -> Times?
   proved require pattern.average_rate() > 0.0
   claim if result is some(times) { from <= times.early }
 
+  if not pattern.peaks.is_empty() { return track_to(milestones, Track(pattern), from) }
   var walk = Walk { at: from, left: 0.0, slack: milestones.likely * tolerance }
   early = try walk.use_up(milestones.early, pattern)
   likely = try walk.use_up(milestones.likely - milestones.early, pattern)
   last = milestones.late else return Times { early, likely, late: none }
   Times { early, likely, late: walk.use_up(last - milestones.likely, pattern) }
+}
+
+// The walk goes a whole part at a time, so it would step over a peak.
+fn track_to(milestones: Milestones, track: Track, from: Moment) -> Times? {
+  claim if result is some(times) { from <= times.early }
+
+  var leg = track.leg_from(from)
+  early = max(from, track.time_to_use(milestones.early, edit leg))
+  likely = max(early, track.time_to_use(milestones.likely, edit leg))
+  if likely >= calendar_end { return none }
+  last = milestones.late else return Times { early, likely, late: none }
+  late = max(likely, track.time_to_use(last, edit leg))
+  Times { early, likely, late: if late < calendar_end { late } else { none } }
 }
 
 // Supposes that use goes on at its average pace, with no pattern. Returns none if that would take
