@@ -47,6 +47,11 @@ here and below. Only rule 6 goes by them too, and it comes before rules 7 and 8.
   large as the smallest refill is still use, by rule 9, and cuts it into two refills.
 - The use before and after a long rise needn't be right beside it. It has to be more than any fall
   within a long rise that's under the smallest refill, since that's jitter.
+- By default, the rises of a regular swing aren't long rises if it comes hourly or more often, or they
+  take over a third of each swing, whatever their share of the history. If it takes 8 hours or less,
+  they aren't gradual refills either. A rise that's over a quarter larger than the swing still may be.
+- A swing is regular once it has lasted three cycles, and for nine tenths of that time each one has
+  taken from two thirds to one and a half times the usual period.
 - A sudden move toward the limit is use.
 - No rate is learned from a step that began at or past the limit, though the ledger has it. Nor is
   one learned from a step that ended there, if it was slower than the average of the others.

@@ -69,15 +69,15 @@ order by 2027-01-22T05:15:58.723140Z
 
   | How use varied | `Cycle.daily()` | `Cycle.weekly()` |
   |-|-|-|
-  | Each day was independent of the last | 2% to 3%, or 4% in rare bursts | 5% |
+  | Each day was independent of the last | 2% to 3%, even in rare bursts | 5% |
   | Each day followed the last, as weather does (correlation 0.8) | 11% | 4% |
   | It grew by 1% a day | 11% | 11% |
-  | It came in bursts at random, and the next one would empty the tank | 5% | 13% |
+  | It came in bursts at random, and the next one would empty the tank | 3% | 13% |
 
   The last three rows, and the last column, are from four weeks of hourly readings. So if busy days
   come in spells, as with heating, use `Cycle.weekly()` and give it four weeks or more.
 - With independent days, the median early time leaves about 80% of the time that's really left. It's
-  about 60% after only four days of readings, and 50% if use comes in rare bursts.
+  about 60% after only four days of readings, and 45% if use comes in rare bursts.
 - Growth and spells only show after three cycles, and only since the last change of pace. Growth is
   carried on in a straight line, so add a margin of your own if it's speeding up and the limit is far.
 - The likely and late times allow for neither. The limit should come after the late time about once
@@ -100,8 +100,12 @@ order by 2027-01-22T05:15:58.723140Z
   it gives. That's too soon if use has come back slower. It doesn't hold for a level that drifts away,
   or has given back all that it used since. The likely and late times go by the use that's seen, pause
   and all, so they can be far too late, and after those three cycles the early time does too.
-- A slow trend under large swings is found soon if the readings come at the same times in each cycle.
-  Otherwise it may get no date until it has come to twice the swing.
+- Once a swing and the times of its readings have repeated for three cycles, where in it they begin or
+  end neither makes a trend nor hides one, and the early time allows for its side that's nearer the
+  limit. One whose period doesn't divide the cycle also has to have come a dozen times. **Otherwise a
+  slow trend may get no date until it has come to twice the swing,** and the early time may miss that
+  side. A refill hides part of a swing, which can pass for a small trend, and a swing that rises by
+  the smallest refill between two readings is taken for refills.
 - Near its limit, a steady level's jitter can look like use and refills if it's over 5% of the limit,
   as any jitter is for a limit of 0. Then set `smallest_refill` above it. Within that 5%, cleanups
   that come every other reading look like jitter, so set it to their size.
@@ -199,7 +203,7 @@ delivery. Five kinds were tried, and the worst was usually one that overflows at
 
 | How use varied | `Cycle.daily()` | `Cycle.weekly()` |
 |-|-|-|
-| Each day was independent of the last | 2% to 7% | 2% to 7% |
+| Each day was independent of the last | 1% to 5% | 2% to 7% |
 | The same, with only four days of readings | 2% to 4% | 11% to 16% |
 | Each day followed the last | 12% to 17% | 4% to 7% |
 | It grew by 1% a day | 12% to 16% | 15% to 17% |
@@ -308,7 +312,7 @@ its limit. **A refill that's missed counts as easing back, so it can cost a drai
   ends, with your size or without. By default, a sliver at either end of a refill is missed if it's
   no more than twice the gauge's other setbacks.
 - The rates, the busy parts, the times themselves and their odds, finding changes of pace, surges,
-  growth, spells and peaks, following a local clock, and `whole_units`.
+  growth, spells, peaks and swings, following a local clock, and `whole_units`.
 - A plan's times and their odds, whether you're `:covered`, and that the order of its refills doesn't
   matter. So an order is proved to agree with the plan's early time, but that time is only tested.
 - That adding a refill to a plan that already has some never makes a time sooner, and doesn't move

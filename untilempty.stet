@@ -35,6 +35,7 @@ import ./src/resumption { ended_lulls }
 import ./src/scatter { measure_approach }
 import ./src/scenario { Scenarios }
 import ./src/surge { surge_rate }
+import ./src/swings { is_only_swinging }
 import ./src/trend {
   outruns_every_retreat, is_at_farthest, later_steps_are_at_farthest, net_use,
   no_use_is_at_farthest, outruns_retreats,
@@ -103,7 +104,7 @@ pub fn forecast(
   claim if succeeds { avoids_dropouts(result.ledger, readings, dropout_levels) }
 
   // The ledger has every believed reading, but for those in the middle of a gradual refill.
-  spec kept = sift(believed, limit, smallest_refill).readings
+  spec kept = sift(believed, limit, cycle, smallest_refill).readings
   claim if succeeds {
     skips_only_refills(kept, believed, limit, result.ledger.smallest_refill)
   }
@@ -200,7 +201,7 @@ pub fn forecast(
   proof believed_readings_are_acceptable(readings, dropout_levels)
   proof last_believed_reading_stands(readings, dropout_levels, limit)
   is_reached = may_be_at_limit(readings, dropout_levels, limit)
-  sifted = sift(others, limit, smallest_refill)
+  sifted = sift(others, limit, cycle, smallest_refill)
   ledger = separate(sifted.readings, limit, sifted.smallest_refill)
   proof believed_steps_avoid_dropouts(ledger, sifted.readings, readings, dropout_levels, limit)
   var steps = ordinary_steps(ledger.steps, sifted.readings, limit)
@@ -338,7 +339,10 @@ fn pause_from(
     is_pause(steps[still.first..], still.jitter, pattern)
   }
 
-  if not is_paused { return none }
+  if not is_paused or (still.jitter > 0 and is_only_swinging(steps, still.first, cycle)) {
+    return none
+  }
+
   var scenarios = Scenarios {}
   resumed = try outlook_from(at, headroom, habit, pattern, edit scenarios).times()
   Pause { forgotten: still.first - habit.size, resumed, scenarios }
@@ -402,14 +406,14 @@ fn soonest_of(pauses: [Pause]) -> Pause? {
 data Sifted { readings: List<Reading>, smallest_refill: i128 }
 
 // Decides what counts as a refill, unless the caller has.
-fn sift(readings: [Reading], limit: Limit, smallest_refill: Int?) -> Sifted {
+fn sift(readings: [Reading], limit: Limit, cycle: Cycle, smallest_refill: Int?) -> Sifted {
   claim if are_acceptable(readings) {
     hides_no_falls(result.readings, readings, limit, result.smallest_refill)
   }
 
   found = match smallest_refill {
     some(size) => refills_of_size(readings, limit, i128(size))
-    none => find_refills(readings, limit)
+    none => find_refills(readings, limit, cycle)
   }
 
   Sifted {

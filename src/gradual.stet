@@ -1,6 +1,7 @@
 // Finds refills that were read so often on the way that no one step stands out from the jitter.
+import ./cycle { Cycle }
 import ./ledger { gain_between, separate }
-import ./long_rises { long_refills }
+import ./long_rises { long_refills, sway_in }
 import ./readings { Amount, Limit, Reading, calendar_end, calendar_start, widest_move }
 import ./refills { smallest_refill }
 import ./trend { largest_swing }
@@ -10,6 +11,10 @@ pub const stride = 1h
 
 // Jitter may reach this many times as far as the level swings in the usual stride.
 const swing_reach = 4
+
+// What hourly readings make of a swing depends on where they fall in it, unless it's slower than
+// this.
+const quick_swing = 8h
 
 // `ends` maps the position at which each gradual refill begins to the one at which it ends.
 pub data Refills { smallest: i128, ends: Map<Int, Int> }
@@ -42,11 +47,15 @@ pub fn refills_of_size(readings: [Reading], limit: Limit, smallest: i128) -> Ref
 
 // Decides the smallest refill, and finds the gradual ones that hourly readings would show, and the
 // long rises.
-pub fn find_refills(readings: [Reading], limit: Limit) -> Refills {
+pub fn find_refills(readings: [Reading], limit: Limit, cycle: Cycle = Cycle.daily()) -> Refills {
   claim 1 <= result.smallest <= smallest_refill(readings, limit)
 
   hourly = Hourly(readings, limit)
   var windows = hourly.windows(readings, limit), smallest = smallest_refill(readings, limit)
+  sway = sway_in(readings, limit, smallest, cycle)
+  if sway is some(found) and found.period <= quick_swing {
+    windows.retain(window => F64(window.gain) > found.reach)
+  }
 
   // A pump's steps can pass for jitter, and make its own refill seem too small. But real jitter
   // goes both ways within a stride.
@@ -59,7 +68,7 @@ pub fn find_refills(readings: [Reading], limit: Limit) -> Refills {
 
   windows.retain(window => window.gain >= smallest)
   ends = gradual_refills(readings, windows, limit, smallest, hourly.smallest)
-  Refills { smallest, ends: merged(ends, long_refills(readings, limit, smallest)) }
+  Refills { smallest, ends: merged(ends, long_refills(readings, limit, smallest, sway)) }
 }
 
 // Refills that overlap become one.

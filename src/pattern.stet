@@ -2,6 +2,7 @@
 import ./cycle { Cycle, Span }
 import ./ledger { Step }
 import ./peaks { Bend, lead_at, peaks_in, refills_between }
+import ./swings { whole_swings }
 
 // More rounds would sharpen the pattern further, but would also start to fit chance.
 const sharing_rounds = 20
@@ -82,12 +83,20 @@ pub fn average_pace(steps: [Step]) -> F64 { used_in(steps) / hours_in(steps) }
 // A step that covers several parts, and so doesn't say in which of them its use happened.
 data Straddle { used: F64, spans: List<Span> }
 
-// Learns from steps of ordinary use. A step that covers several parts is first shared among them by
-// time, and then again and again by the rates so far. So sparse readings at varied times of day
-// still find the busy hours, and one long gap doesn't smear use into the nights.
+// Learns from steps of ordinary use.
 pub fn learn(steps: [Step], cycle: Cycle) -> Pattern {
   require not steps.is_empty()
   proved require every step in steps { step.from < step.to and step.refilled <= 0 }
+
+  whole = whole_swings(steps, cycle) else return fit(steps, cycle)
+  Pattern { ..fit(whole, cycle), since: steps[0].from }
+}
+
+// A step that covers several parts is first shared among them by time, and then again and again by
+// the rates so far. So sparse readings at varied times of day still find the busy hours, and one
+// long gap doesn't smear use into the nights.
+fn fit(steps: [Step], cycle: Cycle) -> Pattern {
+  require not steps.is_empty()
 
   var watched = List.filled(cycle.parts, 0.0), settled_use = List.filled(cycle.parts, 0.0)
   var straddles = List<Straddle>()

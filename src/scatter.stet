@@ -1,9 +1,10 @@
 // Measures how unevenly use has gone, which decides how far apart the early and late times are.
 import ./growth { Growth, carryover_in, growth_in, spell_factor }
 import ./ledger { Step }
-import ./pattern { Pattern, hours_in }
+import ./pattern { Pattern, hours_in, used_in }
 import ./periods { Pace, Period, clear_of_refills, periods_of }
-import ./trend { has_come_nearer, is_at_farthest, outruns_retreats }
+import ./swings { whole_swings }
+import ./trend { has_come_nearer, is_at_farthest, largest_setback, outruns_retreats }
 import ./walk { Milestones }
 
 // With fewer cycles than this, the history is cut into `fallback_periods` pieces instead. Busy
@@ -40,21 +41,37 @@ pub fn measure_approach(steps: [Step], pattern: Pattern) -> Scatter? {
   rate = pattern.average_rate()
   if not (has_come_nearer(steps) and rate > 0.0) { return none }
 
-  length = pattern.cycle.length()
-  cycles = periods_of(clear_of_refills(steps, length), length)
+  whole = whole_swings(steps, pattern.cycle) else []
+  (compared, length) = (if whole.is_empty() { steps } else { whole[..] }, pattern.cycle.length())
+  cycles = periods_of(clear_of_refills(compared, length), length)
   course = course_of(cycles, rate)
-  periods = if course is none { pieces_of(steps) } else { cycles }
+  periods = if course is none { pieces_of(compared) } else { cycles }
   scatter = Scatter {
     spread: student_t(periods.size - 1).powi(2) * Pace(periods).variance() / rate,
     seen: rate * hours_in(steps),
-    jitter: jitter_in(steps, pattern),
+    jitter: jitter_in(compared, pattern),
     course,
   }
 
   // Use that comes in rare bursts only outruns retreats, and a slow trend under large daily swings
   // only outruns chance.
   outruns_chance = scatter.seen > (scatter.spread * scatter.seen).sqrt() + scatter.jitter
-  if outruns_retreats(steps) or outruns_chance { scatter } else { none }
+  if not (outruns_retreats(steps) or outruns_chance) { return none }
+
+  // The pattern runs from one trough of such a swing to the next, and the level may now be above
+  // that.
+  trough = whole.last()?.to else return scatter
+  since = steps[steps.partition_point(step => step.to <= trough)..]
+  height = pattern.expected_use(trough, steps[steps.size - 1].to) - used_in(since)
+
+  // Each trough is rounded, and they come at other times in each cycle, so the rate is a little
+  // off.
+  error = 2.0 + (used_in(whole) - rate * hours_in(whole)).abs()
+  Scatter {
+    ..scatter,
+    spread: scatter.spread + error * error / scatter.seen,
+    jitter: max(scatter.jitter, F64(largest_setback(steps))) + max(height, 0.0),
+  }
 }
 
 // Returns the largest setback, apart from what a regular peak explains. Rounding may be 1 of that.

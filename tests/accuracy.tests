@@ -174,7 +174,7 @@ test "a delivery worsens the odds where they were already poor" {
 }
 
 test "a weekly cycle is too sure of when the next burst will come" {
-  (cycle, percent) = each((Cycle.daily(), 5), (Cycle.weekly(), 13))
+  (cycle, percent) = each((Cycle.daily(), 3), (Cycle.weekly(), 13))
   var before_early = 0
   for seed in 0..400 {
     // A burst comes about once a day, and the first one after four weeks empties the tank.
