@@ -105,7 +105,8 @@ order by 2027-01-22T05:15:58.723140Z
   limit. One whose period doesn't divide the cycle also has to have come a dozen times. **Otherwise a
   slow trend may get no date until it has come to twice the swing,** and the early time may miss that
   side. A refill hides part of a swing, which can pass for a small trend, and a swing that rises by
-  the smallest refill between two readings is taken for refills.
+  the smallest refill between two readings is taken for refills. If its period doesn't divide the
+  cycle, the likely time can be a tenth too late in its first two weeks.
 - Near its limit, a steady level's jitter can look like use and refills if it's over 5% of the limit,
   as any jitter is for a limit of 0. Then set `smallest_refill` above it. Within that 5%, cleanups
   that come every other reading look like jitter, so set it to their size.
@@ -311,6 +312,7 @@ its limit. **A refill that's missed counts as easing back, so it can cost a drai
 - Choosing the smallest refill, below those sizes, and finding where a gradual refill begins and
   ends, with your size or without. By default, a sliver at either end of a refill is missed if it's
   no more than twice the gauge's other setbacks.
+- Finding long rises, and that the whole of each is refill.
 - The rates, the busy parts, the times themselves and their odds, finding changes of pace, surges,
   growth, spells, peaks and swings, following a local clock, and `whole_units`.
 - A plan's times and their odds, whether you're `:covered`, and that the order of its refills doesn't
