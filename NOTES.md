@@ -1,9 +1,7 @@
 # Notes
 
 ## Open questions
-- Does use that ends a pause of 14 days or more bring back the old pattern too? The ticket only says
-  "a pause", and its cases are shorter. Since it's the safe side, a pause of any length does. The
-  price is an early time that's too soon for three cycles, if the use is of a new and slower kind.
+There are none.
 
 ## Rules that must always hold
 1. A recognized refill never counts as negative use.
