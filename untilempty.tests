@@ -88,6 +88,14 @@ test "time spent empty doesn't slow the rate, even if no reading was taken in it
   expect result.ledger.total_used() == 1100
 }
 
+test "nothing is learned from use past the limit" {
+  var levels = List.filled_by(841, i => 728_000 + 100 * min(i, 720) + 2000 * max(i - 720, 0))
+  levels.push(700_000)
+  disk = forecast(hourly(levels), :rises_to(800_000))
+  expect totals_of(disk) == (312_000, 340_000) and disk.ledger.refills().size == 1
+  expect times_of(disk) == exactly(hour(841 + 1000))
+}
+
 test "a burst that empties the tank is still learned from" {
   expect tank([100, 100, 100, 0, 100, 100]).outlook is :approaching(_)
   expect times_of(tank([100, 90, 80, 0, 100])).1 < hour(14)

@@ -134,6 +134,12 @@ test "a gauge that has failed for longer than the tank would last leaves an orde
   expect times_of(result) == exactly(hour(3)) and result.reorder(0s, hour(12)) == :overdue
 }
 
+test "a gauge that died while the level was steady never calls for an order" {
+  result = short_tank(List.filled(101, 500) + List.filled(1900, 65_535), [65_535])
+  expect result.outlook == :not_approaching and result.reorder(48h, hour(2000)) == :not_needed
+  expect result.passed_over == List.filled_by(1900, i => 101 + i)
+}
+
 // Each fault is how many of the readings come after it, and the level that the gauge reports.
 fn interrupted(readings: [Reading], faults: [(u16, Int)]) -> List<Reading> {
   var all = List<Reading>()

@@ -33,6 +33,17 @@ test "a delivery that takes 100 hours is a refill" {
   expect result.outlook is :approaching(times) and times.likely == hour(360 + 180)
 }
 
+test "a dropout doesn't break up a disk's long cleanup" {
+  var readings = each_hour(7000, [(200, 10), (100, -14), (60, 10)])
+  readings[250].level = 65_535
+  disk = forecast(readings, :rises_to(10_000), dropout_levels: [65_535])
+  expect totals_of(disk) == (2600, 1400) and disk.ledger.refills().size == 1
+  expect disk.outlook is :approaching(times)
+    and times.early == hour(360 + 180)
+    and times.likely == times.early
+    and times.late == times.early
+}
+
 test "a level that rises for half of each day has no refill" {
   days: List<(Size, Int)> = List.filled_by(20, i => (12, [-10, 10][i % 2]))
   result = forecast(each_hour(220, days), :falls_to(0))

@@ -148,6 +148,13 @@ test "the early time allows for a pause to end" {
     and early_with(idle, Plan { refills: [once(500, 31)] }) == times.early
 }
 
+test "plans and orders go by the habit before a pause that use has just ended" {
+  resumed = tank_of(List.filled(720, 10) + List.filled(284, 0) + [10, 10], 300)
+  expect early_with(resumed, Plan { refills: [once(500, 24)] }) == after(80)
+  expect early_with(resumed, Plan { refills: [once(500, 31)] }) == after(30)
+  expect resumed.order_size(Plan {}, after(24), until: after(100)) == :amount(700)
+}
+
 test "the early time allows for a surge to go on" {
   leaking = tank_of(List.filled(720, each(10, -1)) + [100, 100], 500)
   expect early_with(leaking, Plan { refills: [once(500, 2)] }) == after(10)

@@ -1,6 +1,6 @@
 // Finds the regular cleanups of disks that grow by 1,000 an hour.
 import untilempty { Cycle, Forecast, Plan, Reading, Refill, forecast }
-import ../src/samples { berlin, moment }
+import ../src/samples { berlin, hour, hourly, moment }
 import ./levels { after, exactly, repeating, tank_of, times_with }
 
 // It's read for 30 days. Each cleanup is the time of the reading that it ends by, and its size.
@@ -29,7 +29,7 @@ fn nightly(usual: Int, latest: [Int] = []) -> Forecast {
   disk(List.filled_by(30, day => (after(24 * day - 717), sizes[day])), smallest_refill: none)
 }
 
-fn cleaned_at(hours: [Int]) -> Forecast { disk(hours.map(hour => (after(hour), 9000))) }
+fn cleaned_at(hours: [Int]) -> Forecast { disk(hours.map(count => (after(count), 9000))) }
 
 test "a nightly cleanup is regular, but never assumed" {
   cleaned = nightly(21_600)
@@ -45,6 +45,21 @@ test "a cleanup that removes all growth covers the disk" {
   cleaned = nightly(24_000)
   expect cleaned.regular_refills() == [repeating(24_000, 3)]
   expect cleaned.with_plan(Plan { refills: cleaned.regular_refills() }) == :covered
+}
+
+test "a weekly cycle has a repeat for each weekday's cleanup" {
+  // It's cleaned between 01:00 and 02:00 on weekdays, and last read as a Saturday begins.
+  uses = List.filled_by(624, i => if i % 24 == 1 and i % 168 < 120 { -23_000 } else { 1000 })
+  levels = List.filled_by(625, i => 800_000 + uses[..i].sum())
+  cleaned = forecast(hourly(levels), :rises_to(1_000_000), Cycle.weekly())
+  refills = cleaned.regular_refills()
+  expect refills == [50, 74, 98, 122, 146].map(due => Refill {
+    at: hour(624 + due),
+    amount: 24_000,
+    repeats: true,
+  })
+
+  expect times_with(cleaned, Plan { refills }) == exactly(hour(624 + 176))
 }
 
 test "the least of the last three cleanups is the amount" {

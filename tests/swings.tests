@@ -1,8 +1,9 @@
 // Forecasts tanks that swing up and down regularly, and may be losing a little too.
 import math { tau }
 import random
-import untilempty { Forecast, Reading, forecast }
+import untilempty { Forecast, Plan, Reading, Refill, forecast }
 import ../src/samples { hour }
+import ./levels { times_with }
 
 fn minute(count: Int) -> Moment { hour(0) + 1m * count }
 
@@ -17,6 +18,15 @@ test "a quick swing doesn't slow a trend" {
     read_until(last, m => 700 - 10 * (m % 20 - 10).abs() - m / 60).outlook else panic("no date")
   expect 300h <= times.early - minute(last) <= 432h
   expect 400h <= times.likely - minute(last) <= 540h
+}
+
+test "a plan follows the trend under a quick swing" {
+  tank = read_until(10_080, m => 700 - 10 * (m % 20 - 10).abs() - m / 60)
+  now = minute(10_080)
+  times = times_with(tank, Plan { refills: [Refill { at: now + 24h, amount: 100 }] })
+  for i, hours in [531, 532, 533] {
+    expect times[i] is some(at) and (at - (now + 1h * hours)).abs() <= 3m
+  }
 }
 
 test "a quick swing doesn't hide a trend" {
