@@ -21,6 +21,7 @@ import ./src/joining { hides_no_falls, is_one_rise, join_refills, skips_only_ref
 import ./src/ledger as ledgers { moved_toward, separate }
 import ./src/order { lasts, order_for }
 import ./src/ordinary { are_in_order, ordinary_among, ordinary_steps }
+import ./src/outlook as outlooks { Projection, project }
 import ./src/pattern as patterns { average_pace, learn }
 import ./src/pause {
   Stillness, before_stillness, ends_in_pause, has_moved_away, is_missing_use, is_pause, is_stop,
@@ -28,19 +29,16 @@ import ./src/pause {
 }
 import ./src/plan as plans
 import ./src/planning { basis_of, check_plan, is_to_come, planned_early, times_with }
-import ./src/readings as input { are_acceptable, check_readings }
+import ./src/readings as input { are_acceptable, calendar_end, check_readings }
 import ./src/refills
 import ./src/regular { regular_refills_in }
 import ./src/resumption { ended_lulls }
-import ./src/scatter { measure_approach }
-import ./src/scenario { Scenarios }
-import ./src/surge { surge_rate }
 import ./src/swings { is_only_swinging }
 import ./src/trend {
   outruns_every_retreat, is_at_farthest, later_steps_are_at_farthest, net_use,
   no_use_is_at_farthest, outruns_retreats,
 }
-import ./src/walk { allow_for_pause, allow_for_surge, at_average_pace, is_within_calendar, walk_to }
+import ./src/walk { is_within_calendar }
 
 pub type Reading = input.Reading
 pub type Limit = input.Limit
@@ -51,6 +49,7 @@ pub type Cycle = cycles.Cycle
 pub type Ledger = ledgers.Ledger
 pub type Step = ledgers.Step
 pub type Pattern = patterns.Pattern
+pub type Outlook = outlooks.Outlook
 pub type Times = walk.Times
 pub type Plan = plans.Plan
 pub type Refill = plans.Refill
@@ -72,13 +71,6 @@ pub data Forecast {
   // The index of each dropout among all the readings that were given, in order.
   passed_over: List<Int> = [],
 }
-
-pub type Outlook =
-  | approaching(Times)
-  | reached           // The last believed reading, or a dropout since, is at or past the limit.
-  | not_approaching   // Apart from refills and jitter, the level is steady or moving away.
-  | too_distant       // It would likely take until after the year 9999.
-  | too_few_readings  // There weren't two steps of ordinary use to compare.
 
 // Forecasts when the level will reach its limit, if it isn't refilled first. The readings come
 // oldest first, and needn't be evenly spaced. A move away from the limit of at least
@@ -217,9 +209,9 @@ pub fn forecast(
   headroom = limit.headroom(last.level)
 
   // A pause isn't a new habit, so the one before it is kept.
-  pause = pause_in(steps, cycle, last.at, headroom)
-  ended = ended_pause_in(steps, cycle, last.at, headroom)
-  if pause is some(found) {
+  pauses = pauses_in(steps, cycle, last.at, headroom)
+  ended = ended_pauses_in(steps, cycle, last.at, headroom)
+  if pauses.first() is some(found) {
     steps.remove_range(0, found.forgotten)
   } else {
     forget_old_habits(edit steps, cycle)
@@ -232,20 +224,16 @@ pub fn forecast(
   pattern = if steps.size >= 2 { some(learn(steps, cycle)) } else { none }
   proof forgetting_keeps_an_approach(ordinary, steps, cycle)
   proof forgetting_keeps_it_in_reach(ordinary, steps, cycle, limit.distance_from(last), last.at)
-  var scenarios = Scenarios {}
-  var outlook = outlook_from(last.at, headroom, steps, pattern, edit scenarios)
-  if pause is some(found) {
-    outlook = :approaching(allow_for_pause(outlook.times(), found.resumed))
-    scenarios.allow_for(found.scenarios)
-  }
+  var projection = project(steps, pattern, last.at, headroom)
+  for found in pauses + ended { projection.allow_for(found.resumed) }
 
-  if ended is some(found) {
-    outlook = :approaching(allow_for_pause(outlook.times(), found.resumed))
-    scenarios.allow_for(found.scenarios)
+  Forecast {
+    outlook: if is_reached { :reached } else { projection.outlook },
+    ledger,
+    pattern,
+    basis: basis_of(limit, last, projection.scenarios),
+    passed_over,
   }
-
-  if is_reached { outlook = :reached }
-  Forecast { outlook, ledger, pattern, basis: basis_of(limit, last, scenarios), passed_over }
 }
 
 // Dropouts are as if they'd never been taken, unless they leave the level at its limit. So naming
@@ -273,30 +261,28 @@ pub proof fn dropouts_change_nothing_else(
   prove believed_among(others, []) == others
 }
 
-fn Outlook.times(self) -> Times? {
-  if self is :approaching(times) { times } else { none }
-}
-
-// `forgotten` steps came before the habit that has paused, which gives these times if it resumes.
-data Pause { forgotten: Size, resumed: Times, scenarios: Scenarios }
+// `forgotten` steps came before the habit that has paused, which gives this projection if it
+// resumes.
+data Pause { forgotten: Size, resumed: Projection }
 
 spec fn Pause.fits(self, steps: [Step], cycle: Cycle, at: Moment, headroom: Int) -> Bool {
   headroom > 0
-    and at <= @resumed.early
+    and @resumed.is_dated_from(at)
     and @forgotten + 2 <= steps.size
     and keeps_recent(steps, steps[@forgotten..], cycle)
 }
 
-// Returns the pause that the steps end in, if the level was approaching its limit when that began.
-fn pause_in(steps: [Step], cycle: Cycle, at: Moment, headroom: Amount) -> Pause? {
+// Returns the pauses that the steps may end in, soonest first, if the level was approaching its
+// limit when they began.
+fn pauses_in(steps: [Step], cycle: Cycle, at: Moment, headroom: Amount) -> List<Pause> {
   proved require are_in_order(steps), steps.all(step => step.refilled <= 0)
-  claim if result is some(pause) {
+  claim every pause in result {
     pause.fits(steps, cycle, at, headroom)
       and not is_at_farthest(steps)
       and not has_turned_away(steps, cycle)
   }
 
-  claim if is_paused_approach(steps, cycle, headroom, at) { result is not none }
+  claim if is_paused_approach(steps, cycle, headroom, at) { not result.is_empty() }
 
   proof pausing_gives_nothing_back(steps, cycle)
   var pauses = List<Pause>()
@@ -307,7 +293,7 @@ fn pause_in(steps: [Step], cycle: Cycle, at: Moment, headroom: Amount) -> Pause?
     pauses.push(pause_from(still, steps, cycle, at, headroom) else continue)
   }
 
-  soonest_of(pauses)
+  soonest_first(pauses)
 }
 
 fn pause_from(
@@ -343,38 +329,38 @@ fn pause_from(
     return none
   }
 
-  var scenarios = Scenarios {}
-  resumed = try outlook_from(at, headroom, habit, pattern, edit scenarios).times()
-  Pause { forgotten: still.first - habit.size, resumed, scenarios }
+  resumed = project(habit, pattern, at, headroom)
+  if resumed.times() is none { return none }
+  Pause { forgotten: still.first - habit.size, resumed }
 }
 
-// Returns the pause that use has lately ended, whose old habit may be about to come back.
-fn ended_pause_in(steps: [Step], cycle: Cycle, at: Moment, headroom: Amount) -> Pause? {
+// Returns the pauses that use has lately ended, whose old habits may be about to come back.
+fn ended_pauses_in(steps: [Step], cycle: Cycle, at: Moment, headroom: Amount) -> List<Pause> {
   proved require are_in_order(steps), steps.all(step => step.refilled <= 0)
-  claim if result is some(pause) {
+  claim every pause in result {
     headroom > 0
-      and at <= pause.resumed.early
+      and pause.resumed.is_dated_from(at)
       and steps.size >= 2
       and not is_at_farthest(steps)
       and not has_turned_away(steps, cycle)
   }
 
-  if headroom <= 0 or has_moved_away(steps, cycle) { return none }
+  if headroom <= 0 or has_moved_away(steps, cycle) { return [] }
 
   // Use that soon pauses again hasn't shown a habit of its own. So this also looks back from the
   // start of any pause that's still going on, and then once more from the earliest that it finds.
   ongoing = stillnesses(steps, cycle).filter(still => not is_stop(steps[still.first..], cycle))
   var pauses = List<Pause>(), starts = Set<Int>()
   for i in 0..ongoing.size + 1 {
-    invariant every pause in pauses { at <= pause.resumed.early and steps.size >= 2 }
+    invariant every pause in pauses { pause.resumed.is_dated_from(at) and steps.size >= 2 }
 
     var earliest = ongoing.get(i)?.first else steps.size
     for _ in 0..2 {
-      invariant every pause in pauses { at <= pause.resumed.early and steps.size >= 2 }
+      invariant every pause in pauses { pause.resumed.is_dated_from(at) and steps.size >= 2 }
 
       searched = earliest
       for lull in ended_lulls(steps[..searched], cycle) {
-        invariant every pause in pauses { at <= pause.resumed.early and steps.size >= 2 }
+        invariant every pause in pauses { pause.resumed.is_dated_from(at) and steps.size >= 2 }
 
         if not starts.has(lull.still.first) {
           pauses.push(pause_from(lull.still, steps[..lull.end], cycle, at, headroom) else continue)
@@ -388,19 +374,14 @@ fn ended_pause_in(steps: [Step], cycle: Cycle, at: Moment, headroom: Amount) -> 
     }
   }
 
-  soonest_of(pauses)
+  soonest_first(pauses)
 }
 
-// With a plan, another of the pauses may give the sooner time, so their heavy scenarios are kept.
-fn soonest_of(pauses: [Pause]) -> Pause? {
-  claim (result is none) == pauses.is_empty()
-  claim if result is some(found) {
-    pauses.any(pause => pause.forgotten == found.forgotten and pause.resumed == found.resumed)
-  }
+// If only old habits give a date, the first to be allowed for gives the likely time.
+fn soonest_first(pauses: [Pause]) -> List<Pause> {
+  claim result.size == pauses.size and every pause in result { pauses.has(pause) }
 
-  pause = try pauses.min_by(other => other.resumed.early)
-  heavy = pauses.flat_map(other => other.scenarios.heavy)
-  Pause { ..pause, scenarios: Scenarios { ..pause.scenarios, heavy } }
+  pauses.sorted_by(pause => pause.resumed.times()?.early else calendar_end)
 }
 
 data Sifted { readings: List<Reading>, smallest_refill: i128 }
@@ -420,50 +401,6 @@ fn sift(readings: [Reading], limit: Limit, cycle: Cycle, smallest_refill: Int?) 
     readings: join_refills(readings, found.ends, limit, found.smallest),
     smallest_refill: found.smallest,
   }
-}
-
-// Also records the scenarios that its times come from.
-fn outlook_from(
-  at: Moment,
-  headroom: Amount,
-  steps: [Step],
-  pattern: Pattern?,
-  edit scenarios: Scenarios,
-) -> Outlook {
-  require pattern is none or steps.size >= 2
-  proved require are_in_order(steps)
-  claim (result is :reached) == (headroom <= 0)
-  claim (result is :too_few_readings) == (headroom > 0 and pattern is none)
-  claim if result is :approaching(times) { at <= times.early and not is_at_farthest(steps) }
-
-  claim if headroom > 0 and pattern is not none and outruns_every_retreat(steps) {
-    result is :approaching(_)
-      or (result is :too_distant and not is_within_calendar(headroom, net_use(steps), steps, at))
-  }
-
-  if headroom <= 0 { return :reached }
-  learned = pattern else return :too_few_readings
-  approach = measure_approach(steps, learned)
-  var times: Times? = none
-  if approach is some(found) {
-    times = walk_to(found.milestones(F64(headroom)), learned, at)
-    if times is not none { scenarios = Scenarios.around(learned, found) }
-  }
-
-  // The rates can miss an approach that the totals show, if refills hide much of the cycle.
-  is_missed = times is none and outruns_retreats(steps)
-  if is_missed {
-    times = at_average_pace(steps, headroom, at)
-    if times is not none { scenarios = Scenarios.steady(learned, average_pace(steps)) }
-  }
-
-  if surge_rate(steps, learned.cycle) is some(rate) {
-    times = allow_for_surge(times, F64(headroom), rate, at)
-    if times is not none { scenarios.allow_for(Scenarios.steady(learned, rate)) }
-  }
-
-  if times is some(found) { return :approaching(found) }
-  if approach is not none or is_missed { :too_distant } else { :not_approaching }
 }
 
 pub type Reorder =

@@ -43,9 +43,3 @@ pub fn Scenarios.steady(pattern: Pattern, rate: F64) -> Scenarios {
   scenario = Scenario { pattern: pattern.flattened_to(rate), load: :usual }
   Scenarios { heavy: [scenario], usual: scenario }
 }
-
-// The others may bring the early time forward, and give the likely time if these give none.
-pub fn Scenarios.allow_for(edit self, others: Scenarios) {
-  @heavy.extend(others.heavy)
-  if @usual is none { @usual = others.usual }
-}

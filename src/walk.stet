@@ -20,6 +20,15 @@ pub type Times {
   claim @early <= @likely
   claim if @late is some(late) { @likely <= late }
 
+// One time is both the early and the likely one, and there's no late one.
+internal fn Times.only(at: Moment) -> Times { Times { early: at, likely: at, late: none } }
+
+internal fn Times.with_early_by(self, at: Moment) -> Times {
+  Times { ..self, early: min(@early, at) }
+}
+
+internal fn Times.without_late(self) -> Times { Times { ..self, late: none } }
+
 // How much the pattern will have used by each of those times.
 pub data Milestones { early: F64, likely: F64, late: F64? }
 
@@ -50,12 +59,12 @@ fn track_to(milestones: Milestones, track: Track, from: Moment) -> Times? {
   Times { early, likely, late: if late < calendar_end { late } else { none } }
 }
 
-// Supposes that use goes on at its average pace, with no pattern. Returns none if that would take
-// until past the end of the calendar.
-pub fn at_average_pace(steps: [Step], headroom: Amount, from: Moment) -> Times? {
+// Returns when the headroom is gone if use goes on at its average pace, with no pattern, or none if
+// that's past the end of the calendar.
+pub fn at_average_pace(steps: [Step], headroom: Amount, from: Moment) -> Moment? {
   require headroom > 0
   proved require are_in_order(steps)
-  claim if result is some(times) { from <= times.early }
+  claim if result is some(at) { from <= at }
   claim if net_use(steps) > 0 and is_within_calendar(headroom, net_use(steps), steps, from) {
     result is not none
   }
@@ -64,44 +73,12 @@ pub fn at_average_pace(steps: [Step], headroom: Amount, from: Moment) -> Times? 
   if used <= 0 { return none }
   wait = try Int.of(headroom * time_watched(steps).micros() / used)
   if wait >= (calendar_end - from).micros() { return none }
-  at = from + 1us * wait
-  Times { early: at, likely: at, late: none }
+  from + 1us * wait
 }
 
 // If `used` goes in each stretch as long as the steps, the headroom is gone by the year 9999.
 pub spec fn is_within_calendar(headroom: Int, used: Int, steps: [Step], from: Moment) -> Bool {
   headroom * micros_spanned(steps) < used * (calendar_end - from).micros()
-}
-
-// Brings the early time forward to when a surge would use up the headroom. If the pattern gave no
-// times, the surge is all there is to go on, so that's the likely time too.
-pub fn allow_for_surge(usual: Times?, headroom: F64, rate: F64, from: Moment) -> Times? {
-  proved require rate > 0.0
-  proved require if usual is some(times) { from <= times.early }
-  claim if result is some(times) { from <= times.early }
-
-  // A surge never takes a date away, or lets anyone order later.
-  claim if usual is some(before) {
-    result is some(after)
-      and after.early <= before.early
-      and after.likely == before.likely
-      and after.late == before.late
-  }
-
-  // Any wait that's clamped here is past the end of the calendar.
-  soonest = from + 1us * (headroom / rate * F64(1h.micros())).round().to_int_clamped(0, 1 << 60)
-  if soonest >= calendar_end { return usual }
-  times = usual else return Times { early: soonest, likely: soonest, late: none }
-  Times { ..times, early: min(times.early, soonest) }
-}
-
-// Brings the early time forward to what it would be if a pause ended now. If the pattern gave no
-// times, use may never resume, so there's no late one.
-pub fn allow_for_pause(usual: Times?, resumed: Times) -> Times {
-  claim result.early == min(usual?.early else resumed.early, resumed.early)
-
-  times = usual else return Times { ..resumed, late: none }
-  Times { ..times, early: min(times.early, resumed.early) }
 }
 
 // `left` is the use that remains before the next milestone.
