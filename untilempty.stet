@@ -6,10 +6,10 @@ must not panic
 must terminate
 
 import ./src/approach {
-  forgetting_keeps_an_approach, forgetting_keeps_it_in_reach, has_limit_in_reach,
-  is_paused_approach, is_plainly_approaching, pausing_gives_nothing_back, recent_use,
+  forgetting_keeps_an_approach, forgetting_keeps_it_in_reach, is_paused_approach,
+  is_plainly_approaching, recent_use,
 }
-import ./src/changes { forget_old_habits, has_turned_away, keeps_recent }
+import ./src/changes { forget_old_habits, has_turned_away }
 import ./src/cycle as cycles
 import ./src/dropouts {
   avoids_dropouts, believed_among, believed_readings_are_acceptable, believed_steps_avoid_dropouts,
@@ -20,24 +20,16 @@ import ./src/gradual { find_refills, refills_of_size }
 import ./src/joining { hides_no_falls, is_one_rise, join_refills, skips_only_refills }
 import ./src/ledger as ledgers { moved_toward, separate }
 import ./src/order { lasts, order_for }
-import ./src/ordinary { are_in_order, ordinary_among, ordinary_steps }
-import ./src/outlook as outlooks { Projection, project }
-import ./src/pattern as patterns { average_pace, learn }
-import ./src/pause {
-  Stillness, before_stillness, ends_in_pause, has_moved_away, is_missing_use, is_pause, is_stop,
-  stillnesses,
-}
+import ./src/ordinary { ordinary_among, ordinary_steps }
+import ./src/outlook as outlooks { project }
+import ./src/pattern as patterns { learn }
+import ./src/pause { ended_pauses, ongoing_pauses }
 import ./src/plan as plans
 import ./src/planning { basis_of, check_plan, is_to_come, planned_early, times_with }
-import ./src/readings as input { are_acceptable, calendar_end, check_readings }
+import ./src/readings as input { are_acceptable, check_readings }
 import ./src/refills
 import ./src/regular { regular_refills_in }
-import ./src/resumption { ended_lulls }
-import ./src/swings { is_only_swinging }
-import ./src/trend {
-  outruns_every_retreat, is_at_farthest, later_steps_are_at_farthest, net_use,
-  no_use_is_at_farthest, outruns_retreats,
-}
+import ./src/trend { is_at_farthest, later_steps_are_at_farthest, no_use_is_at_farthest }
 import ./src/walk { is_within_calendar }
 
 pub type Reading = input.Reading
@@ -209,8 +201,8 @@ pub fn forecast(
   headroom = limit.headroom(last.level)
 
   // A pause isn't a new habit, so the one before it is kept.
-  pauses = pauses_in(steps, cycle, last.at, headroom)
-  ended = ended_pauses_in(steps, cycle, last.at, headroom)
+  pauses = ongoing_pauses(steps, cycle, last.at, headroom)
+  ended = ended_pauses(steps, cycle, last.at, headroom)
   if pauses.first() is some(found) {
     steps.remove_range(0, found.forgotten)
   } else {
@@ -259,129 +251,6 @@ pub proof fn dropouts_change_nothing_else(
 
   believed_readings_are_acceptable(readings, levels)
   prove believed_among(others, []) == others
-}
-
-// `forgotten` steps came before the habit that has paused, which gives this projection if it
-// resumes.
-data Pause { forgotten: Size, resumed: Projection }
-
-spec fn Pause.fits(self, steps: [Step], cycle: Cycle, at: Moment, headroom: Int) -> Bool {
-  headroom > 0
-    and @resumed.is_dated_from(at)
-    and @forgotten + 2 <= steps.size
-    and keeps_recent(steps, steps[@forgotten..], cycle)
-}
-
-// Returns the pauses that the steps may end in, soonest first, if the level was approaching its
-// limit when they began.
-fn pauses_in(steps: [Step], cycle: Cycle, at: Moment, headroom: Amount) -> List<Pause> {
-  proved require are_in_order(steps), steps.all(step => step.refilled <= 0)
-  claim every pause in result {
-    pause.fits(steps, cycle, at, headroom)
-      and not is_at_farthest(steps)
-      and not has_turned_away(steps, cycle)
-  }
-
-  claim if is_paused_approach(steps, cycle, headroom, at) { not result.is_empty() }
-
-  proof pausing_gives_nothing_back(steps, cycle)
-  var pauses = List<Pause>()
-  for i, still in stillnesses(steps, cycle) {
-    invariant if i > 0 and is_paused_approach(steps, cycle, headroom, at) { not pauses.is_empty() }
-    invariant every pause in pauses { pause.fits(steps, cycle, at, headroom) }
-
-    pauses.push(pause_from(still, steps, cycle, at, headroom) else continue)
-  }
-
-  soonest_first(pauses)
-}
-
-fn pause_from(
-  still: Stillness,
-  steps: [Step],
-  cycle: Cycle,
-  at: Moment,
-  headroom: Amount,
-) -> Pause? {
-  require still.first < steps.size
-  proved require are_in_order(steps), steps.all(step => step.refilled <= 0)
-  claim if result is some(pause) { pause.fits(steps, cycle, at, headroom) }
-  claim if still.jitter == 0
-      and still.first == before_stillness(steps).size
-      and ends_in_pause(steps, cycle)
-      and has_limit_in_reach(steps[..still.first], cycle, headroom, at) {
-    result is not none
-  }
-
-  var habit = copy steps[..still.first]
-  forget_old_habits(edit habit, cycle)
-  proof forgetting_keeps_an_approach(steps[..still.first], habit, cycle)
-  proof forgetting_keeps_it_in_reach(steps[..still.first], habit, cycle, headroom, at)
-  if habit.size < 2 { return none }
-  pattern = learn(habit, cycle)
-  is_paused = if still.has_ended {
-    still.jitter == 0 or is_missing_use(steps[still.first..], pattern)
-  } else {
-    is_pause(steps[still.first..], still.jitter, pattern)
-  }
-
-  if not is_paused or (still.jitter > 0 and is_only_swinging(steps, still.first, cycle)) {
-    return none
-  }
-
-  resumed = project(habit, pattern, at, headroom)
-  if resumed.times() is none { return none }
-  Pause { forgotten: still.first - habit.size, resumed }
-}
-
-// Returns the pauses that use has lately ended, whose old habits may be about to come back.
-fn ended_pauses_in(steps: [Step], cycle: Cycle, at: Moment, headroom: Amount) -> List<Pause> {
-  proved require are_in_order(steps), steps.all(step => step.refilled <= 0)
-  claim every pause in result {
-    headroom > 0
-      and pause.resumed.is_dated_from(at)
-      and steps.size >= 2
-      and not is_at_farthest(steps)
-      and not has_turned_away(steps, cycle)
-  }
-
-  if headroom <= 0 or has_moved_away(steps, cycle) { return [] }
-
-  // Use that soon pauses again hasn't shown a habit of its own. So this also looks back from the
-  // start of any pause that's still going on, and then once more from the earliest that it finds.
-  ongoing = stillnesses(steps, cycle).filter(still => not is_stop(steps[still.first..], cycle))
-  var pauses = List<Pause>(), starts = Set<Int>()
-  for i in 0..ongoing.size + 1 {
-    invariant every pause in pauses { pause.resumed.is_dated_from(at) and steps.size >= 2 }
-
-    var earliest = ongoing.get(i)?.first else steps.size
-    for _ in 0..2 {
-      invariant every pause in pauses { pause.resumed.is_dated_from(at) and steps.size >= 2 }
-
-      searched = earliest
-      for lull in ended_lulls(steps[..searched], cycle) {
-        invariant every pause in pauses { pause.resumed.is_dated_from(at) and steps.size >= 2 }
-
-        if not starts.has(lull.still.first) {
-          pauses.push(pause_from(lull.still, steps[..lull.end], cycle, at, headroom) else continue)
-          starts.add(lull.still.first)
-        }
-
-        earliest = min(earliest, lull.still.first)
-      }
-
-      if earliest == searched { break }
-    }
-  }
-
-  soonest_first(pauses)
-}
-
-// If only old habits give a date, the first to be allowed for gives the likely time.
-fn soonest_first(pauses: [Pause]) -> List<Pause> {
-  claim result.size == pauses.size and every pause in result { pauses.has(pause) }
-
-  pauses.sorted_by(pause => pause.resumed.times()?.early else calendar_end)
 }
 
 data Sifted { readings: List<Reading>, smallest_refill: i128 }

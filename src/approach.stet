@@ -3,8 +3,7 @@ import ./changes { has_turned_away, is_recent, keeps_recent }
 import ./cycle { Cycle }
 import ./ledger { Step }
 import ./ordinary { are_in_order }
-import ./pause { before_stillness, ends_in_pause }
-import ./trend { is_at_farthest, net_use, outruns_every_retreat }
+import ./trend { is_at_farthest, is_at_nearest, net_use, outruns_every_retreat }
 import ./walk { is_within_calendar }
 
 // The use in the last three cycles is over three times as much as the level ever eased back, over
@@ -24,6 +23,25 @@ pub spec fn is_paused_approach(steps: [Step], cycle: Cycle, headroom: Int, from:
   ends_in_pause(steps, cycle)
     and not has_turned_away(steps, cycle)
     and has_limit_in_reach(before_stillness(steps), cycle, headroom, from)
+}
+
+// The level came nearer its limit than ever, and has since been exactly still for a cycle or more,
+// but has been seen to be for under 14 days or three cycles.
+pub spec fn ends_in_pause(steps: [Step], cycle: Cycle) -> Bool {
+  first = steps.get(before_stillness(steps).size) else return false
+  seen = steps[before_stillness(steps).size..].sum(step => (step.to - step.from).micros())
+  is_at_nearest(before_stillness(steps))
+    and cycle.length().micros() <= (steps[steps.size - 1].to - first.from).micros()
+    and seen < max(336h.micros(), 3 * cycle.length().micros())
+}
+
+pub spec fn before_stillness(steps: [Step]) -> [Step] {
+  claim result.size <= steps.size and result == steps[..result.size]
+  claim every i in result.size..steps.size { steps[i].used == 0 }
+  claim result.is_empty() or steps[result.size - 1].used != 0
+
+  last = steps.last() else return []
+  if last.used == 0 { before_stillness(steps[..steps.size - 1]) } else { steps }
 }
 
 pub spec fn has_limit_in_reach(steps: [Step], cycle: Cycle, headroom: Int, from: Moment) -> Bool {

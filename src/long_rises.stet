@@ -2,7 +2,7 @@
 // from a drift, so its size and its share of the history decide.
 import ./cycle { Cycle }
 import ./gradual { Stretch, stride }
-import ./ledger { Step, gain_between, separate }
+import ./ledger { gain_between, separate }
 import ./readings { Limit, Reading, widest_move }
 import ./refills { most_jitter }
 import ./swings { regular_swing }

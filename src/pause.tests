@@ -1,4 +1,3 @@
-import ./pattern { learn }
 import ./samples { hourly_steps }
 
 fn repeating(uses: [Int], count: Size) -> List<Int> {
@@ -28,7 +27,11 @@ test "a level that has only ever jittered hasn't paused" {
 
 fn is_pause_after(usual: [Int], still: [Int], jitter: i128) -> Bool {
   steps = hourly_steps(repeating(usual, 96) + still)
-  is_pause(steps[96..], jitter, learn(steps[..96], Cycle.daily()))
+  is_pause(
+    Stillness { first: 96, end: steps.size, jitter },
+    steps,
+    learn(steps[..96], Cycle.daily()),
+  )
 }
 
 test "jitter lets a pause run over by the time that it could have hidden, up to a cycle" {
