@@ -5,11 +5,9 @@ pub module
 must not panic
 must terminate
 
-import ./src/approach {
-  forgetting_keeps_an_approach, forgetting_keeps_it_in_reach, is_paused_approach,
-  is_plainly_approaching, recent_use,
-}
-import ./src/changes { forget_old_habits, has_turned_away }
+import ./src/approach { is_paused_approach, is_plainly_approaching, recent_use }
+import ./src/assessment { Assessment, assess }
+import ./src/changes { has_turned_away }
 import ./src/cycle as cycles
 import ./src/dropouts {
   avoids_dropouts, believed_among, believed_readings_are_acceptable, believed_steps_avoid_dropouts,
@@ -21,15 +19,14 @@ import ./src/joining { hides_no_falls, is_one_rise, join_refills, skips_only_ref
 import ./src/ledger as ledgers { moved_toward, separate }
 import ./src/order { lasts, order_for }
 import ./src/ordinary { ordinary_among, ordinary_steps }
-import ./src/outlook as outlooks { project }
-import ./src/pattern as patterns { learn }
-import ./src/pause { ended_pauses, ongoing_pauses }
+import ./src/outlook as outlooks
+import ./src/pattern as patterns
 import ./src/plan as plans
 import ./src/planning { basis_of, check_plan, is_to_come, planned_early, times_with }
 import ./src/readings as input { are_acceptable, check_readings }
 import ./src/refills
 import ./src/regular { regular_refills_in }
-import ./src/trend { is_at_farthest, later_steps_are_at_farthest, no_use_is_at_farthest }
+import ./src/trend { is_at_farthest, no_use_is_at_farthest }
 import ./src/walk { is_within_calendar }
 
 pub type Reading = input.Reading
@@ -185,11 +182,11 @@ pub fn forecast(
   proof believed_readings_are_acceptable(readings, dropout_levels)
   proof last_believed_reading_stands(readings, dropout_levels, limit)
   is_reached = may_be_at_limit(readings, dropout_levels, limit)
+
   sifted = sift(others, limit, cycle, smallest_refill)
   ledger = separate(sifted.readings, limit, sifted.smallest_refill)
   proof believed_steps_avoid_dropouts(ledger, sifted.readings, readings, dropout_levels, limit)
-  var steps = ordinary_steps(ledger.steps, sifted.readings, limit)
-  spec ordinary = steps
+  steps = ordinary_steps(ledger.steps, sifted.readings, limit)
   last = others.last() else return Forecast {
     outlook: if is_reached { :reached } else { :too_few_readings },
     ledger,
@@ -198,27 +195,9 @@ pub fn forecast(
     passed_over,
   }
 
-  headroom = limit.headroom(last.level)
-
-  // A pause isn't a new habit, so the one before it is kept.
-  pauses = ongoing_pauses(steps, cycle, last.at, headroom)
-  ended = ended_pauses(steps, cycle, last.at, headroom)
-  if pauses.first() is some(found) {
-    steps.remove_range(0, found.forgotten)
-  } else {
-    forget_old_habits(edit steps, cycle)
-  }
-
-  proof later_steps_are_at_farthest(ordinary, ordinary.size - steps.size)
   proof no_use_is_at_farthest(steps)
-  proof no_use_is_at_farthest(ordinary)
-  prove if never_nears(others, limit) { ordinary.all(step => step.used <= 0) }
-  pattern = if steps.size >= 2 { some(learn(steps, cycle)) } else { none }
-  proof forgetting_keeps_an_approach(ordinary, steps, cycle)
-  proof forgetting_keeps_it_in_reach(ordinary, steps, cycle, limit.distance_from(last), last.at)
-  var projection = project(steps, pattern, last.at, headroom)
-  for found in pauses + ended { projection.allow_for(found.resumed) }
-
+  prove if never_nears(others, limit) { steps.all(step => step.used <= 0) }
+  Assessment { pattern, projection } = assess(steps, cycle, last.at, limit.headroom(last.level))
   Forecast {
     outlook: if is_reached { :reached } else { projection.outlook },
     ledger,
