@@ -4,10 +4,8 @@ import ./ledger { gain_between, separate }
 import ./long_rises { long_refills, sway_in }
 import ./readings { Amount, Limit, Reading, calendar_end, calendar_start, widest_move }
 import ./refills { smallest_refill }
+import ./rises { Stretch, rises_within, stride }
 import ./trend { largest_swing }
-
-// These refills are looked for among readings that are at least this far apart.
-pub const stride = 1h
 
 // Jitter may reach this many times as far as the level swings in the usual stride.
 const swing_reach = 4
@@ -19,9 +17,6 @@ const quick_swing = 8h
 // `ends` maps the position at which each gradual refill begins to the one at which it ends.
 pub data Refills { smallest: i128, ends: Map<Int, Int> }
 
-// The positions of the first and last of some readings.
-pub data Stretch { from: Size, to: Size }
-
 // Where to look for a refill that hourly readings show, and how much they say that it gained.
 data Window { from: Size, to: Size, gain: Amount }
 
@@ -32,7 +27,7 @@ pub fn refills_of_size(readings: [Reading], limit: Limit, smallest: i128) -> Ref
   var ends = Map<Int, Int>()
   if readings.is_empty() { return Refills { smallest, ends } }
   history = Stretch { from: 0, to: readings.size - 1 }
-  for rise in rises_in(readings, history, limit, smallest, stride) {
+  for rise in rises_within(readings, history, limit, smallest, stride) {
     // A rise whose steps are each a refill or a fall is right as it stands.
     for i in rise.from..rise.to {
       if 0 < gain_between(readings[i], readings[i + 1], limit) < smallest {
@@ -153,7 +148,7 @@ fn gradual_refills(
     // A rise that begins in the next window is left for that one, which sees where it ends.
     next = windows.get(i + 1)?.from else readings.size
     stretch = Stretch { from: max(window.from, last_end), to: window.to }
-    for rise in rises_in(readings, stretch, limit, smallest, calendar_end - calendar_start) {
+    for rise in rises_within(readings, stretch, limit, smallest, calendar_end - calendar_start) {
       along = readings[rise.from..rise.to + 1]
       if rise.from < next and is_gradual(along, limit, smallest, min(smallest, smallest_hourly)) {
         ends[rise.from] = rise.to
@@ -163,72 +158,6 @@ fn gradual_refills(
   }
 
   ends
-}
-
-// Returns the whole of each rise in a stretch that gains the smallest refill in at most `time`.
-fn rises_in(
-  readings: [Reading],
-  stretch: Stretch,
-  limit: Limit,
-  smallest: i128,
-  time: Duration,
-) -> List<Stretch> {
-  require stretch.to < readings.size
-  claim result.all(rise => rise.from <= rise.to < readings.size)
-
-  // `lows` has the readings in that time that are nearer the limit than all of the later ones.
-  var rises = List<Stretch>(), lows = Deque<Size>(), last_end = stretch.from
-  for at in stretch.from..stretch.to + 1 {
-    invariant lows.all(low => last_end <= low < at)
-
-    if at < last_end { continue }
-    reading = readings[at]
-    while lows.last() is some(low) and gain_between(readings[low], reading, limit) <= 0 {
-      _ = lows.pop_back()
-    }
-
-    while lows.first() is some(low) and reading.at - readings[low].at > time {
-      _ = lows.pop_front()
-    }
-
-    if lows.first() is some(low) and gain_between(readings[low], reading, limit) >= smallest {
-      from = end_of_rise(readings, low, last_end, limit, smallest)
-      last_end = end_of_rise(readings, at, stretch.to, limit, smallest)
-      rises.push(Stretch { from, to: last_end })
-      lows.clear()
-    }
-
-    if at >= last_end { lows.push_back(at) }
-  }
-
-  rises
-}
-
-// Follows a rise forward or back from `start`, as far as `bound`. It's over once the level has
-// fallen back by the smallest refill, or has got no further for a stride.
-fn end_of_rise(
-  readings: [Reading],
-  start: Size,
-  bound: Size,
-  limit: Limit,
-  smallest: i128,
-) -> Size {
-  require start < readings.size, bound < readings.size
-  claim min(start, bound) <= result <= max(start, bound)
-
-  direction = if bound < start { -1 } else { 1 }
-  var end = start
-  for distance in 1..=(bound - start).abs() {
-    at = start + direction * distance
-    gain = direction * gain_between(readings[end], readings[at], limit)
-    if gain > 0 {
-      end = at
-    } else if -gain >= smallest or (readings[at].at - readings[end].at).abs() >= stride {
-      break
-    }
-  }
-
-  end
 }
 
 // Says whether some of a rise would count as negative use, if it were taken a step at a time. Less

@@ -1,10 +1,10 @@
 // Finds refills that are so slow that no hour of them stands out. Readings can't always tell one
 // from a drift, so its size and its share of the history decide.
 import ./cycle { Cycle }
-import ./gradual { Stretch, stride }
 import ./ledger { gain_between, separate }
 import ./readings { Limit, Reading, widest_move }
 import ./refills { most_jitter }
+import ./rises { Stretch, steady_rises, stride, time_in }
 import ./swings { regular_swing }
 import ./trend { longest_advance, longest_retreat }
 
@@ -64,40 +64,6 @@ pub fn sway_in(readings: [Reading], limit: Limit, smallest: i128, cycle: Cycle) 
   }
 }
 
-// Returns each rise in a stretch that gains at least `size`, never falls back by that much, and
-// gets further in every stride, or at every reading if they're further apart.
-fn steady_rises(readings: [Reading], stretch: Stretch, limit: Limit, size: i128) -> List<Stretch> {
-  require stretch.to < readings.size
-  claim result.all(rise => rise.from <= rise.to < readings.size)
-
-  var rises = List<Stretch>(), start = stretch.from
-  while start < stretch.to {
-    // `low` is the reading that's nearest the limit since `to`, where the next rise may begin.
-    var from = start, to = start, low = start
-    for at in start + 1..stretch.to + 1 {
-      invariant start <= from <= to <= low < at
-
-      gain = gain_between(readings[to], readings[at], limit)
-      if gain > 0 {
-        if gain_between(readings[from], readings[low], limit) <= 0 { from = low }
-        to = at
-        low = at
-      } else {
-        if gain_between(readings[low], readings[at], limit) <= 0 { low = at }
-        if -gain >= size or readings[at].at - readings[to].at >= stride { break }
-      }
-    }
-
-    if gain_between(readings[from], readings[to], limit) >= size {
-      rises.push(Stretch { from, to })
-    }
-
-    start = max(low, start + 1)
-  }
-
-  rises
-}
-
 // Returns the rises that have use before and after them, which is a fall beyond their own jitter.
 fn between_uses(
   rises: [Stretch],
@@ -114,15 +80,6 @@ fn between_uses(
   jitter = falls.filter(fall => fall < smallest).max() else 0
   later = rises[rises.partition_point(rise => longest_advance(steps[..rise.from]) <= jitter)..]
   later[..later.partition_point(rise => longest_advance(steps[rise.to..]) > jitter)]
-}
-
-fn time_in(stretches: [Stretch], readings: [Reading]) -> Duration {
-  require stretches.all(stretch => stretch.from <= stretch.to < readings.size)
-
-  var time = 0s
-  for stretch in stretches { time += readings[stretch.to].at - readings[stretch.from].at }
-
-  time
 }
 
 fn is_all_refill(rise: [Reading], limit: Limit, smallest: i128) -> Bool {
