@@ -246,7 +246,7 @@ fn sift(readings: [Reading], limit: Limit, cycle: Cycle, smallest_refill: Int?) 
   }
 
   Sifted {
-    readings: join_refills(readings, found.ends, limit, found.smallest),
+    readings: join_refills(readings, found.rises, limit, found.smallest),
     smallest_refill: found.smallest,
   }
 }

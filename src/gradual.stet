@@ -4,7 +4,7 @@ import ./ledger { gain_between, separate }
 import ./long_rises { long_refills, sway_in }
 import ./readings { Amount, Limit, Reading, calendar_end, calendar_start, widest_move }
 import ./refills { smallest_refill }
-import ./rises { Stretch, rises_within, stride }
+import ./rises { Leeway, Stretch, needs_joining, rises_within, stride }
 import ./trend { largest_swing }
 
 // Jitter may reach this many times as far as the level swings in the usual stride.
@@ -14,8 +14,9 @@ const swing_reach = 4
 // this.
 const quick_swing = 8h
 
-// `ends` maps the position at which each gradual refill begins to the one at which it ends.
-pub data Refills { smallest: i128, ends: Map<Int, Int> }
+// `rises` are the refills that have to be joined into one step. They're in order, and don't
+// overlap.
+pub data Refills { smallest: i128, rises: List<Stretch> }
 
 // Where to look for a refill that hourly readings show, and how much they say that it gained.
 data Window { from: Size, to: Size, gain: Amount }
@@ -24,20 +25,13 @@ data Window { from: Size, to: Size, gain: Amount }
 pub fn refills_of_size(readings: [Reading], limit: Limit, smallest: i128) -> Refills {
   claim result.smallest == smallest
 
-  var ends = Map<Int, Int>()
-  if readings.is_empty() { return Refills { smallest, ends } }
+  if readings.is_empty() { return Refills { smallest, rises: [] } }
   history = Stretch { from: 0, to: readings.size - 1 }
-  for rise in rises_within(readings, history, limit, smallest, stride) {
-    // A rise whose steps are each a refill or a fall is right as it stands.
-    for i in rise.from..rise.to {
-      if 0 < gain_between(readings[i], readings[i + 1], limit) < smallest {
-        ends[rise.from] = rise.to
-        break
-      }
-    }
+  rises = rises_within(readings, history, limit, smallest, stride)
+  Refills {
+    smallest,
+    rises: rises.filter(rise => needs_joining(rise, readings, limit, smallest, :falls)),
   }
-
-  Refills { smallest, ends }
 }
 
 // Decides the smallest refill, and finds the gradual ones that hourly readings would show, and the
@@ -62,21 +56,22 @@ pub fn find_refills(readings: [Reading], limit: Limit, cycle: Cycle = Cycle.dail
   }
 
   windows.retain(window => window.gain >= smallest)
-  ends = gradual_refills(readings, windows, limit, smallest, hourly.smallest)
-  Refills { smallest, ends: merged(ends, long_refills(readings, limit, smallest, sway)) }
+  gradual = gradual_refills(readings, windows, limit, smallest, hourly.smallest)
+  Refills { smallest, rises: merged(gradual + long_refills(readings, limit, smallest, sway)) }
 }
 
-// Refills that overlap become one.
-fn merged(ends: Map<Int, Int>, others: [Stretch]) -> Map<Int, Int> {
-  all = ends.map((from, to) => (from, to)) + others.map(other => (Int(other.from), Int(other.to)))
-  var joined = Map<Int, Int>(), start = 0, end = 0
-  for (from, to) in all.sorted() {
-    if from >= end { start = from }
-    end = max(end, to)
-    joined[start] = end
+// Puts rises in order, and makes one of those that overlap.
+fn merged(rises: [Stretch]) -> List<Stretch> {
+  var apart = List<Stretch>()
+  for rise in rises.sorted_by(other => other.from) {
+    if edit apart.last() is some(last) and rise.from < last.to {
+      last.to = max(last.to, rise.to)
+    } else {
+      apart.push(rise)
+    }
   }
 
-  joined
+  apart
 }
 
 // The positions of readings that are a stride apart and of the last one, and the smallest refill
@@ -140,34 +135,21 @@ fn gradual_refills(
   limit: Limit,
   smallest: i128,
   smallest_hourly: i128,
-) -> Map<Int, Int> {
+) -> List<Stretch> {
   require windows.all(window => window.to < readings.size)
 
-  var ends = Map<Int, Int>(), last_end: Size = 0
+  leeway = Leeway.jitter_under(min(smallest, smallest_hourly))
+  var found = List<Stretch>()
   for i, window in windows {
     // A rise that begins in the next window is left for that one, which sees where it ends.
     next = windows.get(i + 1)?.from else readings.size
-    stretch = Stretch { from: max(window.from, last_end), to: window.to }
+    stretch = Stretch { from: max(window.from, found.last()?.to else 0), to: window.to }
     for rise in rises_within(readings, stretch, limit, smallest, calendar_end - calendar_start) {
-      along = readings[rise.from..rise.to + 1]
-      if rise.from < next and is_gradual(along, limit, smallest, min(smallest, smallest_hourly)) {
-        ends[rise.from] = rise.to
-        last_end = rise.to
+      if rise.from < next and needs_joining(rise, readings, limit, smallest, leeway) {
+        found.push(rise)
       }
     }
   }
 
-  ends
-}
-
-// Says whether some of a rise would count as negative use, if it were taken a step at a time. Less
-// than `too_much` is let pass beside a single jump, since that's more likely jitter.
-fn is_gradual(rise: [Reading], limit: Limit, smallest: i128, too_much: i128) -> Bool {
-  var missed: i128 = 0, jumps = 0
-  for i in 1..rise.size {
-    gain = gain_between(rise[i - 1], rise[i], limit)
-    if gain >= smallest { jumps += 1 } else { missed += gain }
-  }
-
-  missed >= too_much or (missed > 0 and jumps >= 2)
+  found
 }

@@ -4,8 +4,8 @@ import ./samples { each_minute, hour }
 // Returns the minutes at which each joined refill begins and ends.
 fn joined(readings: [Reading]) -> List<(Int, Int)> {
   windows = Hourly(readings, :falls_to(0)).windows(readings, :falls_to(0))
-  ends = gradual_refills(readings, windows, :falls_to(0), 50, 50)
-  minutes = join_refills(readings, ends, :falls_to(0), 50).map(kept => (kept.at - hour(0)) / 1m)
+  rises = gradual_refills(readings, windows, :falls_to(0), 50, 50)
+  minutes = join_refills(readings, rises, :falls_to(0), 50).map(kept => (kept.at - hour(0)) / 1m)
   List.filled_by(minutes.size - 1, i => (minutes[i], minutes[i + 1])).filter(((a, b)) => b - a > 1)
 }
 
@@ -42,13 +42,13 @@ test "a coarse gauge's ticks under a pump aren't taken for jitter" {
   readings = each_minute(90, hours + delivery + hours)
   expect smallest_refill(readings, :falls_to(0)) == 13
   expect find_refills(readings, :falls_to(0))
-    == Refills { smallest: 10, ends: Map.of_pairs([(1202, 1230)]) }
+    == Refills { smallest: 10, rises: [Stretch { from: 1202, to: 1230 }] }
 }
 
 // Returns the positions at which each gradual refill begins and ends, if the caller's size is 500.
 fn joined_by_size(stretches: [(Size, Int)]) -> List<(Int, Int)> {
-  refills_of_size(each_minute(1000, stretches), :falls_to(0), 500).ends
-    .map((from, to) => (from, to))
+  refills_of_size(each_minute(1000, stretches), :falls_to(0), 500).rises
+    .map(rise => (Int(rise.from), Int(rise.to)))
 }
 
 test joined_by_size {

@@ -2,12 +2,12 @@
 // that's as large as a refill.
 import ./ledger { gain_between, moved_toward }
 import ./readings { Amount, Limit, Reading, acceptable_readings_are_sorted, are_acceptable }
+import ./rises { Stretch }
 
-// Leaves out the readings in the middle of each refill. `ends` maps the position at which one
-// begins to the one at which it ends.
+// Leaves out the readings in the middle of each rise that's a refill. The rises come in order.
 pub fn join_refills(
   readings: [Reading],
-  ends: Map<Int, Int>,
+  rises: [Stretch],
   limit: Limit,
   smallest: i128,
 ) -> List<Reading> {
@@ -17,7 +17,7 @@ pub fn join_refills(
 
   claim skips_only_refills(result, readings, limit, smallest)
 
-  var kept = List<Reading>(), next = 0
+  var kept = List<Reading>(), next = 0, pending: Size = 0
   spec var positions: [Int] = []
   while next < readings.size {
     // `positions` says where each kept reading came from.
@@ -36,7 +36,8 @@ pub fn join_refills(
 
     kept.push(readings[next])
     spec positions = positions + [next]
-    end = ends.get(next) else next
+    while pending < rises.size and rises[pending].from < next { pending += 1 }
+    end = if rises.get(pending) is some(rise) and rise.from == next { rise.to } else { next }
     is_refill = next < end < readings.size
       and readings[next].at < readings[end].at
       and gain_between(readings[next], readings[end], limit) >= smallest

@@ -2,7 +2,8 @@ import ./samples { hourly }
 
 // Proposes one refill from the first of these levels to the last.
 fn is_joined(levels: [Int]) -> Bool {
-  join_refills(hourly(levels), Map.of_pairs([(0, levels.size - 1)]), :falls_to(0), 50).size == 2
+  join_refills(hourly(levels), [Stretch { from: 0, to: levels.size - 1 }], :falls_to(0), 50).size
+    == 2
 }
 
 test is_joined {

@@ -4,7 +4,7 @@ import ./cycle { Cycle }
 import ./ledger { gain_between, separate }
 import ./readings { Limit, Reading, widest_move }
 import ./refills { most_jitter }
-import ./rises { Stretch, steady_rises, stride, time_in }
+import ./rises { Stretch, needs_joining, steady_rises, stride, time_in }
 import ./swings { regular_swing }
 import ./trend { longest_advance, longest_retreat }
 
@@ -36,7 +36,7 @@ pub fn long_refills(
 
   // No refill may hide a fall that's as large as the smallest one, so a rise is cut at those.
   pieces = refills.flat_map(rise => steady_rises(readings, rise, limit, smallest))
-  pieces.filter(piece => not is_all_refill(readings[piece.from..piece.to + 1], limit, smallest))
+  pieces.filter(piece => needs_joining(piece, readings, limit, smallest, :nothing))
 }
 
 // A rise of up to `reach` may be one side of a swing with this period.
@@ -80,14 +80,4 @@ fn between_uses(
   jitter = falls.filter(fall => fall < smallest).max() else 0
   later = rises[rises.partition_point(rise => longest_advance(steps[..rise.from]) <= jitter)..]
   later[..later.partition_point(rise => longest_advance(steps[rise.to..]) > jitter)]
-}
-
-fn is_all_refill(rise: [Reading], limit: Limit, smallest: i128) -> Bool {
-  for i in 1..rise.size {
-    if rise[i - 1] != rise[i] and gain_between(rise[i - 1], rise[i], limit) < smallest {
-      return false
-    }
-  }
-
-  true
 }

@@ -116,6 +116,40 @@ fn nearest_limit(readings: [Reading], from: Size, to: Size, limit: Limit) -> Siz
   nearest
 }
 
+// What may be left as use within a rise, if its steps are taken one at a time.
+pub type Leeway =
+  | nothing             // The whole of a long rise is refill.
+  | falls               // With the caller's size, a fall is use, but no gain is negative use.
+  | jitter_under(i128)  // Beside a single jump, a net gain of less than this is more likely jitter.
+
+// Says whether a rise has to be made one step, because its own steps would leave too much as use.
+pub fn needs_joining(
+  rise: Stretch,
+  readings: [Reading],
+  limit: Limit,
+  smallest: i128,
+  leeway: Leeway,
+) -> Bool {
+  require rise.from <= rise.to < readings.size
+
+  // A jump is a step that's a refill by itself, and `missed` is the net gain of the others.
+  along = readings[rise.from..rise.to + 1]
+  var jumps = 0, missed: i128 = 0
+  for i in 1..along.size {
+    gain = gain_between(along[i - 1], along[i], limit)
+    if gain >= smallest {
+      jumps += 1
+      continue
+    }
+
+    missed += gain
+    if leeway is :nothing and along[i - 1] != along[i] { return true }
+    if leeway is :falls and gain > 0 { return true }
+  }
+
+  leeway is :jitter_under(too_much) and (missed >= too_much or (missed > 0 and jumps >= 2))
+}
+
 pub fn time_in(stretches: [Stretch], readings: [Reading]) -> Duration {
   require stretches.all(stretch => stretch.from <= stretch.to < readings.size)
 
