@@ -1,6 +1,6 @@
 // Finds refills that were read so often on the way that no one step stands out from the jitter.
 import ./cycle { Cycle }
-import ./ledger { gain_between, separate }
+import ./ledger { gain_between, moves_in }
 import ./long_rises { long_refills, sway_in }
 import ./readings { Amount, Limit, Reading, calendar_end, calendar_start, widest_move }
 import ./refills { smallest_refill }
@@ -36,7 +36,7 @@ pub fn refills_of_size(readings: [Reading], limit: Limit, smallest: i128) -> Ref
 
 // Decides the smallest refill, and finds the gradual ones that hourly readings would show, and the
 // long rises.
-pub fn find_refills(readings: [Reading], limit: Limit, cycle: Cycle = Cycle.daily()) -> Refills {
+pub fn find_refills(readings: [Reading], limit: Limit, cycle: Cycle) -> Refills {
   claim 1 <= result.smallest <= smallest_refill(readings, limit)
 
   hourly = Hourly(readings, limit)
@@ -118,7 +118,7 @@ fn Hourly.usual_swing(self, readings: [Reading], limit: Limit) -> i128? {
   require @marks.is_sorted(), @marks.all(mark => mark < readings.size)
   claim if result is some(swing) { 0 <= swing <= widest_move * readings.size }
 
-  steps = separate(readings, limit, widest_move + 1).steps
+  steps = moves_in(readings, limit)
   var swings = List<i128>()
   for i in 1..@marks.size {
     within = steps[@marks[i - 1]..@marks[i]]

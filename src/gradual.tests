@@ -41,7 +41,7 @@ test "a coarse gauge's ticks under a pump aren't taken for jitter" {
   delivery: List<(Size, Int)> = List.filled_by(20, i => [(2, 0), (1, 1)][i % 2])
   readings = each_minute(90, hours + delivery + hours)
   expect smallest_refill(readings, :falls_to(0)) == 13
-  expect find_refills(readings, :falls_to(0))
+  expect find_refills(readings, :falls_to(0), Cycle.daily())
     == Refills { smallest: 10, rises: [Stretch { from: 1202, to: 1230 }] }
 }
 

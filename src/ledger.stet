@@ -1,5 +1,5 @@
 // Separates ordinary use from refills. A disk's cleanup is a refill too, since it gives room back.
-import ./readings { Amount, Limit, Reading }
+import ./readings { Amount, Limit, Reading, widest_move }
 
 // What happened between one reading and the next, or over the whole of a gradual refill.
 pub data Step {
@@ -38,6 +38,15 @@ pub fn separate(readings: [Reading], limit: Limit, smallest_refill: i128) -> Led
   }
 
   Ledger { steps, smallest_refill }
+}
+
+// Returns a step for each pair of readings, in which even the largest setback is negative use. That
+// shows how the level went both ways, before it's known what the refills are.
+pub fn moves_in(readings: [Reading], limit: Limit) -> List<Step> {
+  claim result.size == max(readings.size - 1, 0)
+
+  // No move is this large, so none is a refill.
+  separate(readings, limit, widest_move + 1).steps
 }
 
 // Returns how far the level moved from its limit.

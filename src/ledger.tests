@@ -25,5 +25,10 @@ test "totals are exact even when they don't fit in an Int" {
   expect ledger.total_refilled() == 18_446_744_073_709_551_615
 }
 
+test "no move is a refill, however large it is" {
+  moves = moves_in(hourly([Int.min_value(), Int.max_value()]), :falls_to(0))
+  expect moves == [Step { from: hour(0), to: hour(1), used: -widest_move, refilled: 0 }]
+}
+
 expect separate([], :falls_to(0), 1).steps.is_empty()
 expect separate(hourly([5]), :falls_to(0), 1).steps.is_empty()

@@ -1,8 +1,8 @@
 // Finds refills that are so slow that no hour of them stands out. Readings can't always tell one
 // from a drift, so its size and its share of the history decide.
 import ./cycle { Cycle }
-import ./ledger { gain_between, separate }
-import ./readings { Limit, Reading, widest_move }
+import ./ledger { gain_between, moves_in, separate }
+import ./readings { Limit, Reading }
 import ./refills { most_jitter }
 import ./rises { Stretch, needs_joining, steady_rises, stride, time_in }
 import ./swings { regular_swing }
@@ -75,7 +75,7 @@ fn between_uses(
   claim result.all(rise => rise.from <= rise.to < readings.size)
 
   if rises.is_empty() { return [] }
-  steps = separate(readings, limit, widest_move + 1).steps
+  steps = moves_in(readings, limit)
   falls = rises.map(rise => longest_advance(steps[rise.from..rise.to]))
   jitter = falls.filter(fall => fall < smallest).max() else 0
   later = rises[rises.partition_point(rise => longest_advance(steps[..rise.from]) <= jitter)..]
