@@ -1,6 +1,6 @@
 // Measures the two ways in which one cycle's use tells of the next one's: it grows, or it comes in
 // spells.
-import ./pattern { hours }
+import ./ordinary { hours }
 import ./periods { Pace, Period }
 
 // A few weeks of uneven days often show less growth than there is, so this many standard errors are

@@ -1,4 +1,4 @@
-// Picks out the steps that show how fast the level is used.
+// Picks out the steps that show how fast the level is used, and measures them.
 import ./ledger { Step }
 import ./readings { Limit, Reading, widest_move }
 
@@ -39,6 +39,24 @@ pub fn time_watched(steps: [Step]) -> Duration {
   for step in steps { watched += step.to - step.from }
 
   watched
+}
+
+internal fn hours(length: Duration) -> F64 { length.float_seconds() / 3600.0 }
+
+internal fn hours_in(steps: [Step]) -> F64 { steps.sum(step => hours(step.to - step.from)) }
+
+internal fn used_in(steps: [Step]) -> F64 { F64(steps.sum(step => step.used)) }
+
+pub fn average_pace(steps: [Step]) -> F64 { used_in(steps) / hours_in(steps) }
+
+// Counts the gaps between ordinary steps. Each is a refill, or time at the limit, or both.
+pub fn gaps_in(steps: [Step]) -> Int {
+  var count = 0
+  for i in 1..steps.size {
+    if steps[i - 1].to < steps[i].from { count += 1 }
+  }
+
+  count
 }
 
 pub spec fn micros_spanned(steps: [Step]) -> Int {

@@ -1,7 +1,7 @@
 // Works out the outlook that a habit of use gives, and lets one outlook allow for another.
 import ./ledger { Step }
-import ./ordinary { are_in_order }
-import ./pattern { Pattern, average_pace }
+import ./ordinary { are_in_order, average_pace }
+import ./pattern { Pattern }
 import ./readings { Amount, calendar_end }
 import ./scatter { measure_approach }
 import ./scenario { Scenarios }

@@ -1,7 +1,8 @@
 // Learns a rate of use for each part of a cycle.
 import ./cycle { Cycle, Span }
 import ./ledger { Step }
-import ./peaks { Bend, lead_at, peaks_in, refills_between }
+import ./ordinary { average_pace, gaps_in, hours, hours_in }
+import ./peaks { Bend, lead_at, peaks_in }
 import ./swings { whole_swings }
 
 // More rounds would sharpen the pattern further, but would also start to fit chance.
@@ -72,14 +73,6 @@ internal fn Pattern.fall_from_peak(self, step: Step) -> F64 {
   if lead < 0.0 { max(-lead - @expected_use(step.from, step.to), 0.0) } else { 0.0 }
 }
 
-internal fn hours(length: Duration) -> F64 { length.float_seconds() / 3600.0 }
-
-internal fn hours_in(steps: [Step]) -> F64 { steps.sum(step => hours(step.to - step.from)) }
-
-internal fn used_in(steps: [Step]) -> F64 { F64(steps.sum(step => step.used)) }
-
-pub fn average_pace(steps: [Step]) -> F64 { used_in(steps) / hours_in(steps) }
-
 // A step that covers several parts, and so doesn't say in which of them its use happened.
 data Straddle { used: F64, spans: List<Span> }
 
@@ -144,7 +137,7 @@ fn even_counts(steps: [Step], cycle: Cycle) -> List<F64> {
   }
 
   // A level that doesn't keep coming back has no peak or swing.
-  if steps.count(step => step.used < 0) + refills_between(steps) < 2 { return equal }
+  if steps.count(step => step.used < 0) + gaps_in(steps) < 2 { return equal }
   positions = steps.map(step => cycle.position(step.from))
   starts = positions.count(position => position == start)
   ends = steps.count(step => cycle.position(step.to) == end)

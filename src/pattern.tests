@@ -1,3 +1,4 @@
+import ./ordinary { used_in }
 import ./samples { hour, hourly_steps, is_close, office_use }
 
 fn office_step(from: Size, to: Size) -> Step {

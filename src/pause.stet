@@ -10,9 +10,9 @@ import ./changes {
 }
 import ./cycle { Cycle }
 import ./ledger { Step }
-import ./ordinary { are_in_order, time_watched }
+import ./ordinary { are_in_order, hours_in, time_watched, used_in }
 import ./outlook { Projection, project }
-import ./pattern { Pattern, hours_in, learn, used_in }
+import ./pattern { Pattern, learn }
 import ./readings { Amount, calendar_end, widest_move }
 import ./swings { is_only_swinging }
 import ./trend {

@@ -2,7 +2,8 @@
 // Each side of a quick swing is such a peak.
 import ./cycle { Span }
 import ./ledger { Step }
-import ./pattern { Pattern, average_pace, hours }
+import ./ordinary { average_pace, gaps_in, hours }
+import ./pattern { Pattern }
 import ./trend { longest_retreat }
 
 // A peak has to show in this many of the latest passes through its part, or in both if there have
@@ -47,8 +48,9 @@ pub fn peaks_in(steps: [Step], pattern: Pattern, weights: [F64]) -> Map<Int, Lis
   differences = passes.map((_, found) => widest_difference(found)).sorted_by(size => size)
   noise = max(differences.get((differences.size - 1) * 3 / 4) else return peaks, 1.0)
 
-  // Use that's only uneven is no peak, since the level doesn't come back from it.
-  is_refilled = refills_between(recent) >= 2
+  // Use that's only uneven is no peak, since the level doesn't come back from it. A gap is taken
+  // for a refill, since even a level that was at its limit has to have come back.
+  is_refilled = gaps_in(recent) >= 2
   retreat = F64(longest_retreat(recent))
   for part, found in passes {
     height = shared_height(found)
@@ -59,15 +61,6 @@ pub fn peaks_in(steps: [Step], pattern: Pattern, weights: [F64]) -> Map<Int, Lis
   }
 
   peaks
-}
-
-pub fn refills_between(steps: [Step]) -> Int {
-  var count = 0
-  for i in 1..steps.size {
-    if steps[i - 1].to < steps[i].from { count += 1 }
-  }
-
-  count
 }
 
 // A gap counts as one cycle at most, however long it is.
@@ -88,7 +81,7 @@ fn passes_in(steps: [Step], pattern: Pattern, weights: [F64]) -> Map<Int, List<P
   cycle = pattern.cycle
   var passes = Map<Int, List<Pass>>(), pass = Pass(), used = 0.0, put_off = 0.0
   var at = steps.first()?.from else return passes
-  for piece in pieces_of(steps, pattern, weights) {
+  for piece in cut_at_parts(steps, pattern, weights) {
     start = cycle.position(at) % cycle.part_length
     end = start + piece.span.length
     if start == 0s {
@@ -123,7 +116,7 @@ fn passes_in(steps: [Step], pattern: Pattern, weights: [F64]) -> Map<Int, List<P
 data Piece { span: Span, used: F64, put_off: F64 = 0.0, ends_refill: Bool = false }
 
 // Cuts the steps, and the refills between them, at the ends of parts.
-fn pieces_of(steps: [Step], pattern: Pattern, weights: [F64]) -> List<Piece> {
+fn cut_at_parts(steps: [Step], pattern: Pattern, weights: [F64]) -> List<Piece> {
   require weights.size == pattern.cycle.parts
 
   var pieces = List<Piece>()

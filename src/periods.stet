@@ -1,7 +1,6 @@
 // Adds steps up into longer periods, to compare one stretch of history with another.
 import ./ledger { Step }
-import ./ordinary { are_in_order }
-import ./pattern { hours_in, used_in }
+import ./ordinary { are_in_order, hours_in, used_in }
 
 // `hours` leaves out the time between steps, such as refills, when use couldn't be seen.
 internal data Period { from: Moment, used: F64, hours: F64 }

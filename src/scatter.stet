@@ -1,14 +1,15 @@
 // Measures how unevenly use has gone, which decides how far apart the early and late times are.
 import ./growth { Growth, carryover_in, growth_in, spell_factor }
 import ./ledger { Step }
-import ./pattern { Pattern, hours_in, used_in }
+import ./ordinary { hours_in, used_in }
+import ./pattern { Pattern }
 import ./periods { Pace, Period, clear_of_refills, periods_of }
 import ./swings { whole_swings }
 import ./trend { has_come_nearer, is_at_farthest, largest_setback, outruns_retreats }
 import ./walk { Milestones }
 
-// With fewer cycles than this, the history is cut into `fallback_periods` pieces instead. Busy
-// hours then count as scatter, which is fair, since they haven't yet been seen to repeat.
+// With fewer cycles than this, the history is cut into `fallback_periods` short periods instead.
+// Busy hours then count as scatter, which is fair, since they haven't yet been seen to repeat.
 const fewest_cycles = 3
 const fallback_periods = 8
 
@@ -45,7 +46,7 @@ pub fn measure_approach(steps: [Step], pattern: Pattern) -> Scatter? {
   (compared, length) = (if whole.is_empty() { steps } else { whole[..] }, pattern.cycle.length())
   cycles = periods_of(clear_of_refills(compared, length), length)
   course = course_of(cycles, rate)
-  periods = if course is none { pieces_of(compared) } else { cycles }
+  periods = if course is none { short_periods(compared) } else { cycles }
   scatter = Scatter {
     spread: student_t(periods.size - 1).powi(2) * Pace(periods).variance() / rate,
     seen: rate * hours_in(steps),
@@ -87,7 +88,7 @@ fn jitter_in(steps: [Step], pattern: Pattern) -> F64 {
   jitter
 }
 
-fn pieces_of(steps: [Step]) -> List<Period> {
+fn short_periods(steps: [Step]) -> List<Period> {
   require steps.size >= 2
   claim result.size >= 2
 

@@ -3,8 +3,7 @@
 import ./clock { shown_at }
 import ./cycle { Cycle }
 import ./ledger { Step }
-import ./pattern { average_pace }
-import ./peaks { refills_between }
+import ./ordinary { average_pace, gaps_in }
 import ./readings { Amount }
 import ./trend { largest_swing }
 
@@ -124,9 +123,9 @@ pub fn whole_swings(steps: [Step], cycle: Cycle) -> List<Step>? {
   if whole.size >= 2 { whole } else { none }
 }
 
-// Returns none if there's a refill between two of the steps.
+// Returns none if there's a gap between two of the steps.
 fn as_one_step(steps: [Step]) -> Step? {
   (first, last) = (try steps.first(), try steps.last())
-  if refills_between(steps) > 0 { return none }
+  if gaps_in(steps) > 0 { return none }
   Step { ..first, to: last.to, used: try Amount.of(steps.sum(step => step.used)) }
 }

@@ -1,6 +1,7 @@
 // Converts between times and how much a pattern has used by them. A plan asks that for each of its
 // refills, so unlike the walk, this is quick and its rounding doesn't depend on earlier questions.
-import ./pattern { Pattern, hours }
+import ./ordinary { hours }
+import ./pattern { Pattern }
 import ./readings { calendar_end }
 
 // As in the walk, a tank that runs dry at closing time mustn't last until morning by a rounding

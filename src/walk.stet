@@ -1,8 +1,8 @@
 // Walks a pattern forward to find when given amounts will have been used.
 import ./cycle { Span }
 import ./ledger { Step }
-import ./ordinary { are_in_order, micros_spanned, time_watched }
-import ./pattern { Pattern, hours }
+import ./ordinary { are_in_order, hours, micros_spanned, time_watched }
+import ./pattern { Pattern }
 import ./readings { Amount, calendar_end }
 import ./track { Track }
 import ./trend { net_use }
