@@ -54,9 +54,9 @@ pub fn assess(take steps: List<Step>, cycle: Cycle, at: Moment, headroom: Amount
   proof no_use_is_at_farthest(kept)
   proof forgetting_keeps_an_approach(all, kept, cycle)
   proof forgetting_keeps_it_in_reach(all, kept, cycle, headroom, at)
-  pattern = if kept.size >= 2 { some(learn(kept, cycle)) } else { none }
-  var projection = project(kept, pattern, at, headroom)
+  habit = if kept.size >= 2 { some(learn(kept, cycle)) } else { none }
+  var projection = project(kept, habit, at, headroom)
   for pause in ongoing + ended { projection.allow_for(pause.resumed) }
 
-  Assessment { pattern, projection }
+  Assessment { pattern: habit?.pattern, projection }
 }

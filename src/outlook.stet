@@ -1,7 +1,7 @@
 // Works out the outlook that a habit of use gives, and lets one outlook allow for another.
 import ./ledger { Step }
 import ./ordinary { are_in_order, average_pace }
-import ./pattern { Pattern }
+import ./pattern { Habit, Pattern }
 import ./readings { Amount, calendar_end }
 import ./scatter { measure_approach }
 import ./scenario { Scenarios }
@@ -28,47 +28,47 @@ pub fn Projection.times(self) -> Times? {
   if @outlook is :approaching(times) { times } else { none }
 }
 
-// Says what will happen from `at` on, if use goes on as it did in the steps.
-pub fn project(steps: [Step], pattern: Pattern?, at: Moment, headroom: Amount) -> Projection {
-  require pattern is none or steps.size >= 2
+// Says what will happen from `at` on, if use keeps to the habit that was learned from the steps.
+pub fn project(steps: [Step], habit: Habit?, at: Moment, headroom: Amount) -> Projection {
+  require habit is none or steps.size >= 2
   proved require are_in_order(steps)
   claim (result.outlook is :reached) == (headroom <= 0)
-  claim (result.outlook is :too_few_readings) == (headroom > 0 and pattern is none)
+  claim (result.outlook is :too_few_readings) == (headroom > 0 and habit is none)
   claim if result.outlook is :approaching(times) { at <= times.early and not is_at_farthest(steps) }
 
-  claim if headroom > 0 and pattern is not none and outruns_every_retreat(steps) {
+  claim if headroom > 0 and habit is not none and outruns_every_retreat(steps) {
     result.outlook is :approaching(_)
       or (result.outlook is :too_distant
         and not is_within_calendar(headroom, net_use(steps), steps, at))
   }
 
   if headroom <= 0 { return Projection { outlook: :reached } }
-  learned = pattern else return Projection { outlook: :too_few_readings }
+  learned = habit else return Projection { outlook: :too_few_readings }
   var projection = by_pattern(steps, learned, at, headroom)
 
   // The rates can miss an approach that the totals show, if refills hide much of the cycle.
   if projection.times() is none and outruns_retreats(steps) {
     projection = match at_average_pace(steps, headroom, at) {
-      some(end) => at_steady_rate(average_pace(steps), end, learned)
+      some(end) => at_steady_rate(average_pace(steps), end, learned.pattern)
       none => Projection { outlook: :too_distant }
     }
   }
 
-  if surge_rate(steps, learned.cycle) is some(rate) {
-    projection.allow_for_surge(rate, learned, at, headroom)
+  if surge_rate(steps, learned.pattern.cycle) is some(rate) {
+    projection.allow_for_surge(rate, learned.pattern, at, headroom)
   }
 
   projection
 }
 
-fn by_pattern(steps: [Step], pattern: Pattern, at: Moment, headroom: Amount) -> Projection {
+fn by_pattern(steps: [Step], habit: Habit, at: Moment, headroom: Amount) -> Projection {
   require steps.size >= 2
 
-  scatter = measure_approach(steps, pattern) else return Projection { outlook: :not_approaching }
-  match walk_to(scatter.milestones(F64(headroom)), pattern, at) {
+  scatter = measure_approach(steps, habit) else return Projection { outlook: :not_approaching }
+  match walk_to(scatter.milestones(F64(headroom)), habit.pattern, at) {
     some(times) => Projection {
       outlook: :approaching(times),
-      scenarios: Scenarios.around(pattern, scatter),
+      scenarios: Scenarios.around(habit.pattern, scatter),
     }
     none => Projection { outlook: :too_distant }
   }

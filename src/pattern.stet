@@ -76,13 +76,19 @@ internal fn Pattern.fall_from_peak(self, step: Step) -> F64 {
 // A step that covers several parts, and so doesn't say in which of them its use happened.
 data Straddle { used: F64, spans: List<Span> }
 
+// What's learned from some steps. If they have a swing that no pattern can follow, the pattern is
+// that of `whole_swings`, which has one step for each swing.
+pub data Habit { pattern: Pattern, whole_swings: List<Step>? }
+  where whole_swings is not some(whole) or whole.size >= 2
+
 // Learns from steps of ordinary use.
-pub fn learn(steps: [Step], cycle: Cycle) -> Pattern {
+pub fn learn(steps: [Step], cycle: Cycle) -> Habit {
   require not steps.is_empty()
   proved require every step in steps { step.from < step.to and step.refilled <= 0 }
 
-  whole = whole_swings(steps, cycle) else return fit(steps, cycle)
-  Pattern { ..fit(whole, cycle), since: steps[0].from }
+  whole = whole_swings(steps, cycle)
+  fitted = fit(if whole is some(swings) { swings[..] } else { steps }, cycle)
+  Habit { pattern: Pattern { ..fitted, since: steps[0].from }, whole_swings: whole }
 }
 
 // A step that covers several parts is first shared among them by time, and then again and again by

@@ -6,7 +6,7 @@ fn office_step(from: Size, to: Size) -> Step {
 }
 
 test "hourly readings give each hour its own rate" {
-  pattern = learn(hourly_steps(office_use(60)), Cycle.daily())
+  pattern = learn(hourly_steps(office_use(60)), Cycle.daily()).pattern
   expect pattern.rates == office_use(24).map(used => F64(used))
   expect pattern.busy_parts() == [9, 10, 11, 12, 13, 14, 15, 16]
   expect is_close(pattern.average_rate(), 80.0 / 24.0)
@@ -14,40 +14,41 @@ test "hourly readings give each hour its own rate" {
 }
 
 test "a busy part is over a tenth above the average, and uses something" {
-  expect learn(hourly_steps([111, 109, 80]), Cycle(3, 1h)).busy_parts() == [0]
-  expect learn(hourly_steps([-1, -5]), Cycle(2, 1h)).busy_parts() == []
+  expect learn(hourly_steps([111, 109, 80]), Cycle(3, 1h)).pattern.busy_parts() == [0]
+  expect learn(hourly_steps([-1, -5]), Cycle(2, 1h)).pattern.busy_parts() == []
 }
 
 test "a weekly cycle learns that weekends are quiet" {
   uses = List.filled_by(336, i => if i % 168 < 120 { 3 } else { 1 })
-  expect learn(hourly_steps(uses), Cycle(7, 24h)).rates == [3.0, 3.0, 3.0, 3.0, 3.0, 1.0, 1.0]
+  expect learn(hourly_steps(uses), Cycle(7, 24h)).pattern.rates
+    == [3.0, 3.0, 3.0, 3.0, 3.0, 1.0, 1.0]
 }
 
 test "readings five hours apart still find the busy hours" {
-  pattern = learn(List.filled_by(48, i => office_step(5 * i, 5 * i + 5)), Cycle.daily())
+  pattern = learn(List.filled_by(48, i => office_step(5 * i, 5 * i + 5)), Cycle.daily()).pattern
   expect pattern.busy_parts() == [9, 10, 11, 12, 13, 14, 15, 16]
   expect pattern.expected_use(hour(9), hour(17)) > 75.0
 }
 
 test "a long gap in the readings doesn't smear use into the night" {
-  pattern = learn(hourly_steps(office_use(48)) + [office_step(48, 168)], Cycle.daily())
+  pattern = learn(hourly_steps(office_use(48)) + [office_step(48, 168)], Cycle.daily()).pattern
   expect pattern.rates[3] < 0.05 and pattern.rates[12] > 9.9
 }
 
 test "readings at the same time each day show no busy hours" {
-  pattern = learn(List.filled_by(5, i => office_step(24 * i, 24 * i + 24)), Cycle.daily())
+  pattern = learn(List.filled_by(5, i => office_step(24 * i, 24 * i + 24)), Cycle.daily()).pattern
   expect pattern.rates.all(rate => is_close(rate, 80.0 / 24.0))
   expect pattern.busy_parts() == []
 }
 
 test "hours that weren't watched get the average rate" {
-  pattern = learn(hourly_steps([2, 4]), Cycle.daily())
+  pattern = learn(hourly_steps([2, 4]), Cycle.daily()).pattern
   expect pattern.rates == [2.0, 4.0] + List.filled(22, 3.0)
 }
 
 test "one second of an hour doesn't set its rate" {
   glimpse = Step { from: hour(2), to: hour(2) + 1s, used: 1, refilled: 0 }
-  expect 4.4 < learn(hourly_steps([3, 3]) + [glimpse], Cycle.daily()).rates[2] < 4.5
+  expect 4.4 < learn(hourly_steps([3, 3]) + [glimpse], Cycle.daily()).pattern.rates[2] < 4.5
 }
 
 test "the pattern neither loses nor invents use" (gaps: List<(u16, i8)>) {
@@ -61,5 +62,5 @@ test "the pattern neither loses nor invents use" (gaps: List<(u16, i8)>) {
   // Half of a swing that's read at the same times each day is left out of the rates.
   repeats = steps.count(step => (from - step.to) % 24h == 0s)
   if repeats >= 3 and steps.count(step => step.used < 0) >= 2 { return }
-  expect is_close(learn(steps, Cycle.daily()).expected_use(hour(0), from), used_in(steps))
+  expect is_close(learn(steps, Cycle.daily()).pattern.expected_use(hour(0), from), used_in(steps))
 }

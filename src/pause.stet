@@ -151,10 +151,10 @@ fn pause_from(
   proof forgetting_keeps_an_approach(steps[..still.first], before, cycle)
   proof forgetting_keeps_it_in_reach(steps[..still.first], before, cycle, headroom, at)
   if before.size < 2 { return none }
-  pattern = learn(before, cycle)
-  if not is_pause(still, steps, pattern) { return none }
+  habit = learn(before, cycle)
+  if not is_pause(still, steps, habit.pattern) { return none }
   if still.jitter > 0 and is_only_swinging(steps[..still.end], still.first, cycle) { return none }
-  resumed = project(before, pattern, at, headroom)
+  resumed = project(before, habit, at, headroom)
   if resumed.times() is none { return none }
   Pause { first: still.first, forgotten: still.first - before.size, resumed }
 }

@@ -30,7 +30,7 @@ fn is_pause_after(usual: [Int], still: [Int], jitter: i128) -> Bool {
   is_pause(
     Stillness { first: 96, end: steps.size, jitter },
     steps,
-    learn(steps[..96], Cycle.daily()),
+    learn(steps[..96], Cycle.daily()).pattern,
   )
 }
 

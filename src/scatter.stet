@@ -2,9 +2,8 @@
 import ./growth { Growth, carryover_in, growth_in, spell_factor }
 import ./ledger { Step }
 import ./ordinary { hours_in, used_in }
-import ./pattern { Pattern }
+import ./pattern { Habit, Pattern }
 import ./periods { Pace, Period, clear_of_refills, periods_of }
-import ./swings { whole_swings }
 import ./trend { has_come_nearer, is_at_farthest, largest_setback, outruns_retreats }
 import ./walk { Milestones }
 
@@ -12,6 +11,9 @@ import ./walk { Milestones }
 // Busy hours then count as scatter, which is fair, since they haven't yet been seen to repeat.
 const fewest_cycles = 3
 const fallback_periods = 8
+
+// The most that rounding adds to the use between two troughs of a swing, which is 1 at each.
+const trough_rounding = 2.0
 
 // `heaviest_use` usually settles within ten rounds.
 const most_rounds = 100
@@ -34,23 +36,25 @@ pub type Scatter {
 data Course { rate: F64, per_period: F64, carryover: F64, growth: Growth }
 
 // Returns none if the steps don't show that the level is approaching its limit.
-pub fn measure_approach(steps: [Step], pattern: Pattern) -> Scatter? {
+pub fn measure_approach(steps: [Step], habit: Habit) -> Scatter? {
   require steps.size >= 2
-  claim if result is not none { not is_at_farthest(steps) and pattern.average_rate() > 0.0 }
+  claim if result is not none {
+    not is_at_farthest(steps) and habit.pattern.average_rate() > 0.0
+  }
 
   // The net use may be negative, if the history begins at the peak of a swing and ends in a trough.
-  rate = pattern.average_rate()
+  rate = habit.pattern.average_rate()
   if not (has_come_nearer(steps) and rate > 0.0) { return none }
 
-  whole = whole_swings(steps, pattern.cycle) else []
-  (compared, length) = (if whole.is_empty() { steps } else { whole[..] }, pattern.cycle.length())
+  compared = if habit.whole_swings is some(whole) { whole[..] } else { steps }
+  length = habit.pattern.cycle.length()
   cycles = periods_of(clear_of_refills(compared, length), length)
   course = course_of(cycles, rate)
   periods = if course is none { short_periods(compared) } else { cycles }
   scatter = Scatter {
     spread: student_t(periods.size - 1).powi(2) * Pace(periods).variance() / rate,
     seen: rate * hours_in(steps),
-    jitter: jitter_in(compared, pattern),
+    jitter: jitter_in(compared, habit.pattern),
     course,
   }
 
@@ -58,20 +62,25 @@ pub fn measure_approach(steps: [Step], pattern: Pattern) -> Scatter? {
   // only outruns chance.
   outruns_chance = scatter.seen > (scatter.spread * scatter.seen).sqrt() + scatter.jitter
   if not (outruns_retreats(steps) or outruns_chance) { return none }
+  whole = habit.whole_swings else return scatter
+  scatter.widened_for_swing(whole, steps, habit.pattern)
+}
 
-  // The pattern runs from one trough of such a swing to the next, and the level may now be above
-  // that.
-  trough = whole.last()?.to else return scatter
+// Adds what's missed by going from one trough of a swing to the next, as the steps of `whole` do.
+fn Scatter.widened_for_swing(self, whole: [Step], steps: [Step], pattern: Pattern) -> Scatter {
+  require not whole.is_empty(), not steps.is_empty()
+
+  // The level may now be above its last trough.
+  trough = whole[whole.size - 1].to
   since = steps[steps.partition_point(step => step.to <= trough)..]
   height = pattern.expected_use(trough, steps[steps.size - 1].to) - used_in(since)
 
-  // Each trough is rounded, and they come at other times in each cycle, so the rate is a little
-  // off.
-  error = 2.0 + (used_in(whole) - rate * hours_in(whole)).abs()
+  // The troughs are rounded, and come at other times in each cycle, so the rate is a little off.
+  error = trough_rounding + (used_in(whole) - pattern.average_rate() * hours_in(whole)).abs()
   Scatter {
-    ..scatter,
-    spread: scatter.spread + error * error / scatter.seen,
-    jitter: max(scatter.jitter, F64(largest_setback(steps))) + max(height, 0.0),
+    ..self,
+    spread: @spread + error * error / @seen,
+    jitter: max(@jitter, F64(largest_setback(steps))) + max(height, 0.0),
   }
 }
 

@@ -2,7 +2,9 @@ import ./cycle { Cycle }
 import ./pattern { learn }
 import ./samples { berlin, hour, hourly_steps, moment, office_use }
 
-fn office(cycle: Cycle = Cycle.daily()) -> Pattern { learn(hourly_steps(office_use(24)), cycle) }
+fn office(cycle: Cycle = Cycle.daily()) -> Pattern {
+  learn(hourly_steps(office_use(24)), cycle).pattern
+}
 
 fn time_to_use(amount: F64, pattern: Pattern, from: Moment) -> Moment? {
   walk_to(Milestones { early: amount / 3.0, likely: amount, late: none }, pattern, from)?.likely
@@ -15,13 +17,13 @@ test "the walk passes each milestone in a busy hour" {
 }
 
 test "a tank that runs dry at closing time doesn't last until morning" {
-  thirds = learn(hourly_steps([1, 0, 0, 0, 0, 0]), Cycle(2, 3h))
+  thirds = learn(hourly_steps([1, 0, 0, 0, 0, 0]), Cycle(2, 3h)).pattern
   cycles = each(1..50)
   expect time_to_use(F64(cycles), thirds, hour(0)) == hour(6 * cycles - 3)
 }
 
 test "rounding the early time doesn't push the likely one past a peak" {
-  swing = learn(hourly_steps([-80, 1, 35, 17, -42, 70]), Cycle(6, 1h))
+  swing = learn(hourly_steps([-80, 1, 35, 17, -42, 70]), Cycle(6, 1h)).pattern
   expect time_to_use(1.0, swing, hour(0)) == hour(6)
 }
 
@@ -32,7 +34,7 @@ test "busy hours move with the clocks" {
 }
 
 test "a level that swings reaches its limit on a peak" {
-  swing = learn(hourly_steps([1000, -999]), Cycle(2, 1h))
+  swing = learn(hourly_steps([1000, -999]), Cycle(2, 1h)).pattern
   expect time_to_use(1500.0, swing, hour(0)) == hour(1001)
 }
 
@@ -44,14 +46,14 @@ test "a time past the end of the calendar isn't given" {
 }
 
 test "a short cycle doesn't make a long walk slow" {
-  steady = learn(hourly_steps([1]), Cycle(1, 1m))
+  steady = learn(hourly_steps([1]), Cycle(1, 1m)).pattern
   expect time_to_use(1e7, steady, hour(0)) is some(at) and (at - hour(10_000_000)).abs() < 1s
 }
 
 test "the walk agrees with one that goes hour by hour" (uses: List<i8>, amount: u16) {
   rates = uses.map(used => Int(used) + 40)
   if rates.sum() <= 0 { return }
-  pattern = learn(hourly_steps(rates), Cycle(rates.size, 1h, berlin()))
+  pattern = learn(hourly_steps(rates), Cycle(rates.size, 1h, berlin())).pattern
   from = moment("2027-03-25T00:00:00Z")
   var at = from, left = F64(amount)
   while left > 0.0 {
