@@ -1,11 +1,12 @@
 // Finds refills that were read so often on the way that no one step stands out from the jitter.
 import ./cycle { Cycle }
-import ./ledger { gain_between, moves_in }
-import ./long_rises { long_refills, sway_in }
+import ./ledger { gain_between, moves_in, separate }
+import ./long_rises { history_ratio, long_refills }
 import ./readings { Amount, Limit, Reading, calendar_end, calendar_start, widest_move }
 import ./refills { smallest_refill }
-import ./rises { Leeway, Stretch, needs_joining, rises_within, stride }
-import ./trend { largest_swing }
+import ./rises { Leeway, Stretch, needs_joining, rises_within, steady_rises, stride, time_in }
+import ./swings { regular_swing }
+import ./trend { largest_swing, longest_retreat }
 
 // Jitter may reach this many times as far as the level swings in the usual stride.
 const swing_reach = 4
@@ -13,6 +14,9 @@ const swing_reach = 4
 // What hourly readings make of a swing depends on where they fall in it, unless it's slower than
 // this.
 const quick_swing = 8h
+
+// Jitter may make one of a swing's rises this many times as large as another.
+const swing_margin = 1.25
 
 // `rises` are the refills that have to be joined into one step. They're in order, and don't
 // overlap.
@@ -41,10 +45,8 @@ pub fn find_refills(readings: [Reading], limit: Limit, cycle: Cycle) -> Refills 
 
   hourly = Hourly(readings, limit)
   var windows = hourly.windows(readings, limit), smallest = smallest_refill(readings, limit)
-  sway = sway_in(readings, limit, smallest, cycle)
-  if sway is some(found) and found.period <= quick_swing {
-    windows.retain(window => F64(window.gain) > found.reach)
-  }
+  least = least_gains(readings, limit, smallest, cycle)
+  windows.retain(window => F64(window.gain) > least.gradual)
 
   // A pump's steps can pass for jitter, and make its own refill seem too small. But real jitter
   // goes both ways within a stride.
@@ -57,7 +59,30 @@ pub fn find_refills(readings: [Reading], limit: Limit, cycle: Cycle) -> Refills 
 
   windows.retain(window => window.gain >= smallest)
   gradual = gradual_refills(readings, windows, limit, smallest, hourly.smallest)
-  Refills { smallest, rises: merged(gradual + long_refills(readings, limit, smallest, sway)) }
+  Refills { smallest, rises: merged(gradual + long_refills(readings, limit, smallest, least.long)) }
+}
+
+// A gradual refill and a long rise have to gain more than these, or they may be one side of a
+// swing.
+data LeastGains { gradual: F64 = 0.0, long: F64 = 0.0 }
+
+// A regular swing's rises aren't refills if they're too quick for hourly readings to show, or take
+// too much of each swing. Whole swings decide that, so the history's ends don't.
+fn least_gains(readings: [Reading], limit: Limit, smallest: i128, cycle: Cycle) -> LeastGains {
+  proved require smallest >= 1
+
+  steps = separate(readings, limit, smallest).steps
+  swing = regular_swing(steps, cycle) else return LeastGains {}
+  [before, to] = swing.troughs.last_items(2) else return LeastGains {}
+  from = swing.troughs[0]
+  if not (from <= before <= to) { return LeastGains {} }
+  size = longest_retreat(steps[before..to])
+  rises = steady_rises(readings, Stretch { from, to }, limit, size / 2)
+  is_slow = time_in(rises, readings) * history_ratio > readings[to].at - readings[from].at
+  if not (is_slow or swing.period <= stride) { return LeastGains {} }
+
+  reach = swing_margin * F64(size)
+  LeastGains { gradual: if swing.period <= quick_swing { reach } else { 0.0 }, long: reach }
 }
 
 // Puts rises in order, and makes one of those that overlap.

@@ -87,40 +87,68 @@ fn troughs_in(steps: [Step], depth: F64) -> List<Size> {
   troughs
 }
 
-// A pattern can follow a swing that's read alike in each cycle. Any other would pass for uneven
-// use, so this makes each swing of it one step, and leaves out the unfinished one at either end.
+// A swing that no pattern can follow would pass for uneven use. So this makes each swing of it one
+// step, and leaves out the unfinished one at either end. Returns none if there's no such swing.
 pub fn whole_swings(steps: [Step], cycle: Cycle) -> List<Step>? {
   claim if result is some(whole) { whole.size >= 2 }
 
   swing = try regular_swing(steps, cycle)
-  if swing.troughs.size <= fewest_swings or swing.period >= cycle.length() { return none }
-  (start, end) = (swing.troughs[0], swing.troughs[swing.troughs.size - 1])
-  (first, last) = (steps[start].from, steps[end].from)
+  may_be_chance = swing.troughs.size <= fewest_swings
+
+  // Steps as long as a cycle would show no busy hours.
+  is_too_slow = swing.period >= cycle.length()
+  if may_be_chance or is_too_slow or swing.fits_a_pattern(steps, cycle) { return none }
+  whole = swing.as_whole_steps(steps)
+
+  // A forecast needs two steps to compare.
+  if whole.size >= 2 { whole } else { none }
+}
+
+// Says whether the swing shows alike in each cycle, so that a pattern's rates and peaks follow it.
+fn Swing.fits_a_pattern(self, steps: [Step], cycle: Cycle) -> Bool {
+  require not @troughs.is_empty(), @troughs.all(trough => trough < steps.size)
+
+  // It does if most of its troughs come exactly a cycle after another.
+  times = Set.of(@troughs.map(trough => steps[trough].from))
+  if 2 * times.count(at => times.has(at - cycle.length())) > times.size { return true }
+
+  // Otherwise it has to divide the cycle. If it's over within a part, only a peak can show it, and
+  // that needs readings at the same times in each cycle.
+  (first, last) = (steps[@troughs[0]].from, steps[@troughs[@troughs.size - 1]].from)
+  is_read_alike = steps.any(step => step.from == last - cycle.length())
+  @divides(cycle, first, last) and (is_read_alike or @period > cycle.part_length)
+}
+
+// Says whether a whole number of swings came in each cycle, from the first trough to the last.
+fn Swing.divides(self, cycle: Cycle, first: Moment, last: Moment) -> Bool {
   cycles = (shown_at(last, cycle) - shown_at(first, cycle)).float_seconds()
     / cycle.length().float_seconds()
-  count = F64(swing.troughs.size - 1)
+  count = F64(@troughs.size - 1)
 
   // Jitter moves a trough a little. A slow swing gets more leeway, since it would blur busy hours.
-  leeway = if swing.period * 6 < cycle.length() { 0.1 } else { 0.25 }
-  keeps_time = (count - (count / cycles).round() * cycles).abs() < leeway
-  times = Set.of(swing.troughs.map(trough => steps[trough].from))
-  if 2 * times.count(at => times.has(at - cycle.length())) > times.size { return none }
-  is_read_alike = steps.any(step => step.from == last - cycle.length())
-  if keeps_time and (is_read_alike or swing.period > cycle.part_length) { return none }
+  leeway = if @period * 6 < cycle.length() { 0.1 } else { 0.25 }
+  (count - (count / cycles).round() * cycles).abs() < leeway
+}
+
+// Steps are kept as they are if they came before the swing set in, or are in a swing that has a
+// gap or is far off its period.
+fn Swing.as_whole_steps(self, steps: [Step]) -> List<Step> {
+  require not @troughs.is_empty(), @troughs.all(trough => trough < steps.size)
 
   var whole = List<Step>()
-  if first - steps[0].from > swing.period * 2 { whole.extend(steps[..start]) }
-  for i in 1..swing.troughs.size {
-    to = swing.troughs[i]
-    within = steps[..to].last_items(max(to - swing.troughs[i - 1], 0))
-    if as_one_step(within) is some(step) and swing.is_about(step.to - step.from) {
+  start = @troughs[0]
+  if steps[start].from - steps[0].from > @period * 2 { whole.extend(steps[..start]) }
+  for i in 1..@troughs.size {
+    to = @troughs[i]
+    within = steps[..to].last_items(max(to - @troughs[i - 1], 0))
+    if as_one_step(within) is some(step) and @is_about(step.to - step.from) {
       whole.push(step)
     } else {
       whole.extend(within)
     }
   }
 
-  if whole.size >= 2 { whole } else { none }
+  whole
 }
 
 // Returns none if there's a gap between two of the steps.
