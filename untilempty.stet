@@ -26,8 +26,8 @@ import ./src/planning { basis_of, check_plan, is_to_come, planned_early, times_w
 import ./src/readings as input { are_acceptable, check_readings }
 import ./src/refills
 import ./src/regular { regular_refills_in }
+import ./src/times as timing { is_within_calendar }
 import ./src/trend { is_at_farthest, no_use_is_at_farthest }
-import ./src/walk { is_within_calendar }
 
 pub type Reading = input.Reading
 pub type Limit = input.Limit
@@ -39,7 +39,7 @@ pub type Ledger = ledgers.Ledger
 pub type Step = ledgers.Step
 pub type Pattern = patterns.Pattern
 pub type Outlook = outlooks.Outlook
-pub type Times = walk.Times
+pub type Times = timing.Times
 pub type Plan = plans.Plan
 pub type Refill = plans.Refill
 pub type BadPlan = plans.BadPlan

@@ -3,8 +3,8 @@ import ./changes { has_turned_away, is_recent, keeps_recent }
 import ./cycle { Cycle }
 import ./ledger { Step }
 import ./ordinary { are_in_order }
+import ./times { is_within_calendar }
 import ./trend { is_at_farthest, is_at_nearest, net_use, outruns_every_retreat }
-import ./walk { is_within_calendar }
 
 // The use in the last three cycles is over three times as much as the level ever eased back, over
 // any run of steps. An empty run counts, so that use is positive.

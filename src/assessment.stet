@@ -11,8 +11,8 @@ import ./outlook { Projection, project }
 import ./pattern { Pattern, learn }
 import ./pause { ended_pauses, ongoing_pauses }
 import ./readings { Amount }
+import ./times { is_within_calendar }
 import ./trend { is_at_farthest, later_steps_are_at_farthest, no_use_is_at_farthest }
-import ./walk { is_within_calendar }
 
 // There's no pattern if there were too few steps to learn from.
 pub data Assessment { pattern: Pattern?, projection: Projection }

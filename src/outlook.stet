@@ -6,8 +6,8 @@ import ./readings { Amount, calendar_end }
 import ./scatter { measure_approach }
 import ./scenario { Scenarios }
 import ./surge { surge_rate }
+import ./times { Times, at_average_pace, is_within_calendar, times_reaching }
 import ./trend { is_at_farthest, net_use, outruns_every_retreat, outruns_retreats }
-import ./walk { Times, at_average_pace, is_within_calendar, walk_to }
 
 pub type Outlook =
   | approaching(Times)
@@ -65,7 +65,7 @@ fn by_pattern(steps: [Step], habit: Habit, at: Moment, headroom: Amount) -> Proj
   require steps.size >= 2
 
   scatter = measure_approach(steps, habit) else return Projection { outlook: :not_approaching }
-  match walk_to(scatter.milestones(F64(headroom)), habit.pattern, at) {
+  match times_reaching(scatter.milestones(F64(headroom)), habit.pattern, at) {
     some(times) => Projection {
       outlook: :approaching(times),
       scenarios: Scenarios.around(habit.pattern, scatter),

@@ -2,9 +2,9 @@
 import ./plan { BadPlan, Plan, Refill }
 import ./readings { Limit, Reading, calendar_end }
 import ./scenario { Scenario, Scenarios }
+import ./times { Times }
 import ./timetable { Timetable }
 import ./trial { Supply, final_time, time_to_limit }
-import ./walk { Times }
 
 // It's empty in a forecast that was put together by hand, whose times no plan changes.
 pub type Basis { limit: Limit?, last: Reading?, scenarios: Scenarios }

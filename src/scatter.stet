@@ -4,8 +4,8 @@ import ./ledger { Step }
 import ./ordinary { hours_in, used_in }
 import ./pattern { Habit, Pattern }
 import ./periods { Pace, Period, clear_of_refills, periods_of }
+import ./times { Milestones }
 import ./trend { has_come_nearer, is_at_farthest, largest_setback, outruns_retreats }
-import ./walk { Milestones }
 
 // With fewer cycles than this, the history is cut into `fallback_periods` short periods instead.
 // Busy hours then count as scatter, which is fair, since they haven't yet been seen to repeat.

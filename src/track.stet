@@ -1,5 +1,6 @@
 // Converts between times and how much a pattern has used by them. A plan asks that for each of its
 // refills, so unlike the walk, this is quick and its rounding doesn't depend on earlier questions.
+// It also follows a peak within its part, so it gives a forecast's own times if there are peaks.
 import ./ordinary { hours }
 import ./pattern { Pattern }
 import ./readings { calendar_end }

@@ -1,7 +1,7 @@
 import ./cycle { Cycle }
 import ./pattern { learn }
 import ./samples { berlin, hour, hourly_steps, is_close, moment, office_use }
-import ./walk { Milestones, walk_to }
+import ./times { Milestones, walk_to }
 
 fn time_to_use(amount: F64, pattern: Pattern, from: Moment) -> Moment {
   track = Track(pattern)

@@ -1,6 +1,7 @@
 import ./cycle { Cycle }
 import ./pattern { learn }
 import ./samples { berlin, hour, hourly_steps, moment, office_use }
+import ./times { Milestones, walk_to }
 
 fn office(cycle: Cycle = Cycle.daily()) -> Pattern {
   learn(hourly_steps(office_use(24)), cycle).pattern
@@ -13,7 +14,8 @@ fn time_to_use(amount: F64, pattern: Pattern, from: Moment) -> Moment? {
 test "the walk passes each milestone in a busy hour" {
   milestones = Milestones { early: 15.0, likely: 95.0, late: 810.0 }
   times = walk_to(milestones, office(), hour(0)) else panic("no times")
-  expect times == Times { early: hour(10) + 30m, likely: hour(34) + 30m, late: hour(250) }
+  expect times.early == hour(10) + 30m and times.likely == hour(34) + 30m
+  expect times.late == hour(250)
 }
 
 test "a tank that runs dry at closing time doesn't last until morning" {
@@ -41,8 +43,9 @@ test "a level that swings reaches its limit on a peak" {
 test "a time past the end of the calendar isn't given" {
   pattern = office(Cycle.daily(berlin()))
   expect time_to_use(1e9, pattern, hour(0)) is none
-  expect walk_to(Milestones { early: 0.0, likely: 10.0, late: 1e9 }, pattern, hour(0))
-    == Times { early: hour(0), likely: hour(10), late: none }
+  milestones = Milestones { early: 0.0, likely: 10.0, late: 1e9 }
+  times = walk_to(milestones, pattern, hour(0)) else panic("no times")
+  expect times.early == hour(0) and times.likely == hour(10) and times.late is none
 }
 
 test "a short cycle doesn't make a long walk slow" {
