@@ -106,7 +106,8 @@ fn add_ended_pauses(
   proved require are_in_order(steps), steps.all(step => step.refilled <= 0)
   claim if result is some(first) { first < steps.size }
   claim every pause in pauses {
-    (old pauses).has(pause) or (pause.resumed.is_dated_from(at) and steps.size >= 2)
+    (old pauses).any(listed => identical(listed, pause))
+      or (pause.resumed.is_dated_from(at) and steps.size >= 2)
   }
 
   var starts = List<Size>()
@@ -123,7 +124,8 @@ fn add_ended_pauses(
 
 // If only old habits give a date, the first to be allowed for gives the likely time.
 fn soonest_first(pauses: [Pause]) -> List<Pause> {
-  claim result.size == pauses.size and every pause in result { pauses.has(pause) }
+  claim result.size == pauses.size
+  claim every pause in result { pauses.any(other => identical(other, pause)) }
 
   pauses.sorted_by(pause => pause.resumed.times()?.early else calendar_end)
 }
