@@ -228,6 +228,7 @@ pub proof fn dropouts_change_nothing_else(
     }
   }
 
+  // The other readings are accepted alone, and none of them is then passed over.
   believed_readings_are_acceptable(readings, levels)
   prove believed_among(others, []) == others
 }

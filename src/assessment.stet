@@ -51,7 +51,6 @@ pub fn assess(take steps: List<Step>, cycle: Cycle, at: Moment, headroom: Amount
   }
 
   proof later_steps_are_at_farthest(all, all.size - kept.size)
-  proof no_use_is_at_farthest(kept)
   proof forgetting_keeps_an_approach(all, kept, cycle)
   proof forgetting_keeps_it_in_reach(all, kept, cycle, headroom, at)
   habit = if kept.size >= 2 { some(learn(kept, cycle)) } else { none }

@@ -47,6 +47,8 @@ pub fn start_of_later_half(steps: [Step], cycle: Cycle) -> Size {
   // The steps are in order, so the later half is all of those from `first` on.
   prove every i, step in steps { is_in_later_half(step, steps, cycle) == (i >= first) }
   prove steps[..first].filter(step => is_in_later_half(step, steps, cycle)) == []
+
+  // So filtering them leaves none out.
   prove steps[first..].filter(step => is_in_later_half(step, steps, cycle)) == steps[first..]
   first
 }

@@ -20,8 +20,9 @@ pub fn join_refills(
   var kept = List<Reading>(), next = 0, pending: Size = 0
   spec var positions: [Int] = []
   while next < readings.size {
-    // `positions` says where each kept reading came from.
     invariant positions.size == kept.size and 0 <= next <= readings.size
+
+    // `positions` says where each kept reading came from.
     invariant every k, i in positions { 0 <= i < next and kept[k] == readings[i] }
     invariant if kept.is_empty() {
       next == 0

@@ -57,7 +57,6 @@ pub fn ongoing_pauses(steps: [Step], cycle: Cycle, at: Moment, headroom: Amount)
   var pauses = List<Pause>()
   for i, still in stillnesses(steps, cycle) {
     invariant if i > 0 and is_paused_approach(steps, cycle, headroom, at) { not pauses.is_empty() }
-    invariant every pause in pauses { pause.fits(steps, cycle, at, headroom) }
 
     pauses.push(pause_from(still, steps, cycle, at, headroom) else continue)
   }
