@@ -9,7 +9,7 @@ import ./ledger { Step }
 import ./ordinary { are_in_order }
 import ./outlook { Projection, project }
 import ./pattern { Pattern, learn }
-import ./pause { ended_pauses, ongoing_pauses }
+import ./pause { pauses_in }
 import ./readings { Amount }
 import ./times { is_within_calendar }
 import ./trend { is_at_farthest, later_steps_are_at_farthest, no_use_is_at_farthest }
@@ -38,24 +38,32 @@ pub fn assess(take steps: List<Step>, cycle: Cycle, at: Moment, headroom: Amount
     result.projection.outlook is :approaching(_)
   }
 
-  ongoing = ongoing_pauses(steps, cycle, at, headroom)
-  ended = ended_pauses(steps, cycle, at, headroom)
+  pauses = pauses_in(steps, cycle, at, headroom)
 
   // A pause isn't a new habit, so the one before it is kept.
   spec all = steps
   var kept = steps
-  if ongoing.first() is some(pause) {
+  if pauses.ongoing.first() is some(pause) {
     kept.remove_range(0, pause.forgotten)
   } else {
     forget_old_habits(edit kept, cycle)
   }
 
+  // If the level has moved away, it's at its farthest in the steps that are kept, too.
   proof later_steps_are_at_farthest(all, all.size - kept.size)
+  proof no_use_is_at_farthest(kept)
+
+  // If it's approaching, they still show that.
   proof forgetting_keeps_an_approach(all, kept, cycle)
   proof forgetting_keeps_it_in_reach(all, kept, cycle, headroom, at)
   habit = if kept.size >= 2 { some(learn(kept, cycle)) } else { none }
   var projection = project(kept, habit, at, headroom)
-  for pause in ongoing + ended { projection.allow_for(pause.resumed) }
+  for i, pause in pauses.ongoing + pauses.ended {
+    // Any one pause gives a date.
+    invariant if i > 0 { projection.outlook is :approaching(_) }
+
+    projection.allow_for(pause.resumed)
+  }
 
   Assessment { pattern: habit?.pattern, projection }
 }

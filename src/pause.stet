@@ -42,31 +42,45 @@ data Stillness { first: Size, end: Size, jitter: i128 }
 // interrupted. `resumed` is what that habit gives if it goes on from the last reading.
 pub data Pause { first: Size, forgotten: Size, resumed: Projection }
 
-// Returns the pauses that the steps may end in, soonest first.
-pub fn ongoing_pauses(steps: [Step], cycle: Cycle, at: Moment, headroom: Amount) -> List<Pause> {
+// The steps may end in any of the `ongoing` pauses, and use has lately `ended` the others. Each
+// list is soonest first.
+pub data Pauses { ongoing: List<Pause>, ended: List<Pause> }
+
+pub fn pauses_in(steps: [Step], cycle: Cycle, at: Moment, headroom: Amount) -> Pauses {
   proved require are_in_order(steps), steps.all(step => step.refilled <= 0)
-  claim every pause in result {
+  claim every pause in result.ongoing {
     pause.fits(steps, cycle, at, headroom)
       and not is_at_farthest(steps)
       and not has_turned_away(steps, cycle)
   }
 
-  claim if is_paused_approach(steps, cycle, headroom, at) { not result.is_empty() }
+  claim if is_paused_approach(steps, cycle, headroom, at) { not result.ongoing.is_empty() }
 
   proof pausing_gives_nothing_back(steps, cycle)
-  var pauses = List<Pause>()
-  for i, still in stillnesses(steps, cycle) {
-    invariant if i > 0 and is_paused_approach(steps, cycle, headroom, at) { not pauses.is_empty() }
+  stills = stillnesses(steps, cycle)
+  var ongoing = List<Pause>()
+  for i, still in stills {
+    invariant if i > 0 and is_paused_approach(steps, cycle, headroom, at) { not ongoing.is_empty() }
 
-    pauses.push(pause_from(still, steps, cycle, at, headroom) else continue)
+    ongoing.push(pause_from(still, steps, cycle, at, headroom) else continue)
   }
 
-  soonest_first(pauses)
+  Pauses {
+    ongoing: soonest_first(ongoing),
+    ended: ended_pauses(stills, steps, cycle, at, headroom),
+  }
 }
 
-// Returns the pauses that use has lately ended, soonest first. Until that use has gone on for long
-// enough to be a habit, such a pause passes for one, and makes the level seem to last far too long.
-pub fn ended_pauses(steps: [Step], cycle: Cycle, at: Moment, headroom: Amount) -> List<Pause> {
+// Until use has gone on for long enough to be a habit, the pause that it ended passes for one, and
+// makes the level seem to last far too long. `stills` are the stillnesses that the steps end in.
+fn ended_pauses(
+  stills: [Stillness],
+  steps: [Step],
+  cycle: Cycle,
+  at: Moment,
+  headroom: Amount,
+) -> List<Pause> {
+  require stills.all(still => still.first < steps.size)
   proved require are_in_order(steps), steps.all(step => step.refilled <= 0)
   claim every pause in result {
     headroom > 0
@@ -80,7 +94,7 @@ pub fn ended_pauses(steps: [Step], cycle: Cycle, at: Moment, headroom: Amount) -
 
   // Use that soon pauses again hasn't shown a habit of its own. So this looks back from the start
   // of any stillness that's going on, as well as from the last step.
-  ongoing = stillnesses(steps, cycle).filter(still => not is_stop(steps[still.first..], cycle))
+  ongoing = stills.filter(still => not is_stop(steps[still.first..], cycle))
   var pauses = List<Pause>()
   for end in ongoing.map(still => still.first) + [steps.size] {
     invariant every pause in pauses { pause.resumed.is_dated_from(at) and steps.size >= 2 }
