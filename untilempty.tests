@@ -1,25 +1,19 @@
-import ./src/samples { berlin, draining, each_minute, hour, hourly, office_use }
-
-fn times_of(result: Forecast) -> (Moment, Moment, Moment?) {
-  :approaching(times) = result.outlook else panic("no times were given")
-  (times.early, times.likely, times.late)
+import ./src/samples {
+  berlin, draining, each_minute, early_of, exactly, hour, hourly, likely_of, office_use, read_every,
+  tank_reading, times_of, totals_of,
 }
 
-fn exactly(at: Moment) -> (Moment, Moment, Moment?) { (at, at, at) }
-
-fn tank(levels: [Int]) -> Forecast { forecast(hourly(levels), :falls_to(0)) }
-
 test "steady use gives one exact time" {
-  expect times_of(tank([100, 90, 80])) == exactly(hour(10))
+  expect times_of(tank_reading([100, 90, 80])) == exactly(hour(10))
   expect times_of(forecast(hourly([100, 110, 120]), :rises_to(205))) == exactly(hour(10) + 30m)
 }
 
 test "a refill moves the date, but doesn't slow the rate" {
-  expect times_of(tank([100, 90, 80, 500, 490])) == exactly(hour(53))
+  expect times_of(tank_reading([100, 90, 80, 500, 490])) == exactly(hour(53))
 }
 
 test "a reading that catches the start of a refill doesn't make that negative use" {
-  result = tank([500, 490, 480, 470, 490, 1000, 990])
+  result = tank_reading([500, 490, 480, 470, 490, 1000, 990])
   expect result.ledger.total_used() == 40
   expect times_of(result) == exactly(hour(105))
 }
@@ -45,7 +39,7 @@ test "a delivery is a refill, even if it's read many times on the way" {
 
   result = forecast(readings, :falls_to(0))
   expect result.ledger.refills().size == 1
-  expect (times_of(result).1 - hour(244)).abs() < 1h
+  expect (likely_of(result) - hour(244)).abs() < 1h
 }
 
 // It's read each minute, and uses 1 a minute for a day before this and for ten hours after it.
@@ -54,20 +48,16 @@ fn pumped(delivery: [(Size, Int)], smallest_refill: Int? = none) -> Forecast {
   forecast(readings, :falls_to(0), smallest_refill: smallest_refill)
 }
 
-fn totals_of(result: Forecast) -> (i128, i128) {
-  (result.ledger.total_used(), result.ledger.total_refilled())
-}
-
 test "a pump that runs for eight hours is a refill" {
   result = pumped([(480, 5)], each(none, 250))
   expect totals_of(result) == (2040, 2400)
-  expect times_of(result).1 == hour(42) + 2360m
+  expect likely_of(result) == hour(42) + 2360m
 }
 
 test "the caller's smallest refill applies to a rise as a whole" {
   result = pumped([(40, 50)], 500)
   expect totals_of(result) == (2040, 2000) and result.ledger.refills().size == 1
-  expect times_of(result).1 == hour(0) + 2080m + 1960m
+  expect likely_of(result) == hour(0) + 2080m + 1960m
   expect totals_of(pumped([(60, 5)], 500)) == (1740, 0)
 }
 
@@ -76,7 +66,7 @@ test "use between two deliveries isn't lost in one long refill" {
 }
 
 test "time spent empty doesn't slow the rate" {
-  expect times_of(tank([20, 10, 0, 0, 0, 0, 0, 100, 90])) == exactly(hour(17))
+  expect times_of(tank_reading([20, 10, 0, 0, 0, 0, 0, 100, 90])) == exactly(hour(17))
 }
 
 test "time spent empty doesn't slow the rate, even if no reading was taken in it" {
@@ -84,7 +74,7 @@ test "time spent empty doesn't slow the rate, even if no reading was taken in it
   levels = List.filled_by(10, day => (day, 1000 - 100 * day)) + [(23, 0), (24, 1000), (25, 900)]
   readings = levels.map(((day, level)) => Reading { at: hour(24 * day), level })
   result = forecast(readings, :falls_to(0))
-  expect times_of(result).1 == hour(24 * 34)
+  expect likely_of(result) == hour(24 * 34)
   expect result.ledger.total_used() == 1100
 }
 
@@ -97,8 +87,8 @@ test "nothing is learned from use past the limit" {
 }
 
 test "a burst that empties the tank is still learned from" {
-  expect tank([100, 100, 100, 0, 100, 100]).outlook is :approaching(_)
-  expect times_of(tank([100, 90, 80, 0, 100])).1 < hour(14)
+  expect tank_reading([100, 100, 100, 0, 100, 100]).outlook is :approaching(_)
+  expect likely_of(tank_reading([100, 90, 80, 0, 100])) < hour(14)
 }
 
 test "a reading that's sent twice changes nothing" {
@@ -119,20 +109,15 @@ test "what's left on Friday night lasts until Monday" {
 }
 
 test "no date is given unless the level is approaching its limit" {
-  expect tank([50, 50, 50]).outlook == :not_approaching
-  expect tank([50, 52, 55, 57]).outlook == :not_approaching
-  expect tank([50, 50, 90, 90]).outlook == :not_approaching
-  expect tank([51, 49, 51, 50, 51, 49]).outlook == :not_approaching
-  expect tank([500, 490, 480, 488, 496, 504]).outlook == :not_approaching
+  expect tank_reading([50, 50, 50]).outlook == :not_approaching
+  expect tank_reading([50, 52, 55, 57]).outlook == :not_approaching
+  expect tank_reading([50, 50, 90, 90]).outlook == :not_approaching
+  expect tank_reading([51, 49, 51, 50, 51, 49]).outlook == :not_approaching
+  expect tank_reading([500, 490, 480, 488, 496, 504]).outlook == :not_approaching
   expect forecast(hourly([1, 2, 3]), :rises_to(1 << 50)).outlook == :too_distant
 }
 
-fn daily_tank(levels: [Int]) -> Forecast {
-  forecast(
-    List.filled_by(levels.size, i => Reading { at: hour(24 * i), level: levels[i] }),
-    :falls_to(0),
-  )
-}
+fn daily_tank(levels: [Int]) -> Forecast { forecast(read_every(24h, levels), :falls_to(0)) }
 
 fn repeating_disk(levels: [Int], count: Size, size: Int) -> Forecast {
   forecast(hourly(List.filled_by(count, i => levels[i % levels.size])), :rises_to(size))
@@ -150,11 +135,11 @@ test "a steady disk gets no date for being nearly full" {
 test "small refills near the limit are still found" {
   disk = repeating_disk([95, 96, 97, 98], 80, 100)
   expect disk.ledger.refills().map(step => step.refilled) == List.filled(19, i128(3))
-  expect times_of(disk).1 == hour(81)
+  expect likely_of(disk) == hour(81)
 
   stock = daily_tank(List.filled_by(20, day => 3 - day % 2))
   expect stock.ledger.refills().size == 9
-  expect times_of(stock).1 == hour(24 * 21)
+  expect likely_of(stock) == hour(24 * 21)
 }
 
 test "one day's use gives no date after a month of drifting away" {
@@ -181,7 +166,7 @@ test "a draining tank gets a date even if refills hide half of its cycle" {
 
   // A net 19 was used in the 22 hours that were watched.
   at = hour(41) + 22h * 500 / 19
-  expect times_of(result) == (at, at, none)
+  expect times_of(result) == [at, at, none]
 }
 
 test "a slow trend under large swings may be too distant, but is still an approach" {
@@ -193,7 +178,7 @@ test "a slow trend under large swings may be too distant, but is still an approa
 test "a level that will reach its limit on its next swing gets a date" {
   // Each day it eases back by 1,188, and then comes 1,212 nearer. The history ends in between.
   swings = List.filled_by(252, i => if i % 24 < 12 { -99 } else { 101 })
-  expect times_of(forecast(draining(swings, 1212), :falls_to(0))).1 == hour(264)
+  expect likely_of(forecast(draining(swings, 1212), :falls_to(0))) == hour(264)
 }
 
 test "a new habit replaces an old one" {
@@ -206,7 +191,7 @@ test "a new habit replaces an old one" {
 
 test "the early time allows for growth" {
   growing = forecast(draining(List.filled_by(672, i => 100 + i / 24), 31_800), :falls_to(0))
-  expect hour(672 + 216) < times_of(growing).0 <= hour(672 + 241)
+  expect hour(672 + 216) < early_of(growing) <= hour(672 + 241)
 
   steady = forecast(draining(List.filled(672, 100), 31_800), :falls_to(0))
   expect times_of(steady) == exactly(hour(672 + 318))
@@ -225,7 +210,7 @@ fn idle_tank(hours: Size) -> Forecast {
 test "a long weekend doesn't make a nearly empty tank safe" {
   idle = each(60, 71, 72, 13 * 24, 14 * 24 - 1)
   result = idle_tank(idle)
-  expect times_of(result).0 <= hour(720 + idle + 30)
+  expect early_of(result) <= hour(720 + idle + 30)
   expect result.reorder(48h, hour(720 + idle)) == :overdue
 }
 
@@ -240,7 +225,7 @@ test "a flicker doesn't make a pause begin again" {
 test "a pause is learned from along with the habit before it" {
   result = idle_tank(80)
   expect result.pattern?.since == hour(0)
-  expect (times_of(result).1 - hour(833)).abs() < 1h
+  expect (likely_of(result) - hour(833)).abs() < 1h
 }
 
 test "a pause in a weekly cycle lasts for three weeks" {
@@ -252,13 +237,13 @@ test "a pause in a weekly cycle lasts for three weeks" {
 test "a refill doesn't end a pause" {
   idle = List.filled(72, 0)
   result = forecast(draining(List.filled(720, 10) + idle + [-900] + idle, 1200), :falls_to(0))
-  expect times_of(result).0 <= hour(865 + 120)
+  expect early_of(result) <= hour(865 + 120)
 }
 
 test "a pause doesn't take away a date that came from a surge" {
   readings = draining(List.filled(720, -1) + [100, 100] + List.filled(each(24, 200), 0), 500)
-  (early, _, late) = times_of(forecast(readings, :falls_to(0)))
-  expect early == readings[readings.size - 1].at + 5h and late is none
+  result = forecast(readings, :falls_to(0))
+  expect early_of(result) == readings[readings.size - 1].at + 5h and times_of(result)[2] is none
 }
 
 test "a pause doesn't turn an old setback into a drift" {
@@ -269,24 +254,24 @@ test "a pause doesn't turn an old setback into a drift" {
 
 test "a leak brings the early time forward, even in quiet hours" {
   result = forecast(draining(office_use(720) + [100, 100], 500), :falls_to(0))
-  (early, likely, _) = times_of(result)
+  (early, likely) = (early_of(result), likely_of(result))
   expect early == hour(727) and likely > hour(820)
   expect result.reorder(24h, hour(722)) == :overdue
 }
 
 test "a surge gets a date even if the level had been drifting away" {
   result = forecast(draining(List.filled(720, -1) + [100, 100], 500), :falls_to(0))
-  expect times_of(result) == (hour(727), hour(727), none)
+  expect times_of(result) == [hour(727), hour(727), none]
 }
 
 test "a level at or past its limit needs only one reading" {
-  expect tank([0]).outlook == :reached
-  expect tank([15, 5, -5]).outlook == :reached
+  expect tank_reading([0]).outlook == :reached
+  expect tank_reading([15, 5, -5]).outlook == :reached
   expect forecast(hourly([100]), :rises_to(100)).outlook == :reached
 }
 
 test "a forecast needs two steps of ordinary use" {
-  result = tank([100, 90, 500][..each(0..=3)])
+  result = tank_reading([100, 90, 500][..each(0..=3)])
   expect result.outlook == :too_few_readings and result.pattern is none
 }
 
@@ -296,17 +281,17 @@ expect forecast(hourly([9, 8]).reversed(), :falls_to(0)) fails BadReading {
 }
 
 test "an order is due one delivery before the early time" {
-  result = tank([900, 890, 875, 866, 854])
-  (early, likely, _) = times_of(result)
+  result = tank_reading([900, 890, 875, 866, 854])
+  (early, likely) = (early_of(result), likely_of(result))
   expect early < likely
   expect result.reorder(24h, hour(4)) == :due_by(early - 24h)
   expect result.reorder(24h, early - 24h) == :due_by(early - 24h)
   expect result.reorder(24h, early - 24h + 1us) == :overdue
 }
 
-expect tank([5, 0]).reorder(0s, hour(1)) == :overdue
-expect tank([5, 5, 5]).reorder(24h, hour(2)) == :not_needed
-expect tank([5]).reorder(24h, hour(0)) == :unknown
+expect tank_reading([5, 0]).reorder(0s, hour(1)) == :overdue
+expect tank_reading([5, 5, 5]).reorder(24h, hour(2)) == :not_needed
+expect tank_reading([5]).reorder(24h, hour(0)) == :unknown
 
 // Gaps run from a microsecond to about two years.
 fn spaced(history: [(u16, u8, Int)]) -> List<Reading> {
@@ -378,7 +363,7 @@ test "the same readings a cycle later give the same forecast a cycle later" (
     (forecast(readings, :falls_to(0), cycle), forecast(shifted, :falls_to(0), cycle))
   if first.outlook is :approaching(times) {
     expect times_of(second)
-      == (times.early + shift, times.likely + shift, times.late.map(late => late + shift))
+      == [times.early + shift, times.likely + shift, times.late.map(late => late + shift)]
   } else {
     expect second.outlook == first.outlook
   }

@@ -1,6 +1,6 @@
 import ./samples { hourly_steps }
 
-fn repeating(uses: [Int], count: Size) -> List<Int> {
+fn repeated(uses: [Int], count: Size) -> List<Int> {
   List.filled_by(count, i => uses[i % uses.size])
 }
 
@@ -10,23 +10,23 @@ fn starts_of(ending: [Int]) -> List<Size> {
 }
 
 test starts_of {
-  List.filled(24, 0)                          => [100]
-  List.filled(23, 0)                          => []
-  repeating([-2, 2], 48)                      => [100]
-  [-2, 2] + List.filled(48, 0)                => [102, 100]
-  List.filled(48, 0) + [3]                    => [100]
-  List.filled(48, 0) + [4]                    => []  // It's back in use.
-  repeating([-2, 2], 48) + [4]                => [100]
-  List.filled(48, -1)                         => []
-  repeating([0, 0, 0, 0, 0, 0, 0, 0, -1], 27) => []  // It's a drift, though it's a small one.
+  List.filled(24, 0)                         => [100]
+  List.filled(23, 0)                         => []
+  repeated([-2, 2], 48)                      => [100]
+  [-2, 2] + List.filled(48, 0)               => [102, 100]
+  List.filled(48, 0) + [3]                   => [100]
+  List.filled(48, 0) + [4]                   => []  // It's back in use.
+  repeated([-2, 2], 48) + [4]                => [100]
+  List.filled(48, -1)                        => []
+  repeated([0, 0, 0, 0, 0, 0, 0, 0, -1], 27) => []  // It's a drift, though it's a small one.
 }
 
 test "a level that has only ever jittered hasn't paused" {
-  expect stillnesses(hourly_steps([2, 2] + repeating([-2, 2], 48)), Cycle.daily()) == []
+  expect stillnesses(hourly_steps([2, 2] + repeated([-2, 2], 48)), Cycle.daily()) == []
 }
 
 fn is_pause_after(usual: [Int], still: [Int], jitter: i128) -> Bool {
-  steps = hourly_steps(repeating(usual, 96) + still)
+  steps = hourly_steps(repeated(usual, 96) + still)
   is_pause(
     Stillness { first: 96, end: steps.size, jitter },
     steps,
@@ -47,6 +47,6 @@ test "jitter can hide the start of a pause for longer in quiet hours" {
 }
 
 test "use that goes on under the jitter hasn't paused" {
-  expect not is_pause_after([51, -49], repeating([51, -50], 48), 50)
-  expect is_pause_after([51, -49], repeating([50, -50], 48), 50)
+  expect not is_pause_after([51, -49], repeated([51, -50], 48), 50)
+  expect is_pause_after([51, -49], repeated([50, -50], 48), 50)
 }

@@ -1,8 +1,9 @@
 // Passes over the readings of a gauge that fails now and then.
 import random
 import untilempty { BadReading, Forecast, Plan, Reading, Refill, Step, forecast }
-import ../src/samples { hour, hourly }
-import ./levels { after, draining, drawn_uses, exactly, once, times_with }
+import ../src/samples {
+  after, draining, drawn_uses, exactly, hour, hourly, once, tank_reading, times_of, times_with,
+}
 
 // Returns hourly readings of these levels, but for the faults, which are each an hour and a level.
 fn gauged(levels: [Int], faults: [(Int, Int)]) -> List<Reading> {
@@ -12,48 +13,39 @@ fn gauged(levels: [Int], faults: [(Int, Int)]) -> List<Reading> {
 }
 
 // The tank falls by 10 an hour, from 5,000 to 2,600.
-fn tank(faults: [(Int, Int)], named: [Int]) -> Forecast {
+fn faulty_tank(faults: [(Int, Int)], named: [Int]) -> Forecast {
   readings = gauged(List.filled_by(241, i => 5000 - 10 * i), faults)
   forecast(readings, :falls_to(0), dropout_levels: named)
-}
-
-fn short_tank(levels: [Int], named: [Int]) -> Forecast {
-  forecast(hourly(levels), :falls_to(0), dropout_levels: named)
-}
-
-fn times_of(result: Forecast) -> List<Moment?> {
-  :approaching(times) = result.outlook else panic("no times were given")
-  [times.early, times.likely, times.late]
 }
 
 fn refills_of(result: Forecast) -> List<i128> { result.ledger.refills().map(step => step.refilled) }
 
 test "a stray 0 is passed over if it's named" {
-  result = tank([(100, 0)], [0])
+  result = faulty_tank([(100, 0)], [0])
   expect result.passed_over == [100]
   expect result.ledger.total_used() == 2400 and refills_of(result) == []
   expect times_of(result) == exactly(hour(500))
 }
 
 test "a stray 0 is believed if it isn't named" {
-  result = each(tank([(100, 0)], []), tank([(100, 0)], [-1, 1]))
+  result = each(faulty_tank([(100, 0)], []), faulty_tank([(100, 0)], [-1, 1]))
   expect result.passed_over == []
   expect result.ledger.total_used() == 6390 and refills_of(result) == [3990]
 }
 
 test "levels are named in any order, and dropouts may come first or in a row" {
   faults = [(0, 0), (50, 0), (51, 0), (52, 0), (200, 65_535)]
-  result = each(tank(faults, [65_535, 0]), tank(faults, [0, 65_535, 0]))
+  result = each(faulty_tank(faults, [65_535, 0]), faulty_tank(faults, [0, 65_535, 0]))
   expect result.passed_over == [0, 50, 51, 52, 200]
   expect result.ledger.total_used() == 2390 and refills_of(result) == []
   expect times_of(result) == exactly(hour(500))
 
-  partly = tank(faults, [0])
+  partly = faulty_tank(faults, [0])
   expect partly.passed_over == [0, 50, 51, 52] and refills_of(partly) == [62_525]
 }
 
 test "times, plans and orders go by the last reading that's believed" {
-  result = tank([(239, 65_535), (240, 65_535)], [65_535])
+  result = faulty_tank([(239, 65_535), (240, 65_535)], [65_535])
   expect result.passed_over == [239, 240] and result.ledger.total_used() == 2380
   expect times_of(result) == exactly(hour(500))
   expect result.reorder(48h, hour(240)) == :due_by(hour(452))
@@ -84,11 +76,11 @@ test "dropouts at noon aren't a regular cleanup" {
 }
 
 test "dropouts don't count toward the readings that a forecast needs" {
-  some_left = short_tank([500, 65_535, 480], [65_535])
+  some_left = tank_reading([500, 65_535, 480], dropout_levels: [65_535])
   expect some_left.outlook == :too_few_readings
   expect some_left.passed_over == [1] and some_left.ledger.total_used() == 20
 
-  none_left = short_tank([65_535, 65_535, 65_535], [65_535])
+  none_left = tank_reading([65_535, 65_535, 65_535], dropout_levels: [65_535])
   expect none_left.outlook == :too_few_readings and none_left.passed_over == [0, 1, 2]
 }
 
@@ -110,32 +102,32 @@ test "a dropout is refused like any other reading" {
 }
 
 test "a tank that runs dry is told so, even if 0 is named" {
-  dry = short_tank([30, 20, 10, 0, 0], [0])
+  dry = tank_reading([30, 20, 10, 0, 0], dropout_levels: [0])
   expect dry.outlook == :reached and dry.reorder(0s, hour(4)) == :overdue
   expect dry.with_plan(Plan {}) == :reached
   expect dry.passed_over == [3, 4] and dry.ledger.total_used() == 20
 
   // It may have burst, or been dry all along, or its gauge may have failed since.
-  expect short_tank([500, 500, 500, 0], [0]).outlook == :reached
-  expect short_tank([0, 0, 0], [0]).outlook == :reached
-  expect short_tank([30, 20, 10, 0, 65_535], [0, 65_535]).outlook == :reached
-  expect short_tank([30, 20, 10, 0, 65_535], [65_535]).outlook == :reached
+  expect tank_reading([500, 500, 500, 0], dropout_levels: [0]).outlook == :reached
+  expect tank_reading([0, 0, 0], dropout_levels: [0]).outlook == :reached
+  expect tank_reading([30, 20, 10, 0, 65_535], dropout_levels: [0, 65_535]).outlook == :reached
+  expect tank_reading([30, 20, 10, 0, 65_535], dropout_levels: [65_535]).outlook == :reached
   expect forecast(hourly([70, 80, 90, 255]), :rises_to(100), dropout_levels: [255]).outlook
     == :reached
 }
 
 test "a dropout at the limit is forgotten once a reading is believed" {
-  expect times_of(tank([(239, 0)], [0])) == exactly(hour(500))
-  expect times_of(tank([(238, 0), (240, 65_535)], [0, 65_535])) == exactly(hour(500))
+  expect times_of(faulty_tank([(239, 0)], [0])) == exactly(hour(500))
+  expect times_of(faulty_tank([(238, 0), (240, 65_535)], [0, 65_535])) == exactly(hour(500))
 }
 
 test "a gauge that has failed for longer than the tank would last leaves an order overdue" {
-  result = short_tank([30, 20, 10] + List.filled(10, 65_535), [65_535])
+  result = tank_reading([30, 20, 10] + List.filled(10, 65_535), dropout_levels: [65_535])
   expect times_of(result) == exactly(hour(3)) and result.reorder(0s, hour(12)) == :overdue
 }
 
 test "a gauge that died while the level was steady never calls for an order" {
-  result = short_tank(List.filled(101, 500) + List.filled(1900, 65_535), [65_535])
+  result = tank_reading(List.filled(101, 500) + List.filled(1900, 65_535), dropout_levels: [65_535])
   expect result.outlook == :not_approaching and result.reorder(48h, hour(2000)) == :not_needed
   expect result.passed_over == List.filled_by(1900, i => 101 + i)
 }
@@ -164,7 +156,7 @@ test "dropouts are as if they'd never been taken, unless the last ones are at th
   var rng = random.new(Int(seed))
   var uses = drawn_uses(edit rng)
   for day in 0..uses.size / 24 { uses[24 * day + 2] -= 150 * (seed % 2) }
-  sound = draining(uses, 3000)
+  sound = draining(uses, 3000, last: after(0))
   strays = faults.filter(((_, level)) => sound.all(reading => reading.level != level))
   named = strays.map(((_, level)) => level)
   readings = interrupted(sound, strays)
@@ -186,7 +178,7 @@ test "dropouts are as if they'd never been taken, unless the last ones are at th
 }
 
 test "naming levels that no reading has changes nothing" (levels: List<Int>, named: List<Int>) {
-  result = short_tank(levels, named.filter(level => not levels.has(level)))
+  result = tank_reading(levels, dropout_levels: named.filter(level => not levels.has(level)))
   expected = forecast(hourly(levels), :falls_to(0))
   expect result.passed_over == []
   expect result.outlook == expected.outlook and result.ledger == expected.ledger

@@ -2,13 +2,9 @@
 // read.
 import random
 import untilempty { Cycle, Forecast, Ledger, Reading, forecast }
+import ../src/samples { each_minute, likely_of }
 
 fn time_at(hour: Int) -> Moment { Moment.epoch() + 1h * hour }
-
-fn likely_time(result: Forecast) -> Moment {
-  :approaching(times) = result.outlook else panic("no date was given")
-  times.likely
-}
 
 test "a slow trend is dated wherever in its swing the history begins and ends" (
   half_swing: List<i8>,
@@ -33,7 +29,7 @@ test "a slow trend is dated wherever in its swing the history begins and ends" (
 
   cycle = Cycle(uses.size, 1h)
   result = forecast(readings[Int(start)..], :falls_to(floor), cycle, smallest_refill: 1000)
-  expect time_at(dry - 1) < likely_time(result) <= time_at(dry)
+  expect time_at(dry - 1) < likely_of(result) <= time_at(dry)
 }
 
 test "a steady tank keeps its pace, however long it has stood empty between readings" (
@@ -54,7 +50,7 @@ test "a steady tank keeps its pace, however long it has stood empty between read
   }
 
   result = forecast(readings, :falls_to(floor), smallest_refill: 1)
-  expect (likely_time(result) - time_at(now + (level - floor) / per_hour)).abs() < 1s
+  expect (likely_of(result) - time_at(now + (level - floor) / per_hour)).abs() < 1s
 }
 
 test "a refill isn't taken off the use, wherever in it the readings fall" (
@@ -88,7 +84,7 @@ test "top-ups that are logged before and after are all found" (visits: List<(u8,
 
   result = forecast(readings, :falls_to(0))
   expect result.ledger.refills().size == visits.size + 2
-  expect (likely_time(result) - (at + 600h)).abs() < 1s
+  expect (likely_of(result) - (at + 600h)).abs() < 1s
 }
 
 test "deliveries are found, however often the tank is read" (seed: u64) {
@@ -109,37 +105,24 @@ test "deliveries are found, however often the tank is read" (seed: u64) {
   // Use is hidden while the pump runs, and jitter blurs both ends of that time.
   result = forecast(readings, :falls_to(0))
   expect (result.ledger.total_refilled() - 3000).abs() < 100
-  expect (likely_time(result) - time_at(400)).abs() < 60h
-}
-
-// Returns a reading for each minute. Each stretch is some minutes, and the gain in each of them.
-fn each_minute(stretches: [(Int, Int)]) -> List<Reading> {
-  var readings: List<Reading> = [Reading { at: time_at(0), level: 2000 }]
-  for (minutes, gain) in stretches {
-    for _ in 0..minutes {
-      last = readings[readings.size - 1]
-      readings.push(Reading { at: last.at + 1m, level: last.level + gain })
-    }
-  }
-
-  readings
+  expect (likely_of(result) - time_at(400)).abs() < 60h
 }
 
 // Says whether the ledger has just what was used and what was pumped in.
-fn is_exact(result: Forecast, stretches: [(Int, Int)]) -> Bool {
+fn is_exact(result: Forecast, stretches: [(Size, Int)]) -> Bool {
   result.ledger.total_used() == stretches.sum(((minutes, gain)) => minutes * max(-gain, 0))
     and result.ledger.refills().size == stretches.count(((_, gain)) => gain > 0)
 }
 
 test "whatever is used between deliveries is counted" (seed: u64) {
-  var rng = random.new(seed), stretches: List<(Int, Int)> = [(rng.between(1440, 1500), -1)]
+  var rng = random.new(seed), stretches: List<(Size, Int)> = [(rng.between(1440, 1500), -1)]
   for _ in 0..rng.between(2, 3) {
     stretches.push((rng.between(50, 90), rng.between(7, 8)))
     stretches.push((rng.between(5, 10), -rng.between(2, 10)))
   }
 
   stretches.push((600, -1))
-  expect is_exact(forecast(each_minute(stretches), :falls_to(0)), stretches)
+  expect is_exact(forecast(each_minute(2000, stretches), :falls_to(0)), stretches)
 }
 
 test "a refill that hourly readings show is found among more frequent ones" (seed: u64) {
@@ -158,8 +141,8 @@ test "a refill that hourly readings show is found among more frequent ones" (see
     }
   }
 
-  read_every = [1, 2, 5, 10, 15, 30][rng.below(6)]
-  (found, hourly) = (ledger_at(read_every, readings).refills(), ledger_at(60, readings))
+  interval = [1, 2, 5, 10, 15, 30][rng.below(6)]
+  (found, hourly) = (ledger_at(interval, readings).refills(), ledger_at(60, readings))
   for shown in hourly.refills() {
     // Long rises that take up a third of the history may seem not to, if they're only read hourly.
     if 3 * 2 * pumping >= 72 * 60 and shown.to - shown.from > 1h { continue }
@@ -178,22 +161,22 @@ fn ledger_at(minutes: Int, readings: [Reading]) -> Ledger {
 test "a rise is all refill if it gains the caller's size in an hour, and otherwise none is" (
   seed: u64,
 ) {
-  var rng = random.new(seed), stretches: List<(Int, Int)> = [(rng.between(1, 200), -1)]
+  var rng = random.new(seed), stretches: List<(Size, Int)> = [(rng.between(1, 200), -1)]
   size = rng.between(1, 1000)
   var refilled = 0
   for _ in 0..3 {
     // The pump changes its flow as it goes, and may start or end with a trickle.
-    flows = List.filled_by(
+    flows: List<(Size, Int)> = List.filled_by(
       rng.between(1, 3),
       _ => (rng.between(1, 90), 1 + rng.below([3, 30, 600][rng.below(3)])),
     )
-    levels = each_minute(flows).map(reading => reading.level)
+    levels = each_minute(2000, flows).map(reading => reading.level)
     best_hour = List.filled_by(levels.size, i => levels[i] - levels[max(i - 60, 0)]).max() else 0
     if best_hour >= size { refilled += levels[levels.size - 1] - levels[0] }
     stretches += flows + [(rng.between(60, 200), -rng.below(3))]
   }
 
-  result = forecast(each_minute(stretches), :falls_to(0), smallest_refill: size)
+  result = forecast(each_minute(2000, stretches), :falls_to(0), smallest_refill: size)
   expect result.ledger.total_refilled() == refilled
 }
 

@@ -1,21 +1,7 @@
 // Forecasts tanks that are filled so slowly that no one hour of it looks like a refill.
 import random
-import untilempty { Forecast, Limit, Reading, forecast }
-import ../src/samples { each_minute, hour, hourly }
-
-// Each stretch is a number of hours, and how far the level rises in each of them.
-fn each_hour(start: Int, stretches: [(Size, Int)]) -> List<Reading> {
-  var levels: List<Int> = [start]
-  for i, gain in stretches.flat_map(((hours, gain)) => List.filled(hours, gain)) {
-    levels.push(levels[i] + gain)
-  }
-
-  hourly(levels)
-}
-
-fn totals_of(result: Forecast) -> (i128, i128) {
-  (result.ledger.total_used(), result.ledger.total_refilled())
-}
+import untilempty { Limit, Reading, forecast }
+import ../src/samples { each_hour, each_minute, exactly, hour, times_of, totals_of }
 
 test "an eight-hour delivery is a refill, though the gauge jitters" {
   delivery: List<(Size, Int)> = each([(1, 10), (7, 10)], [(1, 17), (7, 9)])
@@ -38,10 +24,7 @@ test "a dropout doesn't break up a disk's long cleanup" {
   readings[250].level = 65_535
   disk = forecast(readings, :rises_to(10_000), dropout_levels: [65_535])
   expect totals_of(disk) == (2600, 1400) and disk.ledger.refills().size == 1
-  expect disk.outlook is :approaching(times)
-    and times.early == hour(360 + 180)
-    and times.likely == times.early
-    and times.late == times.early
+  expect times_of(disk) == exactly(hour(360 + 180))
 }
 
 test "a level that rises for half of each day has no refill" {

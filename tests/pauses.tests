@@ -1,7 +1,7 @@
 // Forecasts tanks that are used for a while, and then stand still.
 import random
 import untilempty { Cycle, Outlook, Reading, forecast }
-import ../src/samples { draining }
+import ../src/samples { draining, levels_from }
 
 fn time_at(hour: Int) -> Moment { Moment.epoch() + 1h * hour }
 
@@ -9,13 +9,6 @@ fn time_at(hour: Int) -> Moment { Moment.epoch() + 1h * hour }
 fn outlook_of(levels: [Int], cycle: Cycle = Cycle.daily()) -> Outlook {
   readings = List.filled_by(levels.size, hour => Reading { at: time_at(hour), level: levels[hour] })
   forecast(readings, :falls_to(0), cycle).outlook
-}
-
-fn levels_from(uses: [Int], left: Int) -> List<Int> {
-  var levels: List<Int> = [left + uses.sum()]
-  for hour, used in uses { levels.push(levels[hour] - used) }
-
-  levels
 }
 
 fn early_time(outlook: Outlook) -> Moment {

@@ -1,8 +1,7 @@
 // Compares plans with a slow model, which keeps a level and goes hour by hour.
 import random
 import untilempty { Cycle, Plan, Refill, forecast }
-import ../src/samples { berlin, moment }
-import ./levels { draining, exactly, times_with }
+import ../src/samples { berlin, draining, exactly, moment, times_with }
 
 const horizon = 20_000
 

@@ -1,15 +1,14 @@
 // Tries drawn plans on drawn levels, for the rules that must always hold.
 import random
 import untilempty { Cycle, Forecast, Plan, Refill }
-import ../src/samples { berlin }
-import ./levels { after, drawn_uses, early_with, once, tank_of, times_with }
+import ../src/samples { after, berlin, drawn_uses, early_with, once, tank_using, times_with }
 
 fn drawn_cycle(edit rng: random.Rng) -> Cycle {
   [Cycle.daily(), Cycle.daily(berlin()), Cycle.weekly(), Cycle(3, 8h, offset: 6h)][rng.below(4)]
 }
 
 fn drawn_tank(edit rng: random.Rng) -> Forecast {
-  tank_of(drawn_uses(edit rng), rng.between(1, 2000), drawn_cycle(edit rng))
+  tank_using(drawn_uses(edit rng), rng.between(1, 2000), drawn_cycle(edit rng))
 }
 
 fn drawn_refill(edit rng: random.Rng) -> Refill {
@@ -66,7 +65,7 @@ test "no refill makes a time sooner, and their order doesn't matter" (seed: u64)
 
 test "a larger delivery never makes a time sooner, even where it begins to overflow" (seed: u64) {
   var rng = random.new(seed)
-  level = tank_of(drawn_uses(edit rng), 1000)
+  level = tank_using(drawn_uses(edit rng), 1000)
   if level.outlook is not :approaching(_) { return }
   var before = times_with(level, Plan {})
   for amount in 1..1500 by 25 {
@@ -81,8 +80,8 @@ test "a refill that's in time is as good as having had that much more" (seed: u6
   var rng = random.new(seed)
   (uses, cycle) = (drawn_uses(edit rng), drawn_cycle(edit rng))
   (left, amount) = (rng.between(2000, 3000), rng.between(1, 1000))
-  :approaching(fuller) = tank_of(uses, left + amount, cycle).outlook else return
-  planned = times_with(tank_of(uses, left, cycle), Plan { refills: [once(amount, 1)] })
+  :approaching(fuller) = tank_using(uses, left + amount, cycle).outlook else return
+  planned = times_with(tank_using(uses, left, cycle), Plan { refills: [once(amount, 1)] })
   expected: List<Moment?> = [fuller.early, fuller.likely, fuller.late]
   for i, time in expected {
     expect if time is some(at) {
@@ -120,7 +119,7 @@ test "an order is the least that lasts as long as was asked" (seed: u64) {
 test "a repeat gives the same times as its deliveries do, booked one by one" (seed: u64) {
   set_time_limit(120s)
   var rng = random.new(seed)
-  level = tank_of(drawn_uses(edit rng), rng.between(1000, 30_000), Cycle(2, 1h))
+  level = tank_using(drawn_uses(edit rng), rng.between(1000, 30_000), Cycle(2, 1h))
   if level.outlook is not :approaching(_) { return }
 
   // Two repeats come to a little more or less than is used.
@@ -146,7 +145,7 @@ test "a repeat gives the same times as its deliveries do, booked one by one" (se
 
 test "a delivery that's wholly lost changes nothing, though growth later outruns the repeat" {
   // The tank overflows every two hours for some 5,000 hours, and then runs down.
-  level = tank_of(List.filled_by(720, i => 1_000_000 + 100 * i), 20_000_000, Cycle(2, 1h))
+  level = tank_using(List.filled_by(720, i => 1_000_000 + 100 * i), 20_000_000, Cycle(2, 1h))
   plan = Plan {
     refills: [Refill { at: after(1), amount: 3_200_000, repeats: true }],
     full_level: 20_000_000,
@@ -157,7 +156,7 @@ test "a delivery that's wholly lost changes nothing, though growth later outruns
 
 test "rounding doesn't move a time that's thousands of years away" {
   // Far more is used by then than a float can count exactly.
-  level = tank_of(List.filled(720, 10_000_000_070), 3_000_000_000_021)
+  level = tank_using(List.filled(720, 10_000_000_070), 3_000_000_000_021)
   plan = Plan { refills: [Refill { at: after(12), amount: 239_998_001_681, repeats: true }] }
   early = early_with(level, plan) else panic("it falls 2 million short each day")
   expect early_with(level, adding(plan, Refill { at: early + 1us, amount: 1 })) == early

@@ -1,24 +1,25 @@
 // Tries plans whose answers are known.
 import untilempty { Cycle, Forecast, Plan, Reading, Refill, forecast }
-import ../src/samples { berlin, moment }
-import ./levels {
-  after, draining, early_with, exactly, once, repeating, shop, tank, tank_of, times_with,
+import ../src/samples {
+  after, berlin, draining, early_with, exactly, moment, once, repeating, shop, steady_tank,
+  tank_using, times_with,
 }
 
 test "with an empty plan the tank is overdue" {
-  expect times_with(tank(), Plan {}) == exactly(after(30))
-  expect tank().with_plan(Plan {}).reorder(48h, after(0)) == :overdue
+  expect times_with(steady_tank(), Plan {}) == exactly(after(30))
+  expect steady_tank().with_plan(Plan {}).reorder(48h, after(0)) == :overdue
 }
 
 test "a booked delivery puts off the date and the order" {
   plan = Plan { refills: [once(500, each(24, 30))] }
-  expect times_with(tank(), plan) == exactly(after(80))
-  expect tank().with_plan(plan).reorder(48h, after(0)) == :due_by(after(32))
+  expect times_with(steady_tank(), plan) == exactly(after(80))
+  expect steady_tank().with_plan(plan).reorder(48h, after(0)) == :due_by(after(32))
 }
 
 test "a refill that's too late, or was due by the last reading, isn't counted" {
   at = each(after(31), after(30) + 1us, after(0), after(-5))
-  expect times_with(tank(), Plan { refills: [Refill { at, amount: 500 }] }) == exactly(after(30))
+  expect times_with(steady_tank(), Plan { refills: [Refill { at, amount: 500 }] })
+    == exactly(after(30))
 }
 
 test "a delivery lasts through a shop's busy hours" {
@@ -32,10 +33,12 @@ test "a shop that's empty at closing time isn't saved by a delivery that evening
 }
 
 test "what doesn't fit is lost" {
-  expect times_with(tank(), Plan { refills: [once(500, 24)], full_level: 400 })
+  expect times_with(steady_tank(), Plan { refills: [once(500, 24)], full_level: 400 })
     == exactly(after(64))
-  expect times_with(tank(), Plan { refills: [once(100, 60), once(500, 24)], full_level: 400 })
-    == exactly(after(74))
+  expect times_with(steady_tank(), Plan {
+    refills: [once(100, 60), once(500, 24)],
+    full_level: 400,
+  }) == exactly(after(74))
 }
 
 test "a cleanup can't take a disk below its full level" {
@@ -45,11 +48,12 @@ test "a cleanup can't take a disk below its full level" {
 }
 
 test "a refill doesn't lower a level that's beyond full" {
-  expect times_with(tank(), Plan { refills: [once(500, 1)], full_level: 100 }) == exactly(after(30))
+  expect times_with(steady_tank(), Plan { refills: [once(500, 1)], full_level: 100 })
+    == exactly(after(30))
 }
 
 test "use goes on growing after the tank is filled" {
-  growing = tank_of(List.filled_by(720, i => 100 + i / 24), 50_000)
+  growing = tank_using(List.filled_by(720, i => 100 + i / 24), 50_000)
 
   // By then it's 140 an hour, and it will be 150 an hour 240 hours later.
   early = early_with(growing, Plan { refills: [once(99_000, 240)], full_level: 34_680 })
@@ -57,35 +61,35 @@ test "use goes on growing after the tank is filled" {
 }
 
 test "a full level at or past the limit is refused, whatever the forecast" {
-  level = each(tank(), tank_of([], 0), forecast([], :falls_to(0)))
+  level = each(steady_tank(), tank_using([], 0), forecast([], :falls_to(0)))
   expect level.with_plan(Plan { full_level: each(0, Int.min_value()) }) fails :full_level_at_limit
   expect forecast([], :rises_to(9)).with_plan(Plan { full_level: 10 }) fails :full_level_at_limit
 }
 
 test "a repeat comes in every cycle, however long ago it began" {
   plan = Plan { refills: [repeating(200, each(12, -36, 12 - 24 * 5_000_000))] }
-  expect times_with(tank(), plan) == exactly(after(130))
+  expect times_with(steady_tank(), plan) == exactly(after(130))
 }
 
 test "a repeat that was due at the last reading next comes a cycle later" {
-  expect times_with(tank(), Plan { refills: [repeating(200, 0)] }) == exactly(after(70))
+  expect times_with(steady_tank(), Plan { refills: [repeating(200, 0)] }) == exactly(after(70))
 }
 
 test "a repeat that makes up for all use covers the tank, if it begins in time" {
-  covered = tank().with_plan(Plan { refills: [repeating(240, each(12, 30))] })
+  covered = steady_tank().with_plan(Plan { refills: [repeating(240, each(12, 30))] })
   expect covered == :covered and covered.reorder(48h, after(0)) == :not_needed
-  expect times_with(tank(), Plan { refills: [repeating(240, 36)] }) == exactly(after(30))
+  expect times_with(steady_tank(), Plan { refills: [repeating(240, 36)] }) == exactly(after(30))
 }
 
 test "a repeat that's 1 short each day runs out after a thousand years" {
   // It's lowest just before each delivery, at 365,000 before the first.
-  level = tank_of(List.filled(720, 10), 365_120)
+  level = tank_using(List.filled(720, 10), 365_120)
   expect times_with(level, Plan { refills: [repeating(239, 12)] })
     == exactly(after(12 + 24 * 365_001) - 6m)
 }
 
 test "a delivery that's centuries away overflows on its own day" {
-  level = tank_of(List.filled(720, 10), 365_120)
+  level = tank_using(List.filled(720, 10), 365_120)
   day = 300_000 + each(0, 77, 150)
   plan = Plan { refills: [repeating(239, 12), once(900_000, 24 * day)], full_level: 400_120 }
 
@@ -94,7 +98,7 @@ test "a delivery that's centuries away overflows on its own day" {
 }
 
 test "a full level keeps what a repeat has to spare from piling up" {
-  level = tank_of(List.filled_by(720, i => 10_000 + i / 24), 500_000)
+  level = tank_using(List.filled_by(720, i => 10_000 + i / 24), 500_000)
   refills: List<Refill> = [repeating(300_000, 12)]
 
   // Use grows by 24 a day each day, and outruns the repeat after 2,470 days.
@@ -133,7 +137,7 @@ test "a repeat may begin the second time that the clock shows its hour" {
 }
 
 test "a refill only counts for the times that it comes by" {
-  uneven = tank_of(List.filled_by(720, i => [7, 13, 13, 7][i / 24 % 4]), 1000)
+  uneven = tank_using(List.filled_by(720, i => [7, 13, 13, 7][i / 24 % 4]), 1000)
   before = times_with(uneven, Plan {})
   planned = times_with(uneven, Plan { refills: [once(500, 99)] })
   expect planned[0] == before[0] and planned[1] == after(150)
@@ -141,7 +145,7 @@ test "a refill only counts for the times that it comes by" {
 }
 
 test "the early time allows for a pause to end" {
-  idle = tank_of(List.filled(720, 10) + List.filled(72, 0), 300)
+  idle = tank_using(List.filled(720, 10) + List.filled(72, 0), 300)
   expect early_with(idle, Plan { refills: [once(500, 12)] }) is some(early)
     and after(12) < early <= after(80)
   expect idle.outlook is :approaching(times)
@@ -149,43 +153,44 @@ test "the early time allows for a pause to end" {
 }
 
 test "plans and orders go by the habit before a pause that use has just ended" {
-  resumed = tank_of(List.filled(720, 10) + List.filled(284, 0) + [10, 10], 300)
+  resumed = tank_using(List.filled(720, 10) + List.filled(284, 0) + [10, 10], 300)
   expect early_with(resumed, Plan { refills: [once(500, 24)] }) == after(80)
   expect early_with(resumed, Plan { refills: [once(500, 31)] }) == after(30)
   expect resumed.order_size(Plan {}, after(24), until: after(100)) == :amount(700)
 }
 
 test "the early time allows for a surge to go on" {
-  leaking = tank_of(List.filled(720, each(10, -1)) + [100, 100], 500)
+  leaking = tank_using(List.filled(720, each(10, -1)) + [100, 100], 500)
   expect early_with(leaking, Plan { refills: [once(500, 2)] }) == after(10)
 }
 
 test "where the forecast has no date, its answer stands" {
   plan = Plan { refills: [once(500, 1)] }
-  empty = tank_of(List.filled(720, 10), 0).with_plan(plan)
+  empty = tank_using(List.filled(720, 10), 0).with_plan(plan)
   expect empty == :reached and empty.reorder(48h, after(0)) == :overdue
-  expect tank_of([0, 0, 0], 300).with_plan(plan) == :not_approaching
-  expect tank_of([1, 1, 1], 1 << 50).with_plan(plan) == :too_distant
-  expect tank_of([10], 300).with_plan(plan).reorder(48h, after(0)) == :unknown
+  expect tank_using([0, 0, 0], 300).with_plan(plan) == :not_approaching
+  expect tank_using([1, 1, 1], 1 << 50).with_plan(plan) == :too_distant
+  expect tank_using([10], 300).with_plan(plan).reorder(48h, after(0)) == :unknown
 }
 
 test "a time that doesn't come by the year 9999 is missing" {
-  covered = tank().with_plan(Plan { refills: [once(Int.max_value(), 1), once(Int.max_value(), 2)] })
+  covered =
+    steady_tank().with_plan(Plan { refills: [once(Int.max_value(), 1), once(Int.max_value(), 2)] })
   expect covered == :covered and covered.reorder(48h, after(0)) == :not_needed
 
   // Usual use comes to 601 million by then.
-  uneven = tank_of(List.filled_by(720, i => [13, 7, 7, 7][i / 24 % 4]), 1000)
+  uneven = tank_using(List.filled_by(720, i => [13, 7, 7, 7][i / 24 % 4]), 1000)
   expect times_with(uneven, Plan { refills: [once(610_000_000, 1)] }) is [some(_), none, none]
 }
 
 test "an amount under 1 is refused, wherever it's due" {
   plan = Plan { refills: [once(1, 1), once(each(0, -1, Int.min_value()), each(-5, 24))] }
-  expect tank().with_plan(plan) fails :amount_under_one(1)
-  expect tank_of([], 0).with_plan(plan) fails :amount_under_one(1)
+  expect steady_tank().with_plan(plan) fails :amount_under_one(1)
+  expect tank_using([], 0).with_plan(plan) fails :amount_under_one(1)
 }
 
 test "no plan changes the times of a forecast that was put together by hand" {
-  made = Forecast { outlook: tank().outlook, ledger: tank().ledger, pattern: none }
+  made = Forecast { outlook: steady_tank().outlook, ledger: steady_tank().ledger, pattern: none }
   expect times_with(made, Plan { refills: [once(500, 24)] }) == exactly(after(30))
 }
 

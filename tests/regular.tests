@@ -1,10 +1,11 @@
 // Finds the regular cleanups of disks that grow by 1,000 an hour.
 import untilempty { Cycle, Forecast, Plan, Reading, Refill, forecast }
-import ../src/samples { berlin, hour, hourly, moment }
-import ./levels { after, exactly, repeating, tank_of, times_with }
+import ../src/samples {
+  after, berlin, exactly, hour, hourly, moment, repeating, tank_using, times_with,
+}
 
 // It's read for 30 days. Each cleanup is the time of the reading that it ends by, and its size.
-fn disk(
+fn cleaned_disk(
   cleanups: [(Moment, Int)],
   interval: Duration = 1h,
   last: Moment = after(0),
@@ -26,10 +27,13 @@ fn disk(
 // There's a cleanup between 02:00 and 03:00 each night, and the last ones have their own sizes.
 fn nightly(usual: Int, latest: [Int] = []) -> Forecast {
   sizes = List.filled(30 - latest.size, usual) + latest
-  disk(List.filled_by(30, day => (after(24 * day - 717), sizes[day])), smallest_refill: none)
+  cleaned_disk(
+    List.filled_by(30, day => (after(24 * day - 717), sizes[day])),
+    smallest_refill: none,
+  )
 }
 
-fn cleaned_at(hours: [Int]) -> Forecast { disk(hours.map(count => (after(count), 9000))) }
+fn cleaned_at(hours: [Int]) -> Forecast { cleaned_disk(hours.map(count => (after(count), 9000))) }
 
 test "a nightly cleanup is regular, but never assumed" {
   cleaned = nightly(21_600)
@@ -103,7 +107,7 @@ test "cleanups that come every half hour each find their own earlier ones" {
     repeats: true,
   })
 
-  expect disk(cleanups, 6m).regular_refills() == expected
+  expect cleaned_disk(cleanups, 6m).regular_refills() == expected
 }
 
 test "the use that's added to a cleanup is rounded to the nearest whole number" {
@@ -111,20 +115,20 @@ test "the use that's added to a cleanup is rounded to the nearest whole number" 
   (fifths, amount) = each((2, 510), (3, 511))
   uses =
     List.filled_by(120, i => if i % 24 == 2 { -500 } else if i / 24 < fifths { 11 } else { 10 })
-  expect tank_of(uses, 5000).regular_refills() == [repeating(amount, 3)]
+  expect tank_using(uses, 5000).regular_refills() == [repeating(amount, 3)]
 }
 
 test "a regular cleanup keeps its time on the cycle's clock" {
   // The clocks go forward on 28 March.
   cleanups = List.filled_by(4, day => (moment("2027-03-24T22:00:00+01:00") + 24h * day, 9000))
-  cleaned = disk(cleanups, 1h, moment("2027-03-27T23:00:00+01:00"), Cycle.daily(berlin()))
+  cleaned = cleaned_disk(cleanups, 1h, moment("2027-03-27T23:00:00+01:00"), Cycle.daily(berlin()))
   expect cleaned.regular_refills().map(refill => refill.at) == [moment("2027-03-28T22:00:00+02:00")]
 
   // This one ended an hour sooner by the clock, which is two hours sooner in UTC.
   moved = cleanups + [(moment("2027-03-28T21:00:00+02:00"), 9000)]
-  later = disk(moved, 1h, moment("2027-03-29T00:00:00+02:00"), Cycle.daily(berlin()))
+  later = cleaned_disk(moved, 1h, moment("2027-03-29T00:00:00+02:00"), Cycle.daily(berlin()))
   expect later.regular_refills().map(refill => refill.at) == [moment("2027-03-29T21:00:00+02:00")]
 }
 
-expect each(forecast([], :falls_to(0)), tank_of([-500], 900), cleaned_at([])).regular_refills()
+expect each(forecast([], :falls_to(0)), tank_using([-500], 900), cleaned_at([])).regular_refills()
   == []

@@ -2,8 +2,7 @@
 import math { tau }
 import random
 import untilempty { Forecast, Plan, Reading, Refill, forecast }
-import ../src/samples { hour }
-import ./levels { times_with }
+import ../src/samples { hour, times_with }
 
 fn minute(count: Int) -> Moment { hour(0) + 1m * count }
 
