@@ -1,6 +1,7 @@
 // Forecasts made-up tanks, and then lets them run dry to see how the forecasts did.
 import random
 import untilempty { Cycle, Limit, Plan, Reading, Refill, forecast }
+import ../src/samples { hour }
 
 // `interval` is the most hours between readings, and `unevenness` how much days differ.
 table Habit | days: Int | interval: Int | unevenness: F64 | jitter: F64 | burst_odds: Int {
@@ -24,8 +25,8 @@ fn uses_of(habit: Habit, days: Days, edit rng: random.Rng) -> List<Int> {
   for day in 0..200 {
     swing = days.carryover * swing + (1.0 - days.carryover.powi(2)).sqrt() * rng.normal()
     pace = max(1.0 + habit.unevenness * swing, 0.0) * (1.0 + days.growth).powi(day)
-    for hour in 0..24 {
-      usual = if 8 <= hour < 18 { 170.0 } else { 20.0 }
+    for i in 0..24 {
+      usual = if 8 <= i < 18 { 170.0 } else { 20.0 }
       uses.push(
         if rng.below(habit.burst_odds) == 0 { whole(usual * pace) * habit.burst_odds } else { 0 }
       )
@@ -37,33 +38,28 @@ fn uses_of(habit: Habit, days: Days, edit rng: random.Rng) -> List<Int> {
 
 fn whole(amount: F64) -> Int { amount.round().to_int() else panic("the amount is small") }
 
-fn time_at(hour: Int) -> Moment { Moment.epoch() + 1h * hour }
-
 // Returns a tank's readings, and the end of the hour in which it runs dry once its refills stop.
 fn run_tank(habit: Habit, days: Days, seed: Int, plan: Plan = Plan {}) -> (List<Reading>, Moment) {
   var rng = random.new(seed), readings = List<Reading>(), next_reading = 0
   var level = rng.between(10_000, 40_000)
-  for hour, used in uses_of(habit, days, edit rng) {
+  for i, used in uses_of(habit, days, edit rng) {
     if next_reading <= habit.days * 24 {
       if level < 5000 { level = 40_000 }
-      if hour == next_reading {
-        readings.push(Reading {
-          at: time_at(hour),
-          level: level + whole(habit.jitter * rng.normal()),
-        })
+      if i == next_reading {
+        readings.push(Reading { at: hour(i), level: level + whole(habit.jitter * rng.normal()) })
 
         next_reading += rng.between(1, habit.interval)
       }
     }
 
     for refill in plan.refills {
-      if refill.at == time_at(hour) {
+      if refill.at == hour(i) {
         level = max(level, min(level + refill.amount, plan.full_level else Int.max_value()))
       }
     }
 
     level -= used
-    if level <= 0 { return (readings, time_at(hour + 1)) }
+    if level <= 0 { return (readings, hour(i + 1)) }
   }
 
   panic("the tank never ran dry")
@@ -179,15 +175,15 @@ test "a weekly cycle is too sure of when the next burst will come" {
   for seed in 0..400 {
     // A burst comes about once a day, and the first one after four weeks empties the tank.
     var rng = random.new(seed), readings = List<Reading>(), level = 0, dry = 673
-    for hour in 0..=672 {
+    for i in 0..=672 {
       if rng.below(24) == 0 { level -= 100 }
-      readings.push(Reading { at: time_at(hour), level })
+      readings.push(Reading { at: hour(i), level })
     }
 
     while rng.below(24) != 0 { dry += 1 }
     :approaching(times) =
       forecast(readings, :falls_to(level - 50), cycle).outlook else panic("no date for {seed}")
-    if time_at(dry) < times.early { before_early += 1 }
+    if hour(dry) < times.early { before_early += 1 }
   }
 
   expect (before_early - 4 * percent).abs() <= 12
@@ -199,7 +195,7 @@ test "frequent readings don't turn jitter or swings into refills" {
   for _ in 0..50 {
     phase = 7.0 * rng.float()
     readings = List.filled_by(60 * hours, minute => Reading {
-      at: time_at(0) + 1m * minute,
+      at: hour(0) + 1m * minute,
       level: 5000 + whole(swing * (phase + F64(minute) / 229.0).sin() + 10.0 * rng.normal()),
     })
 
@@ -210,7 +206,7 @@ test "frequent readings don't turn jitter or swings into refills" {
 test "uneven spacing doesn't turn jitter into refills" {
   var rng = random.new(1), refilled = 0
   for _ in 0..200 {
-    var readings = List<Reading>(), at = time_at(0)
+    var readings = List<Reading>(), at = hour(0)
     for _ in 0..100 {
       at += if rng.below(5) == 0 { 1m } else { 24h }
       readings.push(Reading { at, level: 1000 + whole(10.0 * rng.normal()) })
@@ -226,10 +222,8 @@ test "jitter alone gets no date, unless a few readings happen to line up" {
   (count, most_dated) = each((10, 4), (24, 1), (100, 0), (1000, 0))
   var rng = random.new(count), dated = 0
   for _ in 0..200 {
-    readings = List.filled_by(count, hour => Reading {
-      at: time_at(hour),
-      level: 5000 + whole(10.0 * rng.normal()),
-    })
+    readings =
+      List.filled_by(count, i => Reading { at: hour(i), level: 5000 + whole(10.0 * rng.normal()) })
 
     if forecast(readings, :falls_to(0)).outlook is not :not_approaching { dated += 1 }
   }
@@ -252,7 +246,7 @@ test "jitter gets no date, however near its limit the level is" (seed: u64) {
 
   interval = [1m, 1h][rng.below(2)]
   readings = List.filled_by(720, i => Reading {
-    at: time_at(0) + interval * i,
+    at: hour(0) + interval * i,
     level: level + rng.between(-jitter, jitter),
   })
 

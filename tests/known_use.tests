@@ -2,9 +2,7 @@
 // read.
 import random
 import untilempty { Cycle, Forecast, Ledger, Reading, forecast }
-import ../src/samples { each_minute, likely_of }
-
-fn time_at(hour: Int) -> Moment { Moment.epoch() + 1h * hour }
+import ../src/samples { each_minute, hour, hourly, likely_of, tank_reading }
 
 test "a slow trend is dated wherever in its swing the history begins and ends" (
   half_swing: List<i8>,
@@ -17,9 +15,9 @@ test "a slow trend is dated wherever in its swing the history begins and ends" (
   if uses.is_empty() { return }
   now = Int(start) + max(3 * uses.size, 130) + Int(extra_hours)
   var levels: List<Int> = [0]
-  for hour in 0..now { levels.push(levels[hour] - uses[hour % uses.size]) }
+  for i in 0..now { levels.push(levels[i] - uses[i % uses.size]) }
   floor = (levels.min() else 0) - 1 - Int(left)
-  readings = List.filled_by(now + 1, hour => Reading { at: time_at(hour), level: levels[hour] })
+  readings = hourly(levels)
 
   var dry = now, level = levels[now]
   while level > floor {
@@ -29,7 +27,7 @@ test "a slow trend is dated wherever in its swing the history begins and ends" (
 
   cycle = Cycle(uses.size, 1h)
   result = forecast(readings[Int(start)..], :falls_to(floor), cycle, smallest_refill: 1000)
-  expect time_at(dry - 1) < likely_of(result) <= time_at(dry)
+  expect hour(dry - 1) < likely_of(result) <= hour(dry)
 }
 
 test "a steady tank keeps its pace, however long it has stood empty between readings" (
@@ -41,16 +39,16 @@ test "a steady tank keeps its pace, however long it has stood empty between read
   per_hour = Int(pace) + 1
   floor = per_hour * (Int(reserve) % 50)
   full = 100 * per_hour
-  var now = 0, level = full, readings: List<Reading> = [Reading { at: time_at(0), level: full }]
+  var now = 0, level = full, readings: List<Reading> = [Reading { at: hour(0), level: full }]
   for (gap, is_refilled) in visits + [(0, true), (0, false), (0, false)] {
     now += Int(gap) + 1
     is_rising = is_refilled and level < full
     level = if is_rising { full } else { max(level - per_hour * (Int(gap) + 1), 0) }
-    readings.push(Reading { at: time_at(now), level })
+    readings.push(Reading { at: hour(now), level })
   }
 
   result = forecast(readings, :falls_to(floor), smallest_refill: 1)
-  expect (likely_of(result) - time_at(now + (level - floor) / per_hour)).abs() < 1s
+  expect (likely_of(result) - hour(now + (level - floor) / per_hour)).abs() < 1s
 }
 
 test "a refill isn't taken off the use, wherever in it the readings fall" (
@@ -65,15 +63,14 @@ test "a refill isn't taken off the use, wherever in it the readings fall" (
   }
 
   // A sliver of 1 or 2 can't be told from a gauge's flicker.
-  readings = List.filled_by(levels.size, hour => Reading { at: time_at(hour), level: levels[hour] })
-  expect forecast(readings, :falls_to(0)).ledger.steps.all(step => step.used >= -2)
+  expect tank_reading(levels).ledger.steps.all(step => step.used >= -2)
 }
 
 test "top-ups that are logged before and after are all found" (visits: List<(u8, u8)>, pace: u8) {
   // Each top-up takes under half an hour, and puts back 4% to 100% of the tank.
   per_hour = Int(pace) + 1
   full = 600 * per_hour
-  var at = time_at(0), readings: List<Reading> = [Reading { at: time_at(0), level: full }]
+  var at = hour(0), readings: List<Reading> = [Reading { at: hour(0), level: full }]
   for (gap, filling) in visits + [(0, 0), (0, 0)] {
     hours = 24 + 2 * Int(gap)
     at += 1h * hours
@@ -99,13 +96,13 @@ test "deliveries are found, however often the tank is read" (seed: u64) {
     pumped = [start, start + 24 * 3600].sum(at => (second - at).clamp(0, pumping)) * 1500 / pumping
     error = (jitter * rng.normal()).round().to_int() else panic("it's small")
     level = 1000 - second / 360 + pumped + error
-    readings.push(Reading { at: time_at(0) + 1s * second, level })
+    readings.push(Reading { at: hour(0) + 1s * second, level })
   }
 
   // Use is hidden while the pump runs, and jitter blurs both ends of that time.
   result = forecast(readings, :falls_to(0))
   expect (result.ledger.total_refilled() - 3000).abs() < 100
-  expect (likely_of(result) - time_at(400)).abs() < 60h
+  expect (likely_of(result) - hour(400)).abs() < 60h
 }
 
 // Says whether the ledger has just what was used and what was pumped in.
@@ -133,7 +130,7 @@ test "a refill that hourly readings show is found among more frequent ones" (see
 
   // It's used in lumps for three days, and the pump runs on the first two.
   for minute in 0..=72 * 60 {
-    readings.push(Reading { at: time_at(0) + 1m * minute, level })
+    readings.push(Reading { at: hour(0) + 1m * minute, level })
     level += if 0 <= minute - start < 2880 and (minute - start) % 1440 < pumping {
       flow
     } else {
@@ -142,14 +139,14 @@ test "a refill that hourly readings show is found among more frequent ones" (see
   }
 
   interval = [1, 2, 5, 10, 15, 30][rng.below(6)]
-  (found, hourly) = (ledger_at(interval, readings).refills(), ledger_at(60, readings))
-  for shown in hourly.refills() {
+  (found, by_hour) = (ledger_at(interval, readings).refills(), ledger_at(60, readings))
+  for shown in by_hour.refills() {
     // Long rises that take up a third of the history may seem not to, if they're only read hourly.
     if 3 * 2 * pumping >= 72 * 60 and shown.to - shown.from > 1h { continue }
     inside = found.filter(refill => refill.from < shown.to and shown.from < refill.to)
 
     // A sliver beside a single jump may be left out, if it's too small to be a refill itself.
-    expect inside.sum(refill => refill.refilled) > shown.refilled - hourly.smallest_refill
+    expect inside.sum(refill => refill.refilled) > shown.refilled - by_hour.smallest_refill
   }
 }
 
@@ -187,16 +184,16 @@ test "use that grows steadily doesn't run dry before the early time" (seed: u64)
   (now, lasts) = (24 * rng.between(3, 40), rng.between(1, 60 * 24))
 
   // Each day uses the same amount more than the one before it.
-  uses = List.filled_by(now + lasts, hour => day[hour % 24] * (pace + growth * (hour / 24)))
+  uses = List.filled_by(now + lasts, i => day[i % 24] * (pace + growth * (i / 24)))
   var level = uses.sum(), readings = List<Reading>()
-  for hour in 0..=now {
-    readings.push(Reading { at: time_at(hour), level })
-    level -= uses[hour]
+  for i in 0..=now {
+    readings.push(Reading { at: hour(i), level })
+    level -= uses[i]
   }
 
   :approaching(times) = forecast(readings, :falls_to(0)).outlook else panic("no date was given")
-  expect times.early <= time_at(now + lasts)
-  expect growth > 0 or times.early == time_at(now + lasts)
+  expect times.early <= hour(now + lasts)
+  expect growth > 0 or times.early == hour(now + lasts)
 }
 
 test "use that repeats exactly has exact times, however coarse it is" (seed: u64) {
@@ -206,9 +203,9 @@ test "use that repeats exactly has exact times, however coarse it is" (seed: u64
   day[rng.below(24)] = 1
 
   var level = 100_000, readings = List<Reading>()
-  for hour in 0..=rng.between(72, 720) {
-    readings.push(Reading { at: time_at(hour), level })
-    level -= day[hour % 24]
+  for i in 0..=rng.between(72, 720) {
+    readings.push(Reading { at: hour(i), level })
+    level -= day[i % 24]
   }
 
   :approaching(times) =

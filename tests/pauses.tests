@@ -1,20 +1,7 @@
 // Forecasts tanks that are used for a while, and then stand still.
 import random
-import untilempty { Cycle, Outlook, Reading, forecast }
-import ../src/samples { draining, levels_from }
-
-fn time_at(hour: Int) -> Moment { Moment.epoch() + 1h * hour }
-
-// Each of these is read every hour.
-fn outlook_of(levels: [Int], cycle: Cycle = Cycle.daily()) -> Outlook {
-  readings = List.filled_by(levels.size, hour => Reading { at: time_at(hour), level: levels[hour] })
-  forecast(readings, :falls_to(0), cycle).outlook
-}
-
-fn early_time(outlook: Outlook) -> Moment {
-  :approaching(times) = outlook else panic("no date was given")
-  times.early
-}
+import untilempty { Cycle, Forecast, Reading, forecast }
+import ../src/samples { draining, early_of, hour, hourly, levels_from, tank_reading }
 
 test "standing still never takes a date away, or gives more time than there was" (seed: u64) {
   var rng = random.new(seed)
@@ -33,25 +20,25 @@ test "standing still never takes a date away, or gives more time than there was"
   idle = hours * rng.between(1, max(14 * 24 / hours, 3) - 1)
   last = if least < 0 and uses.size + idle >= 14 * 24 { 1000 } else { most }
   levels = levels_from(uses + [last], rng.between(1, 5000))
-  :approaching(before) = outlook_of(levels, cycle) else return
-  after = outlook_of(levels + List.filled(idle, levels[levels.size - 1]), cycle)
-  expect early_time(after) <= before.early + 1h * idle
+  :approaching(before) = tank_reading(levels, cycle).outlook else return
+  paused = tank_reading(levels + List.filled(idle, levels[levels.size - 1]), cycle)
+  expect early_of(paused) <= before.early + 1h * idle
 }
 
 test "a pause ends in the date that the old pattern gives, though the gauge jitters" (seed: u64) {
   var rng = random.new(seed)
   day = List.filled_by(24, _ => rng.between(0, 40))
   (used_for, idle) = (rng.between(5 * 24, 40 * 24), rng.between(24, 14 * 24 - 1))
-  still = levels_from(List.filled_by(used_for, hour => day[hour % 24]), rng.between(50, 3000))
+  still = levels_from(List.filled_by(used_for, i => day[i % 24]), rng.between(50, 3000))
 
   // In the pause the gauge flickers now and then, jitters all the time, or swings with the weather.
   (size, kind) = (rng.between(1, 5), rng.below(3))
   levels = still + List.filled_by(
     idle,
-    hour => still[used_for] + match kind {
+    i => still[used_for] + match kind {
       0 => if rng.below(50) == 0 { 1 - 2 * rng.below(2) } else { 0 }
       1 => rng.between(-size, size)
-      else => size * (6 - ((hour + 6) % 24 - 12).abs()) / 3
+      else => size * (6 - ((i + 6) % 24 - 12).abs()) / 3
     },
   )
 
@@ -61,7 +48,7 @@ test "a pause ends in the date that the old pattern gives, though the gauge jitt
     dry += 1
   }
 
-  expect early_time(outlook_of(levels)) <= time_at(dry)
+  expect early_of(tank_reading(levels)) <= hour(dry)
 }
 
 test "a level that has stopped or drifts away still gets no date" (seed: u64) {
@@ -69,77 +56,74 @@ test "a level that has stopped or drifts away still gets no date" (seed: u64) {
   (jitter, drift) = (rng.below(3), rng.below(3))
   days = if drift == 0 { rng.between(15, 30) } else { rng.between(5, 30) }
   levels = levels_from(List.filled(720, 10), 300)
-    + List.filled_by(days * 24, hour => 300 + drift * hour + rng.between(-jitter, jitter))
-  expect outlook_of(levels) == :not_approaching
+    + List.filled_by(days * 24, i => 300 + drift * i + rng.between(-jitter, jitter))
+  expect tank_reading(levels).outlook == :not_approaching
 }
 
 // The shop goes from 9,300 to 300 in 720 hours. It's next read at hour 1,008, and then stands
 // still.
-fn shop_after_gap(level: Int, last: Int, has_dropouts: Bool) -> Outlook {
-  before = levels_from(List.filled_by(720, hour => if 8 <= hour % 24 < 18 { 30 } else { 0 }), 300)
+fn shop_after_gap(level: Int, last: Int, has_dropouts: Bool) -> Forecast {
+  before = levels_from(List.filled_by(720, i => if 8 <= i % 24 < 18 { 30 } else { 0 }), 300)
   levels = before + List.filled(287, 65_535) + List.filled(last - 1007, level)
-  all = List.filled_by(levels.size, hour => Reading { at: time_at(hour), level: levels[hour] })
-  readings = all.filter(reading => has_dropouts or reading.level != 65_535)
-  forecast(readings, :falls_to(0), dropout_levels: [65_535]).outlook
+  readings = hourly(levels).filter(reading => has_dropouts or reading.level != 65_535)
+  forecast(readings, :falls_to(0), dropout_levels: [65_535])
 }
 
 test "a gap with a delivery in it doesn't turn a pause into a stop" {
   last = each(1080, 1320)
-  expect early_time(shop_after_gap(1500, last, each(false, true))) <= time_at(last + 114)
+  expect early_of(shop_after_gap(1500, last, each(false, true))) <= hour(last + 114)
 }
 
 test "a pause still becomes a stop after a gap" {
   (level, last) = each((1500, 1368), (300, 1080))
-  expect shop_after_gap(level, last, each(false, true)) == :not_approaching
+  expect shop_after_gap(level, last, each(false, true)).outlook == :not_approaching
 }
 
 test "no time around a refill counts toward a stop" (seed: u64) {
   var rng = random.new(seed)
   (cycle, longest) = if rng.below(2) == 0 { (Cycle.daily(), 336) } else { (Cycle.weekly(), 504) }
   (flicker, idle) = (rng.below(2), longest - rng.between(1, 100))
-  levels = levels_from(List.filled(2016, 10), 300)
-  var readings = List.filled_by(2017, hour => Reading { at: time_at(hour), level: levels[hour] })
+  var readings = draining(List.filled(2016, 10), 300)
   var now = 2016, level = 300
-  for hour in 1..=idle {
+  for i in 1..=idle {
     if rng.below(100) == 0 {
       now += rng.between(1, 1000)
       level += 1000
-      readings.push(Reading { at: time_at(now), level: level + flicker * ((hour - 1) % 2) })
+      readings.push(Reading { at: hour(now), level: level + flicker * ((i - 1) % 2) })
     }
 
     now += 1
-    readings.push(Reading { at: time_at(now), level: level + flicker * (hour % 2) })
+    readings.push(Reading { at: hour(now), level: level + flicker * (i % 2) })
   }
 
-  outlook = forecast(readings, :falls_to(0), cycle).outlook
-  expect early_time(outlook) <= time_at(now) + 6m * (level + flicker)
+  result = forecast(readings, :falls_to(0), cycle)
+  expect early_of(result) <= hour(now) + 6m * (level + flicker)
 }
 
 test "the early time doesn't jump when use resumes" {
   hours = each(1, 2)
   uses = List.filled(720, 10) + List.filled(284, 0) + List.filled(hours, 10)
-  (result, now) =
-    (forecast(draining(uses, 320 - 10 * hours), :falls_to(0)), samples.hour(uses.size))
-  expect early_time(result.outlook) <= now + 1h * (32 - hours)
+  (result, now) = (forecast(draining(uses, 320 - 10 * hours), :falls_to(0)), hour(uses.size))
+  expect early_of(result) <= now + 1h * (32 - hours)
   expect result.reorder(48h, now) == :overdue
 }
 
 test "a shop that reopened on Friday is expected to be busy on Monday" {
-  uses = List.filled_by(1184, hour => {
-    is_open = hour % 168 < 120 and 8 <= hour % 24 < 18 and not (672 <= hour < 1104)
+  uses = List.filled_by(1184, i => {
+    is_open = i % 168 < 120 and 8 <= i % 24 < 18 and not (672 <= i < 1104)
     if is_open { 30 } else { 0 }
   })
 
   result = forecast(draining(uses, 100), :falls_to(0), Cycle.weekly())
-  expect early_time(result.outlook) <= samples.hour(1184) + 200m
-  expect result.reorder(48h, samples.hour(1184)) == :overdue
+  expect early_of(result) <= hour(1184) + 200m
+  expect result.reorder(48h, hour(1184)) == :overdue
 }
 
 test "a tank that takes up its old habit again doesn't run dry before the early time" (seed: u64) {
   var rng = random.new(seed)
   (hours, jitter) = ([8, 24, 168][rng.below(3)], rng.below(3))
   habit = List.filled_by(hours, _ => rng.between(20, 60))
-  var uses = List.filled_by(hours * rng.between(4, 20), hour => habit[hour % hours])
+  var uses = List.filled_by(hours * rng.between(4, 20), i => habit[i % hours])
 
   // Use may pause again before it has been back for long.
   for _ in 0..rng.between(1, 2) {
@@ -155,7 +139,7 @@ test "a tank that takes up its old habit again doesn't run dry before the early 
     dry += 1
   }
 
-  expect early_time(outlook_of(levels, Cycle(hours, 1h))) <= time_at(dry)
+  expect early_of(tank_reading(levels, Cycle(hours, 1h))) <= hour(dry)
 }
 
 // The tank uses 10 an hour for a month, and stands still for ten days before this. It ends
@@ -164,8 +148,8 @@ fn hours_left_after(stretches: [(Size, Int)]) -> Int? {
   uses = List.filled(720, 10)
     + List.filled(240, 0)
     + stretches.flat_map(((hours, used)) => List.filled(hours, used))
-  :approaching(times) = outlook_of(levels_from(uses, 300)) else return none
-  (times.early - time_at(uses.size)) / 1h
+  :approaching(times) = tank_reading(levels_from(uses, 300)).outlook else return none
+  (times.early - hour(uses.size)) / 1h
 }
 
 test hours_left_after {
