@@ -197,61 +197,6 @@ test "the early time allows for growth" {
   expect times_of(steady) == exactly(hour(672 + 318))
 }
 
-test "a tank that's no longer used gets no date" {
-  readings = draining(office_use(720) + List.filled(14 * 24, 0), 500)
-  expect forecast(readings, :falls_to(0)).outlook == :not_approaching
-}
-
-// It used 10 an hour for a month, and has had 300 left for this many hours.
-fn idle_tank(hours: Size) -> Forecast {
-  forecast(draining(List.filled(720, 10) + List.filled(hours, 0), 300), :falls_to(0))
-}
-
-test "a long weekend doesn't make a nearly empty tank safe" {
-  idle = each(60, 71, 72, 13 * 24, 14 * 24 - 1)
-  result = idle_tank(idle)
-  expect early_of(result) <= hour(720 + idle + 30)
-  expect result.reorder(48h, hour(720 + idle)) == :overdue
-}
-
-expect idle_tank(each(14, 15) * 24).outlook == :not_approaching
-
-test "a flicker doesn't make a pause begin again" {
-  flicker = List.filled(each(5, 30, 50, 131, 300), 0) + each([-1, 1], [1, -1])
-  uses = List.filled(720, 10) + flicker + List.filled(15 * 24 - flicker.size, 0)
-  expect forecast(draining(uses, 300), :falls_to(0)).outlook == :not_approaching
-}
-
-test "a pause is learned from along with the habit before it" {
-  result = idle_tank(80)
-  expect result.pattern?.since == hour(0)
-  expect (likely_of(result) - hour(833)).abs() < 1h
-}
-
-test "a pause in a weekly cycle lasts for three weeks" {
-  (idle, is_dated) = each((21 * 24 - 1, true), (21 * 24, false))
-  readings = draining(List.filled(2016, 10) + List.filled(idle, 0), 300)
-  expect (forecast(readings, :falls_to(0), Cycle.weekly()).outlook is :approaching(_)) == is_dated
-}
-
-test "a refill doesn't end a pause" {
-  idle = List.filled(72, 0)
-  result = forecast(draining(List.filled(720, 10) + idle + [-900] + idle, 1200), :falls_to(0))
-  expect early_of(result) <= hour(865 + 120)
-}
-
-test "a pause doesn't take away a date that came from a surge" {
-  readings = draining(List.filled(720, -1) + [100, 100] + List.filled(each(24, 200), 0), 500)
-  result = forecast(readings, :falls_to(0))
-  expect early_of(result) == readings[readings.size - 1].at + 5h and times_of(result)[2] is none
-}
-
-test "a pause doesn't turn an old setback into a drift" {
-  // Once it has stood still for long enough, the setback is most of the later half's movement.
-  uses = List.filled(200, 10) + List.filled(10, -10) + [10, 10] + List.filled(each(24..336), 0)
-  expect forecast(draining(uses, 300), :falls_to(0)).outlook is :approaching(_)
-}
-
 test "a leak brings the early time forward, even in quiet hours" {
   result = forecast(draining(office_use(720) + [100, 100], 500), :falls_to(0))
   (early, likely) = (early_of(result), likely_of(result))

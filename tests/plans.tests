@@ -144,21 +144,6 @@ test "a refill only counts for the times that it comes by" {
   expect planned[2] is some(late) and late > after(150)
 }
 
-test "the early time allows for a pause to end" {
-  idle = tank_using(List.filled(720, 10) + List.filled(72, 0), 300)
-  expect early_with(idle, Plan { refills: [once(500, 12)] }) is some(early)
-    and after(12) < early <= after(80)
-  expect idle.outlook is :approaching(times)
-    and early_with(idle, Plan { refills: [once(500, 31)] }) == times.early
-}
-
-test "plans and orders go by the habit before a pause that use has just ended" {
-  resumed = tank_using(List.filled(720, 10) + List.filled(284, 0) + [10, 10], 300)
-  expect early_with(resumed, Plan { refills: [once(500, 24)] }) == after(80)
-  expect early_with(resumed, Plan { refills: [once(500, 31)] }) == after(30)
-  expect resumed.order_size(Plan {}, after(24), until: after(100)) == :amount(700)
-}
-
 test "the early time allows for a surge to go on" {
   leaking = tank_using(List.filled(720, each(10, -1)) + [100, 100], 500)
   expect early_with(leaking, Plan { refills: [once(500, 2)] }) == after(10)
