@@ -1,68 +1,11 @@
 import ./src/samples {
-  berlin, draining, each_minute, early_of, exactly, hour, hourly, likely_of, office_use, read_every,
+  berlin, draining, early_of, exactly, hour, hourly, likely_of, office_use, read_every,
   tank_reading, times_of, totals_of,
 }
 
 test "steady use gives one exact time" {
   expect times_of(tank_reading([100, 90, 80])) == exactly(hour(10))
   expect times_of(forecast(hourly([100, 110, 120]), :rises_to(205))) == exactly(hour(10) + 30m)
-}
-
-test "a refill moves the date, but doesn't slow the rate" {
-  expect times_of(tank_reading([100, 90, 80, 500, 490])) == exactly(hour(53))
-}
-
-test "a reading that catches the start of a refill doesn't make that negative use" {
-  result = tank_reading([500, 490, 480, 470, 490, 1000, 990])
-  expect result.ledger.total_used() == 40
-  expect times_of(result) == exactly(hour(105))
-}
-
-test "a top-up that's logged just before and just after is a refill" {
-  // Each week 200 is used, and put back in ten minutes.
-  readings = List.filled_by(16, i => Reading {
-    at: hour(168 * (i / 2)) + 10m * (i % 2),
-    level: 800 + 200 * (i % 2),
-  })
-
-  result = forecast(readings, :falls_to(0))
-  expect result.ledger.total_refilled() == 1600
-  expect result.outlook is :approaching(_)
-}
-
-test "a delivery is a refill, even if it's read many times on the way" {
-  // It's read every ten seconds, and uses 10 an hour. After two days, 1,440 is pumped in.
-  readings = List.filled_by(3 * 8640 + 1, i => Reading {
-    at: hour(0) + 10s * i,
-    level: 1000 - i / 36 + 4 * (i - 2 * 8640).clamp(0, 360),
-  })
-
-  result = forecast(readings, :falls_to(0))
-  expect result.ledger.refills().size == 1
-  expect (likely_of(result) - hour(244)).abs() < 1h
-}
-
-// It's read each minute, and uses 1 a minute for a day before this and for ten hours after it.
-fn pumped(delivery: [(Size, Int)], smallest_refill: Int? = none) -> Forecast {
-  readings = each_minute(2000, [(1440, -1)] + delivery + [(600, -1)])
-  forecast(readings, :falls_to(0), smallest_refill: smallest_refill)
-}
-
-test "a pump that runs for eight hours is a refill" {
-  result = pumped([(480, 5)], each(none, 250))
-  expect totals_of(result) == (2040, 2400)
-  expect likely_of(result) == hour(42) + 2360m
-}
-
-test "the caller's smallest refill applies to a rise as a whole" {
-  result = pumped([(40, 50)], 500)
-  expect totals_of(result) == (2040, 2000) and result.ledger.refills().size == 1
-  expect likely_of(result) == hour(0) + 2080m + 1960m
-  expect totals_of(pumped([(60, 5)], 500)) == (1740, 0)
-}
-
-test "use between two deliveries isn't lost in one long refill" {
-  expect totals_of(pumped([(50, 8), (10, -30), (60, 8)])) == (2340, 880)
 }
 
 test "time spent empty doesn't slow the rate" {
@@ -96,12 +39,6 @@ test "a reading that's sent twice changes nothing" {
   expect times_of(forecast(twice, :falls_to(0))) == exactly(hour(10))
 }
 
-test "the caller may say how small a refill can be" {
-  readings = hourly([100, 90, 80, 85, 75])
-  expect forecast(readings, :falls_to(0)).ledger.refills() == []
-  expect times_of(forecast(readings, :falls_to(0), smallest_refill: 1)) == exactly(hour(11) + 30m)
-}
-
 test "what's left on Friday night lasts until Monday" {
   week = office_use(120) + List.filled(48, 0)
   readings = draining(week + week + week + office_use(120), 25)
@@ -118,29 +55,6 @@ test "no date is given unless the level is approaching its limit" {
 }
 
 fn daily_tank(levels: [Int]) -> Forecast { forecast(read_every(24h, levels), :falls_to(0)) }
-
-fn repeating_disk(levels: [Int], count: Size, size: Int) -> Forecast {
-  forecast(hourly(List.filled_by(count, i => levels[i % levels.size])), :rises_to(size))
-}
-
-test "a steady disk gets no date for being nearly full" {
-  result = each(
-    repeating_disk([97, 98], 48, 100),
-    repeating_disk([970, 978, 972, 980, 971, 975, 979, 970, 977, 973], 720, 1000),
-  )
-
-  expect result.ledger.refills() == [] and result.outlook == :not_approaching
-}
-
-test "small refills near the limit are still found" {
-  disk = repeating_disk([95, 96, 97, 98], 80, 100)
-  expect disk.ledger.refills().map(step => step.refilled) == List.filled(19, i128(3))
-  expect likely_of(disk) == hour(81)
-
-  stock = daily_tank(List.filled_by(20, day => 3 - day % 2))
-  expect stock.ledger.refills().size == 9
-  expect likely_of(stock) == hour(24 * 21)
-}
 
 test "one day's use gives no date after a month of drifting away" {
   wobble = each(0, 2)

@@ -19,6 +19,8 @@ pub fn berlin() -> zone.Zone {
 
 pub fn is_close(a: F64, b: F64) -> Bool { (a - b).abs() < 1e-6 }
 
+pub fn whole(amount: F64) -> Int { amount.round().to_int() else panic("the amount is small") }
+
 // An office uses 10 an hour from 09:00 to 17:00, and nothing otherwise.
 pub fn office_use(hours: Size) -> List<Int> {
   List.filled_by(hours, i => if 9 <= i % 24 < 17 { 10 } else { 0 })

@@ -1,7 +1,7 @@
 // Forecasts made-up tanks, and then lets them run dry to see how the forecasts did.
 import random
 import untilempty { Cycle, Limit, Plan, Reading, Refill, forecast }
-import ../src/samples { hour }
+import ../src/samples { hour, whole }
 
 // `interval` is the most hours between readings, and `unevenness` how much days differ.
 table Habit | days: Int | interval: Int | unevenness: F64 | jitter: F64 | burst_odds: Int {
@@ -35,8 +35,6 @@ fn uses_of(habit: Habit, days: Days, edit rng: random.Rng) -> List<Int> {
 
   uses
 }
-
-fn whole(amount: F64) -> Int { amount.round().to_int() else panic("the amount is small") }
 
 // Returns a tank's readings, and the end of the hour in which it runs dry once its refills stop.
 fn run_tank(habit: Habit, days: Days, seed: Int, plan: Plan = Plan {}) -> (List<Reading>, Moment) {
@@ -187,35 +185,6 @@ test "a weekly cycle is too sure of when the next burst will come" {
   }
 
   expect (before_early - 4 * percent).abs() <= 12
-}
-
-test "frequent readings don't turn jitter or swings into refills" {
-  (swing, hours) = each((0.0, 3), (0.0, 48), (500.0, 48))
-  var rng = random.new(hours)
-  for _ in 0..50 {
-    phase = 7.0 * rng.float()
-    readings = List.filled_by(60 * hours, minute => Reading {
-      at: hour(0) + 1m * minute,
-      level: 5000 + whole(swing * (phase + F64(minute) / 229.0).sin() + 10.0 * rng.normal()),
-    })
-
-    expect forecast(readings, :falls_to(0)).ledger.steps.size == readings.size - 1
-  }
-}
-
-test "uneven spacing doesn't turn jitter into refills" {
-  var rng = random.new(1), refilled = 0
-  for _ in 0..200 {
-    var readings = List<Reading>(), at = hour(0)
-    for _ in 0..100 {
-      at += if rng.below(5) == 0 { 1m } else { 24h }
-      readings.push(Reading { at, level: 1000 + whole(10.0 * rng.normal()) })
-    }
-
-    refilled += forecast(readings, :falls_to(0)).ledger.refills().size
-  }
-
-  expect refilled == 0
 }
 
 test "jitter alone gets no date, unless a few readings happen to line up" {

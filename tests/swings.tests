@@ -2,7 +2,7 @@
 import math { tau }
 import random
 import untilempty { Forecast, Plan, Reading, Refill, forecast }
-import ../src/samples { hour, times_with }
+import ../src/samples { hour, times_with, whole }
 
 fn minute(count: Int) -> Moment { hour(0) + 1m * count }
 
@@ -89,5 +89,5 @@ data Wave { period: Int, is_round: Bool, loss: Int, floor: Int }
 fn Wave.level_at(self, m: Int) -> Int {
   phase = F64(m % @period) / F64(@period)
   height = if @is_round { 50.0 + 50.0 * (tau * phase).sin() } else { 200.0 * (phase - 0.5).abs() }
-  @floor + (height.round().to_int() else panic("it's small")) - @loss * m / 120
+  @floor + whole(height) - @loss * m / 120
 }
