@@ -51,16 +51,45 @@ test "one second of an hour doesn't set its rate" {
   expect 4.4 < learn(hourly_steps([3, 3]) + [glimpse], Cycle.daily()).pattern.rates[2] < 4.5
 }
 
-test "the pattern neither loses nor invents use" (gaps: List<(u16, i8)>) {
+// After a day at the office, each gap is a number of minutes and what's used in them.
+fn steps_with(gaps: [(Int, Int)]) -> List<Step> {
   var steps = hourly_steps(office_use(24)), from = hour(24)
   for (minutes, used) in gaps {
-    to = from + 1m * (Int(minutes) + 1)
-    steps.push(Step { from, to, used, refilled: 0 })
-    from = to
+    steps.push(Step { from, to: from + 1m * minutes, used, refilled: 0 })
+    from += 1m * minutes
   }
 
-  // Half of a swing that's read at the same times each day is left out of the rates.
-  repeats = steps.count(step => (from - step.to) % 24h == 0s)
-  if repeats >= 3 and steps.count(step => step.used < 0) >= 2 { return }
-  expect is_close(learn(steps, Cycle.daily()).pattern.expected_use(hour(0), from), used_in(steps))
+  steps
+}
+
+// Returns how much more the pattern uses than the steps did. A history that eases back may end
+// partway through a swing, if it's read at that time and at midnight on most days. The rest of the
+// day has then been seen once less, so it has to count for more.
+fn invented_use(steps: [Step]) -> F64 {
+  pattern = learn(steps, Cycle.daily()).pattern
+  length = steps[steps.size - 1].to - hour(0)
+  invented = pattern.expected_use(hour(0), hour(0) + length) - used_in(steps)
+
+  starts = steps.count(step => (step.from - hour(0)) % 24h == 0s)
+  ends = steps.count(step => (step.to - hour(0)) % 24h == length % 24h)
+  is_read_alike = min(starts, ends) >= 3 and 48h * min(starts, ends) >= length
+  if length % 1h == 0s or not is_read_alike or steps.count(step => step.used < 0) < 2 {
+    return invented
+  }
+
+  rest = steps.filter(step => (step.from - hour(0)) % 24h >= length % 24h)
+  in_rest = rest.sum(step => pattern.expected_use(step.from, step.to)) - used_in(rest)
+  invented + in_rest / F64(max(starts, ends) - 1)
+}
+
+test "the pattern neither loses nor invents use" (gaps: List<(u16, i8)>) {
+  steps = steps_with(gaps.map(((minutes, used)) => (Int(minutes) + 1, Int(used))))
+  expect is_close(invented_use(steps), 0.0)
+}
+
+// Drawn gaps seldom come at the same times each day.
+test "nor does it if it's read at the same times each day" (uses: [i8; 9], time: u16) {
+  minutes = Int(time) % 1439 + 1
+  steps = steps_with(List.filled_by(9, i => ([minutes, 1440 - minutes][i % 2], Int(uses[i]))))
+  expect is_close(invented_use(steps), 0.0)
 }

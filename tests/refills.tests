@@ -1,6 +1,6 @@
 // Tells refills from use, whether they come all at once, from a pump or in a long rise.
 import random
-import untilempty { Forecast, Ledger, Limit, Reading, forecast }
+import untilempty { Forecast, Ledger, Limit, Reading, Step, forecast }
 import ../src/samples {
   each_hour, each_minute, exactly, hour, hourly, likely_of, read_every, tank_reading, times_of,
   totals_of, whole,
@@ -183,12 +183,25 @@ test "a refill that hourly readings show is found among more frequent ones" (see
   (found, by_hour) = (ledger_at(interval, readings).refills(), ledger_at(60, readings))
   for shown in by_hour.refills() {
     // Long rises that take up a third of the history may seem not to, if they're only read hourly.
-    if 3 * 2 * pumping >= 72 * 60 and shown.to - shown.from > 1h { continue }
+    // It can only have been found as one if none of its hours is a refill by itself.
+    is_long_rise = best_hour_in(shown, readings) < by_hour.smallest_refill
+    if is_long_rise and 3 * 2 * pumping >= 72 * 60 { continue }
     inside = found.filter(refill => refill.from < shown.to and shown.from < refill.to)
 
     // A sliver beside a single jump may be left out, if it's too small to be a refill itself.
     expect inside.sum(refill => refill.refilled) > shown.refilled - by_hour.smallest_refill
   }
+}
+
+// Returns the most that a refill gained in one of its hours, given a reading for each minute.
+fn best_hour_in(refill: Step, readings: [Reading]) -> Int {
+  first = (refill.from - hour(0)) / 1m
+  gains = List.filled_by(
+    (refill.to - refill.from) / 1h,
+    i => readings[first + 60 * (i + 1)].level - readings[first + 60 * i].level,
+  )
+
+  gains.max() else panic("it takes an hour or more")
 }
 
 fn ledger_at(minutes: Int, readings: [Reading]) -> Ledger {
