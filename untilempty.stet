@@ -48,6 +48,7 @@ pub type Order = order.Order
 pub type Basis = planning.Basis
 
 pub data Forecast {
+  // This has the early, likely and late times, or else says why there's no date.
   outlook: Outlook,
   ledger: Ledger,
 

@@ -1,6 +1,14 @@
 import ./src/samples {
-  berlin, draining, early_of, exactly, hour, hourly, likely_of, office_use, read_every,
+  berlin, draining, early_of, exactly, hour, hourly, likely_of, moment, office_use, read_every,
   tank_reading, times_of, totals_of,
+}
+
+test "README.md's first forecast gives what it shows" {
+  readings = read_every(24h, [400, 352, 299, 251, 900, 848, 801])
+  result = forecast(readings, :falls_to(0))
+  expect totals_of(result) == (248, 649)
+  expect likely_of(result) == moment("2027-01-26T03:34:50.322581Z")
+  expect result.reorder(72h, readings[6].at) == :due_by(moment("2027-01-22T05:15:58.723140Z"))
 }
 
 test "steady use gives one exact time" {
