@@ -1,10 +1,10 @@
 # untilempty
 
 This Stet package tells you how long is left before a level reaches its limit, such as a disk that's
-filling or a tank that's draining. You give it timed readings of the level. It separates ordinary use
-from refills, learns which hours are busy, and gives an early, a likely and a late time for reaching
-the limit. It can also say when to reorder, try a plan of deliveries or cleanups, and work out how
-much to order. It uses no ports, so it reads no files and doesn't even look at the clock.
+filling or a tank that's draining. You give it timed readings of the level. It separates ordinary
+use from refills, learns which hours are busy, and gives an early, a likely and a late time for
+reaching the limit. It can also say when to reorder, try a plan of deliveries or cleanups, and work
+out how much to order. It uses no ports, so it reads no files and doesn't even look at the clock.
 
 Its bookkeeping and the order of its times are [proved](#whats-proved). The times themselves are
 estimates, which are [only tested](#whats-only-tested), so read
@@ -52,12 +52,13 @@ likely empty at 2027-01-26T03:34:50.322581Z
 order by 2027-01-22T05:15:58.723140Z
 ```
 
-[demo/main.stet](demo/main.stet) is a longer example, which charts a bakery's busy hours. You can run
-it from this folder with `stet run demo/main.stet`.
+[demo/main.stet](demo/main.stet) is a longer example, which charts a bakery's busy hours. You can
+run it from this folder with `stet run demo/main.stet`.
 
 ## What goes in
 
-`forecast(readings, limit, cycle, smallest_refill, dropout_levels)` needs only its first two arguments.
+`forecast(readings, limit, cycle, smallest_refill, dropout_levels)` needs only its first two
+arguments.
 
 | Argument | What it is |
 |-|-|
@@ -82,13 +83,14 @@ dry* when it reaches it. For a disk, it's all upside down. *Jitter* is the gauge
 | `basis` | Plans are tried against this. There's nothing in it to read. |
 
 A forecast's times suppose that there are no more refills or cleanups. For those, see
-[Planning ahead](#planning-ahead). The times are counted from the last reading, so if that's old they
-may have passed, and `reorder` then says `:overdue`.
+[Planning ahead](#planning-ahead). The times are counted from the last reading, so if that's old
+they may have passed, and `reorder` then says `:overdue`.
 
 ## A gauge that fails
 
 A gauge that reads 0 for a moment looks like a great deal of use and then a refill. So name the
-levels that yours reports when it fails. To try this, add it at the end of `main` in the first example.
+levels that yours reports when it fails. To try this, add it at the end of `main` in the first
+example.
 
 ```stet
 var faulty = copy readings
@@ -111,13 +113,13 @@ other readings. So elsewhere on this page, "readings" and "the last reading" lea
 except that a dropout can be a `BadReading` like any other.
 
 A dropout at or past the limit gives `:reached`, until a believed reading comes after it. A tank
-that's really dry reads 0 too, and you have to be told. If `passed_over` ends with your last index, it
-may only be the gauge, so take another reading or go and look.
+that's really dry reads 0 too, and you have to be told. If `passed_over` ends with your last index,
+it may only be the gauge, so take another reading or go and look.
 
 ## Planning ahead
 
-To try a plan, add this at the end of `main` too, and import `Plan` and `Refill` beside `Reading`. The
-tank holds 1,000 liters, and 800 are booked for ten days' time.
+To try a plan, add this at the end of `main` too, and import `Plan` and `Refill` beside `Reading`.
+The tank holds 1,000 liters, and 800 are booked for ten days' time.
 
 ```stet
 now = readings[6].at
@@ -158,11 +160,11 @@ limit, or an arrival that isn't after the last reading.
 
 ### What could leave you dry
 
-In these cases you may be told that you needn't order, or be given an early time that's too late. The
-sections below give the details.
+In these cases you may be told that you needn't order, or be given an early time that's too late.
+The sections below give the details.
 
-- **A delivery is too slow to be seen as a refill.** It then cancels your use, and can take your date
-  away. See [Refills](#refills).
+- **A delivery is too slow to be seen as a refill.** It then cancels your use, and can take your
+  date away. See [Refills](#refills).
 - **A cleanup that comes less often than the cycle is offered as a repeat,** and makes a disk seem
   covered. See [Regular refills](#regular-refills).
 - **Your gauge has died, or you named 0 as a dropout and the tank really runs dry.** See
@@ -181,23 +183,23 @@ sections below give the details.
 A rise that isn't found to be a refill counts as negative use. That makes the times too late, and a
 nearly empty tank may be told that it needn't order.
 
-- If you give `smallest_refill`, a pump that never gains that much in an hour counts as negative use.
-  A tank that's given 80 at 10 an hour is `:not_needed` with ten hours left, if you give its true
-  size of 80.
+- If you give `smallest_refill`, a pump that never gains that much in an hour counts as negative
+  use. A tank that's given 80 at 10 an hour is `:not_needed` with ten hours left, if you give its
+  true size of 80.
 - By default, a refill that hourly readings show is found among more frequent ones, however long the
   pump runs, unless it's within their jitter. But a level that rises for most of its history is
   drifting away, and in the first few hours a mere swing can pass for a refill.
 - By default, the whole of a *long rise* is refill too, if long rises take up under a third of the
-  history. One takes over an hour, and gets farther from the limit every hour, or at every reading if
-  they're further apart. In all it's over both a quarter of the levels' range, with the limit counted
-  in, and 5% of the limit, and use comes before and after it. **So a slow delivery can still count as
-  negative use** while it's under way, if it's smaller, if it stalls for an hour, or if the history is
-  short. And a large, steady drift away is a refill once use follows it.
-- Near its limit, a steady level's jitter can look like use and refills if it's over 5% of the limit,
-  as any jitter is for a limit of 0. Then set `smallest_refill` above it. Within that 5%, cleanups
-  that come every other reading look like jitter, so set it to their size.
-- Two deliveries are one refill if the level falls by less than the smallest refill between them, and
-  is back within an hour. That fall is then missing from both totals.
+  history. One takes over an hour, and gets farther from the limit every hour, or at every reading
+  if they're further apart. In all it's over both a quarter of the levels' range, with the limit
+  counted in, and 5% of the limit, and use comes before and after it. **So a slow delivery can still
+  count as negative use** while it's under way, if it's smaller, if it stalls for an hour, or if the
+  history is short. And a large, steady drift away is a refill once use follows it.
+- Near its limit, a steady level's jitter can look like use and refills if it's over 5% of the
+  limit, as any jitter is for a limit of 0. Then set `smallest_refill` above it. Within that 5%,
+  cleanups that come every other reading look like jitter, so set it to their size.
+- Two deliveries are one refill if the level falls by less than the smallest refill between them,
+  and is back within an hour. That fall is then missing from both totals.
 - Only changes in level can be seen. So whatever is used between the two readings around a refill is
   missing from both totals, and a refill that's used up between two readings is missed altogether.
 
@@ -209,21 +211,23 @@ Look at what `regular_refills()` gives before you put it in a plan.
   covered.** A weekday one is on a daily cycle, and a 90-minute one is on a one-hour cycle. One disk
   with a weekday cleanup is `:covered` as a Saturday begins, and is full 176 hours later.
   `Cycle.weekly()` gets that exactly, so choose a cycle in which all of your cleanups repeat.
-- **A regular refill counts twice if tonight's came early, or is under way.** The plan's times are then
-  too late. If a disk's 04:00 cleanup comes at 02:00, it's offered again for 04:00, and one such disk's
-  early time is 961 hours instead of 745. Halfway through a four-hour cleanup, it's 841 instead of 765.
+- **A regular refill counts twice if tonight's came early, or is under way.** The plan's times are
+  then too late. If a disk's 04:00 cleanup comes at 02:00, it's offered again for 04:00, and one
+  such disk's early time is 961 hours instead of 745. Halfway through a four-hour cleanup, it's 841
+  instead of 765.
 - It only sees what the ledger has, so set `smallest_refill` if cleanups are small.
 
 ### Dropouts
 
 - Every reading is believed unless you name its level in `dropout_levels`.
 - **A dead gauge can say `:not_needed` for ever.** A level that's steady for 100 hours, and then has
-  1,900 hours of dropouts, needn't order. Only `passed_over` shows that anything is wrong, so check it.
-- A true reading with a level that you named is passed over too. So if 0 is named, time that the tank
-  spent empty before a refill isn't seen, and nor is the last use before it ran dry. **That can make
-  an order far too small.** A tank that's filled to 400 each midnight, and uses 25 an hour until it's
-  dry, gets a regular refill of 600. With that in its plan, it's told to order 200 to last 30 days,
-  when it needs 6,000.
+  1,900 hours of dropouts, needn't order. Only `passed_over` shows that anything is wrong, so check
+  it.
+- A true reading with a level that you named is passed over too. So if 0 is named, time that the
+  tank spent empty before a refill isn't seen, and nor is the last use before it ran dry. **That can
+  make an order far too small.** A tank that's filled to 400 each midnight, and uses 25 an hour
+  until it's dry, gets a regular refill of 600. With that in its plan, it's told to order 200 to
+  last 30 days, when it needs 6,000.
 - One last dropout at the limit makes a tank `:reached` however much is left. You then have no date,
   plan or order size until the next believed reading.
 
@@ -231,72 +235,76 @@ Look at what `regular_refills()` gives before you put it in a plan.
 
 A *pause* is a cycle or more in which a level that was approaching stands still, apart from jitter.
 
-- Until it has lasted 14 days, or three cycles if that's longer, the level keeps a date, and the early
-  time is no later than if use resumed at the last reading. **After that it may get `:not_needed`
-  however little is left,** and so may a level that drifts away, which three small moves can show.
-  So with one jittery reading a day, about one forecast in ten misses a pause of three to six days.
-- **A long weekend makes a nearly empty tank seem safe, unless it's quite still.** Say that a tank uses
-  10 an hour for 30 days, and is left with 30 hours' worth. If it used 1 an hour for the last three
-  days, all three times are 300 hours. If it stood for four days and rose by 1 on three of them, it's
-  `:not_needed`.
+- Until it has lasted 14 days, or three cycles if that's longer, the level keeps a date, and the
+  early time is no later than if use resumed at the last reading. **After that it may get
+  `:not_needed` however little is left,** and so may a level that drifts away, which three small
+  moves can show. So with one jittery reading a day, about one forecast in ten misses a pause of
+  three to six days.
+- **A long weekend makes a nearly empty tank seem safe, unless it's quite still.** Say that a tank
+  uses 10 an hour for 30 days, and is left with 30 hours' worth. If it used 1 an hour for the last
+  three days, all three times are 300 hours. If it stood for four days and rose by 1 on three of
+  them, it's `:not_needed`.
 - The time between the two readings around a refill doesn't count toward those 14 days or three
   cycles, and nor does time spent at the limit. A refill doesn't end a pause, or restart the count.
   A gap in the readings does count if the level is the same after it, even if a delivery was used up
   in between.
-- A pause ends once the level has moved by over three times its jitter, and by over 3. For three cycles
-  after use ends one, however long it lasted, the early time is no later than the pattern from before
-  it gives. That's too soon if use has come back slower. It doesn't hold for a level that drifts away,
-  or has given back all that it used since. The likely and late times go by the use that's seen, pause
-  and all, so they can be far too late, and after those three cycles the early time does too.
+- A pause ends once the level has moved by over three times its jitter, and by over 3. For three
+  cycles after use ends one, however long it lasted, the early time is no later than the pattern
+  from before it gives. That's too soon if use has come back slower. It doesn't hold for a level
+  that drifts away, or has given back all that it used since. The likely and late times go by the
+  use that's seen, pause and all, so they can be far too late, and after those three cycles the
+  early time does too.
 
 ### Changes of pace
 
 - A sudden *surge*, such as a leak, brings the early time forward as soon as it's well beyond any
-  earlier use. **So one old spike can hide it for hours, or for over a day.** A tank that once used 200
-  hours' worth in one hour, and now leaks, has 48 hours left. Its early time is 146 hours after 12 hours
-  of the leak, and 84 after 24.
-- **A surge is averaged over its first part of the cycle, however often it's read.** Five minutes after
-  a disk speeds up from 10 a minute to 5,000, it has 20 minutes left, but its early time is 3.9 hours.
-- **Use past the limit is never learned, even if the limit is only a warning line.** A disk grows by 100
-  an hour up to its line and by 2,000 an hour for five days beyond it, and is then cleaned. At that pace
-  it's back in 50 hours, but all three times are 1,000 hours.
-- Growth and busy spells only show after three cycles, and only since the last change of pace. Growth
-  is carried on in a straight line, so add a margin of your own if it's speeding up and the limit is
-  far. Seasons aren't foreseen.
-- A clear change of pace replaces the old pattern once it has lasted three cycles or more. But a first
-  day's load is never forgotten, so you may be told to order far too soon. A disk that takes 20,000 an
-  hour for a day, and then 40 an hour for 90 days, has 10,590 hours left. Its likely time is 1,633
-  hours, and its early one 253.
+  earlier use. **So one old spike can hide it for hours, or for over a day.** A tank that once used
+  200 hours' worth in one hour, and now leaks, has 48 hours left. Its early time is 146 hours after
+  12 hours of the leak, and 84 after 24.
+- **A surge is averaged over its first part of the cycle, however often it's read.** Five minutes
+  after a disk speeds up from 10 a minute to 5,000, it has 20 minutes left, but its early time is
+  3.9 hours.
+- **Use past the limit is never learned, even if the limit is only a warning line.** A disk grows by
+  100 an hour up to its line and by 2,000 an hour for five days beyond it, and is then cleaned. At
+  that pace it's back in 50 hours, but all three times are 1,000 hours.
+- Growth and busy spells only show after three cycles, and only since the last change of pace.
+  Growth is carried on in a straight line, so add a margin of your own if it's speeding up and the
+  limit is far. Seasons aren't foreseen.
+- A clear change of pace replaces the old pattern once it has lasted three cycles or more. But a
+  first day's load is never forgotten, so you may be told to order far too soon. A disk that takes
+  20,000 an hour for a day, and then 40 an hour for 90 days, has 10,590 hours left. Its likely time
+  is 1,633 hours, and its early one 253.
 
 ### Swings and peaks
 
-A *swing* is a regular rise and fall, such as a thermostat's. A *peak* is a brief one that comes at the
-same time in every cycle, such as a nightly job's temporary file.
+A *swing* is a regular rise and fall, such as a thermostat's. A *peak* is a brief one that comes at
+the same time in every cycle, such as a nightly job's temporary file.
 
 - A forecast's times, a plan's times and an order all allow for a peak, even if it's over within one
-  part. They may err on the safe side by a quarter of its height. The readings have to have shown it in
-  each of the last three cycles, or in both if there have been two, at over twice their jitter. **So one
-  that falls between two readings on any of those nights is missed,** as is one that moves about.
+  part. They may err on the safe side by a quarter of its height. The readings have to have shown it
+  in each of the last three cycles, or in both if there have been two, at over twice their jitter.
+  **So one that falls between two readings on any of those nights is missed,** as is one that moves
+  about.
 - If a peak's cleanup is a refill, plan with `regular_refills()` and not the cleanup's true size, or
-  the times will be too soon. If it isn't one, and the level is only read once in each part, it counts
-  as jitter too, so the early time may err by the whole peak.
-- Once a swing and the times of its readings have repeated for three cycles, where in it they begin or
-  end neither makes a trend nor hides one, and the early time allows for its side that's nearer the
-  limit. One whose period doesn't divide the cycle also has to have come a dozen times, and is less
-  sure even then. **Otherwise a slow trend may get no date until it has come to twice the swing,** and
-  the early time may miss that side.
-- **A steady swing whose period doesn't divide the cycle can still get a date after a dozen swings,** so
-  you may order for nothing. A level of 500 + |m % 190 - 95|, read at each minute m up to 12,000, is
-  given 904 hours. Of 1,000 steady swings of 2 to 8 hours, read every five minutes for one to two weeks,
-  36 got a date. If such a swing does have a trend, the likely time can be a tenth too late in its
-  first two weeks.
+  the times will be too soon. If it isn't one, and the level is only read once in each part, it
+  counts as jitter too, so the early time may err by the whole peak.
+- Once a swing and the times of its readings have repeated for three cycles, where in it they begin
+  or end neither makes a trend nor hides one, and the early time allows for its side that's nearer
+  the limit. One whose period doesn't divide the cycle also has to have come a dozen times, and is
+  less sure even then. **Otherwise a slow trend may get no date until it has come to twice the
+  swing,** and the early time may miss that side.
+- **A steady swing whose period doesn't divide the cycle can still get a date after a dozen
+  swings,** so you may order for nothing. A level of 500 + |m % 190 - 95|, read at each minute m up
+  to 12,000, is given 904 hours. Of 1,000 steady swings of 2 to 8 hours, read every five minutes for
+  one to two weeks, 36 got a date. If such a swing does have a trend, the likely time can be a tenth
+  too late in its first two weeks.
 - A refill hides part of a swing, which can pass for a small trend, and a swing that rises by the
   smallest refill between two readings is taken for refills.
 
 ### The odds
 
-The early time allows for chance, and for growth and busy spells as far as the readings show them. This
-is how many of 400 simulated tanks ran dry before it.
+The early time allows for chance, and for growth and busy spells as far as the readings show them.
+This is how many of 400 simulated tanks ran dry before it.
 
 | How use varied | `Cycle.daily()` | `Cycle.weekly()` |
 |-|-|-|
@@ -309,12 +317,12 @@ is how many of 400 simulated tanks ran dry before it.
   come in spells, as with heating, use `Cycle.weekly()` and give it four weeks or more.
 - With independent days, the median early time leaves about 80% of the time that's really left. It's
   about 60% after only four days of readings, and 45% if use comes in rare bursts.
-- The likely and late times allow for neither growth nor spells. The limit should come after the late
-  time about once in 20 forecasts, **but only if use isn't shrinking, and one cycle's use says nothing
-  about the next one's.**
+- The likely and late times allow for neither growth nor spells. The limit should come after the
+  late time about once in 20 forecasts, **but only if use isn't shrinking, and one cycle's use says
+  nothing about the next one's.**
 
-This is how many ran dry before a plan's early time, with one booked delivery. Five kinds were tried,
-and the worst was usually one that overflows at the last minute.
+This is how many ran dry before a plan's early time, with one booked delivery. Five kinds were
+tried, and the worst was usually one that overflows at the last minute.
 
 | How use varied | `Cycle.daily()` | `Cycle.weekly()` |
 |-|-|-|
@@ -326,8 +334,8 @@ and the worst was usually one that overflows at the last minute.
 ### Plans
 
 - Every refill is believed to come on time and in full. If one may be late, give its latest time.
-- Those odds weren't measured for several deliveries or for repeats. Each one is another chance to run
-  dry just before it, so they may be worse.
+- Those odds weren't measured for several deliveries or for repeats. Each one is another chance to
+  run dry just before it, so they may be worse.
 - After 1,000 cycles, repeats are checked every so often and not in each cycle. That's exact for
   usual use, but a heavy or light level that only grazes the limit or the full level may be missed.
 - The early time carries growth and surges on for ever, and supposes that a pause ends now. Uneven
@@ -337,8 +345,8 @@ and the worst was usually one that overflows at the last minute.
 ### Speed
 
 - A million readings usually take under a second, but can take 12 seconds with `Cycle(1, 1m)`.
-- A cycle of thousands of parts can take many seconds, if its clock changes and the limit is centuries
-  away.
+- A cycle of thousands of parts can take many seconds, if its clock changes and the limit is
+  centuries away.
 - Following a daily cycle to the year 9999 takes about 3 ms for each repeat, or 15 ms if its clock
   changes. Sizing an order that has to last that long takes some 20 times as long. A cycle of under
   a minute can take far longer, if its clock changes.
@@ -372,14 +380,15 @@ The compiler proves these rules for every input. To check them yourself, run `st
 refills and begin short of the limit. One that ends at or past the limit may have been spent mostly
 empty, so it also has to be as fast as the average of those that don't. "The last three cycles" end
 with the last ordinary step. A level *eases back* when a run of those steps leaves it farther from
-its limit. **A refill that's missed counts as easing back, so it can cost a draining tank its date.**
-- The outlook is `:reached` exactly when the last believed reading, or a dropout with no believed one
-  after it, is at or past the limit. Otherwise it's `:too_few_readings` exactly when there aren't
-  two ordinary steps.
+its limit. **A refill that's missed counts as easing back, so it can cost a draining tank its
+date.**
+- The outlook is `:reached` exactly when the last believed reading, or a dropout with no believed
+  one after it, is at or past the limit. Otherwise it's `:too_few_readings` exactly when there
+  aren't two ordinary steps.
 - Apart from those two cases, a level gets a date if its net use in the last three cycles is over
-  three times as much as it ever eased back. So if it never eases back, any use in that time will do.
-  The one exception is `:too_distant`, and only if the level would last past the year 9999 when half
-  of that use goes in each stretch as long as its history.
+  three times as much as it ever eased back. So if it never eases back, any use in that time will
+  do. The one exception is `:too_distant`, and only if the level would last past the year 9999 when
+  half of that use goes in each stretch as long as its history.
 - If such a level stops nearer its limit than it has ever been, and is exactly still for a cycle or
   more, it keeps a date until its ordinary steps since then add up to 14 days, or three cycles if
   that's longer. So the time around a refill doesn't count. The level may be `:too_distant` in the
@@ -419,19 +428,21 @@ its limit. **A refill that's missed counts as easing back, so it can cost a drai
 
 These are checked on examples and on generated inputs, which `stet test --scripts` runs.
 
-- Whether there's a date is only tested in the cases between those rules: a level that has stopped, one
-  that only jitters, and one whose drift in either direction is mixed with jitter. A handful of jittery
-  readings can line up by chance, and gain a date or lose one.
-- Tests check that a pause is found through jitter, that it ends after 14 days, and what the early time
-  is in any pause or after it.
+- Whether there's a date is only tested in the cases between those rules: a level that has stopped,
+  one that only jitters, and one whose drift in either direction is mixed with jitter. A handful of
+  jittery readings can line up by chance, and gain a date or lose one.
+- Tests check that a pause is found through jitter, that it ends after 14 days, and what the early
+  time is in any pause or after it.
 - They check how the smallest refill is chosen, below those sizes, and where a gradual refill begins
-  and ends, with your size or without. By default, a sliver at either end of a refill is missed if it's
-  no more than twice the gauge's other setbacks.
+  and ends, with your size or without. By default, a sliver at either end of a refill is missed if
+  it's no more than twice the gauge's other setbacks.
 - They check that long rises are found, and that the whole of each is refill.
 - The rates, the busy parts, the times themselves and their odds are only tested. So are finding
-  changes of pace, surges, growth, spells, peaks and swings, following a local clock, and `whole_units`.
+  changes of pace, surges, growth, spells, peaks and swings, following a local clock, and
+  `whole_units`.
 - So are a plan's times and their odds, whether you're `:covered`, and that the order of its refills
-  doesn't matter. An order is proved to agree with the plan's early time, but that time is only tested.
+  doesn't matter. An order is proved to agree with the plan's early time, but that time is only
+  tested.
 - Tests check that adding a refill to a plan that already has some never makes a time sooner, and
   doesn't move the early time if it comes after that.
 - They check that no smaller order would do, the size of a late one, when one won't fit, and that
