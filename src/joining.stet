@@ -20,9 +20,10 @@ pub fn join_refills(
   var kept = List<Reading>(), next = 0, pending: Size = 0
   spec var positions: [Int] = []
   while next < readings.size {
+    // There's a position for each reading that's kept.
     invariant positions.size == kept.size and 0 <= next <= readings.size
 
-    // `positions` says where each kept reading came from.
+    // It says where that reading came from.
     invariant every k, i in positions { 0 <= i < next and kept[k] == readings[i] }
     invariant if kept.is_empty() {
       next == 0
